@@ -1,0 +1,108 @@
+// Drives a computation, with or without an interruption, and compares what it shows.
+
+import ./computations { Computation, Problem }
+import ./trials { Trial }
+
+// What a run shows at one point. Only an interrupted run can have the last two, and it ends there.
+pub type Outcome<Observation: Owned> =
+  | observed(Observation)
+  | step_failed(Text, Observation)
+  | save_failed(Text)
+  | restore_failed(Text)
+
+// The first place where a run departs from an uninterrupted one.
+pub data Difference<Observation: Owned> {
+  hidden_for: Size,  // The number of inputs that it took to show.
+  expected: Outcome<Observation>,
+  actual: Outcome<Observation>,
+}
+
+// Returns the state that the inputs lead to from the start.
+pub fn reach<C: Computation>(computation: C, inputs: [C.Input]) -> C.State {
+  var state = computation.start()
+  for input in inputs {
+    computation.step(edit state, input) catch _ {}  // A refused input is part of the run.
+  }
+
+  state
+}
+
+// Returns what the state shows now, and after each input.
+pub fn outcomes<C: Computation>(
+  computation: C,
+  take state: C.State,
+  inputs: [C.Input],
+) -> List<Outcome<C.Observation>> {
+  var seen: List<Outcome<C.Observation>> = [:observed(computation.observe(state))]
+  for input in inputs { seen.push(advance(computation, edit state, input)) }
+
+  seen
+}
+
+// Runs a trial from the start. `expected` has an uninterrupted run's outcomes from the save point
+// on.
+pub fn play_trial<C: Computation>(
+  computation: C,
+  trial: Trial<C.Input>,
+  expected: [Outcome<C.Observation>],
+) -> Difference<C.Observation>? {
+  state = interrupt(computation, reach(computation, trial.lead_in())) catch breakdown {
+    actual: Outcome<C.Observation> = match breakdown {
+      :in_save(problem) => :save_failed(problem.message)
+      :in_restore(problem) => :restore_failed(problem.message)
+    }
+
+    return Difference { hidden_for: 0, expected: at_rest(expected[0]), actual }
+  }
+
+  first_difference(computation, state, trial.continuation(), expected)
+}
+
+type Breakdown = in_save(Problem) | in_restore(Problem)
+
+fn interrupt<C: Computation>(computation: C, take state: C.State) -> C.State {
+  saved = computation.save(edit state) catch problem { fail Breakdown.in_save(problem) }
+  computation.restore(saved) catch problem { fail Breakdown.in_restore(problem) }
+}
+
+// Compares a run with the outcomes of another. It stops at the first difference, since a state
+// that's known to be damaged may not be safe to step.
+fn first_difference<C: Computation>(
+  computation: C,
+  take state: C.State,
+  inputs: [C.Input],
+  expected: [Outcome<C.Observation>],
+) -> Difference<C.Observation>? {
+  require expected.size == inputs.size + 1
+
+  at_first: Outcome<C.Observation> = :observed(computation.observe(state))
+  if at_first != at_rest(expected[0]) {
+    return Difference { hidden_for: 0, expected: at_rest(expected[0]), actual: at_first }
+  }
+
+  for count in 1..=inputs.size {
+    actual = advance(computation, edit state, inputs[count - 1])
+    if actual != expected[count] {
+      return Difference { hidden_for: count, expected: expected[count], actual }
+    }
+  }
+
+  none
+}
+
+// The input before a save point may have been refused, but that's no part of the state's future.
+fn at_rest<Observation: Owned + Copy>(outcome: Outcome<Observation>) -> Outcome<Observation> {
+  if outcome is :step_failed(_, observation) { :observed(observation) } else { outcome }
+}
+
+fn advance<C: Computation>(
+  computation: C,
+  edit state: C.State,
+  input: C.Input,
+) -> Outcome<C.Observation> {
+  computation.step(edit state, input) catch problem {
+    return :step_failed(problem.message, computation.observe(state))
+  }
+
+  :observed(computation.observe(state))
+}

@@ -1,0 +1,29 @@
+// A description of one interrupted run, which is all that's needed to make it again.
+
+// The run follows a script up to the save point, and is interrupted there. Its continuation follows
+// the script on to `branch_point`, and then takes the detour.
+pub type Trial<Input: Owned + Copy> {
+  script: Frozen<List<Input>>,    // Shared, since a long script may have a failure at every point.
+  pub readonly save_point: Size,  // The number of inputs before the save.
+  branch_point: Size,
+  detour: List<Input>,
+} where save_point <= branch_point <= script.size
+
+// A trial that's written out by hand, as in a regression test.
+pub fn Trial.new(lead_in: [Input], continuation: [Input]) -> Trial<Input> {
+  Trial {
+    script: Frozen.of(copy lead_in),
+    save_point: lead_in.size,
+    branch_point: lead_in.size,
+    detour: continuation,
+  }
+}
+
+// The inputs from the start to the save point.
+pub fn Trial.lead_in(self) -> [Input] { @script[..@save_point] }
+
+// The inputs after the save point.
+pub fn Trial.continuation(self) -> List<Input> { @script[@save_point..@branch_point] + @detour }
+
+// All of the inputs, from the start.
+pub fn Trial.inputs(self) -> List<Input> { @lead_in() + @continuation() }
