@@ -4,7 +4,10 @@
 pub module
 
 import ./src/computations
+import ./src/findings
+import ./src/reports
 import ./src/runs
+import ./src/search
 import ./src/trials
 
 // What you provide.
@@ -12,9 +15,28 @@ pub trait Computation = computations.Computation
 pub type Problem = computations.Problem
 
 // What you get back.
+pub type Report<Input: Owned + Copy, Observation: Owned + Copy> = reports.Report<Input, Observation>
+
+pub type Stretch<Input: Owned + Copy, Observation: Owned + Copy> =
+  findings.Stretch<Input, Observation>
+
+pub type Failure<Input: Owned + Copy, Observation: Owned + Copy> =
+  findings.Failure<Input, Observation>
+
 pub type Trial<Input: Owned + Copy> = trials.Trial<Input>
 pub type Outcome<Observation: Owned> = runs.Outcome<Observation>
 pub type Difference<Observation: Owned> = runs.Difference<Observation>
+
+// Interrupts each script at every point, from before its first input to after its last, and reports
+// where that changes what's observed later.
+pub fn check<C: Computation>(
+  computation: C,
+  scripts: [List<C.Input>],
+) -> Report<C.Input, C.Observation> {
+  require not scripts.is_empty()  // With nothing to try, any save would pass as safe.
+
+  search.check(computation, scripts)
+}
 
 // Runs a trial from the start, beside an uninterrupted run, and returns the first observation that
 // differs. It returns none if they agree to the end of the continuation.

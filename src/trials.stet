@@ -27,3 +27,17 @@ pub fn Trial.continuation(self) -> List<Input> { @script[@save_point..@branch_po
 
 // All of the inputs, from the start.
 pub fn Trial.inputs(self) -> List<Input> { @lead_in() + @continuation() }
+
+// A trial whose continuation is the rest of the script.
+pub fn along<Input: Owned + Copy>(script: Frozen<List<Input>>, save_point: Size) -> Trial<Input> {
+  require save_point <= script.size
+
+  Trial { script, save_point, branch_point: script.size, detour: [] }
+}
+
+// Keeps only the first `count` inputs of the continuation.
+pub fn cut_short<Input: Owned + Copy>(trial: Trial<Input>, count: Size) -> Trial<Input> {
+  end = trial.save_point + count
+  branch_point = min(trial.branch_point, end)
+  Trial { ..trial, branch_point, detour: trial.detour[..end - branch_point] }
+}

@@ -1,0 +1,60 @@
+// Failures, and the stretches of a script that they add up to.
+
+import ./runs { Difference }
+import ./trials { Trial }
+
+// Replaying the trial gives the difference. Its continuation ends where the difference shows.
+pub data Failure<Input: Owned + Copy, Observation: Owned + Copy> {
+  trial: Trial<Input>,
+  difference: Difference<Observation>,
+}
+
+// Save points in a row that are all unsafe. Point n is the state after a script's first n inputs.
+pub data Stretch<Input: Owned + Copy, Observation: Owned + Copy> {
+  script: Size,  // Its position among the scripts.
+  first: Size,
+  last: Size,
+  opened_by: Input?,  // The input before the first point, or none at the start of the script.
+  closed_by: Input?,  // The input after the last point, or none at the end of the script.
+  failures: List<Failure<Input, Observation>>,  // One for each point, in order.
+} where first <= last and failures.size == last - first + 1
+
+// The fewest and the most inputs that its failures took to show.
+pub fn Stretch.hidden_for(self) -> (Size, Size) {
+  counts = @failures.map(failure => failure.difference.hidden_for).sorted()
+  (counts[0], counts[counts.size - 1])
+}
+
+// Groups a script's failures. `by_point` has each point's failure, or none where it's safe.
+pub fn stretches<Input: Owned + Copy, Observation: Owned + Copy>(
+  script: Size,
+  inputs: [Input],
+  by_point: [Failure<Input, Observation>?],
+) -> List<Stretch<Input, Observation>> {
+  require by_point.size == inputs.size + 1
+
+  spans(by_point.map(failure => failure is not none)).map(Span { first, last } => Stretch {
+    script,
+    first,
+    last,
+    opened_by: inputs.get(first - 1),
+    closed_by: inputs.get(last),
+    failures: by_point[first..last + 1].filter_map(failure => failure),
+  })
+}
+
+data Span { first: Size, last: Size }
+
+// Returns each longest run of unsafe points.
+fn spans(is_unsafe: [Bool]) -> List<Span> {
+  var found = List<Span>(), first = 0
+  for point in 0..is_unsafe.size {
+    if not is_unsafe[point] {
+      first = point + 1
+    } else if is_unsafe.get(point + 1) != true {
+      found.push(Span { first, last: point })
+    }
+  }
+
+  found
+}
