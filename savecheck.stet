@@ -4,7 +4,9 @@
 pub module
 
 import ./src/computations
+import ./src/controls
 import ./src/findings
+import ./src/options
 import ./src/reports
 import ./src/runs
 import ./src/search
@@ -13,6 +15,8 @@ import ./src/trials
 // What you provide.
 pub trait Computation = computations.Computation
 pub type Problem = computations.Problem
+pub type Options = options.Options
+pub type Count = options.Count
 
 // What you get back.
 pub type Report<Input: Owned + Copy, Observation: Owned + Copy> = reports.Report<Input, Observation>
@@ -26,21 +30,24 @@ pub type Failure<Input: Owned + Copy, Observation: Owned + Copy> =
 pub type Trial<Input: Owned + Copy> = trials.Trial<Input>
 pub type Outcome<Observation: Owned> = runs.Outcome<Observation>
 pub type Difference<Observation: Owned> = runs.Difference<Observation>
+pub type Disagreement<Input: Owned, Observation: Owned> = controls.Disagreement<Input, Observation>
 
 // Interrupts each script at every point, from before its first input to after its last, and reports
 // where that changes what's observed later.
 pub fn check<C: Computation>(
   computation: C,
   scripts: [List<C.Input>],
+  options: Options = Options {},
 ) -> Report<C.Input, C.Observation> {
   require not scripts.is_empty()  // With nothing to try, any save would pass as safe.
 
-  search.check(computation, scripts)
+  search.check(computation, scripts, options) catch disagreement { :nondeterministic(disagreement) }
 }
 
 // Runs a trial from the start, beside an uninterrupted run, and returns the first observation that
 // differs. It returns none if they agree to the end of the continuation.
-pub fn replay<C: Computation>(computation: C, trial: Trial<C.Input>) -> Difference<C.Observation>? {
-  expected = runs.outcomes(computation, computation.start(), trial.inputs())
+pub fn replay<C: Computation>(computation: C, trial: Trial<C.Input>) -> Difference<C.Observation>?
+    fails Disagreement<C.Input, C.Observation> {
+  expected = controls.baseline(computation, trial.inputs())
   runs.play_trial(computation, trial, expected[trial.save_point..])
 }

@@ -7,6 +7,10 @@ import ./trials { Trial }
 pub data Failure<Input: Owned + Copy, Observation: Owned + Copy> {
   trial: Trial<Input>,
   difference: Difference<Observation>,
+
+  // Whether every replay gave exactly this difference. If not, interrupted runs vary where
+  // uninterrupted ones don't, as they do when a restore picks a new random seed.
+  is_steady: Bool,
 }
 
 // Save points in a row that are all unsafe. Point n is the state after a script's first n inputs.

@@ -1,10 +1,16 @@
 // The verdict of a check.
 
+import ./controls { Disagreement }
 import ./findings { Failure, Stretch }
+import ./runs { Difference }
+import ./trials { Trial }
 
 pub type Report<Input: Owned + Copy, Observation: Owned + Copy> =
   | safe  // No run that was tried showed a difference.
   | unsafe(List<Stretch<Input, Observation>>)
+  | nondeterministic(Disagreement<Input, Observation>)
+  // The only differences were ones that no replay showed again, so they can't be blamed on saving.
+  | inconclusive(Trial<Input>, Difference<Observation>)
 
 // The stretches where saving is unsafe.
 pub fn Report.stretches(self) -> [Stretch<Input, Observation>] {

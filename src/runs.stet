@@ -67,7 +67,7 @@ fn interrupt<C: Computation>(computation: C, take state: C.State) -> C.State {
 
 // Compares a run with the outcomes of another. It stops at the first difference, since a state
 // that's known to be damaged may not be safe to step.
-fn first_difference<C: Computation>(
+pub fn first_difference<C: Computation>(
   computation: C,
   take state: C.State,
   inputs: [C.Input],

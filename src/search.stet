@@ -1,40 +1,95 @@
 // Looks for a failure at each point of each script.
 
 import ./computations { Computation }
+import ./controls { Disagreement }
 import ./findings { Failure, Stretch }
+import ./options { Options }
 import ./reports { Report }
-import ./runs { Outcome }
-import ./trials
+import ./runs { Difference, Outcome }
+import ./trials { Trial }
 
 pub fn check<C: Computation>(
   computation: C,
   scripts: [List<C.Input>],
-) -> Report<C.Input, C.Observation> {
+  options: Options,
+) -> Report<C.Input, C.Observation> fails Disagreement<C.Input, C.Observation> {
+  var searches = List.filled_by(scripts.size, position => Search<C> {
+    computation,
+    options,
+    position,
+    script: Frozen.of(copy scripts[position]),
+    baseline: controls.baseline(computation, scripts[position]),
+  })
+
   var stretches = List<Stretch<C.Input, C.Observation>>()
-  for position, script in scripts {
-    baseline = runs.outcomes(computation, computation.start(), script)
-    search = Search<C> { computation, position, script: Frozen.of(copy script), baseline }
-    stretches.append(search.stretches())
+  for edit search in searches { stretches.append(search.stretches()) }
+
+  // Runs that agree when they're made together may still depend on a slow clock, or on something
+  // that the search left behind.
+  for search in searches { controls.rerun(computation, search.script, search.baseline) }
+
+  if not stretches.is_empty() { return :unsafe(stretches) }
+  for search in searches {
+    if search.fluke is some((trial, difference)) { return :inconclusive(trial, difference) }
   }
 
-  if stretches.is_empty() { :safe } else { :unsafe(stretches) }
+  :safe
 }
 
 // The search of one script.
 type Search<C: Computation> {
   computation: read C,
+  options: Options,
   position: Size,
   script: Frozen<List<C.Input>>,
   baseline: List<Outcome<C.Observation>>,  // What an uninterrupted run shows at each point.
+  fluke: (Trial<C.Input>, Difference<C.Observation>)? = none,  // A difference that didn't repeat.
 }
 
-fn Search.stretches(self) -> List<Stretch<C.Input, C.Observation>> {
-  by_point = List.filled_by(@baseline.size, point => @failure_at(point))
+// A difference that has been seen once. The trial ends where it showed, and `expected` has an
+// uninterrupted run's outcome for each input of the continuation.
+type Suspect<C: Computation> {
+  trial: Trial<C.Input>,
+  difference: Difference<C.Observation>,
+  expected: List<Outcome<C.Observation>>,
+}
+
+fn Search.stretches(edit self) -> List<Stretch<C.Input, C.Observation>> {
+  var by_point = List<Failure<C.Input, C.Observation>?>()
+  for point in 0..=@script.size { by_point.push(@failure_at(point)) }
+
   findings.stretches(@position, @script, by_point)
 }
 
-fn Search.failure_at(self, point: Size) -> Failure<C.Input, C.Observation>? {
-  trial = trials.along(@script, point)
-  difference = try runs.play_trial(@computation, trial, @baseline[point..])
-  Failure { trial: trials.cut_short(trial, difference.hidden_for), difference }
+fn Search.failure_at(edit self, point: Size) -> Failure<C.Input, C.Observation>? {
+  @confirm(try @compare(trials.along(@script, point), @baseline[point..]))
+}
+
+// Makes a trial's interrupted run. `expected` has an uninterrupted one's outcomes from the save
+// point on.
+fn Search.compare(self, trial: Trial<C.Input>, expected: [Outcome<C.Observation>]) -> Suspect<C>? {
+  difference = try runs.play_trial(@computation, trial, expected)
+  count = difference.hidden_for
+  Suspect { trial: trials.cut_short(trial, count), difference, expected: expected[1..count + 1] }
+}
+
+// Blames a difference on saving only if more uninterrupted runs all agree, and another interrupted
+// run differs too. They needn't all differ, or a restore that picks a new random seed would get
+// off.
+fn Search.confirm(edit self, suspect: Suspect<C>) -> Failure<C.Input, C.Observation>? {
+  Suspect { trial, difference, expected } = suspect
+  inputs = trial.inputs()
+  uninterrupted = @baseline[..trial.save_point + 1] + expected
+
+  replays = List.filled_by(@options.confirmations, _ => {
+    controls.rerun(@computation, inputs, uninterrupted)
+    runs.play_trial(@computation, trial, uninterrupted[trial.save_point..])
+  })
+
+  if replays.all(replay => replay is none) {
+    @fluke = (trial, difference)
+    return none
+  }
+
+  Failure { trial, difference, is_steady: replays.all(replay => replay == difference) }
 }

@@ -23,7 +23,7 @@ test "a stretch that reaches the end of its script isn't closed" {
 test "a failure's continuation ends at the first difference, and replays" {
   arena = Arena { flaw: :forgets_charge }
   failure = savecheck.check(arena, [duel]).failures()[0]
-  expect failure.trial.save_point == 2
+  expect failure.trial.save_point == 2 and failure.is_steady
   expect failure.trial.lead_in() == [:wait, :charge]
   expect failure.trial.continuation() == [:wait, :wait, :hit]
   expect savecheck.replay(arena, failure.trial) == failure.difference

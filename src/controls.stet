@@ -1,0 +1,32 @@
+// Uninterrupted runs that are compared with each other. Unless they agree, a difference in an
+// interrupted run says nothing about saving.
+
+import ./computations { Computation }
+import ./runs { Outcome }
+
+// Two uninterrupted runs took these inputs from the start, and then showed different things.
+pub data Disagreement<Input: Owned, Observation: Owned> {
+  inputs: List<Input>,
+  first: Outcome<Observation>,
+  second: Outcome<Observation>,
+}
+
+// Returns what an uninterrupted run shows at each point, once a second run has agreed with it.
+pub fn baseline<C: Computation>(computation: C, inputs: [C.Input]) -> List<Outcome<C.Observation>>
+    fails Disagreement<C.Input, C.Observation> {
+  outcomes = runs.outcomes(computation, computation.start(), inputs)
+  rerun(computation, inputs, outcomes)
+  outcomes
+}
+
+// Makes one more uninterrupted run, which has to show what an earlier one did.
+pub fn rerun<C: Computation>(computation: C, inputs: [C.Input], earlier: [Outcome<C.Observation>])
+    fails Disagreement<C.Input, C.Observation> {
+  if runs.first_difference(computation, computation.start(), inputs, earlier) is some(found) {
+    fail Disagreement {
+      inputs: inputs[..found.hidden_for],
+      first: found.expected,
+      second: found.actual,
+    }
+  }
+}

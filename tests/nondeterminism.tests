@@ -1,0 +1,90 @@
+import savecheck { Computation, Disagreement, Trial }
+
+// Something outside the state that a step depends on.
+port Noise {
+  next() -> Int
+}
+
+// Gives 1 for the calls from `from` up to `until`, and otherwise 0.
+shared type Burst { from: Int, until: Int, count: Int = 0 }
+
+Burst is Noise {
+  fn next(edit self) -> Int {
+    @count += 1
+    if @from < @count <= @until { 1 } else { 0 }
+  }
+}
+
+data NoisyTotal { loses_total: Bool = false }
+
+NoisyTotal is Computation {
+  fn start(self) -> Int { 0 }
+  fn step(self, edit total: Int, amount: Int) { total += amount + Noise.next() }
+
+  fn save(self, edit total: Int) -> Int {
+    if @loses_total { 0 } else { total }
+  }
+
+  fn restore(self, saved: Int) -> Int { saved }
+  fn observe(self, total: Int) -> Int { total }
+}
+
+test "uninterrupted runs that disagree are reported, and no save point is blamed" {
+  with Noise = Burst { from: 4, until: 5 } {
+    report = savecheck.check(NoisyTotal { loses_total: each(false, true) }, [[10, 20, 30]])
+    expect report == :nondeterministic(Disagreement {
+      inputs: [10, 20],
+      first: :observed(30),
+      second: :observed(31),
+    })
+
+    expect report.stretches().is_empty() and report.failures().is_empty()
+  }
+}
+
+test "a change that comes after the first runs have agreed is still not blamed on saving" {
+  with Noise = Burst { from: each(1..12), until: Int.max_value() } {
+    expect savecheck.check(NoisyTotal { loses_total: each(false, true) }, [[10, 20], [30]])
+      is :nondeterministic(_)
+  }
+}
+
+test "a single glitch is never blamed on saving, whichever run it falls in" {
+  from = each(0..60)
+  with Noise = Burst { from, until: from + 1 } {
+    expect savecheck.check(NoisyTotal {}, [[10, 20, 30]]) is not :unsafe(_)
+  }
+}
+
+test "a difference that doesn't repeat is inconclusive" with Noise = Burst { from: 6, until: 7 } {
+  expect savecheck.check(NoisyTotal {}, [[10, 20, 30]]) is :inconclusive(trial, difference)
+    and trial.save_point == 0
+    and difference.actual == :observed(11)
+}
+
+test "a replay doesn't blame saving either" with Noise = Burst { from: 0, until: 1 } {
+  expect savecheck.replay(NoisyTotal {}, Trial<Int>.new([10], [20])) fails Disagreement { .. }
+}
+
+// Its seed is left out of the save, and a restore picks a new one.
+data Reseeded {}
+data Dice { seed: Int, roll: Int }
+
+Reseeded is Computation {
+  fn start(self) -> Dice { Dice { seed: 1, roll: 0 } }
+
+  fn step(self, edit dice: Dice, sides: Int) {
+    dice.seed = dice.seed * 48_271 % 2_147_483_647
+    dice.roll = dice.seed % sides
+  }
+
+  fn save(self, edit dice: Dice) -> Int { dice.roll }
+  fn restore(self, roll: Int) -> Dice { Dice { seed: 1 + Random.below(1_000_000), roll } }
+  fn observe(self, dice: Dice) -> Int { dice.roll }
+}
+
+test "a restore that's random is to blame, though its failures aren't steady" {
+  report = savecheck.check(Reseeded {}, [[20, 20, 20, 20]])
+  expect report.stretches()[0].first == 0 and report.stretches()[0].opened_by is none
+  expect report.failures().all(failure => not failure.is_steady)
+}
