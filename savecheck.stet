@@ -33,15 +33,19 @@ pub type Difference<Observation: Owned> = runs.Difference<Observation>
 pub type Disagreement<Input: Owned, Observation: Owned> = controls.Disagreement<Input, Observation>
 
 // Interrupts each script at every point, from before its first input to after its last, and reports
-// where that changes what's observed later.
+// where that changes what's observed later. From each point it tries the rest of the script, your
+// `continuations`, and others that it makes up from the inputs in all of those.
 pub fn check<C: Computation>(
   computation: C,
   scripts: [List<C.Input>],
+  continuations: [List<C.Input>] = [],
   options: Options = Options {},
 ) -> Report<C.Input, C.Observation> {
   require not scripts.is_empty()  // With nothing to try, any save would pass as safe.
 
-  search.check(computation, scripts, options) catch disagreement { :nondeterministic(disagreement) }
+  search.check(computation, scripts, continuations, options) catch disagreement {
+    :nondeterministic(disagreement)
+  }
 }
 
 // Runs a trial from the start, beside an uninterrupted run, and returns the first observation that

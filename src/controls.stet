@@ -30,3 +30,15 @@ pub fn rerun<C: Computation>(computation: C, inputs: [C.Input], earlier: [Outcom
     }
   }
 }
+
+// A state that the inputs have led to again has to show what it did in an earlier run.
+pub fn check_arrival<C: Computation>(
+  computation: C,
+  inputs: [C.Input],
+  earlier: Outcome<C.Observation>,
+  state: C.State,
+) fails Disagreement<C.Input, C.Observation> {
+  first = runs.at_rest(earlier)
+  second: Outcome<C.Observation> = :observed(computation.observe(state))
+  if first != second { fail Disagreement { inputs, first, second } }
+}

@@ -91,7 +91,7 @@ pub fn first_difference<C: Computation>(
 }
 
 // The input before a save point may have been refused, but that's no part of the state's future.
-fn at_rest<Observation: Owned + Copy>(outcome: Outcome<Observation>) -> Outcome<Observation> {
+pub fn at_rest<Observation: Owned + Copy>(outcome: Outcome<Observation>) -> Outcome<Observation> {
   if outcome is :step_failed(_, observation) { :observed(observation) } else { outcome }
 }
 

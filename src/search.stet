@@ -1,5 +1,6 @@
 // Looks for a failure at each point of each script.
 
+import ./alternatives
 import ./computations { Computation }
 import ./controls { Disagreement }
 import ./findings { Failure, Stretch }
@@ -11,11 +12,14 @@ import ./trials { Trial }
 pub fn check<C: Computation>(
   computation: C,
   scripts: [List<C.Input>],
+  continuations: [List<C.Input>],
   options: Options,
 ) -> Report<C.Input, C.Observation> fails Disagreement<C.Input, C.Observation> {
+  detours = alternatives.choose(scripts, continuations, options)
   var searches = List.filled_by(scripts.size, position => Search<C> {
     computation,
     options,
+    detours,
     position,
     script: Frozen.of(copy scripts[position]),
     baseline: controls.baseline(computation, scripts[position]),
@@ -40,6 +44,7 @@ pub fn check<C: Computation>(
 type Search<C: Computation> {
   computation: read C,
   options: Options,
+  detours: [List<C.Input>],
   position: Size,
   script: Frozen<List<C.Input>>,
   baseline: List<Outcome<C.Observation>>,  // What an uninterrupted run shows at each point.
@@ -62,7 +67,25 @@ fn Search.stretches(edit self) -> List<Stretch<C.Input, C.Observation>> {
 }
 
 fn Search.failure_at(edit self, point: Size) -> Failure<C.Input, C.Observation>? {
-  @confirm(try @compare(trials.along(@script, point), @baseline[point..]))
+  scripted = trials.along(@script, point)
+  if @compare(scripted, @baseline[point..]) is some(suspect)
+      and @confirm(suspect) is some(failure) {
+    return failure
+  }
+
+  for detour in @detours {
+    suspect = @attempt(trials.continued_by(scripted, detour)) else continue
+    if @confirm(suspect) is some(failure) { return failure }
+  }
+
+  none
+}
+
+// Makes both runs of a trial that leaves the script.
+fn Search.attempt(self, trial: Trial<C.Input>) -> Suspect<C>? {
+  state = runs.reach(@computation, trial.lead_in())
+  controls.check_arrival(@computation, trial.lead_in(), @baseline[trial.save_point], state)
+  @compare(trial, runs.outcomes(@computation, state, trial.continuation()))
 }
 
 // Makes a trial's interrupted run. `expected` has an uninterrupted one's outcomes from the save

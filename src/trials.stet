@@ -35,6 +35,14 @@ pub fn along<Input: Owned + Copy>(script: Frozen<List<Input>>, save_point: Size)
   Trial { script, save_point, branch_point: script.size, detour: [] }
 }
 
+// The same interruption, with another continuation.
+pub fn continued_by<Input: Owned + Copy>(
+  trial: Trial<Input>,
+  continuation: [Input],
+) -> Trial<Input> {
+  Trial { ..trial, branch_point: trial.save_point, detour: continuation }
+}
+
 // Keeps only the first `count` inputs of the continuation.
 pub fn cut_short<Input: Owned + Copy>(trial: Trial<Input>, count: Size) -> Trial<Input> {
   end = trial.save_point + count

@@ -66,6 +66,26 @@ test "a replay doesn't blame saving either" with Noise = Burst { from: 0, until:
   expect savecheck.replay(NoisyTotal {}, Trial<Int>.new([10], [20])) fails Disagreement { .. }
 }
 
+// It's only random when an input is repeated, which the script never does.
+data Stutter {}
+
+Stutter is Computation {
+  fn start(self) -> Int { 0 }
+
+  fn step(self, edit last: Int, input: Int) {
+    last = if input == last { Random.below(1000) } else { input }
+  }
+
+  fn save(self, edit last: Int) -> Int { last }
+  fn restore(self, saved: Int) -> Int { saved }
+  fn observe(self, last: Int) -> Int { last }
+}
+
+test "runs that disagree only on an alternative continuation blame no save point" {
+  expect savecheck.check(Stutter {}, [[1, 2]]) is :nondeterministic(found)
+    and found.inputs == [1, 1]
+}
+
 // Its seed is left out of the save, and a restore picks a new one.
 data Reseeded {}
 data Dice { seed: Int, roll: Int }

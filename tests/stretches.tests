@@ -1,4 +1,4 @@
-import savecheck { Computation }
+import savecheck { Computation, Options }
 import ./arena { Arena, Move }
 
 const duel: List<Move> = [:wait, :charge, :wait, :wait, :hit, :hit, :charge, :hit]
@@ -27,6 +27,27 @@ test "a failure's continuation ends at the first difference, and replays" {
   expect failure.trial.lead_in() == [:wait, :charge]
   expect failure.trial.continuation() == [:wait, :wait, :hit]
   expect savecheck.replay(arena, failure.trial) == failure.difference
+}
+
+test "an alternative continuation shows damage that the script never does" {
+  arena = Arena { flaw: :forgets_charge }
+  script: List<Move> = [:hit, :charge, :wait]
+  expect savecheck.check(arena, [script], options: Options { breadth: 0 }) is :safe
+
+  report = savecheck.check(arena, [script])
+  expect report.stretches().map(each => (each.first, each.last)) == [(2, 3)]
+  for failure in report.failures() {
+    expect failure.trial.continuation() == [:hit]
+    expect savecheck.replay(arena, failure.trial) == failure.difference
+  }
+}
+
+test "the user's continuations bring in inputs that no script has" {
+  arena = Arena { flaw: :forgets_charge }
+  expect savecheck.check(arena, [[:charge]]) is :safe
+
+  report = savecheck.check(arena, [[:charge]], continuations: [[:relax, :wait]])
+  expect report.failures().map(failure => failure.trial.continuation()) == [[:relax]]
 }
 
 // A total whose saves each have a different random stamp.

@@ -1,0 +1,45 @@
+// Continuations to try besides the rest of a script. The same ones are tried at every save point,
+// so that a stretch begins and ends where the state changes, and not where the luck does.
+
+import random
+import ./options { Options }
+
+// Returns the user's own continuations, and then ones that are made from the inputs in use.
+pub fn choose<Input: Owned + Copy + Equal>(
+  scripts: [List<Input>],
+  given: [List<Input>],
+  options: Options,
+) -> List<List<Input>> {
+  inputs = distinct((scripts + given).flat_map(script => script))
+  if inputs.is_empty() { return [] }
+
+  var rng = random.new(options.seed)
+  chosen = if inputs.size <= options.breadth { inputs } else { rng.sample(inputs, options.breadth) }
+
+  // Holding one input runs out timers and fills up counters, which random inputs seldom do.
+  held = chosen.map(input => List.filled(options.depth, input))
+  mixed = List.filled_by(options.breadth, _ => {
+    List.filled_by(options.depth, _ => inputs[rng.below(inputs.size)])
+  })
+
+  distinct(given + short_sequences(chosen, options) + held + mixed)
+}
+
+// Returns every sequence of one input, then of two, and so on while those fit in the breadth.
+fn short_sequences<Input: Owned + Copy>(inputs: [Input], options: Options) -> List<List<Input>> {
+  var all = List<List<Input>>(), longest: List<List<Input>> = [[]]
+  for _ in 0..options.depth {
+    if longest.size * inputs.size > options.breadth { break }
+    longest = longest.flat_map(sequence => inputs.map(input => sequence + [input]))
+    all.extend(longest)
+  }
+
+  all
+}
+
+fn distinct<Item: Owned + Equal>(take items: List<Item>) -> List<Item> {
+  var kept = List<Item>()
+  for item in take items { kept.push_unique(item) }
+
+  kept
+}
