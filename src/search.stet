@@ -7,6 +7,7 @@ import ./findings { Failure, Stretch }
 import ./options { Options }
 import ./reports { Report }
 import ./runs { Difference, Outcome }
+import ./shrinking
 import ./trials { Trial }
 
 pub fn check<C: Computation>(
@@ -75,10 +76,22 @@ fn Search.failure_at(edit self, point: Size) -> Failure<C.Input, C.Observation>?
 
   for detour in @detours {
     suspect = @attempt(trials.continued_by(scripted, detour)) else continue
-    if @confirm(suspect) is some(failure) { return failure }
+    if @confirm(@shorten(suspect)) is some(failure) { return failure }
   }
 
   none
+}
+
+// Drops the inputs that the continuation doesn't need, so that its length says how long the damage
+// hides, and not how long a random mix wandered.
+fn Search.shorten(self, suspect: Suspect<C>) -> Suspect<C> {
+  var shortest = suspect
+  _ = shrinking.shrink(suspect.trial.continuation(), inputs => {
+    shortest = @attempt(trials.continued_by(suspect.trial, inputs)) else return false
+    true
+  })
+
+  shortest
 }
 
 // Makes both runs of a trial that leaves the script.
