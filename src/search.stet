@@ -60,9 +60,24 @@ type Suspect<C: Computation> {
   expected: List<Outcome<C.Observation>>,
 }
 
+// What shows the damage at one point is tried at the points beside it too. Otherwise a stretch
+// would end where its damage gets hard to find, and the wrong input would be named.
 fn Search.stretches(edit self) -> List<Stretch<C.Input, C.Observation>> {
   var by_point = List<Failure<C.Input, C.Observation>?>()
   for point in 0..=@script.size { by_point.push(@failure_at(point)) }
+
+  for point in 1..by_point.size {
+    if by_point[point] is none and by_point[point - 1] is some(before) {
+      trial = trials.continued_by(trials.along(@script, point), before.trial.continuation())
+      by_point[point] = @failure_of(trial)
+    }
+  }
+
+  for point in reverse 0..@script.size {
+    if by_point[point] is none and by_point[point + 1] is some(after) {
+      by_point[point] = @failure_of(trials.saved_sooner(after.trial))
+    }
+  }
 
   findings.stretches(@position, @script, by_point)
 }
@@ -80,6 +95,10 @@ fn Search.failure_at(edit self, point: Size) -> Failure<C.Input, C.Observation>?
   }
 
   none
+}
+
+fn Search.failure_of(edit self, trial: Trial<C.Input>) -> Failure<C.Input, C.Observation>? {
+  @confirm(try @attempt(trial))
 }
 
 // Drops the inputs that the continuation doesn't need, so that its length says how long the damage

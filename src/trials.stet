@@ -43,6 +43,13 @@ pub fn continued_by<Input: Owned + Copy>(
   Trial { ..trial, branch_point: trial.save_point, detour: continuation }
 }
 
+// The same inputs, interrupted one step sooner.
+pub fn saved_sooner<Input: Owned + Copy>(trial: Trial<Input>) -> Trial<Input> {
+  require trial.save_point > 0
+
+  Trial { ..trial, save_point: trial.save_point - 1 }
+}
+
 // Keeps only the first `count` inputs of the continuation.
 pub fn cut_short<Input: Owned + Copy>(trial: Trial<Input>, count: Size) -> Trial<Input> {
   end = trial.save_point + count

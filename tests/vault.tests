@@ -32,3 +32,20 @@ test "a random continuation is cut down to the inputs that it needs" {
   expect failure.trial.continuation() == [:turn, :turn, :turn, :turn, :pull]
   expect failure.difference.hidden_for == 5
 }
+
+test "a stretch is followed back to the input that opened it" {
+  vault = Vault { turns_needed: 3 }
+  report =
+    savecheck.check(vault, [[:wait, :pay, :turn, :turn, :turn]], [[:pull]], Options { breadth: 0 })
+  expect report.stretches().map(each => (each.first, each.last)) == [(2, 5)]
+  expect report.stretches()[0].opened_by == :pay
+  expect report.failures()[0].trial.continuation() == [:turn, :turn, :turn, :pull]
+  expect report.failures().all(each => savecheck.replay(vault, each.trial) == each.difference)
+}
+
+test "a stretch goes on past the last input that shows it, to the one that closes it" {
+  script: List<Action> = [:pay, :pull, :wait, :refund, :wait]
+  report = savecheck.check(Vault { turns_needed: 0 }, [script], options: Options { breadth: 0 })
+  expect report.stretches().map(each => (each.first, each.last)) == [(1, 3)]
+  expect report.stretches()[0].closed_by == :refund
+}
