@@ -9,6 +9,7 @@ import ./src/findings
 import ./src/options
 import ./src/reports
 import ./src/runs
+import ./src/savings
 import ./src/search
 import ./src/trials
 
@@ -17,6 +18,7 @@ pub trait Computation = computations.Computation
 pub type Problem = computations.Problem
 pub type Options = options.Options
 pub type Count = options.Count
+pub type Repeats = savings.Repeats
 
 // What you get back.
 pub type Report<Input: Owned + Copy, Observation: Owned + Copy> = reports.Report<Input, Observation>
@@ -28,6 +30,7 @@ pub type Failure<Input: Owned + Copy, Observation: Owned + Copy> =
   findings.Failure<Input, Observation>
 
 pub type Trial<Input: Owned + Copy> = trials.Trial<Input>
+pub type Saving = savings.Saving
 pub type Outcome<Observation: Owned> = runs.Outcome<Observation>
 pub type Difference<Observation: Owned> = runs.Difference<Observation>
 pub type Disagreement<Input: Owned, Observation: Owned> = controls.Disagreement<Input, Observation>

@@ -1,6 +1,7 @@
 // Failures, and the stretches of a script that they add up to.
 
 import ./runs { Difference }
+import ./savings { Saving }
 import ./trials { Trial }
 
 // Replaying the trial gives the difference. Its continuation ends where the difference shows.
@@ -16,6 +17,7 @@ pub data Failure<Input: Owned + Copy, Observation: Owned + Copy> {
 // Save points in a row that are all unsafe. Point n is the state after a script's first n inputs.
 pub data Stretch<Input: Owned + Copy, Observation: Owned + Copy> {
   script: Size,  // Its position among the scripts.
+  saving: Saving,
   first: Size,
   last: Size,
   opened_by: Input?,  // The input before the first point, or none at the start of the script.
@@ -29,16 +31,26 @@ pub fn Stretch.hidden_for(self) -> (Size, Size) {
   (counts[0], counts[counts.size - 1])
 }
 
+// Whether a point is in one of its script's stretches.
+pub fn covers<Input: Owned + Copy, Observation: Owned + Copy>(
+  found: [Stretch<Input, Observation>],
+  point: Int,
+) -> Bool {
+  found.any(stretch => stretch.first <= point <= stretch.last)
+}
+
 // Groups a script's failures. `by_point` has each point's failure, or none where it's safe.
 pub fn stretches<Input: Owned + Copy, Observation: Owned + Copy>(
   script: Size,
   inputs: [Input],
+  saving: Saving,
   by_point: [Failure<Input, Observation>?],
 ) -> List<Stretch<Input, Observation>> {
   require by_point.size == inputs.size + 1
 
   spans(by_point.map(failure => failure is not none)).map(Span { first, last } => Stretch {
     script,
+    saving,
     first,
     last,
     opened_by: inputs.get(first - 1),

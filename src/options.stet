@@ -1,3 +1,5 @@
+import ./savings { Repeats }
+
 pub type Count = Size where it >= 1
 
 // How hard to look.
@@ -11,6 +13,9 @@ pub data Options {
 
   // Decides the random continuations. The same seed gives the same ones.
   seed: Int = 0,
+
+  // How many saves in a row are made to check repeated saving.
+  repeats: Repeats = 3,
 
   // How often a difference is replayed, each time beside a new uninterrupted run, before it's
   // blamed on saving.

@@ -1,6 +1,7 @@
 // Drives a computation, with or without an interruption, and compares what it shows.
 
-import ./computations { Computation, Problem }
+import ./computations { Computation }
+import ./savings
 import ./trials { Trial }
 
 // What a run shows at one point. Only an interrupted run can have the last two, and it ends there.
@@ -46,7 +47,8 @@ pub fn play_trial<C: Computation>(
   trial: Trial<C.Input>,
   expected: [Outcome<C.Observation>],
 ) -> Difference<C.Observation>? {
-  state = interrupt(computation, reach(computation, trial.lead_in())) catch breakdown {
+  reached = reach(computation, trial.lead_in())
+  state = savings.interrupt(computation, reached, trial.saving) catch breakdown {
     actual: Outcome<C.Observation> = match breakdown {
       :in_save(problem) => :save_failed(problem.message)
       :in_restore(problem) => :restore_failed(problem.message)
@@ -56,13 +58,6 @@ pub fn play_trial<C: Computation>(
   }
 
   first_difference(computation, state, trial.continuation(), expected)
-}
-
-type Breakdown = in_save(Problem) | in_restore(Problem)
-
-fn interrupt<C: Computation>(computation: C, take state: C.State) -> C.State {
-  saved = computation.save(edit state) catch problem { fail Breakdown.in_save(problem) }
-  computation.restore(saved) catch problem { fail Breakdown.in_restore(problem) }
 }
 
 // Compares a run with the outcomes of another. It stops at the first difference, since a state

@@ -7,6 +7,7 @@ import ./findings { Failure, Stretch }
 import ./options { Options }
 import ./reports { Report }
 import ./runs { Difference, Outcome }
+import ./savings { Saving }
 import ./shrinking
 import ./trials { Trial }
 
@@ -60,15 +61,38 @@ type Suspect<C: Computation> {
   expected: List<Outcome<C.Observation>>,
 }
 
+// Tries each way of saving, simplest first. What one save loses, repeated ones lose too, so a
+// stretch is left out if all of its points have been reported already.
+fn Search.stretches(edit self) -> List<Stretch<C.Input, C.Observation>> {
+  repeats = @options.repeats
+  savings: List<Saving> = [
+    :resume,
+    :save_and_continue,
+    :resume_repeatedly(repeats),
+    :save_repeatedly(repeats),
+  ]
+
+  var reported = List<Stretch<C.Input, C.Observation>>()
+  for saving in savings {
+    for stretch in @stretches_for(saving) {
+      if stretch.failures.any(failure => not findings.covers(reported, failure.trial.save_point)) {
+        reported.push(stretch)
+      }
+    }
+  }
+
+  reported
+}
+
 // What shows the damage at one point is tried at the points beside it too. Otherwise a stretch
 // would end where its damage gets hard to find, and the wrong input would be named.
-fn Search.stretches(edit self) -> List<Stretch<C.Input, C.Observation>> {
+fn Search.stretches_for(edit self, saving: Saving) -> List<Stretch<C.Input, C.Observation>> {
   var by_point = List<Failure<C.Input, C.Observation>?>()
-  for point in 0..=@script.size { by_point.push(@failure_at(point)) }
+  for point in 0..=@script.size { by_point.push(@failure_at(point, saving)) }
 
   for point in 1..by_point.size {
     if by_point[point] is none and by_point[point - 1] is some(before) {
-      trial = trials.continued_by(trials.along(@script, point), before.trial.continuation())
+      trial = trials.continued_by(trials.along(@script, point, saving), before.trial.continuation())
       by_point[point] = @failure_of(trial)
     }
   }
@@ -79,11 +103,11 @@ fn Search.stretches(edit self) -> List<Stretch<C.Input, C.Observation>> {
     }
   }
 
-  findings.stretches(@position, @script, by_point)
+  findings.stretches(@position, @script, saving, by_point)
 }
 
-fn Search.failure_at(edit self, point: Size) -> Failure<C.Input, C.Observation>? {
-  scripted = trials.along(@script, point)
+fn Search.failure_at(edit self, point: Size, saving: Saving) -> Failure<C.Input, C.Observation>? {
+  scripted = trials.along(@script, point, saving)
   if @compare(scripted, @baseline[point..]) is some(suspect)
       and @confirm(suspect) is some(failure) {
     return failure

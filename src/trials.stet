@@ -1,19 +1,27 @@
 // A description of one interrupted run, which is all that's needed to make it again.
 
+import ./savings { Saving }
+
 // The run follows a script up to the save point, and is interrupted there. Its continuation follows
 // the script on to `branch_point`, and then takes the detour.
 pub type Trial<Input: Owned + Copy> {
   script: Frozen<List<Input>>,    // Shared, since a long script may have a failure at every point.
   pub readonly save_point: Size,  // The number of inputs before the save.
+  pub readonly saving: Saving,
   branch_point: Size,
   detour: List<Input>,
 } where save_point <= branch_point <= script.size
 
 // A trial that's written out by hand, as in a regression test.
-pub fn Trial.new(lead_in: [Input], continuation: [Input]) -> Trial<Input> {
+pub fn Trial.new(
+  lead_in: [Input],
+  continuation: [Input],
+  saving: Saving = :resume,
+) -> Trial<Input> {
   Trial {
     script: Frozen.of(copy lead_in),
     save_point: lead_in.size,
+    saving,
     branch_point: lead_in.size,
     detour: continuation,
   }
@@ -29,10 +37,14 @@ pub fn Trial.continuation(self) -> List<Input> { @script[@save_point..@branch_po
 pub fn Trial.inputs(self) -> List<Input> { @lead_in() + @continuation() }
 
 // A trial whose continuation is the rest of the script.
-pub fn along<Input: Owned + Copy>(script: Frozen<List<Input>>, save_point: Size) -> Trial<Input> {
+pub fn along<Input: Owned + Copy>(
+  script: Frozen<List<Input>>,
+  save_point: Size,
+  saving: Saving,
+) -> Trial<Input> {
   require save_point <= script.size
 
-  Trial { script, save_point, branch_point: script.size, detour: [] }
+  Trial { script, save_point, saving, branch_point: script.size, detour: [] }
 }
 
 // The same interruption, with another continuation.

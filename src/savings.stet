@@ -1,0 +1,46 @@
+// The ways to interrupt a run at a save point.
+
+import ./computations { Computation, Problem }
+
+pub type Repeats = Size where it >= 2
+
+pub type Saving =
+  | resume                      // Save, and go on from the restored state.
+  | resume_repeatedly(Repeats)  // Do that several times, with no input in between.
+  | save_repeatedly(Repeats)    // Save several times, and restore only the last.
+  | save_and_continue           // Save, and go on without restoring.
+
+pub type Breakdown = in_save(Problem) | in_restore(Problem)
+
+// Returns the state that the run goes on from.
+pub fn interrupt<C: Computation>(computation: C, take state: C.State, saving: Saving) -> C.State
+    fails Breakdown {
+  match saving {
+    :resume => state = resume(computation, state)
+    :resume_repeatedly(times) => {
+      for _ in 0..times { state = resume(computation, state) }
+    }
+    :save_repeatedly(times) => {
+      for _ in 1..times { _ = save(computation, edit state) }
+      state = resume(computation, state)
+    }
+    :save_and_continue => _ = save(computation, edit state)
+  }
+
+  state
+}
+
+fn resume<C: Computation>(computation: C, take state: C.State) -> C.State fails Breakdown {
+  saved = save_and_quit(computation, state)
+  computation.restore(saved) catch problem { fail :in_restore(problem) }
+}
+
+// The old state is dropped before the restore, as at a real exit, in case it holds a file or a
+// lock.
+fn save_and_quit<C: Computation>(computation: C, take state: C.State) -> C.Saved fails Breakdown {
+  save(computation, edit state)
+}
+
+fn save<C: Computation>(computation: C, edit state: C.State) -> C.Saved fails Breakdown {
+  computation.save(edit state) catch problem { fail :in_save(problem) }
+}
