@@ -22,7 +22,8 @@ pub fn baseline<C: Computation>(computation: C, inputs: [C.Input]) -> List<Outco
 // Makes one more uninterrupted run, which has to show what an earlier one did.
 pub fn rerun<C: Computation>(computation: C, inputs: [C.Input], earlier: [Outcome<C.Observation>])
     fails Disagreement<C.Input, C.Observation> {
-  if runs.first_difference(computation, computation.start(), inputs, earlier) is some(found) {
+  var state = computation.start()
+  if runs.first_difference(computation, edit state, inputs, earlier) is some(found) {
     fail Disagreement {
       inputs: inputs[..found.hidden_for],
       first: found.expected,

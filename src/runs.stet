@@ -1,7 +1,7 @@
 // Drives a computation, with or without an interruption, and compares what it shows.
 
 import ./computations { Computation }
-import ./savings
+import ./savings { Breakdown, Saving }
 import ./trials { Trial }
 
 // What a run shows at one point. Only an interrupted run can have the last two, and it ends there.
@@ -20,7 +20,23 @@ pub data Difference<Observation: Owned> {
 
 // Returns the state that the inputs lead to from the start.
 pub fn reach<C: Computation>(computation: C, inputs: [C.Input]) -> C.State {
-  var state = computation.start()
+  feed(computation, computation.start(), inputs)
+}
+
+// Returns a trial's state as it arrives at its save point, after any earlier resumes.
+fn reach_save_point<C: Computation>(computation: C, trial: Trial<C.Input>) -> C.State
+    fails Breakdown {
+  lead_in = trial.lead_in()
+  var state = computation.start(), done = 0
+  for point in trial.saving.earlier_points() {
+    state = savings.interrupt(computation, feed(computation, state, lead_in[done..point]), :resume)
+    done = point
+  }
+
+  feed(computation, state, lead_in[done..])
+}
+
+fn feed<C: Computation>(computation: C, take state: C.State, inputs: [C.Input]) -> C.State {
   for input in inputs {
     computation.step(edit state, input) catch _ {}  // A refused input is part of the run.
   }
@@ -47,24 +63,52 @@ pub fn play_trial<C: Computation>(
   trial: Trial<C.Input>,
   expected: [Outcome<C.Observation>],
 ) -> Difference<C.Observation>? {
-  reached = reach(computation, trial.lead_in())
-  state = savings.interrupt(computation, reached, trial.saving) catch breakdown {
-    actual: Outcome<C.Observation> = match breakdown {
-      :in_save(problem) => :save_failed(problem.message)
-      :in_restore(problem) => :restore_failed(problem.message)
-    }
-
-    return Difference { hidden_for: 0, expected: at_rest(expected[0]), actual }
+  state = reach_save_point(computation, trial) catch breakdown {
+    return broken(breakdown, expected[0])
   }
 
-  first_difference(computation, state, trial.continuation(), expected)
+  match play_session(computation, state, trial.saving, trial.continuation(), expected) {
+    :agreed(_) => none
+    :differed(difference) => difference
+  }
+}
+
+pub type Session<C: Computation> = agreed(C.State) | differed(Difference<C.Observation>)
+
+// Interrupts a state, and runs the inputs from there.
+pub fn play_session<C: Computation>(
+  computation: C,
+  take state: C.State,
+  saving: Saving,
+  inputs: [C.Input],
+  expected: [Outcome<C.Observation>],
+) -> Session<C> {
+  var resumed = savings.interrupt(computation, state, saving) catch breakdown {
+    return :differed(broken(breakdown, expected[0]))
+  }
+
+  difference =
+    first_difference(computation, edit resumed, inputs, expected) else return :agreed(resumed)
+  :differed(difference)
+}
+
+fn broken<Observation: Owned + Copy>(
+  breakdown: Breakdown,
+  expected: Outcome<Observation>,
+) -> Difference<Observation> {
+  actual: Outcome<Observation> = match breakdown {
+    :in_save(problem) => :save_failed(problem.message)
+    :in_restore(problem) => :restore_failed(problem.message)
+  }
+
+  Difference { hidden_for: 0, expected: at_rest(expected), actual }
 }
 
 // Compares a run with the outcomes of another. It stops at the first difference, since a state
 // that's known to be damaged may not be safe to step.
 pub fn first_difference<C: Computation>(
   computation: C,
-  take state: C.State,
+  edit state: C.State,
   inputs: [C.Input],
   expected: [Outcome<C.Observation>],
 ) -> Difference<C.Observation>? {

@@ -9,6 +9,15 @@ pub type Saving =
   | resume_repeatedly(Repeats)  // Do that several times, with no input in between.
   | save_repeatedly(Repeats)    // Save several times, and restore only the last.
   | save_and_continue           // Save, and go on without restoring.
+  | resume_after(List<Size>)    // Resume a run that was also resumed at these points, in order.
+
+// The points where the run has already been resumed.
+pub fn Saving.earlier_points(self) -> [Size] {
+  if self is :resume_after(points) { points } else { [] }
+}
+
+// The first save point that this can apply to.
+pub fn Saving.first_point(self) -> Size { @earlier_points().last() else 0 }
 
 pub type Breakdown = in_save(Problem) | in_restore(Problem)
 
@@ -16,7 +25,7 @@ pub type Breakdown = in_save(Problem) | in_restore(Problem)
 pub fn interrupt<C: Computation>(computation: C, take state: C.State, saving: Saving) -> C.State
     fails Breakdown {
   match saving {
-    :resume => state = resume(computation, state)
+    :resume | :resume_after(_) => state = resume(computation, state)
     :resume_repeatedly(times) => {
       for _ in 0..times { state = resume(computation, state) }
     }

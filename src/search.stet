@@ -1,6 +1,7 @@
 // Looks for a failure at each point of each script.
 
 import ./alternatives
+import ./buildup
 import ./computations { Computation }
 import ./controls { Disagreement }
 import ./findings { Failure, Stretch }
@@ -27,16 +28,16 @@ pub fn check<C: Computation>(
     baseline: controls.baseline(computation, scripts[position]),
   })
 
-  var stretches = List<Stretch<C.Input, C.Observation>>()
-  for edit search in searches { stretches.append(search.stretches()) }
+  for edit search in searches { search.run() }
 
   // Runs that agree when they're made together may still depend on a slow clock, or on something
   // that the search left behind.
   for search in searches { controls.rerun(computation, search.script, search.baseline) }
 
+  stretches = searches.flat_map(search => search.stretches)
   if not stretches.is_empty() { return :unsafe(stretches) }
   for search in searches {
-    if search.fluke is some((trial, difference)) { return :inconclusive(trial, difference) }
+    if search.unconfirmed is some((trial, difference)) { return :inconclusive(trial, difference) }
   }
 
   :safe
@@ -50,7 +51,10 @@ type Search<C: Computation> {
   position: Size,
   script: Frozen<List<C.Input>>,
   baseline: List<Outcome<C.Observation>>,  // What an uninterrupted run shows at each point.
-  fluke: (Trial<C.Input>, Difference<C.Observation>)? = none,  // A difference that didn't repeat.
+  stretches: List<Stretch<C.Input, C.Observation>> = [],
+
+  // A difference that was only seen once. It matters if no stretch is found.
+  unconfirmed: (Trial<C.Input>, Difference<C.Observation>)? = none,
 }
 
 // A difference that has been seen once. The trial ends where it showed, and `expected` has an
@@ -61,34 +65,45 @@ type Suspect<C: Computation> {
   expected: List<Outcome<C.Observation>>,
 }
 
-// Tries each way of saving, simplest first. What one save loses, repeated ones lose too, so a
-// stretch is left out if all of its points have been reported already.
-fn Search.stretches(edit self) -> List<Stretch<C.Input, C.Observation>> {
-  repeats = @options.repeats
-  savings: List<Saving> = [
-    :resume,
-    :save_and_continue,
-    :resume_repeatedly(repeats),
-    :save_repeatedly(repeats),
-  ]
+// Tries each way of saving, simplest first.
+fn Search.run(edit self) {
+  @add_stretches(:resume)
+  @add_stretches(:save_and_continue)
+  @add_stretches(:resume_repeatedly(@options.repeats))
+  @add_stretches(:save_repeatedly(@options.repeats))
 
-  var reported = List<Stretch<C.Input, C.Observation>>()
-  for saving in savings {
-    for stretch in @stretches_for(saving) {
-      if stretch.failures.any(failure => not findings.covers(reported, failure.trial.save_point)) {
-        reported.push(stretch)
-      }
+  // Earlier resumes are only made at safe points, or a later save would get the blame for them.
+  if @safe_points().first() is some(point) { @add_stretches(:resume_after([point])) }
+
+  (trial, difference) = buildup.find(@computation, @script, @baseline, @safe_points()) else return
+  @unconfirmed = (trial, difference)
+  @add_stretches(trial.saving)
+}
+
+// What one save loses, repeated ones lose too, so a stretch is left out if all of its points have
+// been reported already.
+fn Search.add_stretches(edit self, saving: Saving) {
+  by_point = @failures_by_point(saving)
+  for stretch in findings.stretches(@position, @script, saving, by_point) {
+    if stretch.failures.any(failure => @is_safe(failure.trial.save_point)) {
+      @stretches.push(stretch)
     }
   }
+}
 
-  reported
+fn Search.is_safe(self, point: Size) -> Bool { not findings.covers(@stretches, point) }
+
+fn Search.safe_points(self) -> List<Size> {
+  List.filled_by(@baseline.size, point => Size(point)).filter(point => @is_safe(point))
 }
 
 // What shows the damage at one point is tried at the points beside it too. Otherwise a stretch
 // would end where its damage gets hard to find, and the wrong input would be named.
-fn Search.stretches_for(edit self, saving: Saving) -> List<Stretch<C.Input, C.Observation>> {
+fn Search.failures_by_point(edit self, saving: Saving) -> List<Failure<C.Input, C.Observation>?> {
   var by_point = List<Failure<C.Input, C.Observation>?>()
-  for point in 0..=@script.size { by_point.push(@failure_at(point, saving)) }
+  for point in 0..=@script.size {
+    by_point.push(if point < saving.first_point() { none } else { @failure_at(point, saving) })
+  }
 
   for point in 1..by_point.size {
     if by_point[point] is none and by_point[point - 1] is some(before) {
@@ -97,13 +112,13 @@ fn Search.stretches_for(edit self, saving: Saving) -> List<Stretch<C.Input, C.Ob
     }
   }
 
-  for point in reverse 0..@script.size {
+  for point in reverse saving.first_point()..@script.size {
     if by_point[point] is none and by_point[point + 1] is some(after) {
       by_point[point] = @failure_of(trials.saved_sooner(after.trial))
     }
   }
 
-  findings.stretches(@position, @script, saving, by_point)
+  by_point
 }
 
 fn Search.failure_at(edit self, point: Size, saving: Saving) -> Failure<C.Input, C.Observation>? {
@@ -166,7 +181,7 @@ fn Search.confirm(edit self, suspect: Suspect<C>) -> Failure<C.Input, C.Observat
   })
 
   if replays.all(replay => replay is none) {
-    @fluke = (trial, difference)
+    @unconfirmed = (trial, difference)
     return none
   }
 

@@ -10,7 +10,7 @@ pub type Trial<Input: Owned + Copy> {
   pub readonly saving: Saving,
   branch_point: Size,
   detour: List<Input>,
-} where save_point <= branch_point <= script.size
+} where saving.first_point() <= save_point <= branch_point <= script.size
 
 // A trial that's written out by hand, as in a regression test.
 pub fn Trial.new(
@@ -18,6 +18,8 @@ pub fn Trial.new(
   continuation: [Input],
   saving: Saving = :resume,
 ) -> Trial<Input> {
+  require saving.earlier_points().is_sorted() and saving.first_point() <= lead_in.size
+
   Trial {
     script: Frozen.of(copy lead_in),
     save_point: lead_in.size,
@@ -42,7 +44,7 @@ pub fn along<Input: Owned + Copy>(
   save_point: Size,
   saving: Saving,
 ) -> Trial<Input> {
-  require save_point <= script.size
+  require saving.first_point() <= save_point <= script.size
 
   Trial { script, save_point, saving, branch_point: script.size, detour: [] }
 }
@@ -57,7 +59,7 @@ pub fn continued_by<Input: Owned + Copy>(
 
 // The same inputs, interrupted one step sooner.
 pub fn saved_sooner<Input: Owned + Copy>(trial: Trial<Input>) -> Trial<Input> {
-  require trial.save_point > 0
+  require trial.save_point > trial.saving.first_point()
 
   Trial { ..trial, save_point: trial.save_point - 1 }
 }

@@ -44,7 +44,7 @@ test "a save that changes with each generation is safe, if nothing shows it" {
 
 test "state is lost on the third round trip" {
   expect unsafe_savings(:wears_out) == [(:resume_repeatedly(3), 2, 3)]
-  expect unsafe_savings(:wears_out, Options { repeats: 2 }).is_empty()
+  expect unsafe_savings(:wears_out, Options { repeats: 2 }) == [(:resume_after([0, 1]), 2, 3)]
 }
 
 test "a second save leaves out what the first one flushed" {

@@ -1,0 +1,60 @@
+// Looks for damage that builds up over several sessions, such as a rounding error in each save.
+
+import ./computations { Computation }
+import ./runs { Difference, Outcome }
+import ./shrinking
+import ./trials { Trial }
+
+// Resumes one run at all of the points, then at every second one, every fourth and so on. If such a
+// run differs, returns a trial that has only the resumes that it takes. Its earlier resumes then
+// change nothing that the script shows, so its difference is the first.
+pub fn find<C: Computation>(
+  computation: C,
+  script: Frozen<List<C.Input>>,
+  baseline: [Outcome<C.Observation>],
+  take points: List<Size>,
+) -> (Trial<C.Input>, Difference<C.Observation>)? {
+  while points.size >= 2 {
+    var found = play_sessions(computation, script, baseline, points)
+    if found is not none {
+      _ = shrinking.shrink(points, fewer => {
+        found = play_sessions(computation, script, baseline, fewer) else return false
+        true
+      })
+
+      return found
+    }
+
+    points = points.chunks(2).map(pair => pair[0])
+  }
+
+  none
+}
+
+// Follows the script, resuming at each of the points, until something differs.
+fn play_sessions<C: Computation>(
+  computation: C,
+  script: Frozen<List<C.Input>>,
+  baseline: [Outcome<C.Observation>],
+  points: [Size],
+) -> (Trial<C.Input>, Difference<C.Observation>)? {
+  var state = runs.reach(computation, script[..try points.first()])
+  for index, point in points {
+    end = points.get(index + 1) else script.size
+    match runs.play_session(
+      computation,
+      state,
+      :resume,
+      script[point..end],
+      baseline[point..end + 1],
+    ) {
+      :agreed(later) => state = later
+      :differed(difference) => {
+        trial = trials.along(script, point, :resume_after(points[..index]))
+        return (trials.cut_short(trial, difference.hidden_for), difference)
+      }
+    }
+  }
+
+  none
+}
