@@ -12,6 +12,7 @@ import ./src/runs
 import ./src/savings
 import ./src/search
 import ./src/trials
+import ./src/wording
 
 // What you provide.
 pub trait Computation = computations.Computation
@@ -34,6 +35,10 @@ pub type Saving = savings.Saving
 pub type Outcome<Observation: Owned> = runs.Outcome<Observation>
 pub type Difference<Observation: Owned> = runs.Difference<Observation>
 pub type Disagreement<Input: Owned, Observation: Owned> = controls.Disagreement<Input, Observation>
+
+// The text of a safe report. A test that says `expect "{report}" == all_clear` prints the whole
+// report when it fails.
+pub const all_clear: Str = wording.safe
 
 // Interrupts each script at every point, from before its first input to after its last, and reports
 // where that changes what's observed later. From each point it tries the rest of the script, your

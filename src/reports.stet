@@ -4,6 +4,7 @@ import ./controls { Disagreement }
 import ./findings { Failure, Stretch }
 import ./runs { Difference }
 import ./trials { Trial }
+import ./wording
 
 pub type Report<Input: Owned + Copy, Observation: Owned + Copy> =
   | safe  // No run that was tried showed a difference.
@@ -20,4 +21,15 @@ pub fn Report.stretches(self) -> [Stretch<Input, Observation>] {
 // The failures of all the stretches.
 pub fn Report.failures(self) -> List<Failure<Input, Observation>> {
   @stretches().flat_map(stretch => stretch.failures)
+}
+
+Report<Input: Owned + Copy + Shown, Observation: Owned + Copy + Equal + Shown> is Shown {
+  fn text(self) -> Text {
+    match self {
+      :safe => wording.safe
+      :unsafe(stretches) => wording.unsafe(stretches)
+      :nondeterministic(disagreement) => wording.nondeterministic(disagreement)
+      :inconclusive(trial, difference) => wording.inconclusive(trial, difference)
+    }
+  }
 }

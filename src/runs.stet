@@ -11,6 +11,17 @@ pub type Outcome<Observation: Owned> =
   | save_failed(Text)
   | restore_failed(Text)
 
+Outcome<Observation: Owned + Shown> is Shown {
+  fn text(self) -> Text {
+    match self {
+      :observed(observation) => "{observation}"
+      :step_failed(message, observation) => "{observation}, after the step failed: {message}"
+      :save_failed(message) => "the save failed: {message}"
+      :restore_failed(message) => "the restore failed: {message}"
+    }
+  }
+}
+
 // The first place where a run departs from an uninterrupted one.
 pub data Difference<Observation: Owned> {
   hidden_for: Size,  // The number of inputs that it took to show.

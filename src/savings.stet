@@ -11,6 +11,18 @@ pub type Saving =
   | save_and_continue           // Save, and go on without restoring.
   | resume_after(List<Size>)    // Resume a run that was also resumed at these points, in order.
 
+Saving is Shown {
+  fn text(self) -> Text {
+    match self {
+      :resume => "save and resume"
+      :resume_repeatedly(times) => "save and resume {times} times in a row"
+      :save_repeatedly(times) => "save {times} times and resume from the last"
+      :save_and_continue => "save and carry on"
+      :resume_after(points) => "save and resume at {points} and again"
+    }
+  }
+}
+
 // The points where the run has already been resumed.
 pub fn Saving.earlier_points(self) -> [Size] {
   if self is :resume_after(points) { points } else { [] }

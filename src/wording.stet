@@ -1,0 +1,97 @@
+// Puts what a check found into words.
+
+import ./controls { Disagreement }
+import ./findings { Stretch }
+import ./runs { Difference }
+import ./trials { Trial }
+
+pub const safe = "No lost state was found."
+
+pub fn unsafe<Input: Owned + Copy + Shown, Observation: Owned + Copy + Shown>(
+  stretches: [Stretch<Input, Observation>],
+) -> Text {
+  paragraphs = stretches.map(stretch => paragraph(stretch))
+  "Saving is unsafe in {stretches.size.with_noun("stretch", "stretches")}.\n\n{paragraphs.join("\n\n")}"
+}
+
+pub fn nondeterministic<Input: Owned + Shown, Observation: Owned + Equal + Shown>(
+  disagreement: Disagreement<Input, Observation>,
+) -> Text {
+  Disagreement { inputs, first, second } = disagreement
+  place = if inputs.is_empty() { "at the start" } else { "after {inputs}" }
+  text = """
+    Two uninterrupted runs disagree {place}, so no save point is blamed.
+      first:  {first}
+      second: {second}
+    """
+
+  if first == first { return text }
+  "{text}\nThe observation isn't even equal to itself. If it can hold a NaN, observe its bits()."
+}
+
+pub fn inconclusive<Input: Owned + Copy + Shown, Observation: Owned + Shown>(
+  trial: Trial<Input>,
+  difference: Difference<Observation>,
+) -> Text {
+  """
+    An interrupted run differed once but never again, so no save point is blamed.
+      It began with {trial.lead_in()}.
+      To try it: {recipe(trial, difference)}
+    """
+}
+
+fn paragraph<Input: Owned + Copy + Shown, Observation: Owned + Copy + Shown>(
+  stretch: Stretch<Input, Observation>,
+) -> Text {
+  points = if stretch.first == stretch.last {
+    "point {stretch.first}"
+  } else {
+    "points {stretch.first} to {stretch.last}"
+  }
+
+  opening = if stretch.opened_by is some(input) {
+    "Opened by {input}"
+  } else {
+    "Open from the start"
+  }
+
+  closing = if stretch.closed_by is some(input) {
+    "closed by {input}"
+  } else {
+    "still open at the end"
+  }
+
+  shortest = stretch.failures.min_by(failure => failure.difference.hidden_for)
+    else panic("a stretch has a point")
+  text = """
+    Script {stretch.script}, {points}: unsafe to {stretch.saving}.
+      {opening}, and {closing}.
+      {delay(stretch.hidden_for())}
+      To reproduce: {recipe(shortest.trial, shortest.difference)}
+    """
+
+  if stretch.failures.all(failure => failure.is_steady) { return text }
+  "{text}\n  Replays vary, so the save or the restore may depend on chance or the time."
+}
+
+fn delay(hidden_for: (Size, Size)) -> Text {
+  (fewest, most) = hidden_for
+  if most == 0 { return "The damage shows at once." }
+  if fewest == most {
+    return "The damage stays hidden for {most.with_noun("input", "inputs")}."
+  }
+
+  "The damage stays hidden for {fewest} to {most} inputs."
+}
+
+fn recipe<Input: Owned + Copy + Shown, Observation: Owned + Shown>(
+  trial: Trial<Input>,
+  difference: Difference<Observation>,
+) -> Text {
+  then = if difference.hidden_for == 0 { "observe" } else { "continue with {trial.continuation()}" }
+  """
+    {trial.saving} at point {trial.save_point}, then {then}.
+        uninterrupted: {difference.expected}
+        interrupted:   {difference.actual}
+    """
+}
