@@ -24,6 +24,10 @@ pub trait Computation {
 
   // Returns what someone could see of the state. It's the only way that states are compared.
   observe(self, state: Self.State) -> Self.Observation
+
+  // Optional, and much faster on long scripts: return the state, and alternative continuations
+  // start from copies of it, and not from the start. Leave it out if any state is behind a port.
+  duplicate(self, _state: Self.State) -> Self.State? { none }
 }
 
 // Why a step, a save or a restore failed.

@@ -34,6 +34,23 @@ pub fn reach<C: Computation>(computation: C, inputs: [C.Input]) -> C.State {
   feed(computation, computation.start(), inputs)
 }
 
+// The states at one save point, for its trials to start from. Without them, or if the computation
+// can't duplicate a state, each trial runs from the start.
+pub data Shortcut<C: Computation> { uninterrupted: C.State? = none, before_save: C.State? = none }
+
+pub fn shortcut_to<C: Computation>(computation: C, trial: Trial<C.Input>) -> Shortcut<C> {
+  // Only duplicates are kept, since a state that has none may hold something that a new run needs.
+  uninterrupted = computation.duplicate(reach(computation, trial.lead_in())) else return Shortcut {}
+
+  // Each trial will meet the breakdown for itself, and report it.
+  before_save = reach_save_point(computation, trial) catch _ { return Shortcut {} }
+  Shortcut { uninterrupted, before_save }
+}
+
+pub fn duplicate<C: Computation>(computation: C, kept: C.State?) -> C.State? {
+  if kept is some(state) { computation.duplicate(state) } else { none }
+}
+
 // Returns a trial's state as it arrives at its save point, after any earlier resumes.
 fn reach_save_point<C: Computation>(computation: C, trial: Trial<C.Input>) -> C.State
     fails Breakdown {
@@ -67,14 +84,16 @@ pub fn outcomes<C: Computation>(
   seen
 }
 
-// Runs a trial from the start. `expected` has an uninterrupted run's outcomes from the save point
-// on.
+// Makes a trial's interrupted run. `expected` has an uninterrupted run's outcomes from the save
+// point on.
 pub fn play_trial<C: Computation>(
   computation: C,
   trial: Trial<C.Input>,
   expected: [Outcome<C.Observation>],
+  shortcut: Shortcut<C> = Shortcut {},
 ) -> Difference<C.Observation>? {
-  state = reach_save_point(computation, trial) catch breakdown {
+  kept = duplicate(computation, shortcut.before_save)
+  state = (take kept else reach_save_point(computation, trial)) catch breakdown {
     return broken(breakdown, expected[0])
   }
 

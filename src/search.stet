@@ -7,7 +7,7 @@ import ./controls { Disagreement }
 import ./findings { Failure, Stretch }
 import ./options { Options }
 import ./reports { Report }
-import ./runs { Difference, Outcome }
+import ./runs { Difference, Outcome, Shortcut }
 import ./savings { Saving }
 import ./shrinking
 import ./trials { Trial }
@@ -128,24 +128,25 @@ fn Search.failure_at(edit self, point: Size, saving: Saving) -> Failure<C.Input,
     return failure
   }
 
+  shortcut = runs.shortcut_to(@computation, scripted)
   for detour in @detours {
-    suspect = @attempt(trials.continued_by(scripted, detour)) else continue
-    if @confirm(@shorten(suspect)) is some(failure) { return failure }
+    suspect = @attempt(trials.continued_by(scripted, detour), shortcut) else continue
+    if @confirm(@shorten(suspect, shortcut)) is some(failure) { return failure }
   }
 
   none
 }
 
 fn Search.failure_of(edit self, trial: Trial<C.Input>) -> Failure<C.Input, C.Observation>? {
-  @confirm(try @attempt(trial))
+  @confirm(try @attempt(trial, Shortcut {}))
 }
 
 // Drops the inputs that the continuation doesn't need, so that its length says how long the damage
 // hides, and not how long a random mix wandered.
-fn Search.shorten(self, suspect: Suspect<C>) -> Suspect<C> {
+fn Search.shorten(self, suspect: Suspect<C>, shortcut: Shortcut<C>) -> Suspect<C> {
   var shortest = suspect
   _ = shrinking.shrink(suspect.trial.continuation(), inputs => {
-    shortest = @attempt(trials.continued_by(suspect.trial, inputs)) else return false
+    shortest = @attempt(trials.continued_by(suspect.trial, inputs), shortcut) else return false
     true
   })
 
@@ -153,16 +154,22 @@ fn Search.shorten(self, suspect: Suspect<C>) -> Suspect<C> {
 }
 
 // Makes both runs of a trial that leaves the script.
-fn Search.attempt(self, trial: Trial<C.Input>) -> Suspect<C>? {
-  state = runs.reach(@computation, trial.lead_in())
+fn Search.attempt(self, trial: Trial<C.Input>, shortcut: Shortcut<C>) -> Suspect<C>? {
+  kept = runs.duplicate(@computation, shortcut.uninterrupted)
+  state = take kept else runs.reach(@computation, trial.lead_in())
   controls.check_arrival(@computation, trial.lead_in(), @baseline[trial.save_point], state)
-  @compare(trial, runs.outcomes(@computation, state, trial.continuation()))
+  @compare(trial, runs.outcomes(@computation, state, trial.continuation()), shortcut)
 }
 
 // Makes a trial's interrupted run. `expected` has an uninterrupted one's outcomes from the save
 // point on.
-fn Search.compare(self, trial: Trial<C.Input>, expected: [Outcome<C.Observation>]) -> Suspect<C>? {
-  difference = try runs.play_trial(@computation, trial, expected)
+fn Search.compare(
+  self,
+  trial: Trial<C.Input>,
+  expected: [Outcome<C.Observation>],
+  shortcut: Shortcut<C> = Shortcut {},
+) -> Suspect<C>? {
+  difference = try runs.play_trial(@computation, trial, expected, shortcut)
   count = difference.hidden_for
   Suspect { trial: trials.cut_short(trial, count), difference, expected: expected[1..count + 1] }
 }

@@ -13,7 +13,7 @@ data Row {
   left_as: Int,  // What saving turns the running state into.
 }
 
-data Machine { rows: List<Row> }
+data Machine { rows: List<Row>, can_duplicate: Bool = false }
 
 Machine is Computation {
   fn start(self) -> Int { 0 }
@@ -32,6 +32,9 @@ Machine is Computation {
 
   fn restore(self, saved: Int) -> Int { saved }
   fn observe(self, state: Int) -> Int { @rows[state].shows }
+  fn duplicate(self, state: Int) -> Int? {
+    if @can_duplicate { state } else { none }
+  }
 }
 
 fn random_machine(edit rng: random.Rng) -> Machine {
@@ -89,12 +92,10 @@ fn Machine.is_unsafe(self, script: [Int], point: Int, saving: Saving) -> Bool {
 }
 
 fn compare_with_model(machine: Machine, script: List<Int>) {
-  report = savecheck.check(machine, [script], [[0], [1]], Options {
-    breadth: 8,
-    depth: 4,
-    confirmations: 1,
-  })
-
+  options = Options { breadth: 8, depth: 4, confirmations: 1 }
+  report = savecheck.check(machine, [script], [[0], [1]], options)
+  faster = Machine { ..machine, can_duplicate: true }
+  expect savecheck.check(faster, [script], [[0], [1]], options) == report
   expect report is :safe | :unsafe(_)
 
   // No unsafe point is missed.
