@@ -14,7 +14,11 @@ pub fn choose<Input: Owned + Copy + Equal>(
   if inputs.is_empty() { return [] }
 
   var rng = random.new(options.seed)
-  chosen = if inputs.size <= options.breadth { inputs } else { rng.sample(inputs, options.breadth) }
+  chosen = if inputs.size <= options.breadth {
+    copy inputs
+  } else {
+    rng.sample(inputs, options.breadth)
+  }
 
   // Holding one input runs out timers and fills up counters, which random inputs seldom do.
   held = chosen.map(input => List.filled(options.depth, input))

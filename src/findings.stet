@@ -48,6 +48,23 @@ pub fn stretches<Input: Owned + Copy, Observation: Owned + Copy>(
 ) -> List<Stretch<Input, Observation>> {
   require by_point.size == inputs.size + 1
 
+  // Every point with a failure is in a stretch, and no other point is.
+  claim every point in 0..by_point.size {
+    (by_point[point] is not none)
+      == any stretch in result { stretch.first <= point <= stretch.last }
+  }
+
+  // They're in order, with a safe point between any two, so none is cut short.
+  claim every at in 1..result.size { result[at - 1].last + 1 < result[at].first }
+
+  claim every stretch in result {
+    stretch.script == script
+      and stretch.saving == saving
+      and stretch.last <= inputs.size
+      and stretch.opened_by == inputs[..stretch.first].last()
+      and stretch.closed_by == inputs[stretch.last..].first()
+  }
+
   spans(by_point.map(failure => failure is not none)).map(Span { first, last } => Stretch {
     script,
     saving,
@@ -63,8 +80,28 @@ data Span { first: Size, last: Size }
 
 // Returns each longest run of unsafe points.
 fn spans(is_unsafe: [Bool]) -> List<Span> {
+  claim every span in result { span.first <= span.last < is_unsafe.size }
+  claim every at in 1..result.size { result[at - 1].last + 1 < result[at].first }
+  claim every point in 0..is_unsafe.size {
+    is_unsafe[point] == any span in result { span.first <= point <= span.last }
+  }
+
   var found = List<Span>(), first = 0
   for point in 0..is_unsafe.size {
+    invariant 0 <= first <= point and every at in first..point { is_unsafe[at] }
+    invariant every span in found { span.first <= span.last < point }
+    invariant every span in found { span.last + 1 < first or is_unsafe.get(point) != true }
+    invariant every at in 1..found.size { found[at - 1].last + 1 < found[at].first }
+    invariant every span in found {
+      every at in span.first..span.last + 1 { is_unsafe[at] }
+    }
+
+    invariant every at in 0..point {
+      if is_unsafe[at] and (at < first or is_unsafe.get(point) != true) {
+        any span in found { span.first <= at <= span.last }
+      }
+    }
+
     if not is_unsafe[point] {
       first = point + 1
     } else if is_unsafe.get(point + 1) != true {

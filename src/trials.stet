@@ -66,6 +66,9 @@ pub fn saved_sooner<Input: Owned + Copy>(trial: Trial<Input>) -> Trial<Input> {
 
 // Keeps only the first `count` inputs of the continuation.
 pub fn cut_short<Input: Owned + Copy>(trial: Trial<Input>, count: Size) -> Trial<Input> {
+  claim identical(result.lead_in(), trial.lead_in()) and result.saving == trial.saving
+  claim identical(result.continuation(), trial.continuation()[..count])
+
   end = trial.save_point + count
   branch_point = min(trial.branch_point, end)
   Trial { ..trial, branch_point, detour: trial.detour[..end - branch_point] }
