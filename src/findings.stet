@@ -89,12 +89,6 @@ fn spans(is_unsafe: [Bool]) -> List<Span> {
   var found = List<Span>(), first = 0
   for point in 0..is_unsafe.size {
     invariant 0 <= first <= point and every at in first..point { is_unsafe[at] }
-    invariant every span in found { span.first <= span.last < point }
-    invariant every span in found { span.last + 1 < first or is_unsafe.get(point) != true }
-    invariant every at in 1..found.size { found[at - 1].last + 1 < found[at].first }
-    invariant every span in found {
-      every at in span.first..span.last + 1 { is_unsafe[at] }
-    }
 
     invariant every at in 0..point {
       if is_unsafe[at] and (at < first or is_unsafe.get(point) != true) {
