@@ -62,6 +62,28 @@ test "a difference that doesn't repeat is inconclusive" with Noise = Burst { fro
     and difference.actual == :observed(11)
 }
 
+// Its starting state is noisy, and its steps aren't.
+data NoisyStart {}
+
+NoisyStart is Computation {
+  fn start(self) -> Int { Noise.next() }
+  fn step(self, edit total: Int, amount: Int) { total += amount }
+  fn save(self, edit total: Int) -> Int { total }
+  fn restore(self, saved: Int) -> Int { saved }
+  fn observe(self, total: Int) -> Int { total }
+}
+
+test "the uninterrupted run of an alternative is compared with the script's" {
+  // The fifth start is that run's.
+  with Noise = Burst { from: 4, until: 5 } {
+    expect "{savecheck.check(NoisyStart {}, [[1]])}" == """
+      Two uninterrupted runs disagree at the start, so no save point is blamed.
+        first:  0
+        second: 1
+      """
+  }
+}
+
 test "a replay doesn't blame saving either" with Noise = Burst { from: 0, until: 1 } {
   expect savecheck.replay(NoisyTotal {}, Trial<Int>.new([10], [20])) fails Disagreement { .. }
 }
@@ -107,4 +129,5 @@ test "a restore that's random is to blame, though its failures aren't steady" {
   report = savecheck.check(Reseeded {}, [[20, 20, 20, 20]])
   expect report.stretches()[0].first == 0 and report.stretches()[0].opened_by is none
   expect report.failures().all(failure => not failure.is_steady)
+  expect "{report}".contains("Open from the start") and "{report}".contains("Replays vary")
 }

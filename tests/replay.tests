@@ -47,3 +47,9 @@ test "a save or a restore that fails is a difference" {
     actual: :restore_failed("unknown field"),
   }
 }
+
+test "a trial stops at an earlier resume that fails" {
+  trial = Trial<Move>.new([:charge, :hit], [], :resume_after([1]))
+  expect savecheck.replay(Arena { flaw: :cannot_save_charge }, trial)?.actual
+    is some(:save_failed("busy"))
+}

@@ -1,9 +1,13 @@
-import savecheck { Computation, Difference, Report, Trial }
+import savecheck { Computation, Difference, Outcome, Report, Saving, Trial }
 import ./arena { Arena, Flaw, Move }
 
 fn words(flaw: Flaw, script: List<Move>) -> Text { "{savecheck.check(Arena { flaw }, [script])}" }
 
 expect words(:flawless, [:charge, :hit]) == savecheck.all_clear
+expect "{Saving.resume_repeatedly(3)}" == "save and resume 3 times in a row"
+expect "{Saving.save_repeatedly(2)}" == "save 2 times and resume from the last"
+expect "{Saving.save_and_continue}" == "save and carry on"
+expect "{Outcome<Int>.save_failed("busy")}" == "the save failed: busy"
 
 test "each stretch is described, with its shortest failure" {
   expect words(:forgets_charge, [:charge, :wait, :hit, :charge]) == """
