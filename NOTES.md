@@ -10,3 +10,12 @@
 3. I'm never told that state was lost just because two saves look different.
 4. If two uninterrupted runs disagree, I'm told so, and no save point is blamed.
 5. A stretch holds only unsafe points, isn't cut short, and names the inputs that lead into it and out of it.
+
+## Other rules
+- A point's failure follows the script if the script shows the damage. Otherwise it's the first alternative that does, cut down to the inputs that it needs. How long the damage hides is that continuation's length, and a shorter one may exist.
+- A continuation that fails at one point is also tried at the points on either side.
+- Each way of saving has its own stretches, simplest first. One is left out if all of its points are in earlier ones of the same script.
+- Stretches are listed by script, then by way of saving, then by position. Scripts are numbered from 0.
+- A second session is tried from a script's first safe point, with every continuation. Longer chains of resumes are looked for only along the script, at every safe point, every second one, every fourth and so on.
+- A disagreement between uninterrupted runs of any script withdraws the findings for all of them.
+- An empty script has one save point. An empty list of scripts is the caller's mistake, and panics.
