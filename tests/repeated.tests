@@ -1,5 +1,5 @@
 // Flaws that one save and one restore don't show.
-import savecheck { Computation, Options, Saving, Trial }
+import savecheck { Computation, Options, Problem, Saving, Trial }
 
 type Flaw = flawless | wears_out | flushes_once | disturbs_run
 
@@ -61,4 +61,41 @@ test "each kind of failure can be written out by hand and replayed" {
     trial = Trial.new(failure.trial.lead_in(), failure.trial.continuation(), failure.trial.saving)
     expect savecheck.replay(job, trial) == failure.difference
   }
+}
+
+// Its saves fail once it has made too many. A restore starts the count again, or carries it on.
+data Flash { good_saves: Int, restore_resets: Bool }
+
+Flash is Computation {
+  fn start(self) -> Int { 0 }
+  fn step(self, edit _saves: Int, _input: Int) {}
+
+  fn save(self, edit saves: Int) -> Int {
+    if saves == @good_saves { fail Problem("worn out") }
+    saves += 1
+    saves
+  }
+
+  fn restore(self, saves: Int) -> Int {
+    if @restore_resets { 0 } else { saves }
+  }
+
+  fn observe(self, _saves: Int) -> Int { 0 }
+}
+
+test "a run is saved or resumed in a row exactly as often as the options say" {
+  options = Options { repeats: each(2, 3, 7) }
+  restore_resets = each(false, true)
+  enough = Flash { good_saves: options.repeats, restore_resets }
+  expect savecheck.check(enough, [[]], options: options) is :safe
+
+  one_short = Flash { good_saves: options.repeats - 1, restore_resets }
+  saving: Saving = if restore_resets {
+    :save_repeatedly(options.repeats)
+  } else {
+    :resume_repeatedly(options.repeats)
+  }
+
+  report = savecheck.check(one_short, [[]], options: options)
+  expect report.stretches().map(stretch => stretch.saving) == [saving]
 }

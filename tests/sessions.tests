@@ -61,3 +61,30 @@ test "damage that builds up is found, with only the resumes that it takes" {
 test "a loss that never builds up far enough to show isn't reported" {
   expect savecheck.check(Tank { reserve: 14 }, [List.filled(12, 0)]) is :safe
 }
+
+// A save spills a unit of fuel, but only once the engine has had time to warm up since its restore.
+data Engine { warm_up: Int }
+data Running { fuel: Int, steps: Int = 0 }
+
+Engine is Computation {
+  fn start(self) -> Running { Running { fuel: 3 } }
+  fn step(self, edit running: Running, _input: Int) { running.steps += 1 }
+
+  fn save(self, edit running: Running) -> Int {
+    if running.steps >= @warm_up { running.fuel - 1 } else { running.fuel }
+  }
+
+  fn restore(self, fuel: Int) -> Running { Running { fuel } }
+  fn observe(self, running: Running) -> Bool { running.fuel > 0 }
+}
+
+test "damage that only builds up over long sessions is found" {
+  warm_up = each(2, 4, 8)
+  engine = Engine { warm_up }
+  report = savecheck.check(engine, [List.filled(3 * warm_up + 1, 0)])
+  expect report.stretches() is [stretch]
+    and stretch.saving.earlier_points() == [Size(warm_up), Size(2 * warm_up)]
+    and (stretch.first, stretch.last) == (3 * warm_up, 3 * warm_up + 1)
+
+  expect report.failures().all(each => savecheck.replay(engine, each.trial) == each.difference)
+}
