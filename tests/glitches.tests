@@ -1,0 +1,135 @@
+// Computations that misbehave in chosen runs, to see which runs are made and what's made of them.
+import savecheck { Computation, Disagreement, Options }
+
+// Counts calls across runs, and says which of them go wrong.
+port Glitches {
+  on_start() -> Bool
+  on_restore() -> Bool
+  note_save()
+}
+
+shared type Plan {
+  bad_starts: List<Int> = [],  // Calls are numbered from 1.
+  bad_restores: List<Int> = [],
+  drifts_after_saves: Int? = none,  // Every start goes wrong once there have been this many.
+  starts: Int = 0,
+  saves: Int = 0,
+  restores: Int = 0,
+}
+
+Plan is Glitches {
+  fn on_start(edit self) -> Bool {
+    @starts += 1
+    @bad_starts.has(@starts) or (@drifts_after_saves is some(limit) and @saves >= limit)
+  }
+
+  fn on_restore(edit self) -> Bool {
+    @restores += 1
+    @bad_restores.has(@restores)
+  }
+
+  fn note_save(edit self) { @saves += 1 }
+}
+
+// A start or a restore that goes wrong leaves a fault, which only a look shows.
+type Action = wait | look
+data Gauge { restore_is_broken: Bool = false }
+data Needle { has_fault: Bool, shows_fault: Bool = false }
+
+Gauge is Computation {
+  fn start(self) -> Needle { Needle { has_fault: Glitches.on_start() } }
+
+  fn step(self, edit needle: Needle, action: Action) {
+    if action == :look { needle.shows_fault = needle.has_fault }
+  }
+
+  fn save(self, edit needle: Needle) -> Needle {
+    Glitches.note_save()
+    needle
+  }
+
+  fn restore(self, saved: Needle) -> Needle {
+    has_fault = Glitches.on_restore() or saved.has_fault or @restore_is_broken
+    Needle { ..saved, has_fault }
+  }
+
+  fn observe(self, needle: Needle) -> Bool { needle.shows_fault }
+}
+
+const scripts_only = Options { breadth: 0 }
+
+const faulty_look = Disagreement<Action, Bool> {
+  inputs: [:look],
+  first: :observed(false),
+  second: :observed(true),
+}
+
+test "a drift after the very last save withdraws the findings, whichever script shows it" {
+  gauge = Gauge { restore_is_broken: each(false, true) }
+  var scripts: List<List<Action>> = [[:wait], [:wait], [:wait]]
+  scripts[each(0..3)] = [:look]
+
+  var steady = Plan {}
+  with Glitches = edit steady {
+    report = savecheck.check(gauge, scripts, options: scripts_only)
+    expect if gauge.restore_is_broken { report is :unsafe(_) } else { report is :safe }
+  }
+
+  with Glitches = Plan { drifts_after_saves: steady.saves } {
+    expect savecheck.check(gauge, scripts, options: scripts_only) == :nondeterministic(faulty_look)
+  }
+}
+
+test "a difference is replayed exactly as often as the options say" {
+  options = Options { ..scripts_only, confirmations: each(1, 2, 3, 11) }
+
+  // The first restore finds the difference, and each replay makes one more.
+  with Glitches = Plan { bad_restores: [1, 1 + options.confirmations] } {
+    report = savecheck.check(Gauge {}, [[:look]], options: options)
+    expect report.failures() is [failure]
+      and failure.trial.save_point == 0
+      and failure.is_steady == (options.confirmations == 1)
+  }
+
+  // The restore after those is at the script's end, where no look can show its fault.
+  with Glitches = Plan { bad_restores: [1, 2 + options.confirmations] } {
+    expect savecheck.check(Gauge {}, [[:look]], options: options) is :inconclusive(_, _)
+  }
+}
+
+test "each replay is made beside a new uninterrupted run, which has to agree" {
+  // Two runs make the baseline and a third finds the difference. Then they come in pairs.
+  replay = each(0..11)
+  with Glitches = Plan { bad_starts: [4 + 2 * replay] } {
+    options = Options { ..scripts_only, confirmations: 11 }
+    expect savecheck.check(Gauge { restore_is_broken: true }, [[:look]], options: options)
+      == :nondeterministic(faulty_look)
+  }
+}
+
+// A restore that goes wrong shows at once.
+data Flicker {}
+
+Flicker is Computation {
+  fn start(self) -> Bool { false }
+  fn step(self, edit _is_lit: Bool, _action: Action) {}
+  fn save(self, edit is_lit: Bool) -> Bool { is_lit }
+  fn restore(self, is_lit: Bool) -> Bool { Glitches.on_restore() or is_lit }
+  fn observe(self, is_lit: Bool) -> Bool { is_lit }
+}
+
+test "one bad restore is inconclusive, in whichever part of the search it falls" {
+  scripts: List<List<Action>> = [[:wait, :wait, :wait], [:wait]]
+  options = Options { breadth: 1, depth: 2 }
+  var steady = Plan {}
+  with Glitches = edit steady {
+    expect savecheck.check(Flicker {}, scripts, options: options) is :safe
+  }
+
+  for restore in 1..=steady.restores {
+    with Glitches = Plan { bad_restores: [restore] } {
+      expect savecheck.check(Flicker {}, scripts, options: options) is :inconclusive(_, difference)
+        and difference.actual == :observed(true)
+    }
+  }
+}
