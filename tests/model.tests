@@ -1,55 +1,97 @@
 // Compares the package with a slow model, on small machines that are made of tables.
 import random
-import savecheck { Computation, Options, Outcome, Problem, Saving }
+import savecheck { Computation, Difference, Options, Outcome, Problem, Saving, Stretch, Trial }
 
-type Bit = Int where 0 <= it < 2
-type Script = List<Bit> where it.size <= 10
+const input_count = 3
+const place_count = 4
+const wear_count = 5
 
-data Row {
+type Key = Int where 0 <= it < input_count
+type Script = List<Key> where it.size <= 10
+type Scripts = List<Script> where 1 <= it.size <= 3
+
+// What a run shows depends only on its place. Its wear can't be seen, but changes what a later save
+// or restore does, so some damage takes several sessions.
+data State { place: Int, wear: Int }
+
+data Place {
   next: List<Int>,  // For each input.
-  refuses: Int,     // An input, or 2 or more for neither.
+  refuses: Int,     // An input, or a larger number for none.
   shows: Int,
-  saves_as: Int,
-  left_as: Int,  // What saving turns the running state into.
+  wears_to: List<Int>,  // What a step from here turns each amount of wear into.
 }
 
-data Machine { rows: List<Row>, can_duplicate: Bool = false }
+// What happens to one state. With none, the save or the restore fails.
+data Handling { saves_as: State?, left_as: State, restores_as: State? }
+
+data Machine { places: List<Place>, handling: Map<State, Handling>, can_duplicate: Bool = false }
 
 Machine is Computation {
-  fn start(self) -> Int { 0 }
+  fn start(self) -> State { State { place: 0, wear: 0 } }
 
-  fn step(self, edit state: Int, input: Int) {
-    row = @rows[state]
-    state = row.next[input]
-    if row.refuses == input { fail Problem("no") }
+  fn step(self, edit state: State, input: Int) {
+    place = @places[state.place]
+    state = State { place: place.next[input], wear: place.wears_to[state.wear] }
+    if place.refuses == input { fail Problem("no") }
   }
 
-  fn save(self, edit state: Int) -> Int {
-    row = @rows[state]
-    state = row.left_as
-    row.saves_as
+  fn save(self, edit state: State) -> State {
+    handling = @handling[state]
+    state = handling.left_as
+    handling.saves_as else fail Problem("can't save")
   }
 
-  fn restore(self, saved: Int) -> Int { saved }
-  fn observe(self, state: Int) -> Int { @rows[state].shows }
-  fn duplicate(self, state: Int) -> Int? {
+  fn restore(self, saved: State) -> State {
+    @handling[saved].restores_as else fail Problem("can't restore")
+  }
+
+  fn observe(self, state: State) -> Int { @places[state.place].shows }
+  fn duplicate(self, state: State) -> State? {
     if @can_duplicate { state } else { none }
   }
 }
 
 fn random_machine(edit rng: random.Rng) -> Machine {
-  Machine {
-    rows: List.filled_by(4, state => Row {
-      next: [rng.below(4), rng.below(4)],
-      refuses: rng.below(12),
-      shows: rng.below(2),
-      saves_as: if rng.chance(0.4) { rng.below(4) } else { state },
-      left_as: if rng.chance(0.2) { rng.below(4) } else { state },
-    }),
+  // Nothing goes wrong until there's this much wear, which comes from saves or else from restores.
+  safe_wear = rng.below(wear_count)
+  saves_wear = rng.chance(0.25)
+  var handling = Map<State, Handling>()
+  for place in 0..place_count {
+    for wear in 0..wear_count {
+      state = State { place, wear }
+      worn = State { place, wear: min(wear + 1, wear_count - 1) }
+      (left, back) = if saves_wear { (worn, state) } else { (state, worn) }
+      risk = if wear < safe_wear { 0.0 } else { 0.15 }
+      handling[state] = Handling {
+        saves_as: if rng.chance(risk / 2.0) { none } else { mishandle(edit rng, state, risk) },
+        left_as: mishandle(edit rng, left, risk),
+        restores_as: if rng.chance(risk / 2.0) { none } else { mishandle(edit rng, back, risk) },
+      }
+    }
   }
+
+  places = List.filled_by(place_count, _ => Place {
+    next: List.filled_by(input_count, _ => rng.below(place_count)),
+    refuses: rng.below(5 * input_count),
+    shows: rng.below(2),
+    wears_to: List.filled_by(wear_count, wear => {
+      if wear > 0 and rng.chance(0.25) { rng.below(wear_count) } else { wear }
+    }),
+  })
+
+  Machine { places, handling }
 }
 
-fn Machine.interrupted(self, state: Int, saving: Saving) -> Int {
+fn mishandle(edit rng: random.Rng, state: State, risk: F64) -> State {
+  if rng.chance(risk) { State { ..state, place: rng.below(place_count) } } else { state }
+}
+
+// The model. It reads the tables for itself, and shares no code with the package.
+
+type Interruption = (Int, Saving)
+data Broke { outcome: Outcome<Int> }
+
+fn Machine.interrupted(self, state: State, saving: Saving) -> State fails Broke {
   (discarded, round_trips) = match saving {
     :resume | :resume_after(_) => (0, 1)
     :resume_repeatedly(times) => (0, Int(times))
@@ -58,93 +100,215 @@ fn Machine.interrupted(self, state: Int, saving: Saving) -> Int {
   }
 
   var now = state
-  for _ in 0..discarded { now = @rows[now].left_as }
-  for _ in 0..round_trips { now = @rows[now].saves_as }
+  for round in 0..discarded + round_trips {
+    saved = @handling[now].saves_as else fail Broke { outcome: :save_failed("can't save") }
+    now = if round < discarded {
+      @handling[now].left_as
+    } else {
+      @handling[saved].restores_as else fail Broke { outcome: :restore_failed("can't restore") }
+    }
+  }
 
   now
 }
 
-// All that a run shows: at each point once any interruption is over, and after each input.
-fn Machine.history(self, inputs: [Int], interruptions: [(Int, Saving)]) -> List<Outcome<Int>> {
-  var state = 0, seen = List<Outcome<Int>>()
+// All that a run shows: at each point once any interruption is over, and after each input. It ends
+// early if a save or a restore fails.
+fn Machine.history(self, inputs: [Int], interruptions: [Interruption]) -> List<Outcome<Int>> {
+  var state = State { place: 0, wear: 0 }, seen = List<Outcome<Int>>()
   for point in 0..=inputs.size {
     for (at, saving) in interruptions {
-      if at == point { state = @interrupted(state, saving) }
+      if at != point { continue }
+      state = @interrupted(state, saving) catch broke { return seen + [broke.outcome] }
     }
 
-    seen.push(:observed(@rows[state].shows))
+    place = @places[state.place]
+    seen.push(:observed(place.shows))
     input = inputs.get(point) else break
-    is_refused = @rows[state].refuses == input
-    state = @rows[state].next[input]
-    shown = @rows[state].shows
-    seen.push(if is_refused { :step_failed("no", shown) } else { :observed(shown) })
+    state = State { place: place.next[input], wear: place.wears_to[state.wear] }
+    shown = @places[state.place].shows
+    seen.push(if place.refuses == input { :step_failed("no", shown) } else { :observed(shown) })
   }
 
   seen
 }
 
-// This is exact: of four states, any two that ever behave differently do so within three inputs.
+fn Machine.differs(self, inputs: [Int], interruptions: [Interruption]) -> Bool {
+  @history(inputs, interruptions) != @history(inputs, [])
+}
+
+fn resumes_at(points: [Size]) -> List<Interruption> {
+  points.map(point => (Int(point), Saving.resume))
+}
+
+fn interruptions_of(point: Int, saving: Saving) -> List<Interruption> {
+  resumes_at(if saving is :resume_after(points) { points } else { [] }) + [(point, saving)]
+}
+
+// Of four places, any two that ever behave differently do so within three inputs.
+const futures = List.filled_by(27, n => [n / 9, n / 3 % 3, n % 3])
+
+// This is exact, since it tries all of those.
 fn Machine.is_unsafe(self, script: [Int], point: Int, saving: Saving) -> Bool {
-  0 <= point <= script.size and List.filled_by(8, n => [n / 4, n / 2 % 2, n % 2]).any(future => {
-    inputs = script[..point] + future
-    @history(inputs, [(point, saving)]) != @history(inputs, [])
-  })
+  interruptions = interruptions_of(point, saving)
+  interruptions.all(((at, _)) => at <= point)
+    and futures.any(future => @differs(script[..point] + future, interruptions))
 }
 
-fn compare_with_model(machine: Machine, script: List<Int>) {
-  options = Options { breadth: 8, depth: 4, confirmations: 1 }
-  report = savecheck.check(machine, [script], [[0], [1]], options)
-  faster = Machine { ..machine, can_duplicate: true }
-  expect savecheck.check(faster, [script], [[0], [1]], options) == report
-  expect report is :safe | :unsafe(_)
+data Span { saving: Saving, first: Int, last: Int }
 
-  // No unsafe point is missed.
-  savings: List<Saving> = [:resume, :save_and_continue, :resume_repeatedly(3), :save_repeatedly(3)]
-  for point in 0..=script.size {
-    around = report.stretches().filter(stretch => stretch.first <= point <= stretch.last)
-    expect around.count(each => each.saving == :resume)
-      == if machine.is_unsafe(script, point, :resume) { 1 } else { 0 }
-    if savings.any(saving => machine.is_unsafe(script, point, saving)) {
-      expect not around.is_empty()
-    }
-  }
+fn safe_points(script: [Int], spans: [Span]) -> List<Size> {
+  List
+    .filled_by(script.size + 1, point => Size(point))
+    .filter(point => not spans.any(span => span.first <= point <= span.last))
+}
 
-  for stretch in report.stretches() {
-    expect stretch.opened_by == script[..stretch.first].last()
-    expect stretch.closed_by == script[stretch.last..].first()
-    if stretch.saving is not :resume_after(_) {
-      expect not machine.is_unsafe(script, stretch.first - 1, stretch.saving)
-      expect not machine.is_unsafe(script, stretch.last + 1, stretch.saving)
-    }
-
-    for offset, failure in stretch.failures {
-      expect failure.trial.lead_in() == script[..stretch.first + offset]
-      expect failure.trial.saving == stretch.saving and failure.is_steady
-      expect savecheck.replay(machine, failure.trial) == failure.difference
-      expect_first_difference(machine, failure)
+// Adds each longest run of unsafe points, unless it has no new one.
+fn Machine.add_spans(self, edit spans: List<Span>, script: [Int], saving: Saving) {
+  still_safe = safe_points(script, spans)
+  points = List.filled_by(script.size + 1, point => (point, @is_unsafe(script, point, saving)))
+  for run in points.chunks_by(each => each.1) {
+    if run[0].1 and run.any(each => still_safe.has(Size(each.0))) {
+      spans.push(Span { saving, first: run[0].0, last: run[run.size - 1].0 })
     }
   }
 }
 
-fn expect_first_difference(machine: Machine, failure: savecheck.Failure<Int, Int>) {
-  trial = failure.trial
-  earlier = if trial.saving is :resume_after(points) { points } else { [] }
-  interruptions =
-    earlier.map(point => (Int(point), Saving.resume)) + [(Int(trial.save_point), trial.saving)]
+// The first of every point, every second one, every fourth and so on that damages the script's run.
+fn Machine.harmful_chain(self, script: [Int], points: [Size]) -> List<Size>? {
+  for stride in [1, 2, 4, 8] {
+    chain = points.filter(point => (points.find(point) else 0) % stride == 0)
+    if @differs(script, resumes_at(chain)) { return chain }
+  }
+
+  none
+}
+
+fn expect_stretches(machine: Machine, script: [Int], repeats: Int, found: [Stretch<Int, Int>]) {
+  var spans = List<Span>()
+  machine.add_spans(edit spans, script, :resume)
+  machine.add_spans(edit spans, script, :save_and_continue)
+  machine.add_spans(edit spans, script, :resume_repeatedly(savecheck.Repeats(repeats)))
+  machine.add_spans(edit spans, script, :save_repeatedly(savecheck.Repeats(repeats)))
+  if safe_points(script, spans).first() is some(point) {
+    machine.add_spans(edit spans, script, :resume_after([point]))
+  }
+
+  // The package may cut a chain down to any of its resumes, as long as each one is needed.
+  if machine.harmful_chain(script, safe_points(script, spans)) is some(chain) {
+    expect found.size > spans.size
+    saving = found[spans.size].saving
+    expect saving is :resume_after(earlier)
+      and earlier.all(point => chain.has(point))
+      and chain.any(last => machine.needs_each(script, earlier + [last]))
+
+    machine.add_spans(edit spans, script, saving)
+  }
+
+  expect found.map(each => Span { saving: each.saving, first: each.first, last: each.last })
+    == spans
+}
+
+fn Machine.needs_each(self, script: [Int], points: List<Size>) -> Bool {
+  points.is_sorted()
+    and @differs(script, resumes_at(points))
+    and not points.any(spare => @differs(script, resumes_at(points.filter(each => each != spare))))
+}
+
+fn expect_failures(machine: Machine, script: [Int], stretch: Stretch<Int, Int>) {
+  expect stretch.opened_by == script[..stretch.first].last()
+  expect stretch.closed_by == script[stretch.last..].first()
+  delays = stretch.failures.map(failure => failure.difference.hidden_for)
+  expect stretch.hidden_for().0 == delays.min() and stretch.hidden_for().1 == delays.max()
+
+  for offset, failure in stretch.failures {
+    trial = failure.trial
+    expect trial.lead_in() == script[..stretch.first + offset]
+    expect trial.saving == stretch.saving and failure.is_steady
+    expect_first_difference(machine, trial, failure.difference)
+    expect savecheck.replay(machine, trial) == failure.difference
+
+    // It follows the script if that shows the damage, and otherwise has no input to spare.
+    interruptions = interruptions_of(trial.save_point, trial.saving)
+    continuation = trial.continuation()
+    if machine.differs(script, interruptions) {
+      expect script.starts_with(trial.inputs())
+    } else {
+      for spare in 0..continuation.size {
+        shorter = trial.lead_in() + continuation[..spare] + continuation[spare + 1..]
+        expect not machine.differs(shorter, interruptions)
+      }
+    }
+  }
+}
+
+fn expect_first_difference(machine: Machine, trial: Trial<Int>, difference: Difference<Int>) {
   inputs = trial.lead_in() + trial.continuation()
   expected = machine.history(inputs, [])
-  actual = machine.history(inputs, interruptions)
+  actual = machine.history(inputs, interruptions_of(trial.save_point, trial.saving))
 
   // It's in the result of the last input, or with no continuation, just after the interruption.
   at = if trial.continuation().is_empty() { expected.size - 1 } else { expected.size - 2 }
   expect expected[..at] == actual[..at] and expected[at] != actual[at]
-  expect failure.difference.expected == expected[at] and failure.difference.actual == actual[at]
-  expect failure.difference.hidden_for == trial.continuation().size
+  expect difference.expected == expected[at] and difference.actual == actual[at]
+  expect difference.hidden_for == trial.continuation().size
 }
 
-test "reports agree with a slow model" (seed: Int, script: Script) {
-  var rng = random.new(seed)
-  for _ in 0..10 {
-    compare_with_model(random_machine(edit rng), script.map(bit => Int(bit)))
+// Returns the stretches, once they've been compared.
+fn compare_with_model(
+  machine: Machine,
+  scripts: [List<Int>],
+  repeats: Int,
+) -> List<Stretch<Int, Int>> {
+  options = Options { breadth: 27, depth: 3, repeats: savecheck.Repeats(repeats), confirmations: 1 }
+  every_input: List<List<Int>> = [[2, 1, 0, 0, 1]]
+  report = savecheck.check(machine, scripts, every_input, options)
+  faster = Machine { ..machine, can_duplicate: true }
+  expect savecheck.check(faster, scripts, every_input, options) == report
+  expect report is :safe or (report is :unsafe(stretches) and not stretches.is_empty())
+
+  found = report.stretches()
+  expect found.map(stretch => stretch.script).is_sorted()
+  for position, script in scripts {
+    expect_stretches(machine, script, repeats, found.filter(each => each.script == position))
   }
+
+  for stretch in found { expect_failures(machine, scripts[stretch.script], stretch) }
+
+  found
+}
+
+test "reports agree with a slow model" (seed: Int, scripts: Scripts) {
+  var rng = random.new(seed)
+  for repeats in 2..=4 {
+    plain_scripts = scripts.map(script => script.map(key => Int(key)))
+    _ = compare_with_model(random_machine(edit rng), plain_scripts, repeats)
+  }
+}
+
+// A model shows nothing about the cases that its machines never reach.
+test "the random machines fail in every way" {
+  var rng = random.new(1), found = List<Stretch<Int, Int>>()
+  for _ in 0..200 {
+    script = List.filled_by(8, _ => rng.below(input_count))
+    found.append(compare_with_model(random_machine(edit rng), [script], 2))
+  }
+
+  for saving in [Saving.resume, :save_and_continue, :resume_repeatedly(2), :save_repeatedly(2)] {
+    expect found.any(stretch => stretch.saving == saving)
+  }
+
+  for earlier in 1..=3 {
+    expect found.any(stretch => {
+      stretch.saving is :resume_after(points)
+        and points.size == earlier
+        and points[earlier - 1] < stretch.first < stretch.last < 8
+    })
+  }
+
+  differences = found.flat_map(stretch => stretch.failures).map(failure => failure.difference)
+  expect differences.any(difference => difference.actual is :save_failed(_))
+  expect differences.any(difference => difference.actual is :restore_failed(_))
+  expect differences.any(difference => difference.actual is :step_failed(_, _))
+  expect differences.any(difference => difference.hidden_for >= 3)
 }
