@@ -57,6 +57,13 @@ pub fn stretches<Input: Owned + Copy, Observation: Owned + Copy>(
   // They're in order, with a safe point between any two, so none is cut short.
   claim every at in 1..result.size { result[at - 1].last + 1 < result[at].first }
 
+  // Each has the failures of its own points, in order.
+  claim every stretch in result {
+    every offset, failure in stretch.failures {
+      identical(by_point.get(stretch.first + offset), some(some(failure)))
+    }
+  }
+
   claim every stretch in result {
     stretch.script == script
       and stretch.saving == saving
