@@ -1,6 +1,7 @@
 // Drives a computation, with or without an interruption, and compares what it shows.
 
 import ./computations { Computation }
+import ./meaning { is_history, is_plain, shown_after, state_after }
 import ./savings { Breakdown, Saving }
 import ./trials { Trial }
 
@@ -65,7 +66,15 @@ fn reach_save_point<C: Computation>(computation: C, trial: Trial<C.Input>) -> C.
 }
 
 fn feed<C: Computation>(computation: C, take state: C.State, inputs: [C.Input]) -> C.State {
-  for input in inputs {
+  claim if is_plain(computation) {
+    identical(state_after(computation, old state, inputs), some(result))
+  }
+
+  for done, input in inputs {
+    invariant if is_plain(computation) {
+      identical(state_after(computation, old state, inputs[..done]), some(state))
+    }
+
     computation.step(edit state, input) catch _ {}  // A refused input is part of the run.
   }
 
@@ -78,8 +87,18 @@ pub fn outcomes<C: Computation>(
   take state: C.State,
   inputs: [C.Input],
 ) -> List<Outcome<C.Observation>> {
+  claim result.size == inputs.size + 1
+  claim if is_plain(computation) { is_history(computation, old state, inputs, result) }
+
   var seen: List<Outcome<C.Observation>> = [:observed(computation.observe(state))]
-  for input in inputs { seen.push(advance(computation, edit state, input)) }
+  for done, input in inputs {
+    invariant if is_plain(computation) {
+      identical(state_after(computation, old state, inputs[..done]), some(state))
+        and is_history(computation, old state, inputs[..done], seen)
+    }
+
+    seen.push(advance(computation, edit state, input))
+  }
 
   seen
 }
@@ -143,6 +162,25 @@ pub fn first_difference<C: Computation>(
   expected: [Outcome<C.Observation>],
 ) -> Difference<C.Observation>? {
   require expected.size == inputs.size + 1
+  spec agreed = if result is some(found) { found.hidden_for } else { expected.size }
+
+  // Nothing differs before the difference, or at all if there's none.
+  claim if is_plain(computation) {
+    every count in 0..agreed {
+      shown_after(computation, old state, inputs[..count]) == due(expected, count)
+    }
+  }
+
+  // It is a difference, and it's what the two runs show there.
+  claim if result is some(found) {
+    found.hidden_for <= inputs.size
+      and found.actual != found.expected
+      and identical(found.expected, due(expected, found.hidden_for))
+  }
+
+  claim if is_plain(computation) and result is some(found) {
+    identical(shown_after(computation, old state, inputs[..found.hidden_for]), some(found.actual))
+  }
 
   at_first: Outcome<C.Observation> = :observed(computation.observe(state))
   if at_first != at_rest(expected[0]) {
@@ -150,6 +188,13 @@ pub fn first_difference<C: Computation>(
   }
 
   for count in 1..=inputs.size {
+    invariant if is_plain(computation) {
+      identical(state_after(computation, old state, inputs[..count - 1]), some(state))
+        and every earlier in 0..count {
+          shown_after(computation, old state, inputs[..earlier]) == due(expected, earlier)
+        }
+    }
+
     actual = advance(computation, edit state, inputs[count - 1])
     if actual != expected[count] {
       return Difference { hidden_for: count, expected: expected[count], actual }
@@ -157,6 +202,20 @@ pub fn first_difference<C: Computation>(
   }
 
   none
+}
+
+// What a run that's compared from some point on has to show after `count` inputs.
+pub spec fn due<Observation: Owned + Copy>(
+  expected: [Outcome<Observation>],
+  count: Int,
+) -> Outcome<Observation> {
+  require 0 <= count < expected.size
+
+  if count == 0 and expected[0] is :step_failed(_, seen) {
+    :observed(seen)
+  } else {
+    expected[count]
+  }
 }
 
 // The input before a save point may have been refused, but that's no part of the state's future.
