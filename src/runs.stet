@@ -55,9 +55,18 @@ pub fn duplicate<C: Computation>(computation: C, kept: C.State?) -> C.State? {
 // Returns a trial's state as it arrives at its save point, after any earlier resumes.
 fn reach_save_point<C: Computation>(computation: C, trial: Trial<C.Input>) -> C.State
     fails Breakdown {
+  spec whole = meaning.before_save(computation, trial.lead_in(), trial.saving)
+  claim if is_plain(computation) and succeeds { identical(whole, some(:going(result))) }
+  claim if is_plain(computation) and fails breakdown { identical(whole, some(:broken(breakdown))) }
+
   lead_in = trial.lead_in()
+  points = trial.saving.earlier_points()
   var state = computation.start(), done = 0
-  for point in trial.saving.earlier_points() {
+  for index, point in points {
+    invariant if is_plain(computation) {
+      identical(meaning.played(computation, :going(state), lead_in, done, points[index..]), whole)
+    }
+
     state = savings.interrupt(computation, feed(computation, state, lead_in[done..point]), :resume)
     done = point
   }

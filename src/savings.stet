@@ -1,6 +1,7 @@
 // The ways to interrupt a run at a save point.
 
 import ./computations { Computation, Problem }
+import ./meaning { Run, interrupted, is_plain, resumed, saved }
 
 pub type Repeats = Size where it >= 2
 
@@ -36,13 +37,34 @@ pub type Breakdown = in_save(Problem) | in_restore(Problem)
 // Returns the state that the run goes on from.
 pub fn interrupt<C: Computation>(computation: C, take state: C.State, saving: Saving) -> C.State
     fails Breakdown {
+  spec before = some(Run<C>.going(old state))
+  spec after = interrupted(computation, before, saving)
+  claim if is_plain(computation) and succeeds { identical(after, some(:going(result))) }
+  claim if is_plain(computation) and fails breakdown { identical(after, some(:broken(breakdown))) }
+
   match saving {
     :resume | :resume_after(_) => state = resume(computation, state)
     :resume_repeatedly(times) => {
-      for _ in 0..times { state = resume(computation, state) }
+      for done in 0..times {
+        invariant if is_plain(computation) {
+          identical(resumed(computation, :going(state), times - done), after)
+        }
+
+        state = resume(computation, state)
+      }
     }
     :save_repeatedly(times) => {
-      for _ in 1..times { _ = save(computation, edit state) }
+      for next in 1..times {
+        invariant if is_plain(computation) {
+          identical(
+            saved(computation, :going(state), times - next),
+            saved(computation, before, times - 1),
+          )
+        }
+
+        _ = save(computation, edit state)
+      }
+
       state = resume(computation, state)
     }
     :save_and_continue => _ = save(computation, edit state)
@@ -52,8 +74,8 @@ pub fn interrupt<C: Computation>(computation: C, take state: C.State, saving: Sa
 }
 
 fn resume<C: Computation>(computation: C, take state: C.State) -> C.State fails Breakdown {
-  saved = save_and_quit(computation, state)
-  computation.restore(saved) catch problem { fail :in_restore(problem) }
+  form = save_and_quit(computation, state)
+  computation.restore(form) catch problem { fail :in_restore(problem) }
 }
 
 // The old state is dropped before the restore, as at a real exit, in case it holds a file or a
