@@ -6,6 +6,7 @@ pub module
 import ./src/computations
 import ./src/controls
 import ./src/findings
+import ./src/meaning
 import ./src/options
 import ./src/reports
 import ./src/runs
@@ -60,6 +61,20 @@ pub fn check<C: Computation>(
 // differs. It returns none if they agree to the end of the continuation.
 pub fn replay<C: Computation>(computation: C, trial: Trial<C.Input>) -> Difference<C.Observation>?
     fails Disagreement<C.Input, C.Observation> {
-  expected = controls.baseline(computation, trial.inputs())
+  // It's the first difference between the two runs, and there's none only if they never differ.
+  claim if meaning.is_plain(computation) and succeeds {
+    meaning.is_verdict(computation, trials.plan_of(trial), result)
+  }
+
+  claim if meaning.is_plain(computation) and fails disagreement {
+    controls.is_with_itself(disagreement)
+  }
+
+  inputs = trial.inputs()
+  expected = controls.baseline(computation, inputs)
+  proof if meaning.is_plain(computation) {
+    meaning.history_from(computation, trials.plan_of(trial), inputs, expected)
+  }
+
   runs.play_trial(computation, trial, expected[trial.save_point..])
 }

@@ -2,6 +2,7 @@
 // interrupted run says nothing about saving.
 
 import ./computations { Computation }
+import ./meaning { is_history, is_plain, started }
 import ./runs { Outcome }
 
 // Two uninterrupted runs took these inputs from the start, and then showed different things.
@@ -11,9 +12,23 @@ pub data Disagreement<Input: Owned, Observation: Owned> {
   second: Outcome<Observation>,
 }
 
+// Whether the runs showed the very same thing, which only differs from itself as a NaN does.
+pub spec fn is_with_itself<Input: Owned, Observation: Owned + Equal>(
+  found: Disagreement<Input, Observation>,
+) -> Bool {
+  identical(found.first, found.second) and found.first != found.second
+}
+
 // Returns what an uninterrupted run shows at each point, once a second run has agreed with it.
 pub fn baseline<C: Computation>(computation: C, inputs: [C.Input]) -> List<Outcome<C.Observation>>
     fails Disagreement<C.Input, C.Observation> {
+  claim if succeeds { result.size == inputs.size + 1 }
+  claim if is_plain(computation) and succeeds {
+    is_history(computation, started(computation), inputs, result)
+  }
+
+  claim if is_plain(computation) and fails found { is_with_itself(found) }
+
   outcomes = runs.outcomes(computation, computation.start(), inputs)
   rerun(computation, inputs, outcomes)
   outcomes
@@ -22,6 +37,12 @@ pub fn baseline<C: Computation>(computation: C, inputs: [C.Input]) -> List<Outco
 // Makes one more uninterrupted run, which has to show what an earlier one did.
 pub fn rerun<C: Computation>(computation: C, inputs: [C.Input], earlier: [Outcome<C.Observation>])
     fails Disagreement<C.Input, C.Observation> {
+  claim if is_plain(computation)
+      and is_history(computation, started(computation), inputs, earlier)
+      and fails disagreement {
+    is_with_itself(disagreement)
+  }
+
   var state = computation.start()
   if runs.first_difference(computation, edit state, inputs, earlier) is some(found) {
     fail Disagreement {

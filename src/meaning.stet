@@ -13,6 +13,86 @@ pub spec fn is_plain<C: Computation>(computation: C) -> Bool {
   every state: C.State { identical(computation.duplicate(state), some(state)) }
 }
 
+// Two runs take the lead-in and then the continuation, and one of them is interrupted in between.
+pub spec data Plan<Input: Owned + Copy> {
+  lead_in: List<Input>,
+  saving: Saving,
+  continuation: List<Input>,
+}
+
+// Whether a plan's two runs first differ in just this way, or with none, never do.
+pub spec fn is_verdict<C: Computation>(
+  computation: C,
+  plan: Plan<C.Input>,
+  verdict: Difference<C.Observation>?,
+) -> Bool {
+  size = plan.continuation.size
+  found = verdict else return agrees(computation, plan, size + 1)
+  found.hidden_for <= size
+    and agrees(computation, plan, found.hidden_for)
+    and identical(expected_at(computation, plan, found.hidden_for), some(found.expected))
+    and identical(actual_at(computation, plan, found.hidden_for), some(found.actual))
+    and found.actual != found.expected
+}
+
+// Whether a plan's two runs show the same at the first `places` places from its save point on.
+pub spec fn agrees<C: Computation>(computation: C, plan: Plan<C.Input>, places: Int) -> Bool {
+  every count in 0..places {
+    actual_at(computation, plan, count) == expected_at(computation, plan, count)
+  }
+}
+
+// What a plan's uninterrupted run shows after `count` inputs of its continuation.
+pub spec fn expected_at<C: Computation>(
+  computation: C,
+  plan: Plan<C.Input>,
+  count: Int,
+) -> Outcome<C.Observation>? {
+  if not (0 <= count <= plan.continuation.size) { return none }
+  shown_after(computation, reached(computation, plan.lead_in), plan.continuation[..count])
+}
+
+// What its interrupted run shows there.
+pub spec fn actual_at<C: Computation>(
+  computation: C,
+  plan: Plan<C.Input>,
+  count: Int,
+) -> Outcome<C.Observation>? {
+  if not (0 <= count <= plan.continuation.size) { return none }
+  arrived = before_save(computation, plan.lead_in, plan.saving)
+  shown_by(computation, interrupted(computation, arrived, plan.saving), plan.continuation[..count])
+}
+
+// Whether these are what a plan's uninterrupted run shows, from its save point on.
+pub spec fn is_expected<C: Computation>(
+  computation: C,
+  plan: Plan<C.Input>,
+  expected: [Outcome<C.Observation>],
+) -> Bool {
+  expected.size == plan.continuation.size + 1 and every count in 0..expected.size {
+    identical(expected_at(computation, plan, count), some(due(expected, count)))
+  }
+}
+
+// What a run that's compared from some point on has to show after `count` inputs.
+pub spec fn due<Observation: Owned + Copy>(
+  expected: [Outcome<Observation>],
+  count: Int,
+) -> Outcome<Observation> {
+  require 0 <= count < expected.size
+
+  if count == 0 and expected[0] is :step_failed(_, seen) {
+    :observed(seen)
+  } else {
+    expected[count]
+  }
+}
+
+// The state that the inputs lead to from the start.
+pub spec fn reached<C: Computation>(computation: C, inputs: [C.Input]) -> C.State? {
+  state_after(computation, started(computation), inputs)
+}
+
 // The state that the inputs lead to.
 pub spec fn state_after<C: Computation>(
   computation: C,
@@ -29,6 +109,10 @@ pub spec fn shown_after<C: Computation>(
   state: C.State?,
   inputs: [C.Input],
 ) -> Outcome<C.Observation>? {
+  opaque
+
+  claim result is none | some(:observed(_) | :step_failed(_, _))
+
   last = inputs.last() else return observed(computation, try state)
   step_outcome(computation, try state_after(computation, state, inputs[..inputs.size - 1]), last)
 }
@@ -97,7 +181,7 @@ pub spec fn played<C: Computation>(
   played(computation, resumed(computation, arrived, 1), inputs, until, points[1..])
 }
 
-// A trial's interrupted run, as it arrives at its save point.
+// A plan's interrupted run, as it arrives at its save point.
 pub spec fn before_save<C: Computation>(
   computation: C,
   lead_in: [C.Input],
@@ -156,4 +240,56 @@ fn step_outcome<C: Computation>(
   }
 
   :observed(computation.observe(next))
+}
+
+// A run that's picked up at a point shows what the whole run does from there.
+pub proof fn history_from<C: Computation>(
+  computation: C,
+  plan: Plan<C.Input>,
+  inputs: [C.Input],
+  history: [Outcome<C.Observation>],
+) {
+  require is_plain(computation)
+  require identical(inputs, plan.lead_in + plan.continuation)
+  require is_history(computation, started(computation), inputs, history)
+  claim is_expected(computation, plan, history[plan.lead_in.size..])
+
+  point = plan.lead_in.size
+  prove every count in 0..=plan.continuation.size {
+    identical(expected_at(computation, plan, count), some(due(history[point..], count)))
+  } by {
+    prove identical(inputs[..point + count], plan.lead_in + plan.continuation[..count])
+    shows_the_same(computation, plan, count)
+  }
+}
+
+proof fn shows_the_same<C: Computation>(computation: C, plan: Plan<C.Input>, count: Int) {
+  require is_plain(computation), 0 <= count <= plan.continuation.size
+
+  spec inputs = plan.lead_in + plan.continuation[..count]
+  spec whole = shown_after(computation, started(computation), inputs)
+  spec expected = expected_at(computation, plan, count)
+  claim if count > 0 { identical(expected, whole) }
+  claim if count == 0 and whole is some(:observed(seen) | :step_failed(_, seen)) {
+    identical(expected, some(:observed(seen)))
+  }
+
+  if count > 0 {
+    goes_on(computation, started(computation), plan.lead_in, plan.continuation[..count - 1])
+    prove identical(inputs[..inputs.size - 1], plan.lead_in + plan.continuation[..count - 1])
+  }
+}
+
+proof fn goes_on<C: Computation>(
+  computation: C,
+  state: C.State?,
+  first: [C.Input],
+  then: [C.Input],
+) {
+  claim identical(
+    state_after(computation, state_after(computation, state, first), then),
+    state_after(computation, state, first + then),
+  )
+
+  if then.size > 0 { goes_on(computation, state, first, then[..then.size - 1]) }
 }

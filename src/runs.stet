@@ -1,9 +1,9 @@
 // Drives a computation, with or without an interruption, and compares what it shows.
 
 import ./computations { Computation }
-import ./meaning { is_history, is_plain, shown_after, state_after }
+import ./meaning { due, is_history, is_plain, shown_after, state_after }
 import ./savings { Breakdown, Saving }
-import ./trials { Trial }
+import ./trials { Trial, plan_of }
 
 // What a run shows at one point. Only an interrupted run can have the last two, and it ends there.
 pub type Outcome<Observation: Owned> =
@@ -39,7 +39,21 @@ pub fn reach<C: Computation>(computation: C, inputs: [C.Input]) -> C.State {
 // can't duplicate a state, each trial runs from the start.
 pub data Shortcut<C: Computation> { uninterrupted: C.State? = none, before_save: C.State? = none }
 
+// Whether any states that it has are those of a trial with this lead-in and way of saving.
+pub spec fn Shortcut.fits(self, computation: C, trial: Trial<C.Input>) -> Bool {
+  (@uninterrupted is none
+      or identical(@uninterrupted, meaning.reached(computation, trial.lead_in())))
+    and if @before_save is some(state) {
+      identical(
+        meaning.before_save(computation, trial.lead_in(), trial.saving),
+        some(:going(state)),
+      )
+    }
+}
+
 pub fn shortcut_to<C: Computation>(computation: C, trial: Trial<C.Input>) -> Shortcut<C> {
+  claim if is_plain(computation) { result.fits(computation, trial) }
+
   // Only duplicates are kept, since a state that has none may hold something that a new run needs.
   uninterrupted = computation.duplicate(reach(computation, trial.lead_in())) else return Shortcut {}
 
@@ -120,6 +134,12 @@ pub fn play_trial<C: Computation>(
   expected: [Outcome<C.Observation>],
   shortcut: Shortcut<C> = Shortcut {},
 ) -> Difference<C.Observation>? {
+  claim if is_plain(computation)
+      and shortcut.fits(computation, trial)
+      and meaning.is_expected(computation, plan_of(trial), expected) {
+    meaning.is_verdict(computation, plan_of(trial), result)
+  }
+
   kept = duplicate(computation, shortcut.before_save)
   state = (take kept else reach_save_point(computation, trial)) catch breakdown {
     return broken(breakdown, expected[0])
@@ -141,6 +161,24 @@ pub fn play_session<C: Computation>(
   inputs: [C.Input],
   expected: [Outcome<C.Observation>],
 ) -> Session<C> {
+  spec run = meaning.interrupted(computation, :going(old state), saving)
+  spec agreed = if result is :differed(found) { found.hidden_for } else { expected.size }
+  claim if is_plain(computation) {
+    every count in 0..agreed {
+      meaning.shown_by(computation, run, inputs[..count]) == due(expected, count)
+    }
+  }
+
+  claim if is_plain(computation) and result is :differed(found) {
+    found.hidden_for <= inputs.size
+      and identical(found.expected, due(expected, found.hidden_for))
+      and identical(
+        meaning.shown_by(computation, run, inputs[..found.hidden_for]),
+        some(found.actual),
+      )
+      and (found.actual != found.expected or found.expected is :save_failed(_) | :restore_failed(_))
+  }
+
   var resumed = savings.interrupt(computation, state, saving) catch breakdown {
     return :differed(broken(breakdown, expected[0]))
   }
@@ -211,20 +249,6 @@ pub fn first_difference<C: Computation>(
   }
 
   none
-}
-
-// What a run that's compared from some point on has to show after `count` inputs.
-pub spec fn due<Observation: Owned + Copy>(
-  expected: [Outcome<Observation>],
-  count: Int,
-) -> Outcome<Observation> {
-  require 0 <= count < expected.size
-
-  if count == 0 and expected[0] is :step_failed(_, seen) {
-    :observed(seen)
-  } else {
-    expected[count]
-  }
 }
 
 // The input before a save point may have been refused, but that's no part of the state's future.

@@ -1,5 +1,6 @@
 // A description of one interrupted run, which is all that's needed to make it again.
 
+import ./meaning { Plan }
 import ./savings { Saving }
 
 // The run follows a script up to the save point, and is interrupted there. Its continuation follows
@@ -12,6 +13,15 @@ pub type Trial<Input: Owned + Copy> {
   detour: List<Input>,
 } where saving.first_point() <= save_point <= branch_point <= script.size
 
+// What a trial stands for, in claims.
+pub spec fn plan_of<Input: Owned + Copy>(trial: Trial<Input>) -> Plan<Input> {
+  Plan {
+    lead_in: trial.script[..trial.save_point],
+    saving: trial.saving,
+    continuation: trial.script[trial.save_point..trial.branch_point] + trial.detour,
+  }
+}
+
 // A trial that's written out by hand, as in a regression test.
 pub fn Trial.new(
   lead_in: [Input],
@@ -19,6 +29,7 @@ pub fn Trial.new(
   saving: Saving = :resume,
 ) -> Trial<Input> {
   require saving.earlier_points().is_sorted() and saving.first_point() <= lead_in.size
+  claim identical(plan_of(result), Plan { lead_in, saving, continuation })
 
   Trial {
     script: Frozen.of(copy lead_in),
@@ -30,10 +41,18 @@ pub fn Trial.new(
 }
 
 // The inputs from the start to the save point.
-pub fn Trial.lead_in(self) -> [Input] { @script[..@save_point] }
+pub fn Trial.lead_in(self) -> [Input] {
+  claim identical(result, plan_of(self).lead_in)
+
+  @script[..@save_point]
+}
 
 // The inputs after the save point.
-pub fn Trial.continuation(self) -> List<Input> { @script[@save_point..@branch_point] + @detour }
+pub fn Trial.continuation(self) -> List<Input> {
+  claim identical(result, plan_of(self).continuation)
+
+  @script[@save_point..@branch_point] + @detour
+}
 
 // All of the inputs, from the start.
 pub fn Trial.inputs(self) -> List<Input> { @lead_in() + @continuation() }
