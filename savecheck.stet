@@ -52,6 +52,20 @@ pub fn check<C: Computation>(
 ) -> Report<C.Input, C.Observation> {
   require not scripts.is_empty()  // With nothing to try, any save would pass as safe.
 
+  // Each stretch is true of its script. Its failures are those of its own points, and each one's
+  // runs agree until the end of its continuation, and then differ just as it says.
+  claim if meaning.is_plain(computation) {
+    every stretch in result.stretches() {
+      stretch.script < scripts.size
+        and findings.is_true(computation, scripts[stretch.script], stretch)
+    }
+  }
+
+  // Runs that can't vary aren't said to, unless an observation isn't equal to itself.
+  claim if meaning.is_plain(computation) and result is :nondeterministic(found) {
+    controls.is_with_itself(found)
+  }
+
   search.check(computation, scripts, continuations, options) catch disagreement {
     :nondeterministic(disagreement)
   }

@@ -1,8 +1,10 @@
 // Failures, and the stretches of a script that they add up to.
 
+import ./computations { Computation }
+import ./meaning { Plan }
 import ./runs { Difference }
 import ./savings { Saving }
-import ./trials { Trial }
+import ./trials { Trial, plan_of }
 
 // Replaying the trial gives the difference. Its continuation ends where the difference shows.
 pub data Failure<Input: Owned + Copy, Observation: Owned + Copy> {
@@ -39,6 +41,43 @@ pub fn covers<Input: Owned + Copy, Observation: Owned + Copy>(
   found.any(stretch => stretch.first <= point <= stretch.last)
 }
 
+// Whether all that a stretch says of its script is so.
+pub spec fn is_true<C: Computation>(
+  computation: C,
+  script: [C.Input],
+  stretch: Stretch<C.Input, C.Observation>,
+) -> Bool {
+  stretch.last <= script.size
+    and identical(stretch.opened_by, script[..stretch.first].last())
+    and identical(stretch.closed_by, script[stretch.last..].first())
+    and not meaning.script_shows_damage(computation, script, stretch.first - 1, stretch.saving)
+    and not meaning.script_shows_damage(computation, script, stretch.last + 1, stretch.saving)
+    and every offset, failure in stretch.failures {
+      is_finding(computation, script, stretch.first + offset, stretch.saving, failure)
+    }
+}
+
+// Whether this is a real failure of that point, or with none, whether the script shows no damage.
+pub spec fn is_finding<C: Computation>(
+  computation: C,
+  script: [C.Input],
+  point: Int,
+  saving: Saving,
+  found: Failure<C.Input, C.Observation>?,
+) -> Bool {
+  if not meaning.is_plain(computation) { return true }
+  failure = found else return not meaning.script_shows_damage(computation, script, point, saving)
+  failure.trial.save_point == point
+    and failure.trial.saving == saving
+    and is_on(failure.trial, script)
+    and meaning.first_differs_at_end(computation, plan_of(failure.trial), failure.difference)
+}
+
+// Whether a trial follows the script as far as its save point.
+pub spec fn is_on<Input: Owned + Copy>(trial: Trial<Input>, script: [Input]) -> Bool {
+  trial.save_point <= script.size and identical(trial.lead_in(), script[..trial.save_point])
+}
+
 // Groups a script's failures. `by_point` has each point's failure, or none where it's safe.
 pub fn stretches<Input: Owned + Copy, Observation: Owned + Copy>(
   script: Size,
@@ -56,6 +95,11 @@ pub fn stretches<Input: Owned + Copy, Observation: Owned + Copy>(
 
   // They're in order, with a safe point between any two, so none is cut short.
   claim every at in 1..result.size { result[at - 1].last + 1 < result[at].first }
+
+  claim every stretch in result {
+    (stretch.first == 0 or by_point[stretch.first - 1] is none)
+      and (stretch.last == inputs.size or by_point[stretch.last + 1] is none)
+  }
 
   // Each has the failures of its own points, in order.
   claim every stretch in result {
@@ -89,6 +133,10 @@ data Span { first: Size, last: Size }
 fn spans(is_unsafe: [Bool]) -> List<Span> {
   claim every span in result { span.first <= span.last < is_unsafe.size }
   claim every at in 1..result.size { result[at - 1].last + 1 < result[at].first }
+  claim every span in result {
+    is_unsafe.get(span.first - 1) != true and is_unsafe.get(span.last + 1) != true
+  }
+
   claim every point in 0..is_unsafe.size {
     is_unsafe[point] == any span in result { span.first <= point <= span.last }
   }

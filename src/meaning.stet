@@ -20,6 +20,27 @@ pub spec data Plan<Input: Owned + Copy> {
   continuation: List<Input>,
 }
 
+// Whether a plan's two runs agree until its very end, and then differ in just this way.
+pub spec fn first_differs_at_end<C: Computation>(
+  computation: C,
+  plan: Plan<C.Input>,
+  difference: Difference<C.Observation>,
+) -> Bool {
+  is_verdict(computation, plan, difference) and difference.hidden_for == plan.continuation.size
+}
+
+// Whether interrupting a script at one of its points changes anything that the rest of it shows.
+pub spec fn script_shows_damage<C: Computation>(
+  computation: C,
+  script: [C.Input],
+  point: Int,
+  saving: Saving,
+) -> Bool {
+  if not (saving.first_point() <= point <= script.size) { return false }
+  plan = Plan { lead_in: script[..point], saving, continuation: script[point..] }
+  not is_verdict(computation, plan, none)
+}
+
 // Whether a plan's two runs first differ in just this way, or with none, never do.
 pub spec fn is_verdict<C: Computation>(
   computation: C,
@@ -260,6 +281,37 @@ pub proof fn history_from<C: Computation>(
   } by {
     prove identical(inputs[..point + count], plan.lead_in + plan.continuation[..count])
     shows_the_same(computation, plan, count)
+  }
+}
+
+// The other way round.
+pub proof fn history_joined<C: Computation>(
+  computation: C,
+  plan: Plan<C.Input>,
+  before: [Outcome<C.Observation>],
+  after: [Outcome<C.Observation>],
+) {
+  require is_plain(computation), after.size == plan.continuation.size
+  require is_history(computation, started(computation), plan.lead_in, before)
+  require every count, outcome in after {
+    identical(expected_at(computation, plan, count + 1), some(outcome))
+  }
+
+  spec inputs = plan.lead_in + plan.continuation
+  claim is_history(computation, started(computation), inputs, before + after)
+
+  prove every count, outcome in before + after {
+    identical(shown_after(computation, started(computation), inputs[..count]), some(outcome))
+  } by {
+    if count > plan.lead_in.size {
+      prove identical(
+        inputs[..count],
+        plan.lead_in + plan.continuation[..count - plan.lead_in.size],
+      )
+      shows_the_same(computation, plan, count - plan.lead_in.size)
+    } else {
+      prove identical(inputs[..count], plan.lead_in[..count])
+    }
   }
 }
 

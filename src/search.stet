@@ -3,14 +3,15 @@
 import ./alternatives
 import ./buildup
 import ./computations { Computation }
-import ./controls { Disagreement }
+import ./controls { Disagreement, is_with_itself }
 import ./findings { Failure, Stretch }
+import ./meaning { Plan, is_plain, started }
 import ./options { Options }
 import ./reports { Report }
 import ./runs { Difference, Outcome, Shortcut }
 import ./savings { Saving }
 import ./shrinking
-import ./trials { Trial }
+import ./trials { Trial, plan_of }
 
 pub fn check<C: Computation>(
   computation: C,
@@ -18,6 +19,15 @@ pub fn check<C: Computation>(
   continuations: [List<C.Input>],
   options: Options,
 ) -> Report<C.Input, C.Observation> fails Disagreement<C.Input, C.Observation> {
+  claim if is_plain(computation) and succeeds {
+    every stretch in result.stretches() {
+      stretch.script < scripts.size
+        and findings.is_true(computation, scripts[stretch.script], stretch)
+    }
+  }
+
+  claim if is_plain(computation) and fails found { is_with_itself(found) }
+
   detours = alternatives.choose(scripts, continuations, options)
   var searches = List.filled_by(scripts.size, position => Search<C> {
     computation,
@@ -28,7 +38,15 @@ pub fn check<C: Computation>(
     baseline: controls.baseline(computation, scripts[position]),
   })
 
-  for edit search in searches { search.run() }
+  for edit search in searches {
+    invariant searches.size == scripts.size and every position, each in searches {
+      each.position == position
+        and identical(each.script[..], scripts[position])
+        and identical(each.computation, computation)
+    }
+
+    search.run()
+  }
 
   // Runs that agree when they're made together may still depend on a slow clock, or on something
   // that the search left behind.
@@ -56,6 +74,13 @@ type Search<C: Computation> {
   // A difference that was only seen once. It matters if no stretch is found.
   unconfirmed: (Trial<C.Input>, Difference<C.Observation>)? = none,
 }
+  claim @baseline.size == @script.size + 1
+  claim if is_plain(@computation) {
+    meaning.is_history(@computation, started(@computation), @script, @baseline)
+      and every stretch in @stretches {
+        stretch.script == @position and findings.is_true(@computation, @script, stretch)
+      }
+  }
 
 // A difference that has been seen once. The trial ends where it showed, and `expected` has an
 // uninterrupted run's outcome for each input of the continuation.
@@ -65,8 +90,25 @@ type Suspect<C: Computation> {
   expected: List<Outcome<C.Observation>>,
 }
 
+// Whether it's the trial's first difference, at the end of its continuation.
+spec fn Suspect.is_real(self, computation: C) -> Bool {
+  plan = plan_of(@trial)
+  meaning.first_differs_at_end(computation, plan, @difference)
+    and @expected.size == plan.continuation.size
+    and every count, outcome in @expected {
+      identical(meaning.expected_at(computation, plan, count + 1), some(outcome))
+    }
+}
+
+// Whether two trials are interrupted in the same way, after the same inputs.
+spec fn saves_alike<Input: Owned + Copy>(a: Trial<Input>, b: Trial<Input>) -> Bool {
+  identical(a.lead_in(), b.lead_in()) and a.saving == b.saving
+}
+
 // Tries each way of saving, simplest first.
 fn Search.run(edit self) {
+  claim if is_plain(@computation) and fails found { is_with_itself(found) }
+
   @add_stretches(:resume)
   @add_stretches(:save_and_continue)
   @add_stretches(:resume_repeatedly(@options.repeats))
@@ -83,6 +125,8 @@ fn Search.run(edit self) {
 // What one save loses, repeated ones lose too, so a stretch is left out if all of its points have
 // been reported already.
 fn Search.add_stretches(edit self, saving: Saving) {
+  claim if is_plain(@computation) and fails found { is_with_itself(found) }
+
   by_point = @failures_by_point(saving)
   for stretch in findings.stretches(@position, @script, saving, by_point) {
     if stretch.failures.any(failure => @is_safe(failure.trial.save_point)) {
@@ -100,12 +144,22 @@ fn Search.safe_points(self) -> List<Size> {
 // What shows the damage at one point is tried at the points beside it too. Otherwise a stretch
 // would end where its damage gets hard to find, and the wrong input would be named.
 fn Search.failures_by_point(edit self, saving: Saving) -> List<Failure<C.Input, C.Observation>?> {
+  claim if succeeds {
+    result.size == @script.size + 1 and @are_findings(result, saving)
+  }
+
+  claim if is_plain(@computation) and fails found { is_with_itself(found) }
+
   var by_point = List<Failure<C.Input, C.Observation>?>()
   for point in 0..=@script.size {
+    invariant by_point.size == point and @are_findings(by_point, saving)
+
     by_point.push(if point < saving.first_point() { none } else { @failure_at(point, saving) })
   }
 
   for point in 1..by_point.size {
+    invariant @are_findings(by_point, saving)
+
     if by_point[point] is none and by_point[point - 1] is some(before) {
       trial = trials.continued_by(trials.along(@script, point, saving), before.trial.continuation())
       by_point[point] = @failure_of(trial)
@@ -113,6 +167,8 @@ fn Search.failures_by_point(edit self, saving: Saving) -> List<Failure<C.Input, 
   }
 
   for point in reverse saving.first_point()..@script.size {
+    invariant @are_findings(by_point, saving)
+
     if by_point[point] is none and by_point[point + 1] is some(after) {
       by_point[point] = @failure_of(trials.saved_sooner(after.trial))
     }
@@ -121,8 +177,28 @@ fn Search.failures_by_point(edit self, saving: Saving) -> List<Failure<C.Input, 
   by_point
 }
 
+spec fn Search.are_findings(
+  self,
+  by_point: [Failure<C.Input, C.Observation>?],
+  saving: Saving,
+) -> Bool {
+  every point, found in by_point {
+    findings.is_finding(@computation, @script, point, saving, found)
+  }
+}
+
 fn Search.failure_at(edit self, point: Size, saving: Saving) -> Failure<C.Input, C.Observation>? {
+  claim if succeeds {
+    findings.is_finding(@computation, @script, point, saving, result)
+  }
+
+  claim if is_plain(@computation) and fails found { is_with_itself(found) }
+
   scripted = trials.along(@script, point, saving)
+  proof if is_plain(@computation) {
+    meaning.history_from(@computation, plan_of(scripted), @script, @baseline)
+  }
+
   if @compare(scripted, @baseline[point..]) is some(suspect)
       and @confirm(suspect) is some(failure) {
     return failure
@@ -144,8 +220,19 @@ fn Search.failure_of(edit self, trial: Trial<C.Input>) -> Failure<C.Input, C.Obs
 // Drops the inputs that the continuation doesn't need, so that its length says how long the damage
 // hides, and not how long a random mix wandered.
 fn Search.shorten(self, suspect: Suspect<C>, shortcut: Shortcut<C>) -> Suspect<C> {
+  spec can_try = @can_try(suspect.trial, shortcut) and suspect.is_real(@computation)
+  claim if can_try and succeeds {
+    result.is_real(@computation) and saves_alike(result.trial, suspect.trial)
+  }
+
+  claim if can_try and fails found { is_with_itself(found) }
+
   var shortest = suspect
   _ = shrinking.shrink(suspect.trial.continuation(), inputs => {
+    invariant if can_try {
+      shortest.is_real(@computation) and saves_alike(shortest.trial, suspect.trial)
+    }
+
     shortest = @attempt(trials.continued_by(suspect.trial, inputs), shortcut) else return false
     true
   })
@@ -153,8 +240,18 @@ fn Search.shorten(self, suspect: Suspect<C>, shortcut: Shortcut<C>) -> Suspect<C
   shortest
 }
 
+spec fn Search.can_try(self, trial: Trial<C.Input>, shortcut: Shortcut<C>) -> Bool {
+  is_plain(@computation) and findings.is_on(trial, @script) and shortcut.fits(@computation, trial)
+}
+
 // Makes both runs of a trial that leaves the script.
 fn Search.attempt(self, trial: Trial<C.Input>, shortcut: Shortcut<C>) -> Suspect<C>? {
+  claim if @can_try(trial, shortcut) and succeeds and result is some(suspect) {
+    suspect.is_real(@computation) and saves_alike(suspect.trial, trial)
+  }
+
+  claim if @can_try(trial, shortcut) and fails found { is_with_itself(found) }
+
   kept = runs.duplicate(@computation, shortcut.uninterrupted)
   state = take kept else runs.reach(@computation, trial.lead_in())
   controls.check_arrival(@computation, trial.lead_in(), @baseline[trial.save_point], state)
@@ -169,6 +266,15 @@ fn Search.compare(
   expected: [Outcome<C.Observation>],
   shortcut: Shortcut<C> = Shortcut {},
 ) -> Suspect<C>? {
+  claim if @can_try(trial, shortcut)
+      and meaning.is_expected(@computation, plan_of(trial), expected) {
+    if result is some(suspect) {
+      suspect.is_real(@computation) and saves_alike(suspect.trial, trial)
+    } else {
+      meaning.is_verdict(@computation, plan_of(trial), none)
+    }
+  }
+
   difference = try runs.play_trial(@computation, trial, expected, shortcut)
   count = difference.hidden_for
   Suspect { trial: trials.cut_short(trial, count), difference, expected: expected[1..count + 1] }
@@ -178,9 +284,28 @@ fn Search.compare(
 // run differs too. They needn't all differ, or a restore that picks a new random seed would get
 // off.
 fn Search.confirm(edit self, suspect: Suspect<C>) -> Failure<C.Input, C.Observation>? {
+  spec is_real = is_plain(old @computation)
+    and findings.is_on(suspect.trial, old @script)
+    and suspect.is_real(old @computation)
+  claim if succeeds and result is some(failure) {
+    identical(failure.trial, suspect.trial) and identical(failure.difference, suspect.difference)
+  }
+
+  claim if is_real and succeeds { result is not none }
+  claim if is_real and fails found { is_with_itself(found) }
+
   Suspect { trial, difference, expected } = suspect
   inputs = trial.inputs()
   uninterrupted = @baseline[..trial.save_point + 1] + expected
+  proof if is_real {
+    meaning.history_joined(
+      @computation,
+      plan_of(trial),
+      @baseline[..trial.save_point + 1],
+      expected,
+    )
+    meaning.history_from(@computation, plan_of(trial), inputs, uninterrupted)
+  }
 
   replays = List.filled_by(@options.confirmations, _ => {
     controls.rerun(@computation, inputs, uninterrupted)

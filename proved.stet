@@ -1,0 +1,26 @@
+// This file is only here for its proofs, and the package's users can't import it. Its functions are
+// generic and nothing calls them, so all that they call is proved for any computation, and not just
+// for the demo's.
+import ./savecheck { Computation, Options }
+import ./src/meaning { is_plain }
+
+// Replaying any failure of a report gives exactly its difference, unless it meets an observation
+// that isn't equal to itself.
+pub fn replay_a_failure<C: Computation>(
+  computation: C,
+  scripts: [List<C.Input>],
+  continuations: [List<C.Input>],
+  options: Options,
+  which_stretch: Size,
+  which_failure: Size,
+) -> ProofOnly<Bool> {
+  claim if is_plain(computation) { result }
+
+  report = savecheck.check(computation, scripts, continuations, options)
+  failure = report.stretches()[which_stretch].failures[which_failure]
+  replayed = savecheck.replay(computation, failure.trial) catch disagreement {
+    return proof_only(disagreement.first != disagreement.first)
+  }
+
+  proof_only(identical(replayed, some(failure.difference)))
+}
