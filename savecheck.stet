@@ -61,6 +61,19 @@ pub fn check<C: Computation>(
     }
   }
 
+  // Every point is reported where saving changes something that the rest of its script shows.
+  claim if meaning.is_plain(computation) and result is not :nondeterministic(_) {
+    every position, script in scripts {
+      every point in 0..=script.size {
+        if meaning.script_shows_loss(computation, script, point, options.repeats) {
+          any stretch in result.stretches() {
+            stretch.script == position and stretch.first <= point <= stretch.last
+          }
+        }
+      }
+    }
+  }
+
   // Runs that can't vary aren't said to, unless an observation isn't equal to itself.
   claim if meaning.is_plain(computation) and result is :nondeterministic(found) {
     controls.is_with_itself(found)

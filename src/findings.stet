@@ -41,6 +41,13 @@ pub fn covers<Input: Owned + Copy, Observation: Owned + Copy>(
   found.any(stretch => stretch.first <= point <= stretch.last)
 }
 
+pub spec fn is_covered<Input: Owned + Copy, Observation: Owned + Copy>(
+  found: [Stretch<Input, Observation>],
+  point: Int,
+) -> Bool {
+  any stretch in found { stretch.first <= point <= stretch.last }
+}
+
 // Whether all that a stretch says of its script is so.
 pub spec fn is_true<C: Computation>(
   computation: C,

@@ -5,7 +5,7 @@
 
 import ./computations { Computation }
 import ./runs { Difference, Outcome }
-import ./savings { Breakdown, Saving }
+import ./savings { Breakdown, Repeats, Saving }
 
 // The claims about what runs show are for computations that this is true of. Proofs can only copy a
 // state by `duplicate`, and they take each of the user's functions to have no effects.
@@ -39,6 +39,19 @@ pub spec fn script_shows_damage<C: Computation>(
   if not (saving.first_point() <= point <= script.size) { return false }
   plan = Plan { lead_in: script[..point], saving, continuation: script[point..] }
   not is_verdict(computation, plan, none)
+}
+
+// Whether any of the four ways to interrupt a run at a single point does.
+pub spec fn script_shows_loss<C: Computation>(
+  computation: C,
+  script: [C.Input],
+  point: Int,
+  repeats: Repeats,
+) -> Bool {
+  script_shows_damage(computation, script, point, :resume)
+    or script_shows_damage(computation, script, point, :save_and_continue)
+    or script_shows_damage(computation, script, point, :resume_repeatedly(repeats))
+    or script_shows_damage(computation, script, point, :save_repeatedly(repeats))
 }
 
 // Whether a plan's two runs first differ in just this way, or with none, never do.

@@ -26,6 +26,18 @@ pub fn check<C: Computation>(
     }
   }
 
+  claim if is_plain(computation) and succeeds {
+    every position, script in scripts {
+      every point in 0..=script.size {
+        if meaning.script_shows_loss(computation, script, point, options.repeats) {
+          any stretch in result.stretches() {
+            stretch.script == position and stretch.first <= point <= stretch.last
+          }
+        }
+      }
+    }
+  }
+
   claim if is_plain(computation) and fails found { is_with_itself(found) }
 
   detours = alternatives.choose(scripts, continuations, options)
@@ -38,11 +50,13 @@ pub fn check<C: Computation>(
     baseline: controls.baseline(computation, scripts[position]),
   })
 
-  for edit search in searches {
+  for done, edit search in searches {
     invariant searches.size == scripts.size and every position, each in searches {
       each.position == position
         and identical(each.script[..], scripts[position])
         and identical(each.computation, computation)
+        and each.options == options
+        and if position < done and is_plain(computation) { each.has_missed_nothing() }
     }
 
     search.run()
@@ -105,8 +119,17 @@ spec fn saves_alike<Input: Owned + Copy>(a: Trial<Input>, b: Trial<Input>) -> Bo
   identical(a.lead_in(), b.lead_in()) and a.saving == b.saving
 }
 
+spec fn Search.has_missed_nothing(self) -> Bool {
+  every point in 0..=@script.size {
+    if meaning.script_shows_loss(@computation, @script, point, @options.repeats) {
+      findings.is_covered(@stretches, point)
+    }
+  }
+}
+
 // Tries each way of saving, simplest first.
 fn Search.run(edit self) {
+  claim if is_plain(@computation) and succeeds { @has_missed_nothing() }
   claim if is_plain(@computation) and fails found { is_with_itself(found) }
 
   @add_stretches(:resume)
@@ -125,10 +148,36 @@ fn Search.run(edit self) {
 // What one save loses, repeated ones lose too, so a stretch is left out if all of its points have
 // been reported already.
 fn Search.add_stretches(edit self, saving: Saving) {
+  claim every point: Int {
+    if findings.is_covered(old @stretches, point) { findings.is_covered(@stretches, point) }
+  }
+
+  claim if is_plain(@computation) and succeeds {
+    every point in 0..=@script.size {
+      if meaning.script_shows_damage(@computation, @script, point, saving) {
+        findings.is_covered(@stretches, point)
+      }
+    }
+  }
+
   claim if is_plain(@computation) and fails found { is_with_itself(found) }
 
   by_point = @failures_by_point(saving)
-  for stretch in findings.stretches(@position, @script, saving, by_point) {
+  found = findings.stretches(@position, @script, saving, by_point)
+  for done, stretch in found {
+    invariant every point: Int {
+      if findings.is_covered(old @stretches, point)
+          or (is_plain(@computation) and findings.is_covered(found[..done], point)) {
+        findings.is_covered(@stretches, point)
+      }
+    }
+
+    prove every point in stretch.first..=stretch.last {
+      if is_plain(@computation) {
+        stretch.failures[point - stretch.first].trial.save_point == point
+      }
+    }
+
     if stretch.failures.any(failure => @is_safe(failure.trial.save_point)) {
       @stretches.push(stretch)
     }
