@@ -128,8 +128,10 @@ test "one bad restore is inconclusive, in whichever part of the search it falls"
 
   for restore in 1..=steady.restores {
     with Glitches = Plan { bad_restores: [restore] } {
-      expect savecheck.check(Flicker {}, scripts, options: options) is :inconclusive(_, difference)
+      expect savecheck.check(Flicker {}, scripts, options: options)
+          is :inconclusive(trial, difference)
         and difference.actual == :observed(true)
+        and trial.continuation().is_empty()
     }
   }
 }

@@ -79,3 +79,62 @@ test "an isolated step's panic is reported as a difference" {
   report = savecheck.check(Lookup {}, [[0]], options: Options { breadth: 0 })
   expect report.failures()[0].difference.actual is :step_failed(_, 0)
 }
+
+// Only one state at a time can hold the lock, from its start or its restore until it's dropped.
+port Lock {
+  acquire()
+  release()
+}
+
+shared type FakeLock { holders: Int = 0, most_holders: Int = 0 }
+
+FakeLock is Lock {
+  fn acquire(edit self) {
+    @holders += 1
+    @most_holders = max(@most_holders, @holders)
+  }
+
+  fn release(edit self) { @holders -= 1 }
+}
+
+data Ledger { forgets_total: Bool }
+unique type Open { total: Int } cleanup Lock.release()
+
+fn open(total: Int) -> Open {
+  Lock.acquire()
+  Open { total }
+}
+
+Ledger is Computation {
+  fn start(self) -> Open { open(0) }
+  fn step(self, edit state: Open, amount: Int) { state.total += amount }
+
+  fn save(self, edit state: Open) -> Int {
+    if @forgets_total { 0 } else { state.total }
+  }
+
+  fn restore(self, total: Int) -> Open { open(total) }
+  fn observe(self, state: Open) -> Bool { state.total > 3 }
+}
+
+test "a state is dropped before the next is started or restored" with Lock = FakeLock {} {
+  forgets_total = each(false, true)
+  expect (savecheck.check(Ledger { forgets_total }, [[1, -1, 1]]) is :unsafe(_)) == forgets_total
+  expect Lock.most_holders == 1 and Lock.holders == 0
+}
+
+// A restore leaves out its table, which shows, and would make the next step panic.
+data Fragile {}
+
+Fragile is Computation {
+  fn start(self) -> List<Int> { [7] }
+  fn step(self, edit values: List<Int>, index: Int) { values[index] += 1 }
+  fn save(self, edit _values: List<Int>) -> Int { 0 }
+  fn restore(self, _saved: Int) -> List<Int> { [] }
+  fn observe(self, values: List<Int>) -> Int { values.size }
+}
+
+test "a state that has shown its damage isn't stepped again" {
+  report = savecheck.check(Fragile {}, [[0, 0]])
+  expect report.stretches().map(each => (each.first, each.last)) == [(0, 2)]
+}
