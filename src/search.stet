@@ -210,8 +210,7 @@ fn Search.failures_by_point(edit self, saving: Saving) -> List<Failure<C.Input, 
     invariant @are_findings(by_point, saving)
 
     if by_point[point] is none and by_point[point - 1] is some(before) {
-      trial = trials.continued_by(trials.along(@script, point, saving), before.trial.continuation())
-      by_point[point] = @failure_of(trial)
+      by_point[point] = @failure_after(before.trial.continuation(), point, saving)
     }
   }
 
@@ -260,6 +259,26 @@ fn Search.failure_at(edit self, point: Size, saving: Saving) -> Failure<C.Input,
   }
 
   none
+}
+
+// Tries the continuation that failed one point earlier. If that began by following the script, then
+// what's left of it is tried too, since it may only work at just the right moment.
+fn Search.failure_after(
+  edit self,
+  continuation: [C.Input],
+  point: Size,
+  saving: Saving,
+) -> Failure<C.Input, C.Observation>? {
+  claim if succeeds and result is not none {
+    findings.is_finding(@computation, @script, point, saving, result)
+  }
+
+  claim if is_plain(@computation) and fails found { is_with_itself(found) }
+
+  scripted = trials.along(@script, point, saving)
+  if @failure_of(trials.continued_by(scripted, continuation)) is some(failure) { return failure }
+  if try continuation.first() != @script[point - 1] { return none }
+  @failure_of(trials.continued_by(scripted, continuation[1..]))
 }
 
 fn Search.failure_of(edit self, trial: Trial<C.Input>) -> Failure<C.Input, C.Observation>? {

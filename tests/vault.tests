@@ -49,3 +49,40 @@ test "a stretch goes on past the last input that shows it, to the one that close
   expect report.stretches().map(each => (each.first, each.last)) == [(1, 3)]
   expect report.stretches()[0].closed_by == :refund
 }
+
+// It shows whether there's credit, but only to a pull on exactly this turn.
+data TimeLock { opens_on: Int }
+
+TimeLock is Computation {
+  fn start(self) -> Works { Works { credit: 1 } }
+
+  fn step(self, edit works: Works, action: Action) {
+    if action == :turn { works.turns += 1 }
+    if action == :pull and works.turns == @opens_on { works.shown = works.credit }
+  }
+
+  fn save(self, edit works: Works) -> Works { Works { ..works, credit: 0 } }
+  fn restore(self, saved: Works) -> Works { saved }
+  fn observe(self, works: Works) -> Int { works.shown }
+}
+
+test "a stretch goes on as far as its failure follows the script" {
+  lock = TimeLock { opens_on: 3 }
+  script: List<Action> = [:turn, :turn, :turn, :turn]
+  report = savecheck.check(lock, [script], [[:turn, :turn, :turn, :pull]], Options { breadth: 0 })
+  expect report.stretches().map(each => (each.first, each.last)) == [(0, 3)]
+  expect report.failures().map(each => each.difference.hidden_for) == [4, 3, 2, 1]
+  expect report.failures().all(each => savecheck.replay(lock, each.trial) == each.difference)
+}
+
+test "a stretch is followed out to both ends of its script" {
+  // The continuation shows the damage at only one of the three points.
+  continuation = List.filled(each(0..=2), Action.turn) + [Action.pull]
+  report = savecheck.check(TimeLock { opens_on: 2 }, [[:turn, :turn]], [continuation], Options {
+    breadth: 0,
+  })
+
+  expect report.stretches() is [stretch]
+    and (stretch.first, stretch.last) == (0, 2)
+    and stretch.saving == :resume
+}
