@@ -247,9 +247,12 @@ fn Search.failure_at(edit self, point: Size, saving: Saving) -> Failure<C.Input,
     meaning.history_from(@computation, plan_of(scripted), @script, @baseline)
   }
 
-  if @compare(scripted, @baseline[point..]) is some(suspect)
-      and @confirm(suspect) is some(failure) {
-    return failure
+  // A run stops at its first difference, so one that doesn't repeat may have hidden one that does.
+  for tries in 0..2 {
+    invariant if is_plain(@computation) { tries == 0 }
+
+    suspect = @compare(scripted, @baseline[point..]) else break
+    if @confirm(suspect) is some(failure) { return failure }
   }
 
   shortcut = runs.shortcut_to(@computation, scripted)

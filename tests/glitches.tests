@@ -91,7 +91,7 @@ test "a difference is replayed exactly as often as the options say" {
       and failure.is_steady == (options.confirmations == 1)
   }
 
-  // The restore after those is at the script's end, where no look can show its fault.
+  // The restore after those isn't a replay, so its difference has to repeat for itself.
   with Glitches = Plan { bad_restores: [1, 2 + options.confirmations] } {
     expect savecheck.check(Gauge {}, [[:look]], options: options) is :inconclusive(_, _)
   }
@@ -133,5 +133,50 @@ test "one bad restore is inconclusive, in whichever part of the search it falls"
         and difference.actual == :observed(true)
         and trial.continuation().is_empty()
     }
+  }
+}
+
+// Its save always forgets the charge, which only a look shows. A restore may also flicker.
+data Capacitor {}
+data Plates { is_charged: Bool, shows_charge: Bool = false, is_lit: Bool = false }
+
+Capacitor is Computation {
+  fn start(self) -> Plates { Plates { is_charged: true } }
+
+  fn step(self, edit plates: Plates, action: Action) {
+    if action == :look { plates.shows_charge = plates.is_charged }
+    plates.is_charged = false
+  }
+
+  fn save(self, edit plates: Plates) -> Bool { plates.shows_charge }
+
+  fn restore(self, shows_charge: Bool) -> Plates {
+    Plates { is_charged: false, shows_charge, is_lit: Glitches.on_restore() }
+  }
+
+  fn observe(self, plates: Plates) -> (Bool, Bool) { (plates.shows_charge, plates.is_lit) }
+}
+
+test "one bad restore doesn't hide a loss that a script shows" {
+  scripts: List<List<Action>> = [[:look], [:wait]]
+  var steady = Plan {}
+  with Glitches = edit steady {
+    _ = savecheck.check(Capacitor {}, scripts, options: scripts_only)
+  }
+
+  for restore in 1..=steady.restores {
+    with Glitches = Plan { bad_restores: [restore] } {
+      found = savecheck.check(Capacitor {}, scripts, options: scripts_only).stretches()
+      expect found.map(each => (each.script, each.first, each.last)) == [(0, 0, 0)]
+      expect found[0].saving == :resume
+    }
+  }
+}
+
+test "after a difference that doesn't repeat, the other continuations are still tried" {
+  // The script's own run has the first restore, and the first continuation has the second.
+  with Glitches = Plan { bad_restores: [2] } {
+    report = savecheck.check(Capacitor {}, [[]], [[:wait], [:look]], scripts_only)
+    expect report.failures() is [failure] and failure.trial.saving == :resume
   }
 }
