@@ -19,3 +19,21 @@ test "the seed decides the random ones" {
 }
 
 expect choose<Int>([[]], [], Options {}).is_empty()
+
+test "by default, they're as many and as long as the README says" {
+  chosen = choose<Int>([[1], [2]], [], Options {})
+  expect List.filled_by(6, n => chosen.count(each => each.size == n + 1)) == [2, 4, 8, 16, 32, 64]
+  expect chosen[126..128] == [List.filled(16, 1), List.filled(16, 2)]
+  expect chosen[128..].size == 64 and chosen[128..].all(mixed => mixed.size == 16)
+}
+
+test "no short sequence is longer than the depth" {
+  expect choose<Int>([[1]], [], Options { depth: 3 }) == [[1], [1, 1], [1, 1, 1]]
+}
+
+test "when there are too many inputs to hold each one, the later ones still get a turn" {
+  chosen = choose<Int>([List.filled_by(1000, n => n)], [], Options { breadth: 10 })
+  held = chosen[10..20].map(continuation => continuation[0])
+  expect held.any(input => input >= 500)
+  expect chosen[20..].flat_map(mixed => mixed).any(input => input >= 500 and not held.has(input))
+}

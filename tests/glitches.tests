@@ -97,6 +97,8 @@ test "a difference is replayed exactly as often as the options say" {
   }
 }
 
+expect Options {}.confirmations == 8
+
 test "each replay is made beside a new uninterrupted run, which has to agree" {
   // Two runs make the baseline and a third finds the difference. Then they come in pairs.
   replay = each(0..11)

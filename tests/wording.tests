@@ -73,3 +73,11 @@ test "an inconclusive report says what to try" {
         interrupted:   2, after the step failed: no
     """
 }
+
+test "a stretch names its script, and warns if even one of its failures varies" {
+  report = savecheck.check(Arena { flaw: :forgets_charge }, [[], [:charge, :wait, :hit]])
+  var stretch = report.stretches()[0]
+  stretch.failures[each(0, 1)].is_steady = false
+  text = "{Report<Move, Int>.unsafe([stretch])}"
+  expect text.contains("Script 1, points 1 to 2") and text.contains("Replays vary")
+}
