@@ -316,15 +316,7 @@ pub proof fn history_joined<C: Computation>(
   prove every count, outcome in before + after {
     identical(shown_after(computation, started(computation), inputs[..count]), some(outcome))
   } by {
-    if count > plan.lead_in.size {
-      prove identical(
-        inputs[..count],
-        plan.lead_in + plan.continuation[..count - plan.lead_in.size],
-      )
-      shows_the_same(computation, plan, count - plan.lead_in.size)
-    } else {
-      prove identical(inputs[..count], plan.lead_in[..count])
-    }
+    if count > plan.lead_in.size { shows_the_same(computation, plan, count - plan.lead_in.size) }
   }
 }
 
@@ -341,7 +333,6 @@ proof fn shows_the_same<C: Computation>(computation: C, plan: Plan<C.Input>, cou
 
   if count > 0 {
     goes_on(computation, started(computation), plan.lead_in, plan.continuation[..count - 1])
-    prove identical(inputs[..inputs.size - 1], plan.lead_in + plan.continuation[..count - 1])
   }
 }
 

@@ -93,11 +93,7 @@ fn feed<C: Computation>(computation: C, take state: C.State, inputs: [C.Input]) 
     identical(state_after(computation, old state, inputs), some(result))
   }
 
-  for done, input in inputs {
-    invariant if is_plain(computation) {
-      identical(state_after(computation, old state, inputs[..done]), some(state))
-    }
-
+  for input in inputs {
     computation.step(edit state, input) catch _ {}  // A refused input is part of the run.
   }
 

@@ -201,14 +201,10 @@ fn Search.failures_by_point(edit self, saving: Saving) -> List<Failure<C.Input, 
 
   var by_point = List<Failure<C.Input, C.Observation>?>()
   for point in 0..=@script.size {
-    invariant by_point.size == point and @are_findings(by_point, saving)
-
     by_point.push(if point < saving.first_point() { none } else { @failure_at(point, saving) })
   }
 
   for point in 1..by_point.size {
-    invariant @are_findings(by_point, saving)
-
     if by_point[point] is none and by_point[point - 1] is some(before) {
       by_point[point] = @failure_after(before.trial.continuation(), point, saving)
     }
