@@ -1,7 +1,7 @@
 // Failures, and the stretches of a script that they add up to.
 
 import ./computations { Computation }
-import ./meaning { Plan }
+import ./meaning
 import ./runs { Difference }
 import ./savings { Saving }
 import ./trials { Trial, plan_of }

@@ -36,7 +36,8 @@ pub spec fn script_shows_damage<C: Computation>(
   point: Int,
   saving: Saving,
 ) -> Bool {
-  if not (saving.first_point() <= point <= script.size) { return false }
+  earliest = if saving is :resume_after([.., last]) { last } else { 0 }
+  if not (earliest <= point <= script.size) { return false }
   plan = Plan { lead_in: script[..point], saving, continuation: script[point..] }
   not is_verdict(computation, plan, none)
 }

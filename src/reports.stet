@@ -15,6 +15,8 @@ pub type Report<Input: Owned + Copy, Observation: Owned + Copy> =
 
 // The stretches where saving is unsafe.
 pub fn Report.stretches(self) -> [Stretch<Input, Observation>] {
+  claim if self is :unsafe(all) { identical(result, all) } else { result.is_empty() }
+
   if self is :unsafe(stretches) { stretches } else { [] }
 }
 

@@ -5,7 +5,7 @@ import ./buildup
 import ./computations { Computation }
 import ./controls { Disagreement, is_with_itself }
 import ./findings { Failure, Stretch }
-import ./meaning { Plan, is_plain, started }
+import ./meaning { is_plain, started }
 import ./options { Options }
 import ./reports { Report }
 import ./runs { Difference, Outcome, Shortcut }
