@@ -72,7 +72,6 @@ pub spec fn is_finding<C: Computation>(
   saving: Saving,
   found: Failure<C.Input, C.Observation>?,
 ) -> Bool {
-  if not meaning.is_plain(computation) { return true }
   failure = found else return not meaning.script_shows_damage(computation, script, point, saving)
   failure.trial.save_point == point
     and failure.trial.saving == saving

@@ -56,7 +56,11 @@ pub fn check<C: Computation>(
         and identical(each.script[..], scripts[position])
         and identical(each.computation, computation)
         and each.options == options
-        and if position < done and is_plain(computation) { each.has_missed_nothing() }
+        and if is_plain(computation) {
+          each.is_ready()
+            and each.are_stretches_true()
+            and (position >= done or each.has_missed_nothing())
+        }
     }
 
     search.run()
@@ -88,13 +92,19 @@ type Search<C: Computation> {
   // A difference that was only seen once. It matters if no stretch is found.
   unconfirmed: (Trial<C.Input>, Difference<C.Observation>)? = none,
 }
-  claim @baseline.size == @script.size + 1
-  claim if is_plain(@computation) {
-    meaning.is_history(@computation, started(@computation), @script, @baseline)
-      and every stretch in @stretches {
-        stretch.script == @position and findings.is_true(@computation, @script, stretch)
-      }
+
+// These two mustn't become claims on the type. Users would then have to prove them for their own
+// computations, which can't be done for one that has effects.
+spec fn Search.is_ready(self) -> Bool {
+  is_plain(@computation)
+    and meaning.is_history(@computation, started(@computation), @script, @baseline)
+}
+
+spec fn Search.are_stretches_true(self) -> Bool {
+  every stretch in @stretches {
+    stretch.script == @position and findings.is_true(@computation, @script, stretch)
   }
+}
 
 // A difference that has been seen once. The trial ends where it showed, and `expected` has an
 // uninterrupted run's outcome for each input of the continuation.
@@ -129,8 +139,9 @@ spec fn Search.has_missed_nothing(self) -> Bool {
 
 // Tries each way of saving, simplest first.
 fn Search.run(edit self) {
-  claim if is_plain(@computation) and succeeds { @has_missed_nothing() }
-  claim if is_plain(@computation) and fails found { is_with_itself(found) }
+  claim if @is_ready() and (old self).are_stretches_true() { @are_stretches_true() }
+  claim if @is_ready() and succeeds { @has_missed_nothing() }
+  claim if @is_ready() and fails found { is_with_itself(found) }
 
   @add_stretches(:resume)
   @add_stretches(:save_and_continue)
@@ -148,11 +159,12 @@ fn Search.run(edit self) {
 // What one save loses, repeated ones lose too, so a stretch is left out if all of its points have
 // been reported already.
 fn Search.add_stretches(edit self, saving: Saving) {
+  claim if @is_ready() and (old self).are_stretches_true() { @are_stretches_true() }
   claim every point: Int {
     if findings.is_covered(old @stretches, point) { findings.is_covered(@stretches, point) }
   }
 
-  claim if is_plain(@computation) and succeeds {
+  claim if @is_ready() and succeeds {
     every point in 0..=@script.size {
       if meaning.script_shows_damage(@computation, @script, point, saving) {
         findings.is_covered(@stretches, point)
@@ -160,20 +172,21 @@ fn Search.add_stretches(edit self, saving: Saving) {
     }
   }
 
-  claim if is_plain(@computation) and fails found { is_with_itself(found) }
+  claim if @is_ready() and fails found { is_with_itself(found) }
 
   by_point = @failures_by_point(saving)
   found = findings.stretches(@position, @script, saving, by_point)
   for done, stretch in found {
+    invariant if @is_ready() and (old self).are_stretches_true() { @are_stretches_true() }
     invariant every point: Int {
       if findings.is_covered(old @stretches, point)
-          or (is_plain(@computation) and findings.is_covered(found[..done], point)) {
+          or (@is_ready() and findings.is_covered(found[..done], point)) {
         findings.is_covered(@stretches, point)
       }
     }
 
     prove every point in stretch.first..=stretch.last {
-      if is_plain(@computation) {
+      if @is_ready() {
         stretch.failures[point - stretch.first].trial.save_point == point
       }
     }
@@ -193,11 +206,11 @@ fn Search.safe_points(self) -> List<Size> {
 // What shows the damage at one point is tried at the points beside it too. Otherwise a stretch
 // would end where its damage gets hard to find, and the wrong input would be named.
 fn Search.failures_by_point(edit self, saving: Saving) -> List<Failure<C.Input, C.Observation>?> {
-  claim if succeeds {
+  claim if @is_ready() and succeeds {
     result.size == @script.size + 1 and @are_findings(result, saving)
   }
 
-  claim if is_plain(@computation) and fails found { is_with_itself(found) }
+  claim if @is_ready() and fails found { is_with_itself(found) }
 
   var by_point = List<Failure<C.Input, C.Observation>?>()
   for point in 0..=@script.size {
@@ -211,7 +224,7 @@ fn Search.failures_by_point(edit self, saving: Saving) -> List<Failure<C.Input, 
   }
 
   for point in reverse saving.first_point()..@script.size {
-    invariant @are_findings(by_point, saving)
+    invariant if @is_ready() { @are_findings(by_point, saving) }
 
     if by_point[point] is none and by_point[point + 1] is some(after) {
       by_point[point] = @failure_of(trials.saved_sooner(after.trial))
@@ -232,20 +245,20 @@ spec fn Search.are_findings(
 }
 
 fn Search.failure_at(edit self, point: Size, saving: Saving) -> Failure<C.Input, C.Observation>? {
-  claim if succeeds {
+  claim if @is_ready() and succeeds {
     findings.is_finding(@computation, @script, point, saving, result)
   }
 
-  claim if is_plain(@computation) and fails found { is_with_itself(found) }
+  claim if @is_ready() and fails found { is_with_itself(found) }
 
   scripted = trials.along(@script, point, saving)
-  proof if is_plain(@computation) {
+  proof if @is_ready() {
     meaning.history_from(@computation, plan_of(scripted), @script, @baseline)
   }
 
   // A run stops at its first difference, so one that doesn't repeat may have hidden one that does.
   for tries in 0..2 {
-    invariant if is_plain(@computation) { tries == 0 }
+    invariant if @is_ready() { tries == 0 }
 
     suspect = @compare(scripted, @baseline[point..]) else break
     if @confirm(suspect) is some(failure) { return failure }
@@ -268,11 +281,11 @@ fn Search.failure_after(
   point: Size,
   saving: Saving,
 ) -> Failure<C.Input, C.Observation>? {
-  claim if succeeds and result is not none {
+  claim if @is_ready() and succeeds and result is not none {
     findings.is_finding(@computation, @script, point, saving, result)
   }
 
-  claim if is_plain(@computation) and fails found { is_with_itself(found) }
+  claim if @is_ready() and fails found { is_with_itself(found) }
 
   scripted = trials.along(@script, point, saving)
   if @failure_of(trials.continued_by(scripted, continuation)) is some(failure) { return failure }
@@ -308,7 +321,7 @@ fn Search.shorten(self, suspect: Suspect<C>, shortcut: Shortcut<C>) -> Suspect<C
 }
 
 spec fn Search.can_try(self, trial: Trial<C.Input>, shortcut: Shortcut<C>) -> Bool {
-  is_plain(@computation) and findings.is_on(trial, @script) and shortcut.fits(@computation, trial)
+  @is_ready() and findings.is_on(trial, @script) and shortcut.fits(@computation, trial)
 }
 
 // Makes both runs of a trial that leaves the script.
@@ -351,7 +364,7 @@ fn Search.compare(
 // run differs too. They needn't all differ, or a restore that picks a new random seed would get
 // off.
 fn Search.confirm(edit self, suspect: Suspect<C>) -> Failure<C.Input, C.Observation>? {
-  spec is_real = is_plain(old @computation)
+  spec is_real = (old self).is_ready()
     and findings.is_on(suspect.trial, old @script)
     and suspect.is_real(old @computation)
   claim if succeeds and result is some(failure) {

@@ -1,0 +1,38 @@
+#!/bin/sh
+# The package's claims can't be proved for a computation that has effects. A user who has one must
+# still be able to prove claims of their own, without being asked for those.
+set -e
+package=$PWD
+user=$(mktemp -d)
+trap 'rm -rf "$user"' EXIT
+cd "$user"
+stet new . tool empty
+stet add "$package" local/savecheck
+rm -f src/main.tests
+
+cat > src/main.stet <<'END'
+import local/savecheck { Computation }
+
+data Dice {}
+
+Dice is Computation {
+  fn start(self) -> Int { 0 }
+  fn step(self, edit roll: Int, _input: Int) { roll = Random.below(6) }
+  fn save(self, edit roll: Int) -> Int { roll }
+  fn restore(self, saved: Int) -> Int { saved }
+  fn observe(self, roll: Int) -> Int { roll }
+}
+
+fn first_unsafe_point() -> Int? {
+  claim if result is some(point) { point >= 0 }
+
+  report = savecheck.check(Dice {}, [[1]])
+  failure = try report.failures().first()
+  _ = savecheck.replay(Dice {}, failure.trial) catch _ { return none }
+  failure.trial.save_point
+}
+
+fn main() { Console.print("{first_unsafe_point() else -1}") }
+END
+
+stet prove
