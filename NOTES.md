@@ -18,5 +18,6 @@
 - Each way of saving has its own stretches, simplest first. One is left out if all of its points are in earlier ones of the same script.
 - Stretches are listed by script, then by way of saving, then by position. Scripts are numbered from 0.
 - A second session is tried from a script's first safe point, with every continuation. Longer chains of resumes are looked for only along the script, at every safe point, every second one, every fourth and so on.
+- A replay compares its two runs from the save point on. In a trial that's written by hand, a difference that an earlier resume causes before then isn't looked at, though a failed save or restore there is reported.
 - A disagreement between uninterrupted runs of any script withdraws the findings for all of them.
 - An empty script has one save point. An empty list of scripts is the caller's mistake, and panics.

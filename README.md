@@ -110,12 +110,25 @@ A failure's `trial` has its `save_point` and `continuation()`, and `replay(compu
 
 ## What's proved, and what's tested
 
-Proved, for the demo's types:
-- A script's failures for one way of saving are grouped into stretches that hold every failing point and no other, with a safe point between any two. Each names the inputs just before and just after it.
-- Cutting a continuation short leaves the earlier inputs, the save point and the way of saving as they were.
+### Proved
+These hold for any computation whose functions have no effects and whose `duplicate` returns its state, whenever the call returns. The claims are on `check` and `replay` in savecheck.stet, and in proved.stet. src/meaning.stet defines what a run shows.
+- **Each failure is real.** From its save point on, its two runs agree until the end of its continuation, and then differ just as it says. So saves that only look different are never reported.
+- **Each failure replays.** `replay` gives the first difference from a trial's save point on, or none if there isn't one. For a reported failure, that's the reported difference.
+- **Nothing that a script shows is missed.** If one of the first four ways of saving changes what the rest of a script shows, that point is in one of the script's stretches.
+- **A stretch has the failures of its own points,** one each, and names the inputs just before and just after it. The script shows no damage from that way of saving at the point on either side.
+- **The verdict isn't `:nondeterministic`, and `replay` doesn't fail,** unless an observation isn't equal to itself, as a NaN isn't. That's the one exception to the promises above.
 
-The types rule out comparing two saves, since a saved form needn't have `==`.
+The types rule out comparing two saves for any computation, since a saved form needn't have `==`.
 
-The rest is only tested: finding the failures, that each replays to its first difference, which stretches are left out as repeats, and blaming nothing when runs disagree. Reports are compared with a slow model on random small machines, where the unsafe points are known exactly. Every failure is also replayed from the start before it's reported.
+### Checked on every call
+A difference is replayed from the start, beside new uninterrupted runs, before it's blamed on saving. Every script is run once more when the search is over.
 
-A check is a search, so `:safe` doesn't prove that a save is complete, and nondeterminism that's rare enough can go unseen or be taken for an unsteady failure.
+### Only tested
+- Computations that have no `duplicate`, or that use ports or chance. That includes all handling of runs that disagree, `:inconclusive` and `is_steady`. Tests put a glitch in each run of a check in turn.
+- Finding the damage that only another continuation shows, or that takes several sessions, and so where such a stretch ends.
+- That a `:resume_after` failure's earlier resumes show no difference before its save point.
+- Cutting a continuation down, which stretches are left out as repeats, their order, and the wording.
+
+The slow model in tests/model.tests knows every stretch of a small random machine. Whole reports are compared with it, with and without `duplicate`, over several scripts and with saves and restores that fail. It isn't proved that a check ends, or that it never panics.
+
+A check is a search, so `:safe` doesn't prove that a save is complete, and a stretch may end early if no continuation that was tried shows its damage. Nondeterminism that's rare enough can go unseen or be taken for an unsteady failure.
