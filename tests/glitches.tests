@@ -109,6 +109,14 @@ test "each replay is made beside a new uninterrupted run, which has to agree" {
   }
 }
 
+test "a run that had gone wrong before it was saved isn't blamed on the save" {
+  // The fifth run is saved just after its look, and the seventh would replay it.
+  with Glitches = Plan { bad_starts: [5, 7] } {
+    expect savecheck.check(Gauge {}, [[:look]], options: scripts_only)
+      == :nondeterministic(faulty_look)
+  }
+}
+
 // A restore that goes wrong shows at once.
 data Flicker {}
 
