@@ -64,7 +64,7 @@ fn check_game() -> savecheck.Report<Action, (Int, Int, Bool)> {
   savecheck.check(Game {}, [[:wait, :earn, :wait, :spend, :wait]], [[:wait, :count]], options)
 }
 
-test "whichever uninterrupted run disagrees with the rest, that's all that is reported" {
+test "whichever run disagrees with the rest, that's seen before it's saved, and reported" {
   var quiet = Tally { noisy_run: 0 }
   with Watcher = edit quiet {
     expect check_game().stretches().map(each => each.saving) == [:resume, :resume_after([0, 1])]
@@ -73,6 +73,6 @@ test "whichever uninterrupted run disagrees with the rest, that's all that is re
   for noisy_run in 1..=quiet.runs {
     var tally = Tally { noisy_run }
     report = with Watcher = edit tally { check_game() }
-    expect (report is :nondeterministic(_)) == tally.saw_disagreement
+    expect report is :nondeterministic(_) and tally.saw_disagreement
   }
 }
