@@ -103,5 +103,5 @@ pub fn replay<C: Computation>(computation: C, trial: Trial<C.Input>) -> Differen
     meaning.history_from(computation, trials.plan_of(trial), inputs, expected)
   }
 
-  runs.play_trial(computation, trial, expected[trial.save_point..])
+  runs.play_trial(computation, trial, expected, expected[trial.save_point..])
 }

@@ -1,6 +1,7 @@
 // Looks for damage that builds up over several sessions, such as a rounding error in each save.
 
 import ./computations { Computation }
+import ./controls
 import ./runs { Difference, Outcome }
 import ./shrinking
 import ./trials { Trial }
@@ -38,7 +39,7 @@ fn play_sessions<C: Computation>(
   baseline: [Outcome<C.Observation>],
   points: [Size],
 ) -> (Trial<C.Input>, Difference<C.Observation>)? {
-  var state = runs.reach(computation, script[..try points.first()])
+  var state = controls.reach(computation, script[..try points.first()], baseline)
   for index, point in points {
     end = points.get(index + 1) else script.size
     match runs.play_session(

@@ -2,7 +2,7 @@
 // interrupted run says nothing about saving.
 
 import ./computations { Computation }
-import ./meaning { is_history, is_plain, started }
+import ./meaning { begins_history, is_history, is_plain, started }
 import ./runs { Outcome }
 
 // Two uninterrupted runs took these inputs from the start, and then showed different things.
@@ -53,14 +53,32 @@ pub fn rerun<C: Computation>(computation: C, inputs: [C.Input], earlier: [Outcom
   }
 }
 
-// A state that the inputs have led to again has to show what it did in an earlier run.
-pub fn check_arrival<C: Computation>(
+// Starts a run, and returns the state that the inputs lead to. Any run is an uninterrupted one
+// until its first save, so it has to show there what an earlier run did.
+pub fn reach<C: Computation>(
   computation: C,
   inputs: [C.Input],
-  earlier: Outcome<C.Observation>,
-  state: C.State,
-) fails Disagreement<C.Input, C.Observation> {
-  first = runs.at_rest(earlier)
-  second: Outcome<C.Observation> = :observed(computation.observe(state))
+  earlier: [Outcome<C.Observation>],
+) -> C.State fails Disagreement<C.Input, C.Observation> {
+  claim if is_plain(computation) and succeeds {
+    identical(meaning.reached(computation, inputs), some(result))
+  }
+
+  claim if is_plain(computation) and begins_history(computation, inputs, earlier) and fails found {
+    is_with_itself(found)
+  }
+
+  state = runs.feed(computation, computation.start(), inputs)
+  check_arrival(inputs, earlier, :observed(computation.observe(state)))
+  state
+}
+
+// A state that the inputs have led to again has to show what it did in an earlier run.
+pub fn check_arrival<Input: Owned + Copy, Observation: Owned + Copy + Equal>(
+  inputs: [Input],
+  earlier: [Outcome<Observation>],
+  second: Outcome<Observation>,
+) fails Disagreement<Input, Observation> {
+  first = runs.at_rest(earlier[inputs.size])
   if first != second { fail Disagreement { inputs, first, second } }
 }

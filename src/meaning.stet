@@ -164,6 +164,20 @@ pub spec fn is_history<C: Computation>(
   }
 }
 
+// Whether these begin with what a run shows at its start, and after each input.
+pub spec fn begins_history<C: Computation>(
+  computation: C,
+  inputs: [C.Input],
+  outcomes: [Outcome<C.Observation>],
+) -> Bool {
+  outcomes.size > inputs.size and every count in 0..=inputs.size {
+    identical(
+      shown_after(computation, started(computation), inputs[..count]),
+      some(outcomes[count]),
+    )
+  }
+}
+
 // A run that has been interrupted goes on, unless a save or a restore failed.
 pub type Run<C: Computation> = going(C.State) | broken(Breakdown)
 

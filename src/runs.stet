@@ -1,7 +1,8 @@
 // Drives a computation, with or without an interruption, and compares what it shows.
 
 import ./computations { Computation }
-import ./meaning { due, is_history, is_plain, shown_after, state_after }
+import ./controls { Disagreement, is_with_itself }
+import ./meaning { begins_history, due, is_history, is_plain, shown_after, state_after }
 import ./savings { Breakdown, Saving }
 import ./trials { Trial, plan_of }
 
@@ -30,11 +31,6 @@ pub data Difference<Observation: Owned> {
   actual: Outcome<Observation>,
 }
 
-// Returns the state that the inputs lead to from the start.
-pub fn reach<C: Computation>(computation: C, inputs: [C.Input]) -> C.State {
-  feed(computation, computation.start(), inputs)
-}
-
 // The states at one save point, for its trials to start from. Without them, or if the computation
 // can't duplicate a state, each trial runs from the start.
 pub data Shortcut<C: Computation> { uninterrupted: C.State? = none, before_save: C.State? = none }
@@ -51,14 +47,25 @@ pub spec fn Shortcut.fits(self, computation: C, trial: Trial<C.Input>) -> Bool {
     }
 }
 
-pub fn shortcut_to<C: Computation>(computation: C, trial: Trial<C.Input>) -> Shortcut<C> {
-  claim if is_plain(computation) { result.fits(computation, trial) }
+pub fn shortcut_to<C: Computation>(
+  computation: C,
+  trial: Trial<C.Input>,
+  baseline: [Outcome<C.Observation>],
+) -> Shortcut<C> fails Disagreement<C.Input, C.Observation> {
+  claim if is_plain(computation) and succeeds { result.fits(computation, trial) }
+  claim if is_plain(computation)
+      and begins_history(computation, trial.lead_in(), baseline)
+      and fails found {
+    is_with_itself(found)
+  }
 
   // Only duplicates are kept, since a state that has none may hold something that a new run needs.
-  uninterrupted = computation.duplicate(reach(computation, trial.lead_in())) else return Shortcut {}
+  uninterrupted = computation.duplicate(controls.reach(computation, trial.lead_in(), baseline))
+    else return Shortcut {}
 
   // Each trial will meet the breakdown for itself, and report it.
-  before_save = reach_save_point(computation, trial) catch _ { return Shortcut {} }
+  unsaved = controls.reach(computation, trials.before_any_save(trial), baseline)
+  before_save = go_on_to_save_point(computation, unsaved, trial) catch _ { return Shortcut {} }
   Shortcut { uninterrupted, before_save }
 }
 
@@ -66,18 +73,23 @@ pub fn duplicate<C: Computation>(computation: C, kept: C.State?) -> C.State? {
   if kept is some(state) { computation.duplicate(state) } else { none }
 }
 
-// Returns a trial's state as it arrives at its save point, after any earlier resumes.
-fn reach_save_point<C: Computation>(computation: C, trial: Trial<C.Input>) -> C.State
-    fails Breakdown {
+// Takes a trial's run from just before its first save, through any earlier resumes.
+fn go_on_to_save_point<C: Computation>(
+  computation: C,
+  take state: C.State,
+  trial: Trial<C.Input>,
+) -> C.State fails Breakdown {
+  spec is_ready = is_plain(computation)
+    and identical(meaning.reached(computation, trials.before_any_save(trial)), some(old state))
   spec whole = meaning.before_save(computation, trial.lead_in(), trial.saving)
-  claim if is_plain(computation) and succeeds { identical(whole, some(:going(result))) }
-  claim if is_plain(computation) and fails breakdown { identical(whole, some(:broken(breakdown))) }
+  claim if is_ready and succeeds { identical(whole, some(:going(result))) }
+  claim if is_ready and fails breakdown { identical(whole, some(:broken(breakdown))) }
 
   lead_in = trial.lead_in()
   points = trial.saving.earlier_points()
-  var state = computation.start(), done = 0
+  var done = trials.before_any_save(trial).size
   for index, point in points {
-    invariant if is_plain(computation) {
+    invariant if is_ready {
       identical(meaning.played(computation, :going(state), lead_in, done, points[index..]), whole)
     }
 
@@ -88,7 +100,7 @@ fn reach_save_point<C: Computation>(computation: C, trial: Trial<C.Input>) -> C.
   feed(computation, state, lead_in[done..])
 }
 
-fn feed<C: Computation>(computation: C, take state: C.State, inputs: [C.Input]) -> C.State {
+pub fn feed<C: Computation>(computation: C, take state: C.State, inputs: [C.Input]) -> C.State {
   claim if is_plain(computation) {
     identical(state_after(computation, old state, inputs), some(result))
   }
@@ -122,23 +134,34 @@ pub fn outcomes<C: Computation>(
   seen
 }
 
-// Makes a trial's interrupted run. `expected` has an uninterrupted run's outcomes from the save
-// point on.
+// Makes a trial's interrupted run. `baseline` has an uninterrupted run's outcomes at least as far
+// as the save point, and `expected` has them from there on.
 pub fn play_trial<C: Computation>(
   computation: C,
   trial: Trial<C.Input>,
+  baseline: [Outcome<C.Observation>],
   expected: [Outcome<C.Observation>],
   shortcut: Shortcut<C> = Shortcut {},
-) -> Difference<C.Observation>? {
+) -> Difference<C.Observation>? fails Disagreement<C.Input, C.Observation> {
   claim if is_plain(computation)
+      and succeeds
       and shortcut.fits(computation, trial)
       and meaning.is_expected(computation, plan_of(trial), expected) {
     meaning.is_verdict(computation, plan_of(trial), result)
   }
 
+  claim if is_plain(computation)
+      and begins_history(computation, trial.lead_in(), baseline)
+      and fails found {
+    is_with_itself(found)
+  }
+
   kept = duplicate(computation, shortcut.before_save)
-  state = (take kept else reach_save_point(computation, trial)) catch breakdown {
-    return broken(breakdown, expected[0])
+  state = take kept else {
+    unsaved = controls.reach(computation, trials.before_any_save(trial), baseline)
+    go_on_to_save_point(computation, unsaved, trial) catch breakdown {
+      return broken(breakdown, expected[0])
+    }
   }
 
   match play_session(computation, state, trial.saving, trial.continuation(), expected) {

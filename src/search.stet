@@ -264,7 +264,7 @@ fn Search.failure_at(edit self, point: Size, saving: Saving) -> Failure<C.Input,
     if @confirm(suspect) is some(failure) { return failure }
   }
 
-  shortcut = runs.shortcut_to(@computation, scripted)
+  shortcut = runs.shortcut_to(@computation, scripted, @baseline)
   for detour in @detours {
     suspect = @attempt(trials.continued_by(scripted, detour), shortcut) else continue
     if @confirm(@shorten(suspect, shortcut)) is some(failure) { return failure }
@@ -333,9 +333,10 @@ fn Search.attempt(self, trial: Trial<C.Input>, shortcut: Shortcut<C>) -> Suspect
   claim if @can_try(trial, shortcut) and fails found { is_with_itself(found) }
 
   kept = runs.duplicate(@computation, shortcut.uninterrupted)
-  state = take kept else runs.reach(@computation, trial.lead_in())
-  controls.check_arrival(@computation, trial.lead_in(), @baseline[trial.save_point], state)
-  @compare(trial, runs.outcomes(@computation, state, trial.continuation()), shortcut)
+  state = take kept else controls.reach(@computation, trial.lead_in(), @baseline)
+  expected = runs.outcomes(@computation, state, trial.continuation())
+  controls.check_arrival(trial.lead_in(), @baseline, expected[0])
+  @compare(trial, expected, shortcut)
 }
 
 // Makes a trial's interrupted run. `expected` has an uninterrupted one's outcomes from the save
@@ -347,6 +348,7 @@ fn Search.compare(
   shortcut: Shortcut<C> = Shortcut {},
 ) -> Suspect<C>? {
   claim if @can_try(trial, shortcut)
+      and succeeds
       and meaning.is_expected(@computation, plan_of(trial), expected) {
     if result is some(suspect) {
       suspect.is_real(@computation) and saves_alike(suspect.trial, trial)
@@ -355,7 +357,9 @@ fn Search.compare(
     }
   }
 
-  difference = try runs.play_trial(@computation, trial, expected, shortcut)
+  claim if @can_try(trial, shortcut) and fails found { is_with_itself(found) }
+
+  difference = try runs.play_trial(@computation, trial, @baseline, expected, shortcut)
   count = difference.hidden_for
   Suspect { trial: trials.cut_short(trial, count), difference, expected: expected[1..count + 1] }
 }
@@ -389,7 +393,7 @@ fn Search.confirm(edit self, suspect: Suspect<C>) -> Failure<C.Input, C.Observat
 
   replays = List.filled_by(@options.confirmations, _ => {
     controls.rerun(@computation, inputs, uninterrupted)
-    runs.play_trial(@computation, trial, uninterrupted[trial.save_point..])
+    runs.play_trial(@computation, trial, @baseline, uninterrupted[trial.save_point..])
   })
 
   if replays.all(replay => replay is none) {

@@ -57,6 +57,11 @@ pub fn Trial.continuation(self) -> List<Input> {
 // All of the inputs, from the start.
 pub fn Trial.inputs(self) -> List<Input> { @lead_in() + @continuation() }
 
+// The inputs that its run takes before it's first interrupted.
+pub fn before_any_save<Input: Owned + Copy>(trial: Trial<Input>) -> [Input] {
+  trial.lead_in()[..trial.saving.earlier_points().first() else trial.save_point]
+}
+
 // A trial whose continuation is the rest of the script.
 pub fn along<Input: Owned + Copy>(
   script: Frozen<List<Input>>,
