@@ -117,6 +117,13 @@ test "a run that had gone wrong before it was saved isn't blamed on the save" {
   }
 }
 
+test "runs that take turns to go wrong aren't blamed on the save" {
+  // Only a continuation looks, so the script's own runs agree.
+  with Glitches = Plan { bad_starts: List.filled_by(1000, n => 2 * n) } {
+    expect savecheck.check(Gauge {}, [[:wait]], [[:look]], scripts_only) is :nondeterministic(_)
+  }
+}
+
 // A restore that goes wrong shows at once.
 data Flicker {}
 
