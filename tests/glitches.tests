@@ -11,6 +11,7 @@ port Glitches {
 shared type Plan {
   bad_starts: List<Int> = [],  // Calls are numbered from 1.
   bad_restores: List<Int> = [],
+  cycle: List<Bool> = [false],      // Whether each start goes wrong, over and over.
   drifts_after_saves: Int? = none,  // Every start goes wrong once there have been this many.
   starts: Int = 0,
   saves: Int = 0,
@@ -20,7 +21,9 @@ shared type Plan {
 Plan is Glitches {
   fn on_start(edit self) -> Bool {
     @starts += 1
-    @bad_starts.has(@starts) or (@drifts_after_saves is some(limit) and @saves >= limit)
+    @bad_starts.has(@starts)
+      or @cycle[@starts % @cycle.size]
+      or (@drifts_after_saves is some(limit) and @saves >= limit)
   }
 
   fn on_restore(edit self) -> Bool {
@@ -119,8 +122,18 @@ test "a run that had gone wrong before it was saved isn't blamed on the save" {
 
 test "runs that take turns to go wrong aren't blamed on the save" {
   // Only a continuation looks, so the script's own runs agree.
-  with Glitches = Plan { bad_starts: List.filled_by(1000, n => 2 * n) } {
+  with Glitches = Plan { cycle: [true, false] } {
     expect savecheck.check(Gauge {}, [[:wait]], [[:look]], scripts_only) is :nondeterministic(_)
+  }
+}
+
+test "runs that go wrong in any short cycle aren't blamed on the save" {
+  for period in 2..=8 {
+    for pattern in 1..(1 << period) - 1 {
+      with Glitches = Plan { cycle: List.filled_by(period, at => (pattern >> at) % 2 == 1) } {
+        expect savecheck.check(Gauge {}, [[]], [[:look]], scripts_only) is not :unsafe(_)
+      }
+    }
   }
 }
 
