@@ -401,5 +401,11 @@ fn Search.confirm(edit self, suspect: Suspect<C>) -> Failure<C.Input, C.Observat
     return none
   }
 
-  Failure { trial, difference, is_steady: replays.all(replay => replay == difference) }
+  // The two kinds of run took turns, so whatever goes in a cycle could have fallen on the replays
+  // alone. Uninterrupted runs now take every turn. If it fell on them all, one pair is enough.
+  is_steady = replays.all(replay => replay == difference)
+  pairs = if is_steady { 1 } else { replays.size }
+  for _ in 0..2 * pairs { controls.rerun(@computation, inputs, uninterrupted) }
+
+  Failure { trial, difference, is_steady }
 }
