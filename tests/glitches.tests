@@ -210,3 +210,11 @@ test "after a difference that doesn't repeat, the other continuations are still 
     expect report.failures() is [failure] and failure.trial.saving == :resume
   }
 }
+
+test "a loss that has been seen isn't dropped for one bad restore while it's cut down" {
+  // The second restore shows the loss, and the third is for the same trial with no continuation.
+  with Glitches = Plan { bad_restores: [3] } {
+    report = savecheck.check(Capacitor {}, [[]], [[:look]], scripts_only)
+    expect report.stretches().map(each => each.saving) == [:resume]
+  }
+}
