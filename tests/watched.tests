@@ -4,15 +4,20 @@ import savecheck { Computation, Options }
 port Watcher {
   begin_run() -> Int
   note_save()
-  note_observation(noise: Int)
+  misread() -> Int
+  misrestore() -> Int
 }
 
-// One run is noisy from its start. Runs are numbered from 1, and they never overlap.
+// One run may be noisy from its start or from one restore, or one observation may be misread, of
+// those that come before a run's first save. All are numbered from 1, and runs never overlap.
 shared type Tally {
-  noisy_run: Int,
+  noisy_run: Int = 0,
+  noisy_restore: Int = 0,
+  misread_observation: Int = 0,
   runs: Int = 0,
+  restores: Int = 0,
+  observations: Int = 0,
   has_saved: Bool = false,
-  saw_disagreement: Bool = false,  // The noise was observed in a run that hadn't been interrupted.
 }
 
 Tally is Watcher {
@@ -24,14 +29,21 @@ Tally is Watcher {
 
   fn note_save(edit self) { @has_saved = true }
 
-  fn note_observation(edit self, noise: Int) {
-    if noise != 0 and not @has_saved { @saw_disagreement = true }
+  fn misread(edit self) -> Int {
+    if @has_saved { return 0 }
+    @observations += 1
+    if @observations == @misread_observation { 1 } else { 0 }
+  }
+
+  fn misrestore(edit self) -> Int {
+    @restores += 1
+    if @restores == @noisy_restore { 1 } else { 0 }
   }
 }
 
 // A save forgets the coins, which only show when they're counted. Each restore also uses up a life.
 type Action = wait | earn | spend | count
-data Game {}
+data Game { can_duplicate: Bool }
 data Player { noise: Int, coins: Int = 0, counted: Int = 0, lives: Int = 3 }
 
 Game is Computation {
@@ -51,28 +63,53 @@ Game is Computation {
     Player { ..player, coins: 0 }
   }
 
-  fn restore(self, saved: Player) -> Player { Player { ..saved, lives: saved.lives - 1 } }
+  fn restore(self, saved: Player) -> Player {
+    Player { ..saved, noise: saved.noise + Watcher.misrestore(), lives: saved.lives - 1 }
+  }
 
   fn observe(self, player: Player) -> (Int, Int, Bool) {
-    Watcher.note_observation(player.noise)
-    (player.noise, player.counted, player.lives > 0)
+    (player.noise + Watcher.misread(), player.counted, player.lives > 0)
+  }
+
+  fn duplicate(self, player: Player) -> Player? {
+    if @can_duplicate { player } else { none }
   }
 }
 
-fn check_game() -> savecheck.Report<Action, (Int, Int, Bool)> {
+fn Game.check(self) -> savecheck.Report<Action, (Int, Int, Bool)> {
   options = Options { breadth: 0, repeats: 2, confirmations: 2 }
-  savecheck.check(Game {}, [[:wait, :earn, :wait, :spend, :wait]], [[:wait, :count]], options)
+  savecheck.check(self, [[:wait, :earn, :wait, :spend, :wait]], [[:wait, :wait, :count]], options)
 }
 
-test "whichever run disagrees with the rest, that's seen before it's saved, and reported" {
-  var quiet = Tally { noisy_run: 0 }
-  with Watcher = edit quiet {
-    expect check_game().stretches().map(each => each.saving) == [:resume, :resume_after([0, 1])]
-  }
+fn Game.expect_both_losses(self) {
+  expect @check().stretches().map(each => (each.saving, each.first, each.last))
+    == [(:resume, 2, 3), (:resume_after([0, 1]), 1, 5)]
+}
 
-  for noisy_run in 1..=quiet.runs {
-    var tally = Tally { noisy_run }
-    report = with Watcher = edit tally { check_game() }
-    expect report is :nondeterministic(_) and tally.saw_disagreement
+// Counts the calls that a check makes when nothing is noisy.
+fn Game.quiet_tally(self) -> Tally {
+  var quiet = Tally {}
+  with Watcher = edit quiet { @expect_both_losses() }
+  quiet
+}
+
+test "whichever run disagrees with the rest before it's saved, that's all that is reported" {
+  game = Game { can_duplicate: each(false, true) }
+  for noisy_run in 1..=game.quiet_tally().runs {
+    with Watcher = Tally { noisy_run } { expect game.check() is :nondeterministic(_) }
+  }
+}
+
+test "so it is if just one of its observations disagrees" {
+  game = Game { can_duplicate: each(false, true) }
+  for misread_observation in 1..=game.quiet_tally().observations {
+    with Watcher = Tally { misread_observation } { expect game.check() is :nondeterministic(_) }
+  }
+}
+
+test "whichever restore goes wrong, the same stretches are found" {
+  game = Game { can_duplicate: each(false, true) }
+  for noisy_restore in 1..=game.quiet_tally().restores {
+    with Watcher = Tally { noisy_restore } { game.expect_both_losses() }
   }
 }
