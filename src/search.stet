@@ -151,9 +151,13 @@ fn Search.run(edit self) {
   // Earlier resumes are only made at safe points, or a later save would get the blame for them.
   if @safe_points().first() is some(point) { @add_stretches(:resume_after([point])) }
 
-  (trial, difference) = buildup.find(@computation, @script, @baseline, @safe_points()) else return
-  @unconfirmed = (trial, difference)
-  @add_stretches(trial.saving)
+  // A fluke leaves a chain of resumes that does no harm, and may have hidden one that does.
+  for _ in 0..2 {
+    (trial, difference) = buildup.find(@computation, @script, @baseline, @safe_points()) else return
+    @add_stretches(trial.saving)
+    if not @is_safe(trial.save_point) { return }
+    @unconfirmed = (trial, difference)
+  }
 }
 
 // What one save loses, repeated ones lose too, so a stretch is left out if all of its points have
@@ -266,8 +270,8 @@ fn Search.failure_at(edit self, point: Size, saving: Saving) -> Failure<C.Input,
 
   shortcut = runs.shortcut_to(@computation, scripted, @baseline)
   for detour in @detours {
-    suspect = @attempt(trials.continued_by(scripted, detour), shortcut) else continue
-    if @confirm(@shorten(suspect, shortcut)) is some(failure) { return failure }
+    failure = @failure_of(trials.continued_by(scripted, detour), shortcut) else continue
+    return @shorten(failure, shortcut)
   }
 
   none
@@ -293,27 +297,50 @@ fn Search.failure_after(
   @failure_of(trials.continued_by(scripted, continuation[1..]))
 }
 
-fn Search.failure_of(edit self, trial: Trial<C.Input>) -> Failure<C.Input, C.Observation>? {
-  @confirm(try @attempt(trial, Shortcut {}))
+// Makes a trial that leaves the script, and confirms any difference.
+fn Search.failure_of(
+  edit self,
+  trial: Trial<C.Input>,
+  shortcut: Shortcut<C> = Shortcut {},
+) -> Failure<C.Input, C.Observation>? {
+  spec can_try = (old self).can_try(trial, shortcut)
+  claim if can_try and succeeds and result is some(failure) { @is_failure_like(failure, trial) }
+  claim if can_try and fails found { is_with_itself(found) }
+
+  // As with the script, a fluke gets a second try. That has no shortcut, in case the fluke is in
+  // it.
+  @confirm(try @attempt(trial, shortcut)) else @confirm(try @attempt(trial, Shortcut {}))
+}
+
+// Whether it's a real failure, with the same interruption as the trial.
+spec fn Search.is_failure_like(
+  self,
+  failure: Failure<C.Input, C.Observation>,
+  trial: Trial<C.Input>,
+) -> Bool {
+  meaning.first_differs_at_end(@computation, plan_of(failure.trial), failure.difference)
+    and saves_alike(failure.trial, trial)
 }
 
 // Drops the inputs that the continuation doesn't need, so that its length says how long the damage
 // hides, and not how long a random mix wandered.
-fn Search.shorten(self, suspect: Suspect<C>, shortcut: Shortcut<C>) -> Suspect<C> {
-  spec can_try = @can_try(suspect.trial, shortcut) and suspect.is_real(@computation)
-  claim if can_try and succeeds {
-    result.is_real(@computation) and saves_alike(result.trial, suspect.trial)
-  }
-
+fn Search.shorten(
+  edit self,
+  failure: Failure<C.Input, C.Observation>,
+  shortcut: Shortcut<C>,
+) -> Failure<C.Input, C.Observation> {
+  spec can_try = (old self).can_try(failure.trial, shortcut)
+    and (old self).is_failure_like(failure, failure.trial)
+  claim if can_try and succeeds { @is_failure_like(result, failure.trial) }
   claim if can_try and fails found { is_with_itself(found) }
 
-  var shortest = suspect
-  _ = shrinking.shrink(suspect.trial.continuation(), inputs => {
+  var shortest = failure
+  _ = shrinking.shrink(failure.trial.continuation(), inputs => {
     invariant if can_try {
-      shortest.is_real(@computation) and saves_alike(shortest.trial, suspect.trial)
+      @can_try(failure.trial, shortcut) and @is_failure_like(shortest, failure.trial)
     }
 
-    shortest = @attempt(trials.continued_by(suspect.trial, inputs), shortcut) else return false
+    shortest = @failure_of(trials.continued_by(failure.trial, inputs), shortcut) else return false
     true
   })
 
