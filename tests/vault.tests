@@ -86,3 +86,25 @@ test "a stretch is followed out to both ends of its script" {
     and (stretch.first, stretch.last) == (0, 2)
     and stretch.saving == :resume
 }
+
+// A payment shows 20 inputs later, unless another one starts the wait again. The save forgets it.
+data Cheque {}
+
+Cheque is Computation {
+  fn start(self) -> Works { Works {} }
+
+  fn step(self, edit works: Works, action: Action) {
+    if works.turns == 1 { works.shown += 1 }
+    works.turns = if action == :pay { 20 } else { max(works.turns - 1, 0) }
+  }
+
+  fn save(self, edit works: Works) -> Works { Works { ..works, turns: 0 } }
+  fn restore(self, saved: Works) -> Works { saved }
+  fn observe(self, works: Works) -> Int { works.shown }
+}
+
+test "a stretch is followed back past an input that covers up its damage" {
+  script = [Action.wait, :pay, :wait, :pay] + List.filled(22, Action.wait)
+  report = savecheck.check(Cheque {}, [script])
+  expect report.stretches().map(each => (each.first, each.last)) == [(2, 23)]
+}
