@@ -286,6 +286,33 @@ test "reports agree with a slow model" (seed: Int, scripts: Scripts) {
   }
 }
 
+// Neither a failure's inputs nor just its continuation show any damage with a save at this point.
+fn expect_harmless_at(machine: Machine, script: [Int], trial: Trial<Int>, point: Int) {
+  interruptions = interruptions_of(point, trial.saving)
+  if point > script.size or interruptions.any(((at, _)) => not (0 <= at <= point)) { return }
+  expect not machine.differs(script[..point] + trial.continuation(), interruptions)
+  if trial.inputs().starts_with(script[..point]) {
+    expect not machine.differs(trial.inputs(), interruptions)
+  }
+}
+
+test "however little is tried, a stretch only ends where its own failures stop working" (
+  seed: Int,
+) {
+  var rng = random.new(seed)
+  for _ in 0..10 {
+    machine = random_machine(edit rng)
+    script = List.filled_by(8, _ => rng.below(input_count))
+    continuation = List.filled_by(rng.below(4), _ => rng.below(input_count))
+    options = Options { breadth: 0, confirmations: 1 }
+    for stretch in savecheck.check(machine, [script], [continuation], options).stretches() {
+      trials = stretch.failures.map(failure => failure.trial)
+      expect_harmless_at(machine, script, trials[0], stretch.first - 1)
+      expect_harmless_at(machine, script, trials[trials.size - 1], stretch.last + 1)
+    }
+  }
+}
+
 // A model shows nothing about the cases that its machines never reach.
 test "the random machines fail in every way" {
   var rng = random.new(1), found = List<Stretch<Int, Int>>()
