@@ -13,7 +13,7 @@
 
 ## Other rules
 - A point's failure follows the script if the script shows the damage. Otherwise it's the first alternative that does, cut down to the inputs that it needs. How long the damage hides is that continuation's length, and a shorter one may exist.
-- A failure's run is also tried with its save one point sooner, and one point later if it follows the script that far. Its continuation is also tried unchanged from the next point.
+- A failure's run is also tried with its save one point sooner, and one point later if it follows the script that far. Its continuation is also tried unchanged from the points on either side.
 - If a point's scripted run shows a difference that doesn't repeat, it's made once more, in case that hid a later one.
 - Each way of saving has its own stretches, simplest first. One is left out if all of its points are in earlier ones of the same script.
 - Stretches are listed by script, then by way of saving, then by position. Scripts are numbered from 0.

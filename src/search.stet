@@ -231,7 +231,7 @@ fn Search.failures_by_point(edit self, saving: Saving) -> List<Failure<C.Input, 
     invariant if @is_ready() { @are_findings(by_point, saving) }
 
     if by_point[point] is none and by_point[point + 1] is some(after) {
-      by_point[point] = @failure_of(trials.saved_sooner(after.trial))
+      by_point[point] = @failure_before(after.trial)
     }
   }
 
@@ -295,6 +295,13 @@ fn Search.failure_after(
   if @failure_of(trials.continued_by(scripted, continuation)) is some(failure) { return failure }
   if try continuation.first() != @script[point - 1] { return none }
   @failure_of(trials.continued_by(scripted, continuation[1..]))
+}
+
+// Tries a failure's run with its save one point sooner. The input in between may cover up the
+// damage, so the continuation is tried without it too.
+fn Search.failure_before(edit self, later: Trial<C.Input>) -> Failure<C.Input, C.Observation>? {
+  sooner = trials.saved_sooner(later)
+  @failure_of(sooner) else @failure_of(trials.continued_by(sooner, later.continuation()))
 }
 
 // Makes a trial that leaves the script, and confirms any difference.
