@@ -1,0 +1,51 @@
+// Flaws that only show when a run is saved, played on, and then resumed from a later save.
+import savecheck { Computation }
+
+type Edit = idle | rename | append
+
+// A run's first save writes everything, and later ones bring that up to date.
+// - With `misses_appends`, only a rename marks it as out of date.
+// - With `short_journal`, it catches up on at most two appends.
+// - With `bad_slot`, every second save comes out without its lines.
+type Flaw = flawless | misses_appends | short_journal | bad_slot
+
+data Notebook { flaw: Flaw }
+data Page { title: Int = 0, lines: Int = 0 }
+data Desk { page: Page, written: Page? = none, is_dirty: Bool = false, saves: Int = 0 }
+
+Notebook is Computation {
+  fn start(self) -> Desk { Desk { page: Page {} } }
+
+  fn step(self, edit desk: Desk, change: Edit) {
+    if change == :append { desk.page.lines += 1 }
+    if change == :rename {
+      desk.page.title += 1
+      desk.is_dirty = true
+    }
+  }
+
+  fn save(self, edit desk: Desk) -> Page {
+    before = desk.written else desk.page
+    written = match @flaw {
+      :misses_appends if not desk.is_dirty => before
+      :short_journal => Page { ..desk.page, lines: min(desk.page.lines, before.lines + 2) }
+      :bad_slot if desk.saves % 2 == 1 => Page { ..desk.page, lines: 0 }
+      else => desk.page
+    }
+
+    desk = Desk { page: desk.page, written, saves: desk.saves + 1 }
+    written
+  }
+
+  fn restore(self, page: Page) -> Desk { Desk { page } }
+  fn observe(self, desk: Desk) -> Page { desk.page }
+}
+
+test "a second save misses a change that didn't mark the first as out of date" {
+  script: List<Edit> = [:rename, :idle, :append, :idle, :rename, :idle]
+  report = savecheck.check(Notebook { flaw: :misses_appends }, [script])
+  expect report.stretches() is [stretch]
+    and (stretch.first, stretch.last) == (3, 4)
+    and stretch.opened_by == :append
+    and stretch.closed_by == :rename
+}
