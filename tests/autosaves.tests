@@ -49,3 +49,28 @@ test "a second save misses a change that didn't mark the first as out of date" {
     and stretch.opened_by == :append
     and stretch.closed_by == :rename
 }
+
+// Whether saving at any one point, and resuming at that or any later one, changes the page.
+fn Notebook.can_lose_work(self, script: [Edit]) -> Bool {
+  for earlier in 0..=script.size {
+    for later in earlier..=script.size {
+      var desk = @start()
+      for change in script[..earlier] { @step(edit desk, change) }
+      _ = @save(edit desk)
+      for change in script[earlier..later] { @step(edit desk, change) }
+      restored = @restore(@save(edit desk))
+      if restored.page != desk.page { return true }
+    }
+  }
+
+  false
+}
+
+type Script = List<Edit> where it.size <= 12
+
+test "it's unsafe just when some pair of saves loses work" (flaw: Flaw, script: Script) {
+  notebook = Notebook { flaw }
+  report = savecheck.check(notebook, [script], options: savecheck.Options { breadth: 0 })
+  expect if notebook.can_lose_work(script) { report is :unsafe(_) } else { report is :safe }
+  expect report.failures().all(each => savecheck.replay(notebook, each.trial) == each.difference)
+}
