@@ -78,6 +78,7 @@ demo/main.stet checks a game that saves JSON, whose script never shows the damag
 | `:resume_repeatedly(n)` | Save and restore n times in a row. |
 | `:save_repeatedly(n)` | Save n times, and restore the last. |
 | `:resume_after(points)` | Resume a run that was already resumed at earlier points, each of them safe alone. |
+| `:resume_after_saves(points)` | Resume a run that carried on from an earlier save, as with an autosave. |
 
 It then continues with the rest of the script, with each of your `continuations`, and with others that it makes up from the inputs in all of those: every short sequence, each input held down, and random mixes.
 

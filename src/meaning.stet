@@ -36,7 +36,12 @@ pub spec fn script_shows_damage<C: Computation>(
   point: Int,
   saving: Saving,
 ) -> Bool {
-  earliest = if saving is :resume_after([.., last]) { last } else { 0 }
+  earliest = if saving is :resume_after([.., last]) | :resume_after_saves([.., last]) {
+    last
+  } else {
+    0
+  }
+
   if not (earliest <= point <= script.size) { return false }
   plan = Plan { lead_in: script[..point], saving, continuation: script[point..] }
   not is_verdict(computation, plan, none)
@@ -184,7 +189,7 @@ pub type Run<C: Computation> = going(C.State) | broken(Breakdown)
 // What one interruption leaves.
 pub spec fn interrupted<C: Computation>(computation: C, run: Run<C>?, saving: Saving) -> Run<C>? {
   match saving {
-    :resume | :resume_after(_) => resumed(computation, run, 1)
+    :resume | :resume_after(_) | :resume_after_saves(_) => resumed(computation, run, 1)
     :resume_repeatedly(times) => resumed(computation, run, times)
     :save_repeatedly(times) => resumed(computation, saved(computation, run, times - 1), 1)
     :save_and_continue => saved(computation, run, 1)
@@ -211,14 +216,15 @@ pub spec fn resumed<C: Computation>(computation: C, run: Run<C>?, times: Int) ->
   }
 }
 
-// After it has gone on from point `from` to the end of the inputs, and been resumed at each of the
-// points on the way.
+// After it has gone on from point `from` to the end of the inputs, and been interrupted at each of
+// the points on the way.
 pub spec fn played<C: Computation>(
   computation: C,
   run: Run<C>?,
   inputs: [C.Input],
   from: Int,
   points: [Size],
+  saving: Saving,
 ) -> Run<C>? {
   decreases points.size
 
@@ -227,7 +233,7 @@ pub spec fn played<C: Computation>(
   if not (0 <= from <= until <= inputs.size) { return none }
   arrived = Run<C>.going(try state_after(computation, state, inputs[from..until]))
   if points.is_empty() { return arrived }
-  played(computation, resumed(computation, arrived, 1), inputs, until, points[1..])
+  played(computation, interrupted(computation, arrived, saving), inputs, until, points[1..], saving)
 }
 
 // A plan's interrupted run, as it arrives at its save point.
@@ -236,8 +242,12 @@ pub spec fn before_save<C: Computation>(
   lead_in: [C.Input],
   saving: Saving,
 ) -> Run<C>? {
-  earlier = if saving is :resume_after(points) { points } else { [] }
-  played(computation, :going(try started(computation)), lead_in, 0, earlier)
+  run = Run<C>.going(try started(computation))
+  match saving {
+    :resume_after(points) => played(computation, run, lead_in, 0, points, :resume)
+    :resume_after_saves(points) => played(computation, run, lead_in, 0, points, :save_and_continue)
+    else => played(computation, run, lead_in, 0, [], :resume)
+  }
 }
 
 // What an interrupted run shows once it has taken the inputs.

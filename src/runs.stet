@@ -73,7 +73,7 @@ pub fn duplicate<C: Computation>(computation: C, kept: C.State?) -> C.State? {
   if kept is some(state) { computation.duplicate(state) } else { none }
 }
 
-// Takes a trial's run from just before its first save, through any earlier resumes.
+// Takes a trial's run from just before its first save, through any earlier interruptions.
 fn go_on_to_save_point<C: Computation>(
   computation: C,
   take state: C.State,
@@ -87,13 +87,18 @@ fn go_on_to_save_point<C: Computation>(
 
   lead_in = trial.lead_in()
   points = trial.saving.earlier_points()
+  earlier = savings.earlier_saving(trial.saving)
   var done = trials.before_any_save(trial).size
   for index, point in points {
     invariant if is_ready {
-      identical(meaning.played(computation, :going(state), lead_in, done, points[index..]), whole)
+      identical(
+        meaning.played(computation, :going(state), lead_in, done, points[index..], earlier),
+        whole,
+      )
     }
 
-    state = savings.interrupt(computation, feed(computation, state, lead_in[done..point]), :resume)
+    state = feed(computation, state, lead_in[done..point])
+    state = savings.interrupt(computation, state, earlier)
     done = point
   }
 

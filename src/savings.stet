@@ -6,11 +6,12 @@ import ./meaning { Run, interrupted, is_plain, resumed, saved }
 pub type Repeats = Size where it >= 2
 
 pub type Saving =
-  | resume                      // Save, and go on from the restored state.
-  | resume_repeatedly(Repeats)  // Do that several times, with no input in between.
-  | save_repeatedly(Repeats)    // Save several times, and restore only the last.
-  | save_and_continue           // Save, and go on without restoring.
-  | resume_after(List<Size>)    // Resume a run that was also resumed at these points, in order.
+  | resume                          // Save, and go on from the restored state.
+  | resume_repeatedly(Repeats)      // Do that several times, with no input in between.
+  | save_repeatedly(Repeats)        // Save several times, and restore only the last.
+  | save_and_continue               // Save, and go on without restoring.
+  | resume_after(List<Size>)        // Resume a run that was also resumed at these points, in order.
+  | resume_after_saves(List<Size>)  // Resume a run that was saved at these points, and carried on.
 
 Saving is Shown {
   fn text(self) -> Text {
@@ -20,13 +21,19 @@ Saving is Shown {
       :save_repeatedly(times) => "save {times} times and resume from the last"
       :save_and_continue => "save and carry on"
       :resume_after(points) => "save and resume at {points} and again"
+      :resume_after_saves(points) => "save at {points}, carry on, and save and resume"
     }
   }
 }
 
-// The points where the run has already been resumed.
+// The points where the run has already been interrupted.
 pub fn Saving.earlier_points(self) -> [Size] {
-  if self is :resume_after(points) { points } else { [] }
+  if self is :resume_after(points) | :resume_after_saves(points) { points } else { [] }
+}
+
+// What was done at each of those.
+pub fn earlier_saving(saving: Saving) -> Saving {
+  if saving is :resume_after_saves(_) { :save_and_continue } else { :resume }
 }
 
 // The first save point that this can apply to.
@@ -43,7 +50,7 @@ pub fn interrupt<C: Computation>(computation: C, take state: C.State, saving: Sa
   claim if is_plain(computation) and fails breakdown { identical(after, some(:broken(breakdown))) }
 
   match saving {
-    :resume | :resume_after(_) => state = resume(computation, state)
+    :resume | :resume_after(_) | :resume_after_saves(_) => state = resume(computation, state)
     :resume_repeatedly(times) => {
       for done in 0..times {
         invariant if is_plain(computation) {

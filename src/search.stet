@@ -147,8 +147,12 @@ fn Search.run(edit self) {
   @add_stretches(:save_and_continue)
   @add_stretches(:resume_repeatedly(@options.repeats))
   @add_stretches(:save_repeatedly(@options.repeats))
+  @try_sessions()
+  @try_autosaves()
+}
 
-  // Earlier resumes are only made at safe points, or a later save would get the blame for them.
+// Earlier resumes are only made at safe points, or a later save would get the blame for them.
+fn Search.try_sessions(edit self) {
   if @safe_points().first() is some(point) { @add_stretches(:resume_after([point])) }
 
   // A fluke leaves a chain of resumes that does no harm, and may have hidden one that does.
@@ -157,6 +161,23 @@ fn Search.run(edit self) {
     @add_stretches(trial.saving)
     if not @is_safe(trial.save_point) { return }
     @unconfirmed = (trial, difference)
+  }
+}
+
+// So are earlier saves that the run carries on from.
+fn Search.try_autosaves(edit self) {
+  if @safe_points().first() is some(point) { @add_stretches(:resume_after_saves([point])) }
+
+  // An input that fails to set a dirty flag only does harm if no other has set it since the last
+  // save, so each input is also tried alone between two saves. Following one up takes a whole
+  // search, so only the first is.
+  for point in @safe_points() {
+    if point == @script.size or not @is_safe(point + 1) { continue }
+    saving = Saving.resume_after_saves([point])
+    if @failure_at(point + 1, saving) is not none {
+      @add_stretches(saving)
+      return
+    }
   }
 }
 

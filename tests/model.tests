@@ -93,7 +93,7 @@ data Broke { outcome: Outcome<Int> }
 
 fn Machine.interrupted(self, state: State, saving: Saving) -> State fails Broke {
   (discarded, round_trips) = match saving {
-    :resume | :resume_after(_) => (0, 1)
+    :resume | :resume_after(_) | :resume_after_saves(_) => (0, 1)
     :resume_repeatedly(times) => (0, Int(times))
     :save_repeatedly(times) => (times - 1, 1)
     :save_and_continue => (1, 0)
@@ -142,7 +142,13 @@ fn resumes_at(points: [Size]) -> List<Interruption> {
 }
 
 fn interruptions_of(point: Int, saving: Saving) -> List<Interruption> {
-  resumes_at(if saving is :resume_after(points) { points } else { [] }) + [(point, saving)]
+  earlier: List<Interruption> = match saving {
+    :resume_after(points) => resumes_at(points)
+    :resume_after_saves(points) => points.map(at => (Int(at), Saving.save_and_continue))
+    else => []
+  }
+
+  earlier + [(point, saving)]
 }
 
 // Of four places, any two that ever behave differently do so within three inputs.
@@ -203,6 +209,19 @@ fn expect_stretches(machine: Machine, script: [Int], repeats: Int, found: [Stret
       and chain.any(last => machine.needs_each(script, earlier + [last]))
 
     machine.add_spans(edit spans, script, saving)
+  }
+
+  if safe_points(script, spans).first() is some(point) {
+    machine.add_spans(edit spans, script, :resume_after_saves([point]))
+  }
+
+  safe = safe_points(script, spans)
+  harms_next = safe.filter(point => {
+    safe.has(point + 1) and machine.is_unsafe(script, point + 1, :resume_after_saves([point]))
+  })
+
+  if harms_next is [point, ..] {
+    machine.add_spans(edit spans, script, :resume_after_saves([point]))
   }
 
   expect found.map(each => Span { saving: each.saving, first: each.first, last: each.last })
@@ -324,6 +343,8 @@ test "the random machines fail in every way" {
   for saving in [Saving.resume, :save_and_continue, :resume_repeatedly(2), :save_repeatedly(2)] {
     expect found.any(stretch => stretch.saving == saving)
   }
+
+  expect found.any(stretch => stretch.saving is :resume_after_saves([at]) and at < stretch.first)
 
   for earlier in 1..=3 {
     expect found.any(stretch => {

@@ -7,6 +7,7 @@ expect words(:flawless, [:charge, :hit]) == savecheck.all_clear
 expect "{Saving.resume_repeatedly(3)}" == "save and resume 3 times in a row"
 expect "{Saving.save_repeatedly(2)}" == "save 2 times and resume from the last"
 expect "{Saving.save_and_continue}" == "save and carry on"
+expect "{Saving.resume_after_saves([2])}" == "save at [2], carry on, and save and resume"
 expect "{Outcome<Int>.save_failed("busy")}" == "the save failed: busy"
 
 test "each stretch is described, with its shortest failure" {
