@@ -37,3 +37,8 @@ test "when there are too many inputs to hold each one, the later ones still get 
   expect held.any(input => input >= 500)
   expect chosen[20..].flat_map(mixed => mixed).any(input => input >= 500 and not held.has(input))
 }
+
+test "a single input isn't held for every length up to the depth" {
+  chosen = choose<Int>([[1]], [], Options { depth: 1000 })
+  expect chosen.size <= 65 and chosen.has(List.filled(1000, 1))
+}
