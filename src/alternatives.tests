@@ -42,3 +42,10 @@ test "a single input isn't held for every length up to the depth" {
   chosen = choose<Int>([[1]], [], Options { depth: 1000 })
   expect chosen.size <= 65 and chosen.has(List.filled(1000, 1))
 }
+
+test "the inputs that are made up are in proportion to the breadth and the depth" {
+  script = List.filled_by(each(1, 2, 3, 100), n => n)
+  options = Options { breadth: each(0, 1, 2, 64), depth: each(1, 16, 1000) }
+  made_up = choose<Int>([script], [], options).sum(continuation => continuation.size)
+  expect made_up <= 4 * options.breadth * options.depth
+}
