@@ -29,10 +29,11 @@ pub fn choose<Input: Owned + Copy + Equal>(
   distinct(given + short_sequences(chosen, options) + held + mixed)
 }
 
-// Returns every sequence of one input, then of two, and so on while those fit in the breadth.
+// Returns every sequence of one input, then of two, and so on while those fit in the breadth. With
+// only one input they always do, so the breadth limits their length too.
 fn short_sequences<Input: Owned + Copy>(inputs: [Input], options: Options) -> List<List<Input>> {
   var all = List<List<Input>>(), longest: List<List<Input>> = [[]]
-  for _ in 0..options.depth {
+  for _ in 0..min(options.depth, options.breadth) {
     if longest.size * inputs.size > options.breadth { break }
     longest = longest.flat_map(sequence => inputs.map(input => sequence + [input]))
     all.extend(longest)
