@@ -2,6 +2,7 @@
 
 import ./computations { Computation }
 import ./controls
+import ./meaning { begins_history, is_plain }
 import ./runs { Difference, Outcome }
 import ./shrinking
 import ./trials { Trial }
@@ -15,6 +16,12 @@ pub fn find<C: Computation>(
   baseline: [Outcome<C.Observation>],
   take points: List<Size>,
 ) -> (Trial<C.Input>, Difference<C.Observation>)? {
+  claim if is_plain(computation)
+      and begins_history(computation, script, baseline)
+      and fails disagreement {
+    controls.is_with_itself(disagreement)
+  }
+
   while points.size >= 2 {
     var found = play_sessions(computation, script, baseline, points)
     if found is not none {
@@ -39,6 +46,12 @@ fn play_sessions<C: Computation>(
   baseline: [Outcome<C.Observation>],
   points: [Size],
 ) -> (Trial<C.Input>, Difference<C.Observation>)? {
+  claim if is_plain(computation)
+      and begins_history(computation, script, baseline)
+      and fails disagreement {
+    controls.is_with_itself(disagreement)
+  }
+
   var state = controls.reach(computation, script[..try points.first()], baseline)
   for index, point in points {
     end = points.get(index + 1) else script.size

@@ -345,6 +345,26 @@ pub proof fn history_joined<C: Computation>(
   }
 }
 
+// A run can be picked up at its first interruption.
+pub proof fn played_from_first<C: Computation>(
+  computation: C,
+  start: C.State,
+  state: C.State,
+  inputs: [C.Input],
+  points: [Size],
+  saving: Saving,
+) {
+  spec first = points.first() else inputs.size
+
+  require first <= inputs.size
+  require identical(state_after(computation, start, inputs[..first]), some(state))
+
+  claim identical(
+    played(computation, :going(state), inputs, first, points, saving),
+    played(computation, :going(start), inputs, 0, points, saving),
+  )
+}
+
 proof fn shows_the_same<C: Computation>(computation: C, plan: Plan<C.Input>, count: Int) {
   require is_plain(computation), 0 <= count <= plan.continuation.size
 

@@ -89,6 +89,10 @@ fn go_on_to_save_point<C: Computation>(
   points = trial.saving.earlier_points()
   earlier = savings.earlier_saving(trial.saving)
   var done = trials.before_any_save(trial).size
+  proof if is_ready and meaning.started(computation) is some(start) {
+    meaning.played_from_first(computation, start, state, lead_in, points, earlier)
+  }
+
   for index, point in points {
     invariant if is_ready {
       identical(

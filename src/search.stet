@@ -137,6 +137,12 @@ spec fn Search.has_missed_nothing(self) -> Bool {
   }
 }
 
+spec fn Search.still_covers(self, earlier: [Stretch<C.Input, C.Observation>]) -> Bool {
+  every point: Int {
+    if findings.is_covered(earlier, point) { findings.is_covered(@stretches, point) }
+  }
+}
+
 // Tries each way of saving, simplest first.
 fn Search.run(edit self) {
   claim if @is_ready() and (old self).are_stretches_true() { @are_stretches_true() }
@@ -153,6 +159,10 @@ fn Search.run(edit self) {
 
 // Earlier resumes are only made at safe points, or a later save would get the blame for them.
 fn Search.try_sessions(edit self) {
+  claim if @is_ready() and (old self).are_stretches_true() { @are_stretches_true() }
+  claim @still_covers(old @stretches)
+  claim if @is_ready() and fails found { is_with_itself(found) }
+
   if @safe_points().first() is some(point) { @add_stretches(:resume_after([point])) }
 
   // A fluke leaves a chain of resumes that does no harm, and may have hidden one that does.
@@ -166,6 +176,10 @@ fn Search.try_sessions(edit self) {
 
 // So are earlier saves that the run carries on from.
 fn Search.try_autosaves(edit self) {
+  claim if @is_ready() and (old self).are_stretches_true() { @are_stretches_true() }
+  claim @still_covers(old @stretches)
+  claim if @is_ready() and fails found { is_with_itself(found) }
+
   if @safe_points().first() is some(point) { @add_stretches(:resume_after_saves([point])) }
 
   // An input that fails to set a dirty flag only does harm if no other has set it since the last
@@ -185,10 +199,7 @@ fn Search.try_autosaves(edit self) {
 // been reported already.
 fn Search.add_stretches(edit self, saving: Saving) {
   claim if @is_ready() and (old self).are_stretches_true() { @are_stretches_true() }
-  claim every point: Int {
-    if findings.is_covered(old @stretches, point) { findings.is_covered(@stretches, point) }
-  }
-
+  claim @still_covers(old @stretches)
   claim if @is_ready() and succeeds {
     every point in 0..=@script.size {
       if meaning.script_shows_damage(@computation, @script, point, saving) {
@@ -443,14 +454,10 @@ fn Search.confirm(edit self, suspect: Suspect<C>) -> Failure<C.Input, C.Observat
       @baseline[..trial.save_point + 1],
       expected,
     )
-    meaning.history_from(@computation, plan_of(trial), inputs, uninterrupted)
   }
 
-  replays = List.filled_by(@options.confirmations, _ => {
-    controls.rerun(@computation, inputs, uninterrupted)
-    runs.play_trial(@computation, trial, @baseline, uninterrupted[trial.save_point..])
-  })
-
+  replays = List.filled_by(@options.confirmations, _ => @replay(trial, uninterrupted))
+  prove if is_real { replays[0] is not none }
   if replays.all(replay => replay is none) {
     @unconfirmed = (trial, difference)
     return none
@@ -463,4 +470,24 @@ fn Search.confirm(edit self, suspect: Suspect<C>) -> Failure<C.Input, C.Observat
   for _ in 0..2 * pairs { controls.rerun(@computation, inputs, uninterrupted) }
 
   Failure { trial, difference, is_steady }
+}
+
+// Makes both of a trial's runs again, from the start.
+fn Search.replay(
+  self,
+  trial: Trial<C.Input>,
+  uninterrupted: [Outcome<C.Observation>],
+) -> Difference<C.Observation>? {
+  spec is_ready = is_plain(@computation)
+    and meaning.is_history(@computation, started(@computation), trial.inputs(), uninterrupted)
+  claim if is_ready and succeeds { meaning.is_verdict(@computation, plan_of(trial), result) }
+  claim if is_ready and fails found { is_with_itself(found) }
+
+  inputs = trial.inputs()
+  proof if is_ready {
+    meaning.history_from(@computation, plan_of(trial), inputs, uninterrupted)
+  }
+
+  controls.rerun(@computation, inputs, uninterrupted)
+  runs.play_trial(@computation, trial, uninterrupted, uninterrupted[trial.save_point..])
 }
