@@ -131,3 +131,20 @@ test "a restore that's random is to blame, though its failures aren't steady" {
   expect report.failures().all(failure => not failure.is_steady)
   expect "{report}".contains("Open from the start") and "{report}".contains("Replays vary")
 }
+
+// It shows the mean of its inputs, and a restore forgets them all.
+data Mean {}
+
+Mean is Computation {
+  fn start(self) -> List<F64> { [1.0] }
+  fn step(self, edit values: List<F64>, value: F64) { values.push(value) }
+  fn save(self, edit _values: List<F64>) -> Int { 0 }
+  fn restore(self, _saved: Int) -> List<F64> { [] }
+  fn observe(self, values: List<F64>) -> F64 { values.sum() / F64(values.size) }
+  fn duplicate(self, values: List<F64>) -> List<F64>? { values }
+}
+
+test "a loss that always shows as a NaN is steady" {
+  failures = savecheck.check(Mean {}, [[2.0]]).failures()
+  expect failures.map(failure => failure.is_steady) == [true, true]
+}
