@@ -24,3 +24,25 @@ pub fn replay_a_failure<C: Computation>(
 
   proof_only(identical(replayed, some(failure.difference)))
 }
+
+// A sample type's values all equal themselves, so this has the claims proved for NaNs too.
+data Ratio {}
+
+Ratio is Computation {
+  fn start(self) -> F64 { 1.0 }
+  fn step(self, edit ratio: F64, divisor: F64) { ratio /= divisor }
+  fn save(self, edit ratio: F64) -> F64 { ratio }
+  fn restore(self, saved: F64) -> F64 { saved / saved }
+  fn observe(self, ratio: F64) -> F64 { ratio }
+  fn duplicate(self, ratio: F64) -> F64? { ratio }
+}
+
+pub fn replay_a_failure_with_floats(
+  scripts: [List<F64>],
+  continuations: [List<F64>],
+  options: Options,
+  which_stretch: Size,
+  which_failure: Size,
+) -> ProofOnly<Bool> {
+  replay_a_failure(Ratio {}, scripts, continuations, options, which_stretch, which_failure)
+}

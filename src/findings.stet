@@ -64,7 +64,8 @@ pub spec fn is_true<C: Computation>(
     }
 }
 
-// Whether this is a real failure of that point, or with none, whether the script shows no damage.
+// Whether this is a real and steady failure of that point, or with none, whether the script shows
+// no damage.
 pub spec fn is_finding<C: Computation>(
   computation: C,
   script: [C.Input],
@@ -75,6 +76,7 @@ pub spec fn is_finding<C: Computation>(
   failure = found else return not meaning.script_shows_damage(computation, script, point, saving)
   failure.trial.save_point == point
     and failure.trial.saving == saving
+    and failure.is_steady
     and is_on(failure.trial, script)
     and meaning.first_differs_at_end(computation, plan_of(failure.trial), failure.difference)
 }

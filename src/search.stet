@@ -358,6 +358,7 @@ spec fn Search.is_failure_like(
   trial: Trial<C.Input>,
 ) -> Bool {
   meaning.first_differs_at_end(@computation, plan_of(failure.trial), failure.difference)
+    and failure.is_steady
     and saves_alike(failure.trial, trial)
 }
 
@@ -441,7 +442,7 @@ fn Search.confirm(edit self, suspect: Suspect<C>) -> Failure<C.Input, C.Observat
     identical(failure.trial, suspect.trial) and identical(failure.difference, suspect.difference)
   }
 
-  claim if is_real and succeeds { result is not none }
+  claim if is_real and succeeds { result is some(failure) and failure.is_steady }
   claim if is_real and fails found { is_with_itself(found) }
 
   Suspect { trial, difference, expected } = suspect
