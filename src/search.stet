@@ -466,11 +466,20 @@ fn Search.confirm(edit self, suspect: Suspect<C>) -> Failure<C.Input, C.Observat
 
   // The two kinds of run took turns, so whatever goes in a cycle could have fallen on the replays
   // alone. Uninterrupted runs now take every turn. If it fell on them all, one pair is enough.
-  is_steady = replays.all(replay => replay == difference)
+  is_steady = replays.all(replay => replay is some(again) and is_repeat(again, difference))
   pairs = if is_steady { 1 } else { replays.size }
   for _ in 0..2 * pairs { controls.rerun(@computation, inputs, uninterrupted) }
 
   Failure { trial, difference, is_steady }
+}
+
+// Two outcomes that each hold a NaN can't be compared, so they're taken to be the same.
+fn is_repeat<Observation: Owned + Equal>(
+  a: Difference<Observation>,
+  b: Difference<Observation>,
+) -> Bool {
+  a.hidden_for == b.hidden_for
+    and (a.actual == b.actual or (a.actual != a.actual and b.actual != b.actual))
 }
 
 // Makes both of a trial's runs again, from the start.
