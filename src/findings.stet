@@ -120,8 +120,8 @@ pub fn stretches<Input: Owned + Copy, Observation: Owned + Copy>(
     stretch.script == script
       and stretch.saving == saving
       and stretch.last <= inputs.size
-      and stretch.opened_by == inputs[..stretch.first].last()
-      and stretch.closed_by == inputs[stretch.last..].first()
+      and identical(stretch.opened_by, inputs[..stretch.first].last())
+      and identical(stretch.closed_by, inputs[stretch.last..].first())
   }
 
   spans(by_point.map(failure => failure is not none)).map(Span { first, last } => Stretch {
