@@ -1,6 +1,6 @@
-// This file is only here for its proofs, and the package's users can't import it. Its functions are
-// generic and nothing calls them, so all that they call is proved for any computation, and not just
-// for the demo's.
+// This file is only here for its proofs, and the package's users can't import it. Its first
+// function is generic and nothing calls it, so all that it calls is proved for any computation, and
+// not just for the demo's.
 import ./savecheck { Computation, Options }
 import ./src/meaning { is_plain }
 
@@ -25,7 +25,7 @@ pub fn replay_a_failure<C: Computation>(
   proof_only(identical(replayed, some(failure.difference)))
 }
 
-// A sample type's values all equal themselves, so this has the claims proved for NaNs too.
+// A generic proof takes every value to equal itself, so this has the claims proved with NaNs too.
 data Ratio {}
 
 Ratio is Computation {
@@ -37,12 +37,9 @@ Ratio is Computation {
   fn duplicate(self, ratio: F64) -> F64? { ratio }
 }
 
-pub fn replay_a_failure_with_floats(
-  scripts: [List<F64>],
-  continuations: [List<F64>],
-  options: Options,
-  which_stretch: Size,
-  which_failure: Size,
-) -> ProofOnly<Bool> {
-  replay_a_failure(Ratio {}, scripts, continuations, options, which_stretch, which_failure)
+// This mustn't call `replay_a_failure`, which would then be proved for floats alone.
+pub fn replay_with_floats(scripts: [List<F64>], continuations: [List<F64>], options: Options) {
+  for failure in savecheck.check(Ratio {}, scripts, continuations, options).failures() {
+    _ = savecheck.replay(Ratio {}, failure.trial)
+  }
 }
