@@ -99,22 +99,22 @@ It then continues with the rest of the script, with each of your `continuations`
 | `:nondeterministic(disagreement)` | Two uninterrupted runs disagreed, so no save point is blamed. |
 | `:inconclusive(trial, difference)` | An interrupted run differed once and never again, and nothing else was found. |
 
-A failure's `trial` has its `save_point` and `continuation()`, and `replay(computation, failure.trial)` gives its `difference` again. If the restore itself is random, replays vary, and `is_steady` is false.
+A failure's `trial` has its `save_point` and `continuation()`, and `replay(computation, failure.trial)` gives its `difference` again. If the restore itself is random, replays vary, and `is_steady` is false. Its stretches may then come in scraps, with the wrong inputs or way of saving named, until you raise `depth`.
 
 ## Writing a computation
 
-- **Only observations are compared,** by `==`, and never saves. Observe all that a user could notice, and leave out what saving is meant to change, such as a count of saves. Observe a float's `bits()` if it can be NaN.
+- **Only observations are compared,** by `==`, and never saves. Observe all that a user could notice, and leave out what saving is meant to change, such as a count of saves. Observe a float's `bits()` if it can be NaN. Observing mustn't change anything, since some runs are observed more often than others.
 - **`step`, `save` and `restore` may fail** with a `Problem`. A failed step is a refused input: the run goes on, and both runs have to refuse it with the same message. So refuse an input that makes no sense where it comes, since made-up continuations give inputs in any order. A failed save or restore makes its point unsafe.
 - **A panic ends the check.** To have it reported, run the step in `tasks.isolated` and fail with a `Problem`, as tests/resources.tests does.
 - **State may be behind a port,** if `start` resets it. Runs never overlap. Have `restore` discard whatever a real restart would.
-- **Time grows with the square of a script's length,** so prefer several short scripts. If the state is one plain value, add `fn duplicate(self, fighter: Fighter) -> Fighter? { fighter }`, and alternatives won't replay the script from its start. With that and a tiny step, 1,000 inputs take 0.1 s, 10,000 take 4 s, and 50,000 take two minutes and 24 MB.
+- **Time grows with the square of a script's length,** so prefer several short scripts. If the state is one plain value, add `fn duplicate(self, fighter: Fighter) -> Fighter? { fighter }`, and alternatives won't replay the script from its start. With that and a tiny step, 1,000 inputs take 0.1 s, 10,000 take 4 s, and 50,000 take two minutes and 30 MB.
 
 ## What's proved, and what's tested
 
 ### Proved
-These hold for any computation whose functions have no effects and whose `duplicate` returns its state, whenever the call returns. The claims are on `check` and `replay` in savecheck.stet, and in proved.stet. src/meaning.stet defines what a run shows.
+These hold for any computation whose functions have no effects and whose `duplicate` returns its state, whenever the call returns. The claims are on `check` and `replay` in savecheck.stet, and in proved.stet. src/meaning.stet defines what a run shows. The general proof takes each value to equal itself, so the cases with a NaN are proved for one computation of floats.
 - **Each failure is real.** From its save point on, its two runs agree until the end of its continuation, and then differ just as it says. So saves that only look different are never reported.
-- **Each failure replays.** `replay` gives the first difference from a trial's save point on, or none if there isn't one. For a reported failure, that's the reported difference.
+- **Each failure replays.** `replay` gives the first difference from a trial's save point on, or none if there isn't one. For a reported failure, that's the reported difference, and `is_steady` is true.
 - **Nothing that a script shows is missed.** If one of the first four ways of saving changes what the rest of a script shows, that point is in one of the script's stretches.
 - **A stretch has the failures of its own points,** one each, and names the inputs just before and just after it. The script shows no damage from that way of saving at the point on either side.
 - **The verdict isn't `:nondeterministic`, and `replay` doesn't fail,** unless an observation isn't equal to itself, as a NaN isn't. That's the one exception to the promises above.
@@ -122,14 +122,15 @@ These hold for any computation whose functions have no effects and whose `duplic
 The types rule out comparing two saves for any computation, since a saved form needn't have `==`.
 
 ### Checked on every call
-A difference is replayed from the start, beside new uninterrupted runs, before it's blamed on saving. Every script is run once more when the search is over.
+Just before its first save, a run has to show what the uninterrupted ones did. A difference is replayed from the start, beside new uninterrupted runs, before it's blamed on saving. Every script is run once more when the search is over.
 
 ### Only tested
-- Computations that have no `duplicate`, or that use ports or chance. That includes all handling of runs that disagree, `:inconclusive` and `is_steady`. Tests put a glitch in each run of a check in turn.
-- Finding the damage that only another continuation shows, or that takes several sessions, and so where such a stretch ends.
-- That a `:resume_after` failure's earlier resumes show no difference before its save point.
-- Cutting a continuation down, which stretches are left out as repeats, their order, and the wording.
+- Computations that have no `duplicate`, or that use ports or chance. That includes all handling of runs that disagree, `:inconclusive` and unsteady failures. Tests put a glitch in each run, restore and early observation of a check in turn, and in every short cycle of runs.
+- That a complete save gets `:safe`. It's only proved to get no stretch.
+- Finding the damage that only another continuation shows, or that takes several sessions or an earlier save, and so where such a stretch ends.
+- That a failure's earlier saves and resumes show no difference before its save point.
+- Cutting a continuation down, which stretches are left out as repeats, their order, a stretch's `hidden_for()`, a report's `failures()`, and the wording.
 
 The slow model in tests/model.tests knows every stretch of a small random machine. Whole reports are compared with it, with and without `duplicate`, over several scripts and with saves and restores that fail. It isn't proved that a check ends, or that it never panics.
 
-A check is a search, so `:safe` doesn't prove that a save is complete, and a stretch may end early if no continuation that was tried shows its damage. Nondeterminism that's rare enough can go unseen or be taken for an unsteady failure.
+A check is a search, so `:safe` doesn't prove that a save is complete, and a stretch may end early if no continuation that was tried shows its damage. Nondeterminism that's rare enough can go unseen or be taken for an unsteady failure. A lasting change that no script shows can go unseen too.

@@ -174,7 +174,7 @@ fn Search.try_sessions(edit self) {
   }
 }
 
-// So are earlier saves that the run carries on from.
+// Resumes runs that carried on from an earlier save, which is also only made at a safe point.
 fn Search.try_autosaves(edit self) {
   claim if @is_ready() and (old self).are_stretches_true() { @are_stretches_true() }
   claim @still_covers(old @stretches)
@@ -346,8 +346,8 @@ fn Search.failure_of(
   claim if can_try and succeeds and result is some(failure) { @is_failure_like(failure, trial) }
   claim if can_try and fails found { is_with_itself(found) }
 
-  // As with the script, a fluke gets a second try. That has no shortcut, in case the fluke is in
-  // it.
+  // As with the script, a fluke gets a second try. That's from the start, since the fluke may be in
+  // the shortcut's state.
   @confirm(try @attempt(trial, shortcut)) else @confirm(try @attempt(trial, Shortcut {}))
 }
 
