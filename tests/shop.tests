@@ -1,0 +1,83 @@
+// A shop reads its price from outside, and only a continuation buys anything.
+import savecheck { Computation, Options, Report }
+
+port Market {
+  price() -> Int
+}
+
+// The price rises for good after some purchases, which are counted over all runs.
+shared type Prices { rises_after: Int = Int.max_value(), purchases: Int = 0 }
+
+Prices is Market {
+  fn price(edit self) -> Int {
+    @purchases += 1
+    if @purchases <= @rises_after { 10 } else { 20 }
+  }
+}
+
+type Action = wait | coupon | buy
+data Shop { forgets_coupon: Bool }
+data Basket { spent: Int = 0, has_coupon: Bool = false }
+
+Shop is Computation {
+  fn start(self) -> Basket { Basket {} }
+
+  fn step(self, edit basket: Basket, action: Action) {
+    match action {
+      :wait => {}
+      :coupon => basket.has_coupon = true
+      :buy => basket.spent += Market.price() - if basket.has_coupon { 3 } else { 0 }
+    }
+  }
+
+  fn save(self, edit basket: Basket) -> Basket {
+    Basket { ..basket, has_coupon: basket.has_coupon and not @forgets_coupon }
+  }
+
+  fn restore(self, saved: Basket) -> Basket { saved }
+  fn observe(self, basket: Basket) -> Int { basket.spent }
+}
+
+fn Shop.check(self, options: Options = Options {}) -> Report<Action, Int> {
+  savecheck.check(self, [[:wait, :coupon, :wait]], [[:buy]], options)
+}
+
+const given_only = Options { breadth: 0 }
+
+test "a complete save is safe while the price holds" with Market = Prices {} {
+  expect Shop { forgets_coupon: false }.check() is :safe
+}
+
+test "a price rise doesn't pass as safe" {
+  with Market = Prices { rises_after: each(2, 50, 100) } {
+    expect Shop { forgets_coupon: false }.check() is :nondeterministic(_)
+  }
+}
+
+test "a forgotten coupon is found while the price holds" with Market = Prices {} {
+  shop = Shop { forgets_coupon: true }
+  report = shop.check(given_only)
+  expect report.stretches() is [stretch]
+    and (stretch.saving, stretch.first, stretch.last) == (:resume, 2, 3)
+    and stretch.opened_by == :coupon
+    and stretch.closed_by is none
+
+  expect report.failures().all(each => savecheck.replay(shop, each.trial) == each.difference)
+}
+
+test "a price rise withdraws the failures that were found before it" {
+  with Market = Prices { rises_after: each(50, 60, 100) } {
+    expect Shop { forgets_coupon: true }.check(given_only) is :nondeterministic(_)
+  }
+}
+
+test "a price rise is reported whenever a check meets both prices" {
+  shop = Shop { forgets_coupon: each(false, true) }
+  options = each(given_only, Options { breadth: 3, depth: 2, confirmations: 1 })
+  var steady = Prices {}
+  with Market = edit steady { _ = shop.check(options) }
+
+  for rises_after in 1..steady.purchases {
+    with Market = Prices { rises_after } { expect shop.check(options) is :nondeterministic(_) }
+  }
+}
