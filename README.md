@@ -108,6 +108,7 @@ A failure's `trial` has its `save_point` and `continuation()`, and `replay(compu
 - **A panic ends the check.** To have it reported, run the step in `tasks.isolated` and fail with a `Problem`, as tests/resources.tests does.
 - **State may be behind a port,** if `start` resets it. Runs never overlap. Have `restore` discard whatever a real restart would.
 - **Time grows with the square of a script's length,** so prefer several short scripts. If the state is one plain value, add `fn duplicate(self, fighter: Fighter) -> Fighter? { fighter }`, and alternatives won't replay the script from its start. With that and a tiny step, 1,000 inputs take 0.1 s, 10,000 take 4 s, and 50,000 take two minutes and 30 MB.
+- **Some observations are kept until a check ends,** to notice an outside change: those of each continuation from the start and from each script's end, and those of each failure after it leaves its script. One that stays the same is kept once. With the default options that's up to 1,400 for each script, or 50 KB if each is a number, and it grows with `depth` and `breadth`.
 
 ## What's proved, and what's tested
 
@@ -122,10 +123,10 @@ These hold for any computation whose functions have no effects and whose `duplic
 The types rule out comparing two saves for any computation, since a saved form needn't have `==`.
 
 ### Checked on every call
-Just before its first save, a run has to show what the uninterrupted ones did. A difference is replayed from the start, beside new uninterrupted runs, before it's blamed on saving. Every script is run once more when the search is over.
+Just before its first save, a run has to show what the uninterrupted ones did. A difference is replayed from the start, beside new uninterrupted runs, before it's blamed on saving. Before the search, every continuation is run uninterrupted from each script's first and last points. When it's over, those runs are made again and have to show the same, and so do every script and each reported failure's uninterrupted run.
 
 ### Only tested
-- Computations that have no `duplicate`, or that use ports or chance. That includes all handling of runs that disagree, `:inconclusive` and unsteady failures. Tests put a glitch in each run, restore and early observation of a check in turn, and in every short cycle of runs.
+- Computations that have no `duplicate`, or that use ports or chance. That includes all handling of runs that disagree, `:inconclusive` and unsteady failures. Tests put a glitch in each run, restore and early observation of a check in turn, and in every short cycle of runs. Others make a lasting change to a single observation, anywhere in the runs that are made again.
 - That a complete save gets `:safe`. It's only proved to get no stretch.
 - Finding the damage that only another continuation shows, or that takes several sessions or an earlier save, and so where such a stretch ends.
 - That a failure's earlier saves and resumes show no difference before its save point.
@@ -133,4 +134,4 @@ Just before its first save, a run has to show what the uninterrupted ones did. A
 
 The slow model in tests/model.tests knows every stretch of a small random machine. Whole reports are compared with it, with and without `duplicate`, over several scripts and with saves and restores that fail. It isn't proved that a check ends, or that it never panics.
 
-A check is a search, so `:safe` doesn't prove that a save is complete, and a stretch may end early if no continuation that was tried shows its damage. Nondeterminism that's rare enough can go unseen or be taken for an unsteady failure. A lasting change that no script shows can go unseen too.
+A check is a search, so `:safe` doesn't prove that a save is complete, and a stretch may end early if no continuation that was tried shows its damage. Nondeterminism that's rare enough can go unseen or be taken for an unsteady failure. A lasting change is only sure to be seen if it alters one of the runs that are made again, and comes between the two times that it's made. So it can go unseen if it only shows off the script from a point in the middle, unless a reported failure showed it earlier. So can one that comes during the runs before or after the search.

@@ -24,6 +24,14 @@ Outcome<Observation: Owned + Shown> is Shown {
   }
 }
 
+// Two outcomes that each hold a NaN can't be compared, so they're taken to be the same.
+pub fn is_alike<Observation: Owned + Equal>(
+  a: Outcome<Observation>,
+  b: Outcome<Observation>,
+) -> Bool {
+  a == b or (a != a and b != b)
+}
+
 // The first place where a run departs from an uninterrupted one.
 pub data Difference<Observation: Owned> {
   hidden_for: Size,  // The number of inputs that it took to show.

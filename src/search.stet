@@ -5,6 +5,7 @@ import ./buildup
 import ./computations { Computation }
 import ./controls { Disagreement, is_with_itself }
 import ./findings { Failure, Stretch }
+import ./forks { Fork }
 import ./meaning { is_plain, started }
 import ./options { Options }
 import ./reports { Report }
@@ -40,7 +41,7 @@ pub fn check<C: Computation>(
 
   claim if is_plain(computation) and fails found { is_with_itself(found) }
 
-  detours = alternatives.choose(scripts, continuations, options)
+  detours = Frozen.of(alternatives.choose(scripts, continuations, options))
   var searches = List.filled_by(scripts.size, position => Search<C> {
     computation,
     options,
@@ -49,6 +50,12 @@ pub fn check<C: Computation>(
     script: Frozen.of(copy scripts[position]),
     baseline: controls.baseline(computation, scripts[position]),
   })
+
+  // Every script has the same first point, which is also the last of an empty one.
+  var ends: List<Fork<C>> = [searches[0].fork_at(0)]
+  for search in searches {
+    if not search.script.is_empty() { ends.push(search.fork_at(search.script.size)) }
+  }
 
   for done, edit search in searches {
     invariant searches.size == scripts.size and every position, each in searches {
@@ -69,6 +76,10 @@ pub fn check<C: Computation>(
   // Runs that agree when they're made together may still depend on a slow clock, or on something
   // that the search left behind.
   for search in searches { controls.rerun(computation, search.script, search.baseline) }
+  for fork in ends { fork.rerun(computation) }
+  for search in searches {
+    for fork in search.reported_forks { fork.rerun(computation) }
+  }
 
   stretches = searches.flat_map(search => search.stretches)
   if not stretches.is_empty() { return :unsafe(stretches) }
@@ -83,11 +94,16 @@ pub fn check<C: Computation>(
 type Search<C: Computation> {
   computation: read C,
   options: Options,
-  detours: [List<C.Input>],
+  detours: Frozen<List<List<C.Input>>>,
   position: Size,
   script: Frozen<List<C.Input>>,
   baseline: List<Outcome<C.Observation>>,  // What an uninterrupted run shows at each point.
   stretches: List<Stretch<C.Input, C.Observation>> = [],
+
+  // The uninterrupted runs of failures that leave the script. Each waits under its save point until
+  // it's known whether its stretch is reported, and a shorter failure there takes its place.
+  pending_forks: Map<Size, Fork<C>> = Map(),
+  reported_forks: List<Fork<C>> = [],
 
   // A difference that was only seen once. It matters if no stretch is found.
   unconfirmed: (Trial<C.Input>, Difference<C.Observation>)? = none,
@@ -141,6 +157,10 @@ spec fn Search.still_covers(self, earlier: [Stretch<C.Input, C.Observation>]) ->
   every point: Int {
     if findings.is_covered(earlier, point) { findings.is_covered(@stretches, point) }
   }
+}
+
+fn Search.fork_at(self, point: Size) -> Fork<C> {
+  forks.make(@computation, @script, @baseline, point, @detours)
 }
 
 // Tries each way of saving, simplest first.
@@ -229,8 +249,13 @@ fn Search.add_stretches(edit self, saving: Saving) {
 
     if stretch.failures.any(failure => @is_safe(failure.trial.save_point)) {
       @stretches.push(stretch)
+      for point in stretch.first..=stretch.last {
+        if @pending_forks.swap_remove(point) is some(fork) { @reported_forks.push(fork) }
+      }
     }
   }
+
+  @pending_forks.clear()
 }
 
 fn Search.is_safe(self, point: Size) -> Bool { not findings.covers(@stretches, point) }
@@ -301,7 +326,7 @@ fn Search.failure_at(edit self, point: Size, saving: Saving) -> Failure<C.Input,
   }
 
   shortcut = runs.shortcut_to(@computation, scripted, @baseline)
-  for detour in @detours {
+  for detour in copy @detours {
     failure = @failure_of(trials.continued_by(scripted, detour), shortcut) else continue
     return @shorten(failure, shortcut)
   }
@@ -470,16 +495,18 @@ fn Search.confirm(edit self, suspect: Suspect<C>) -> Failure<C.Input, C.Observat
   pairs = if is_steady { 1 } else { replays.size }
   for _ in 0..2 * pairs { controls.rerun(@computation, inputs, uninterrupted) }
 
+  if not trial.detour.is_empty() {
+    @pending_forks[trial.save_point] = forks.of_trial<C>(trial, uninterrupted)
+  }
+
   Failure { trial, difference, is_steady }
 }
 
-// Two outcomes that each hold a NaN can't be compared, so they're taken to be the same.
 fn is_repeat<Observation: Owned + Equal>(
   a: Difference<Observation>,
   b: Difference<Observation>,
 ) -> Bool {
-  a.hidden_for == b.hidden_for
-    and (a.actual == b.actual or (a.actual != a.actual and b.actual != b.actual))
+  a.hidden_for == b.hidden_for and runs.is_alike(a.actual, b.actual)
 }
 
 // Makes both of a trial's runs again, from the start.

@@ -6,11 +6,13 @@ import ./savings { Saving }
 // The run follows a script up to the save point, and is interrupted there. Its continuation follows
 // the script on to `branch_point`, and then takes the detour.
 pub type Trial<Input: Owned + Copy> {
-  script: Frozen<List<Input>>,    // Shared, since a long script may have a failure at every point.
+  // Shared, since a long script may have a failure at every point.
+  internal readonly script: Frozen<List<Input>>,
+
   pub readonly save_point: Size,  // The number of inputs before the save.
   pub readonly saving: Saving,
-  branch_point: Size,
-  detour: List<Input>,
+  internal readonly branch_point: Size,
+  internal readonly detour: List<Input>,
 } where saving.first_point() <= save_point <= branch_point <= script.size
 
 // What a trial stands for, in claims.

@@ -3,16 +3,19 @@ import savecheck { Computation, Disagreement, Trial }
 // Something outside the state that a step depends on.
 port Noise {
   next() -> Int
+  note_save()
 }
 
 // Gives 1 for the calls from `from` up to `until`, and otherwise 0.
-shared type Burst { from: Int, until: Int, count: Int = 0 }
+shared type Burst { from: Int, until: Int, count: Int = 0, count_at_first_save: Int? = none }
 
 Burst is Noise {
   fn next(edit self) -> Int {
     @count += 1
     if @from < @count <= @until { 1 } else { 0 }
   }
+
+  fn note_save(edit self) { @count_at_first_save = @count_at_first_save else @count }
 }
 
 data NoisyTotal { loses_total: Bool = false }
@@ -22,6 +25,7 @@ NoisyTotal is Computation {
   fn step(self, edit total: Int, amount: Int) { total += amount + Noise.next() }
 
   fn save(self, edit total: Int) -> Int {
+    Noise.note_save()
     if @loses_total { 0 } else { total }
   }
 
@@ -56,10 +60,16 @@ test "a single glitch is never blamed on saving, whichever run it falls in" {
   }
 }
 
-test "a difference that doesn't repeat is inconclusive" with Noise = Burst { from: 6, until: 7 } {
-  expect savecheck.check(NoisyTotal {}, [[10, 20, 30]]) is :inconclusive(trial, difference)
-    and trial.save_point == 0
-    and difference.actual == :observed(11)
+test "a difference that doesn't repeat is inconclusive" {
+  var quiet = Burst { from: 0, until: 0 }
+  with Noise = edit quiet { _ = savecheck.check(NoisyTotal {}, [[10, 20, 30]]) }
+
+  from = quiet.count_at_first_save else panic("a check saves")
+  with Noise = Burst { from, until: from + 1 } {
+    expect savecheck.check(NoisyTotal {}, [[10, 20, 30]]) is :inconclusive(trial, difference)
+      and trial.save_point == 0
+      and difference.actual == :observed(11)
+  }
 }
 
 // Its starting state is noisy, and its steps aren't.
@@ -74,7 +84,7 @@ NoisyStart is Computation {
 }
 
 test "the uninterrupted run of an alternative is compared with the script's" {
-  // The fifth start is that run's.
+  // Two runs make the baseline, and the fifth is one of those that then take each alternative.
   with Noise = Burst { from: 4, until: 5 } {
     expect "{savecheck.check(NoisyStart {}, [[1]])}" == """
       Two uninterrupted runs disagree at the start, so no save point is blamed.

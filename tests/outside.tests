@@ -122,3 +122,24 @@ test "whenever a change comes, it's reported or else each failure replays" {
     }
   }
 }
+
+// Each save damages the run at once, so the search never gets as far as a continuation.
+data Quotient {}
+
+Quotient is Computation {
+  fn start(self) -> F64 { 0.0 }
+  fn step(self, edit value: F64, divisor: F64) { value /= divisor }
+
+  fn save(self, edit value: F64) -> F64 {
+    value += 1.0
+    value
+  }
+
+  fn restore(self, saved: F64) -> F64 { saved }
+  fn observe(self, value: F64) -> F64 { value }
+}
+
+test "a continuation that shows a NaN both before and after the search isn't a change" {
+  report = savecheck.check(Quotient {}, [[2.0]], [[0.0]])
+  expect report.stretches().map(each => (each.first, each.last)) == [(0, 1)]
+}
