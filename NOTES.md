@@ -4,7 +4,6 @@
 - SPEC.md doesn't say what "repeated saving" is. It's taken broadly: several saves and restores in a row, several saves before one restore, a save that the run carries on from, resuming from a later save than that, and resuming at several points of one run.
 - SPEC.md doesn't say where alternative continuations come from. They're made from the inputs that the scripts use, and the user can add more.
 - Should every pair of save points be tried? Only those under "Other rules" are, so a loss that takes a resume at point 1 and the next at point 4 passes as safe. Trying all would make time grow with the cube of a script's length.
-- Should a rare difference count against a save? It has to repeat, so that noise isn't blamed. But then a restore that picks a new seed, which shows in one input of 100, is reported as many scraps of stretches, some under repeated saving, which is an exception to rule 5. A larger `depth` joins them.
 - Should `replay` report a difference from before the save point? It compares from there on, as `hidden_for` counts from there. So a hand-written trial passes if an earlier interruption's damage has healed by then, though a failed save or restore there is reported.
 - Should a panic in a resumed run be a failure? It ends the check and names no save point, unless the user isolates the step.
 
@@ -13,12 +12,14 @@
 2. If my save loses something that my script would show, I'm told, whichever step it was made at.
 3. I'm never told that state was lost just because two saves look different.
 4. If two uninterrupted runs disagree, I'm told so, and no save point is blamed. That includes a lasting change during a check that alters what a reported failure's uninterrupted run shows, or what any continuation shows from a script's first or last point.
-5. A stretch holds only unsafe points, isn't cut short, and names the inputs that lead into it and out of it.
+5. A stretch holds only points that each have a failure of their own, however hard the search looks. It isn't cut short, and names the inputs that lead into it and out of it. If its replays vary, I'm told that its ends may be wrong.
+6. Once a failure's replays are seen to vary, that script's other points get a harder look before they're called safe or blamed on another way of saving. A computation with no chance and no outside change never pays for that.
 
 ## Other rules
 - A point's failure follows the script if the script shows the damage. Otherwise it's the first alternative that does, cut down to the inputs that it needs. How long the damage hides is that continuation's length, and a shorter one may exist.
 - A failure's run is also tried with its save one point sooner, and one point later if it follows the script that far. Its continuation is also tried unchanged from the points on either side.
 - If a run shows a difference that doesn't repeat, it's made once more, in case that hid a later one. A continuation is only cut down to one whose difference repeats.
+- A failure that was found before a harder look is kept, unless a simpler way of saving now covers its stretch, or one of its earlier saves or resumes is at a point that has turned out to be unsafe.
 - Replays that each show a NaN at the same place count as steady. Nor is it a change if a continuation shows one at the same place before and after the search.
 - Each way of saving has its own stretches, simplest first. One is left out if all of its points are in earlier ones of the same script.
 - Stretches are listed by script, then by way of saving, then by position. Scripts are numbered from 0.

@@ -99,7 +99,12 @@ It then continues with the rest of the script, with each of your `continuations`
 | `:nondeterministic(disagreement)` | Two uninterrupted runs disagreed, so no save point is blamed. |
 | `:inconclusive(trial, difference)` | An interrupted run differed once and never again, and nothing else was found. |
 
-A failure's `trial` has its `save_point` and `continuation()`, and `replay(computation, failure.trial)` gives its `difference` again. If the restore itself is random, replays vary, and `is_steady` is false. Its stretches may then come in scraps, with the wrong inputs or way of saving named, until you raise `depth`.
+A failure's `trial` has its `save_point` and `continuation()`, and `replay(computation, failure.trial)` gives its `difference` again. If the save or the restore is itself random, replays vary, `is_steady` is false, and the report says that the stretch's ends may be wrong.
+
+### When replays vary
+Once a failure's replays vary, or two differences in one script don't repeat at all, finding nothing at a point may just be luck. So **that script is searched 16 more times,** with the same continuations and keeping the failures found so far. A difference then has up to 16 times `confirmations` replays in which to repeat. That makes the script take about 17 times as long, or less if every point is found unsafe to save and resume.
+
+The effort is fixed, so a loss that's rare enough still comes in scraps, with the wrong inputs or way of saving named, or isn't seen at all. Take the cave in tests/seeds.tests, with the default options. A lost seed that shows in one fight of 100 gave the right stretch in 1,000 checks of 1,000. At one fight of 300 it did in four checks of five, and at one of 1,000 hardly ever. Raise `depth` for those.
 
 ## Writing a computation
 
@@ -126,7 +131,7 @@ The types rule out comparing two saves for any computation, since a saved form n
 Just before its first save, a run has to show what the uninterrupted ones did. A difference is replayed from the start, beside new uninterrupted runs, before it's blamed on saving. Before the search, every continuation is run uninterrupted from each script's first and last points. When it's over, those runs are made again and have to show the same, and so do every script and each reported failure's uninterrupted run.
 
 ### Only tested
-- Computations that have no `duplicate`, or that use ports or chance. That includes all handling of runs that disagree, `:inconclusive` and unsteady failures. Tests put a glitch in each run, restore and early observation of a check in turn, and in every short cycle of runs. Others make a lasting change to a single observation, anywhere in the runs that are made again.
+- Computations that have no `duplicate`, or that use ports or chance. That includes all handling of runs that disagree, `:inconclusive` and unsteady failures. Tests put a glitch in each run, restore and early observation of a check in turn, and in every short cycle of runs. Others make a lasting change to a single observation, anywhere in the runs that are made again. A loss that shows by chance is compared with one that always shows, for each way of saving.
 - That a complete save gets `:safe`. It's only proved to get no stretch.
 - Finding the damage that only another continuation shows, or that takes several sessions or an earlier save, and so where such a stretch ends.
 - That a failure's earlier saves and resumes show no difference before its save point.

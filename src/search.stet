@@ -14,6 +14,10 @@ import ./savings { Saving }
 import ./shrinking
 import ./trials { Trial, plan_of }
 
+// Once a script's interrupted runs are seen to vary, it's searched this many more times, and a
+// difference gets this many times the replays in which to repeat. README.md gives this number.
+const extra_effort = 16
+
 pub fn check<C: Computation>(
   computation: C,
   scripts: [List<C.Input>],
@@ -107,6 +111,12 @@ type Search<C: Computation> {
 
   // A difference that was only seen once. It matters if no stretch is found.
   unconfirmed: (Trial<C.Input>, Difference<C.Observation>)? = none,
+
+  // Whether interrupted runs have been seen to vary, so that finding nothing may just be luck.
+  has_varied: Bool = false,
+
+  // Failures that were confirmed earlier, and that luck mightn't show again.
+  known: List<Failure<C.Input, C.Observation>> = [],
 }
 
 // These two mustn't become claims on the type. Users would then have to prove them for their own
@@ -163,8 +173,29 @@ fn Search.fork_at(self, point: Size) -> Fork<C> {
   forks.make(@computation, @script, @baseline, point, @detours)
 }
 
-// Tries each way of saving, simplest first.
+// Each search makes its stretches anew, from what it finds and what the last one reported. So
+// scraps join up, and a point that turns out to be unsafe in a simple way isn't blamed on another.
 fn Search.run(edit self) {
+  claim if @is_ready() and (old self).are_stretches_true() { @are_stretches_true() }
+  claim if @is_ready() and succeeds { @has_missed_nothing() }
+  claim if @is_ready() and fails found { is_with_itself(found) }
+
+  @try_savings()
+  for _ in 0..extra_effort {
+    if not @has_varied or @is_never_safe_to_resume() { return }
+    @known = @stretches.flat_map(stretch => stretch.failures)
+    @stretches = []
+    @try_savings()
+  }
+}
+
+// If so, no more searching can change the stretches.
+fn Search.is_never_safe_to_resume(self) -> Bool {
+  @safe_points().is_empty() and @stretches.all(stretch => stretch.saving == :resume)
+}
+
+// Tries each way of saving, simplest first.
+fn Search.try_savings(edit self) {
   claim if @is_ready() and (old self).are_stretches_true() { @are_stretches_true() }
   claim if @is_ready() and succeeds { @has_missed_nothing() }
   claim if @is_ready() and fails found { is_with_itself(found) }
@@ -174,7 +205,21 @@ fn Search.run(edit self) {
   @add_stretches(:resume_repeatedly(@options.repeats))
   @add_stretches(:save_repeatedly(@options.repeats))
   @try_sessions()
+  @retry_known(saving => saving is :resume_after(_))
   @try_autosaves()
+  @retry_known(saving => saving is :resume_after_saves(_))
+}
+
+// Which earlier points are tried depends on luck too, so this search may have passed over those of
+// a known failure. It still counts, unless one of them has turned out to be unsafe by itself.
+fn Search.retry_known(edit self, is_due: fn(Saving) -> Bool) {
+  for trial in @known.map(failure => failure.trial) {
+    if is_due(trial.saving)
+        and @is_safe(trial.save_point)
+        and trial.saving.earlier_points().all(point => @is_safe(point)) {
+      @add_stretches(trial.saving)
+    }
+  }
 }
 
 // Earlier resumes are only made at safe points, or a later save would get the blame for them.
@@ -190,7 +235,7 @@ fn Search.try_sessions(edit self) {
     (trial, difference) = buildup.find(@computation, @script, @baseline, @safe_points()) else return
     @add_stretches(trial.saving)
     if not @is_safe(trial.save_point) { return }
-    @unconfirmed = (trial, difference)
+    @note_fluke(trial, difference)
   }
 }
 
@@ -208,7 +253,8 @@ fn Search.try_autosaves(edit self) {
   for point in @safe_points() {
     if point == @script.size or not @is_safe(point + 1) { continue }
     saving = Saving.resume_after_saves([point])
-    if @failure_at(point + 1, saving) is not none {
+    if @failure_at(point + 1, saving) is some(failure) {
+      @known.push(failure)
       @add_stretches(saving)
       return
     }
@@ -311,6 +357,10 @@ fn Search.failure_at(edit self, point: Size, saving: Saving) -> Failure<C.Input,
   }
 
   claim if @is_ready() and fails found { is_with_itself(found) }
+
+  for failure in @known {
+    if failure.trial.save_point == point and failure.trial.saving == saving { return failure }
+  }
 
   scripted = trials.along(@script, point, saving)
   proof if @is_ready() {
@@ -482,10 +532,10 @@ fn Search.confirm(edit self, suspect: Suspect<C>) -> Failure<C.Input, C.Observat
     )
   }
 
-  replays = List.filled_by(@options.confirmations, _ => @replay(trial, uninterrupted))
+  replays = @replays(trial, uninterrupted)
   prove if is_real { replays[0] is not none }
   if replays.all(replay => replay is none) {
-    @unconfirmed = (trial, difference)
+    @note_fluke(trial, difference)
     return none
   }
 
@@ -495,6 +545,7 @@ fn Search.confirm(edit self, suspect: Suspect<C>) -> Failure<C.Input, C.Observat
   pairs = if is_steady { 1 } else { replays.size }
   for _ in 0..2 * pairs { controls.rerun(@computation, inputs, uninterrupted) }
 
+  if not is_steady { @has_varied = true }
   if not trial.detour.is_empty() {
     @pending_forks[trial.save_point] = forks.of_trial<C>(trial, uninterrupted)
   }
@@ -502,11 +553,38 @@ fn Search.confirm(edit self, suspect: Suspect<C>) -> Failure<C.Input, C.Observat
   Failure { trial, difference, is_steady }
 }
 
+// One difference that doesn't repeat may be an accident. A second suggests a loss that's too rare
+// for its replays to show.
+fn Search.note_fluke(
+  edit self,
+  take trial: Trial<C.Input>,
+  take difference: Difference<C.Observation>,
+) {
+  if @unconfirmed is not none { @has_varied = true }
+  @unconfirmed = (trial, difference)
+}
+
 fn is_repeat<Observation: Owned + Equal>(
   a: Difference<Observation>,
   b: Difference<Observation>,
 ) -> Bool {
   a.hidden_for == b.hidden_for and runs.is_alike(a.actual, b.actual)
+}
+
+// Replays a trial as often as the options say. If runs have varied, that's done over while none of
+// them differs.
+fn Search.replays(
+  self,
+  trial: Trial<C.Input>,
+  uninterrupted: [Outcome<C.Observation>],
+) -> List<Difference<C.Observation>?> {
+  var replays = List<Difference<C.Observation>?>()
+  for _ in 0..extra_effort {
+    replays.append(List.filled_by(@options.confirmations, _ => @replay(trial, uninterrupted)))
+    if not @has_varied or replays.any(replay => replay is not none) { break }
+  }
+
+  replays
 }
 
 // Makes both of a trial's runs again, from the start.

@@ -71,7 +71,11 @@ fn paragraph<Input: Owned + Copy + Shown, Observation: Owned + Copy + Shown>(
     """
 
   if stretch.failures.all(failure => failure.is_steady) { return text }
-  "{text}\n  Replays vary, so the save or the restore may depend on chance or the time."
+  """
+    {text}
+      Replays vary, so the save or the restore may depend on chance or the time.
+      Chance may have hidden part of this stretch, so its ends may be wrong.
+    """
 }
 
 fn delay(hidden_for: (Size, Size)) -> Text {

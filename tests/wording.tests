@@ -80,5 +80,8 @@ test "a stretch names its script, and warns if even one of its failures varies" 
   var stretch = report.stretches()[0]
   stretch.failures[each(0, 1)].is_steady = false
   text = "{Report<Move, Int>.unsafe([stretch])}"
-  expect text.contains("Script 1, points 1 to 2") and text.contains("Replays vary")
+  expect text.contains("Script 1, points 1 to 2") and text.ends_with("""
+      Replays vary, so the save or the restore may depend on chance or the time.
+      Chance may have hidden part of this stretch, so its ends may be wrong.
+    """)
 }
