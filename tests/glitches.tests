@@ -329,3 +329,48 @@ test "a fluke in a chain of resumes counts towards looking harder" {
   bad_restores = [1, 3] + List.filled_by(100, at => 20 + at)
   expect not Relay { risk: :third_session }.stretches([:wait, :wait], bad_restores).is_empty()
 }
+
+// Its save forgets the coins, which only show when they're counted. A bad restore shows at once.
+type Errand = earn | spend | count
+data Purse { can_duplicate: Bool }
+data Pocket { coins: Int = 0, display: Int = 0 }
+
+Purse is Computation {
+  fn start(self) -> Pocket { Pocket {} }
+
+  fn step(self, edit pocket: Pocket, errand: Errand) {
+    match errand {
+      :earn => pocket.coins += 1
+      :spend => pocket.coins = 0
+      :count => pocket.display = pocket.coins
+    }
+  }
+
+  fn save(self, edit pocket: Pocket) -> Int { pocket.display }
+
+  fn restore(self, display: Int) -> Pocket {
+    Pocket { display: if Glitches.on_restore() { 99 } else { display } }
+  }
+
+  fn observe(self, pocket: Pocket) -> Int { pocket.display }
+
+  fn duplicate(self, pocket: Pocket) -> Pocket? {
+    if @can_duplicate { pocket } else { none }
+  }
+}
+
+test "one bad restore doesn't hide a loss that only one continuation shows, at one point" {
+  purse = Purse { can_duplicate: each(false, true) }
+  scripts: List<List<Errand>> = [[:earn, :spend]]
+  var steady = Plan {}
+  with Glitches = edit steady {
+    _ = savecheck.check(purse, scripts, [[:count]], scripts_only)
+  }
+
+  for restore in 0..=steady.restores {
+    with Glitches = Plan { bad_restores: [restore] } {
+      found = savecheck.check(purse, scripts, [[:count]], scripts_only).stretches()
+      expect found.map(each => (each.saving, each.first, each.last)) == [(:resume, 1, 1)]
+    }
+  }
+}
