@@ -374,3 +374,38 @@ test "one bad restore doesn't hide a loss that only one continuation shows, at o
     }
   }
 }
+
+// A restore makes it ring from the next input on, or a bad one from the second.
+data Alarm {}
+
+Alarm is Computation {
+  fn start(self) -> Int? { none }
+  fn step(self, edit rings_in: Int?, _action: Action) { rings_in = rings_in.map(left => left - 1) }
+  fn save(self, edit _rings_in: Int?) -> Int { 0 }
+
+  fn restore(self, _saved: Int) -> Int? {
+    if Glitches.on_restore() { 2 } else { 1 }
+  }
+
+  fn observe(self, rings_in: Int?) -> Bool { rings_in is some(left) and left <= 0 }
+}
+
+test "a failure isn't steady if its replays show the same thing at another time" {
+  scripts: List<List<Action>> = [[:wait, :wait]]
+  var steady = Plan {}, late_ones = 0
+  with Glitches = edit steady { _ = savecheck.check(Alarm {}, scripts) }
+
+  for restore in 1..=steady.restores {
+    with Glitches = Plan { bad_restores: [restore] } {
+      for failure in savecheck.check(Alarm {}, scripts).failures() {
+        if failure.difference.hidden_for == 2 { late_ones += 1 }
+        if failure.is_steady {
+          expect failure.difference.hidden_for == 1
+          expect savecheck.replay(Alarm {}, failure.trial) == failure.difference
+        }
+      }
+    }
+  }
+
+  expect late_ones > 0
+}
