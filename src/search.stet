@@ -55,12 +55,7 @@ pub fn check<C: Computation>(
     baseline: controls.baseline(computation, scripts[position]),
   })
 
-  // Every script has the same first point, which is also the last of an empty one.
-  var ends: List<Fork<C>> = [searches[0].fork_at(0)]
-  for search in searches {
-    if not search.script.is_empty() { ends.push(search.fork_at(search.script.size)) }
-  }
-
+  ends = forks_at_ends(computation, searches)
   for done, edit search in searches {
     invariant searches.size == scripts.size and every position, each in searches {
       each.position == position
@@ -68,9 +63,7 @@ pub fn check<C: Computation>(
         and identical(each.computation, computation)
         and each.options == options
         and if is_plain(computation) {
-          each.is_ready()
-            and each.are_stretches_true()
-            and (position >= done or each.has_missed_nothing())
+          each.is_sound() and (position >= done or each.has_missed_nothing())
         }
     }
 
@@ -92,6 +85,31 @@ pub fn check<C: Computation>(
   }
 
   :safe
+}
+
+// Runs every continuation from each script's first and last points. All have the same first one.
+fn forks_at_ends<C: Computation>(computation: C, searches: [Search<C>]) -> List<Fork<C>> {
+  spec is_ready = every each in searches {
+    identical(each.computation, computation) and each.is_ready()
+  }
+
+  claim if is_ready and succeeds {
+    every fork in result { fork.is_true(computation) }
+  }
+
+  claim if is_ready and fails found { is_with_itself(found) }
+
+  var ends = List<Fork<C>>()
+  for position, Search { script, baseline, detours, .. } in searches {
+    if position == 0 {
+      ends.push(forks.make(computation, script, baseline, 0, detours))
+    }
+
+    if script.is_empty() { continue }
+    ends.push(forks.make(computation, script, baseline, script.size, detours))
+  }
+
+  ends
 }
 
 // The search of one script.
@@ -119,17 +137,35 @@ type Search<C: Computation> {
   known: List<Failure<C.Input, C.Observation>> = [],
 }
 
-// These two mustn't become claims on the type. Users would then have to prove them for their own
+// These mustn't become claims on the type. Users would then have to prove them for their own
 // computations, which can't be done for one that has effects.
 spec fn Search.is_ready(self) -> Bool {
   is_plain(@computation)
     and meaning.is_history(@computation, started(@computation), @script, @baseline)
 }
 
+// Whether it's ready, and all that it has found or kept for later is so.
+spec fn Search.is_sound(self) -> Bool {
+  @is_ready() and @are_stretches_true() and @are_known_true() and @are_forks_true()
+}
+
 spec fn Search.are_stretches_true(self) -> Bool {
   every stretch in @stretches {
     stretch.script == @position and findings.is_true(@computation, @script, stretch)
   }
+}
+
+spec fn Search.are_known_true(self) -> Bool {
+  every failure in @known {
+    findings.is_finding(
+      @computation, @script, failure.trial.save_point, failure.trial.saving, failure,
+    )
+  }
+}
+
+spec fn Search.are_forks_true(self) -> Bool {
+  (every _, fork in @pending_forks { fork.is_true(@computation) })
+    and every fork in @reported_forks { fork.is_true(@computation) }
 }
 
 // A difference that has been seen once. The trial ends where it showed, and `expected` has an
@@ -169,19 +205,17 @@ spec fn Search.still_covers(self, earlier: [Stretch<C.Input, C.Observation>]) ->
   }
 }
 
-fn Search.fork_at(self, point: Size) -> Fork<C> {
-  forks.make(@computation, @script, @baseline, point, @detours)
-}
-
 // Each search makes its stretches anew, from what it finds and what the last one reported. So
 // scraps join up, and a point that turns out to be unsafe in a simple way isn't blamed on another.
 fn Search.run(edit self) {
-  claim if @is_ready() and (old self).are_stretches_true() { @are_stretches_true() }
-  claim if @is_ready() and succeeds { @has_missed_nothing() }
-  claim if @is_ready() and fails found { is_with_itself(found) }
+  claim if (old self).is_sound() and succeeds { @is_sound() }
+  claim if (old self).is_sound() and succeeds { @has_missed_nothing() }
+  claim if (old self).is_sound() and fails found { is_with_itself(found) }
 
   @try_savings()
   for _ in 0..extra_effort {
+    invariant if (old self).is_sound() { @is_sound() and @has_missed_nothing() }
+
     if not @has_varied or @is_never_safe_to_resume() { return }
     @known = @stretches.flat_map(stretch => stretch.failures)
     @stretches = []
@@ -196,9 +230,9 @@ fn Search.is_never_safe_to_resume(self) -> Bool {
 
 // Tries each way of saving, simplest first.
 fn Search.try_savings(edit self) {
-  claim if @is_ready() and (old self).are_stretches_true() { @are_stretches_true() }
-  claim if @is_ready() and succeeds { @has_missed_nothing() }
-  claim if @is_ready() and fails found { is_with_itself(found) }
+  claim if (old self).is_sound() and succeeds { @is_sound() }
+  claim if (old self).is_sound() and succeeds { @has_missed_nothing() }
+  claim if (old self).is_sound() and fails found { is_with_itself(found) }
 
   @add_stretches(:resume)
   @add_stretches(:save_and_continue)
@@ -213,6 +247,10 @@ fn Search.try_savings(edit self) {
 // Which earlier points are tried depends on luck too, so this search may have passed over those of
 // a known failure. It still counts, unless one of them has turned out to be unsafe by itself.
 fn Search.retry_known(edit self, is_due: fn(Saving) -> Bool) {
+  claim if (old self).is_sound() and succeeds { @is_sound() }
+  claim @still_covers(old @stretches)
+  claim if (old self).is_sound() and fails found { is_with_itself(found) }
+
   for trial in @known.map(failure => failure.trial) {
     if is_due(trial.saving)
         and @is_safe(trial.save_point)
@@ -224,9 +262,9 @@ fn Search.retry_known(edit self, is_due: fn(Saving) -> Bool) {
 
 // Earlier resumes are only made at safe points, or a later save would get the blame for them.
 fn Search.try_sessions(edit self) {
-  claim if @is_ready() and (old self).are_stretches_true() { @are_stretches_true() }
+  claim if (old self).is_sound() and succeeds { @is_sound() }
   claim @still_covers(old @stretches)
-  claim if @is_ready() and fails found { is_with_itself(found) }
+  claim if (old self).is_sound() and fails found { is_with_itself(found) }
 
   if @safe_points().first() is some(point) { @add_stretches(:resume_after([point])) }
 
@@ -241,9 +279,9 @@ fn Search.try_sessions(edit self) {
 
 // Resumes runs that carried on from an earlier save, which is also only made at a safe point.
 fn Search.try_autosaves(edit self) {
-  claim if @is_ready() and (old self).are_stretches_true() { @are_stretches_true() }
+  claim if (old self).is_sound() and succeeds { @is_sound() }
   claim @still_covers(old @stretches)
-  claim if @is_ready() and fails found { is_with_itself(found) }
+  claim if (old self).is_sound() and fails found { is_with_itself(found) }
 
   if @safe_points().first() is some(point) { @add_stretches(:resume_after_saves([point])) }
 
@@ -264,9 +302,9 @@ fn Search.try_autosaves(edit self) {
 // What one save loses, repeated ones lose too, so a stretch is left out if all of its points have
 // been reported already.
 fn Search.add_stretches(edit self, saving: Saving) {
-  claim if @is_ready() and (old self).are_stretches_true() { @are_stretches_true() }
+  claim if (old self).is_sound() and succeeds { @is_sound() }
   claim @still_covers(old @stretches)
-  claim if @is_ready() and succeeds {
+  claim if (old self).is_sound() and succeeds {
     every point in 0..=@script.size {
       if meaning.script_shows_damage(@computation, @script, point, saving) {
         findings.is_covered(@stretches, point)
@@ -274,21 +312,21 @@ fn Search.add_stretches(edit self, saving: Saving) {
     }
   }
 
-  claim if @is_ready() and fails found { is_with_itself(found) }
+  claim if (old self).is_sound() and fails found { is_with_itself(found) }
 
   by_point = @failures_by_point(saving)
   found = findings.stretches(@position, @script, saving, by_point)
   for done, stretch in found {
-    invariant if @is_ready() and (old self).are_stretches_true() { @are_stretches_true() }
+    invariant if (old self).is_sound() { @is_sound() }
     invariant every point: Int {
       if findings.is_covered(old @stretches, point)
-          or (@is_ready() and findings.is_covered(found[..done], point)) {
+          or ((old self).is_sound() and findings.is_covered(found[..done], point)) {
         findings.is_covered(@stretches, point)
       }
     }
 
     prove every point in stretch.first..=stretch.last {
-      if @is_ready() {
+      if (old self).is_sound() {
         stretch.failures[point - stretch.first].trial.save_point == point
       }
     }
@@ -313,11 +351,11 @@ fn Search.safe_points(self) -> List<Size> {
 // What shows the damage at one point is tried at the points beside it too. Otherwise a stretch
 // would end where its damage gets hard to find, and the wrong input would be named.
 fn Search.failures_by_point(edit self, saving: Saving) -> List<Failure<C.Input, C.Observation>?> {
-  claim if @is_ready() and succeeds {
-    result.size == @script.size + 1 and @are_findings(result, saving)
+  claim if (old self).is_sound() and succeeds {
+    @is_sound() and result.size == @script.size + 1 and @are_findings(result, saving)
   }
 
-  claim if @is_ready() and fails found { is_with_itself(found) }
+  claim if (old self).is_sound() and fails found { is_with_itself(found) }
 
   var by_point = List<Failure<C.Input, C.Observation>?>()
   for point in 0..=@script.size {
@@ -331,7 +369,7 @@ fn Search.failures_by_point(edit self, saving: Saving) -> List<Failure<C.Input, 
   }
 
   for point in reverse saving.first_point()..@script.size {
-    invariant if @is_ready() { @are_findings(by_point, saving) }
+    invariant if (old self).is_sound() { @is_sound() and @are_findings(by_point, saving) }
 
     if by_point[point] is none and by_point[point + 1] is some(after) {
       by_point[point] = @failure_before(after.trial)
@@ -352,24 +390,24 @@ spec fn Search.are_findings(
 }
 
 fn Search.failure_at(edit self, point: Size, saving: Saving) -> Failure<C.Input, C.Observation>? {
-  claim if @is_ready() and succeeds {
-    findings.is_finding(@computation, @script, point, saving, result)
+  claim if (old self).is_sound() and succeeds {
+    @is_sound() and findings.is_finding(@computation, @script, point, saving, result)
   }
 
-  claim if @is_ready() and fails found { is_with_itself(found) }
+  claim if (old self).is_sound() and fails found { is_with_itself(found) }
 
   for failure in @known {
     if failure.trial.save_point == point and failure.trial.saving == saving { return failure }
   }
 
   scripted = trials.along(@script, point, saving)
-  proof if @is_ready() {
+  proof if (old self).is_sound() {
     meaning.history_from(@computation, plan_of(scripted), @script, @baseline)
   }
 
   // A run stops at its first difference, so one that doesn't repeat may have hidden one that does.
   for tries in 0..2 {
-    invariant if @is_ready() { tries == 0 }
+    invariant if (old self).is_sound() { tries == 0 }
 
     suspect = @compare(scripted, @baseline[point..]) else break
     if @confirm(suspect) is some(failure) { return failure }
@@ -392,11 +430,12 @@ fn Search.failure_after(
   point: Size,
   saving: Saving,
 ) -> Failure<C.Input, C.Observation>? {
-  claim if @is_ready() and succeeds and result is not none {
+  claim if (old self).is_sound() and succeeds { @is_sound() }
+  claim if (old self).is_sound() and succeeds and result is not none {
     findings.is_finding(@computation, @script, point, saving, result)
   }
 
-  claim if @is_ready() and fails found { is_with_itself(found) }
+  claim if (old self).is_sound() and fails found { is_with_itself(found) }
 
   scripted = trials.along(@script, point, saving)
   if @failure_of(trials.continued_by(scripted, continuation)) is some(failure) { return failure }
@@ -418,6 +457,7 @@ fn Search.failure_of(
   shortcut: Shortcut<C> = Shortcut {},
 ) -> Failure<C.Input, C.Observation>? {
   spec can_try = (old self).can_try(trial, shortcut)
+  claim if can_try and succeeds { @is_sound() }
   claim if can_try and succeeds and result is some(failure) { @is_failure_like(failure, trial) }
   claim if can_try and fails found { is_with_itself(found) }
 
@@ -446,7 +486,7 @@ fn Search.shorten(
 ) -> Failure<C.Input, C.Observation> {
   spec can_try = (old self).can_try(failure.trial, shortcut)
     and (old self).is_failure_like(failure, failure.trial)
-  claim if can_try and succeeds { @is_failure_like(result, failure.trial) }
+  claim if can_try and succeeds { @is_sound() and @is_failure_like(result, failure.trial) }
   claim if can_try and fails found { is_with_itself(found) }
 
   var shortest = failure
@@ -463,7 +503,7 @@ fn Search.shorten(
 }
 
 spec fn Search.can_try(self, trial: Trial<C.Input>, shortcut: Shortcut<C>) -> Bool {
-  @is_ready() and findings.is_on(trial, @script) and shortcut.fits(@computation, trial)
+  @is_sound() and findings.is_on(trial, @script) and shortcut.fits(@computation, trial)
 }
 
 // Makes both runs of a trial that leaves the script.
@@ -510,14 +550,17 @@ fn Search.compare(
 // run differs too. They needn't all differ, or a restore that picks a new random seed would get
 // off.
 fn Search.confirm(edit self, suspect: Suspect<C>) -> Failure<C.Input, C.Observation>? {
-  spec is_real = (old self).is_ready()
+  spec is_real = (old self).is_sound()
     and findings.is_on(suspect.trial, old @script)
     and suspect.is_real(old @computation)
   claim if succeeds and result is some(failure) {
     identical(failure.trial, suspect.trial) and identical(failure.difference, suspect.difference)
   }
 
-  claim if is_real and succeeds { result is some(failure) and failure.is_steady }
+  claim if is_real and succeeds {
+    @is_sound() and result is some(failure) and failure.is_steady
+  }
+
   claim if is_real and fails found { is_with_itself(found) }
 
   Suspect { trial, difference, expected } = suspect
@@ -547,7 +590,7 @@ fn Search.confirm(edit self, suspect: Suspect<C>) -> Failure<C.Input, C.Observat
 
   if not is_steady { @has_varied = true }
   if not trial.detour.is_empty() {
-    @pending_forks[trial.save_point] = forks.of_trial<C>(trial, uninterrupted)
+    @pending_forks[trial.save_point] = forks.of_trial(@computation, trial, uninterrupted)
   }
 
   Failure { trial, difference, is_steady }
@@ -578,6 +621,15 @@ fn Search.replays(
   trial: Trial<C.Input>,
   uninterrupted: [Outcome<C.Observation>],
 ) -> List<Difference<C.Observation>?> {
+  spec is_ready = is_plain(@computation)
+    and meaning.is_history(@computation, started(@computation), trial.inputs(), uninterrupted)
+  claim if is_ready and succeeds {
+    result.size > 0
+      and every replay in result { meaning.is_verdict(@computation, plan_of(trial), replay) }
+  }
+
+  claim if is_ready and fails found { is_with_itself(found) }
+
   var replays = List<Difference<C.Observation>?>()
   for _ in 0..extra_effort {
     replays.append(List.filled_by(@options.confirmations, _ => @replay(trial, uninterrupted)))
