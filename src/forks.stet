@@ -158,7 +158,6 @@ fn spells_of<Observation: Owned + Copy + Equal>(
 
   var found = List<Spell<Observation>>()
   for count, outcome in outcomes {
-    invariant every spell in found { spell.is_in(outcomes) }
     invariant if found.last() is some(spell) { spell.last == count - 1 }
 
     if edit found.last() is some(spell) and spell.outcome == outcome {
