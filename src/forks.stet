@@ -75,6 +75,7 @@ pub fn make<C: Computation>(
 }
 
 // Keeps the part of a trial's uninterrupted run that's off its script. `outcomes` has all of it.
+// The computation is only for the claim.
 pub fn of_trial<C: Computation>(
   _computation: C,
   trial: Trial<C.Input>,

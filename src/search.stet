@@ -71,12 +71,14 @@ pub fn check<C: Computation>(
   }
 
   // Runs that agree when they're made together may still depend on a slow clock, or on something
-  // that the search left behind.
-  for search in searches { controls.rerun(computation, search.script, search.baseline) }
+  // that the search left behind. The scripts come last, since a fork isn't observed on its way
+  // there.
   for fork in ends { fork.rerun(computation) }
   for search in searches {
     for fork in search.reported_forks { fork.rerun(computation) }
   }
+
+  for search in searches { controls.rerun(computation, search.script, search.baseline) }
 
   stretches = searches.flat_map(search => search.stretches)
   if not stretches.is_empty() { return :unsafe(stretches) }

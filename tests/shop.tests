@@ -81,3 +81,30 @@ test "a price rise is reported whenever a check meets both prices" {
     with Market = Prices { rises_after } { expect shop.check(options) is :nondeterministic(_) }
   }
 }
+
+// It shows the price only just after a purchase.
+data Till {}
+
+Till is Computation {
+  fn start(self) -> Int { 0 }
+
+  fn step(self, edit shown: Int, action: Action) {
+    shown = if action == :buy { Market.price() } else { 0 }
+  }
+
+  fn save(self, edit shown: Int) -> Int { shown }
+  fn restore(self, saved: Int) -> Int { saved }
+  fn observe(self, shown: Int) -> Int { shown }
+}
+
+test "so it is if only the middle of a script shows it" {
+  scripts: List<List<Action>> = [[:buy, :wait]]
+  var steady = Prices {}
+  with Market = edit steady { _ = savecheck.check(Till {}, scripts, [[:wait]], given_only) }
+
+  for rises_after in 1..steady.purchases {
+    with Market = Prices { rises_after } {
+      expect savecheck.check(Till {}, scripts, [[:wait]], given_only) is :nondeterministic(_)
+    }
+  }
+}
