@@ -236,6 +236,19 @@ test "a script is searched 16 more times after two flukes, and not after one" {
   expect restores_with([1, 10]) == 17 * one_search + 17
 }
 
+test "a script is searched again after a failure that varies, and not after a steady one" {
+  var steady = Plan {}, varied = Plan { bad_restores: [2] }
+  with Glitches = edit steady {
+    _ = savecheck.check(Capacitor {}, [[:look]], options: scripts_only)
+  }
+
+  with Glitches = edit varied {
+    _ = savecheck.check(Capacitor {}, [[:look]], options: scripts_only)
+  }
+
+  expect varied.restores > 8 * steady.restores
+}
+
 test "once runs have varied, a difference has 16 times the replays in which to repeat" {
   // Point 0 has two flukes and their replays, so restore 19 is the first at point 1.
   with Glitches = Plan { bad_restores: [1, 10, 19, 19 + 16 * 8] } {
