@@ -1,14 +1,7 @@
 # Notes
 
-## Open questions
-- SPEC.md doesn't say what "repeated saving" is. It's taken broadly: several saves and restores in a row, several saves before one restore, a save that the run carries on from, resuming from a later save than that, and resuming at several points of one run.
-- SPEC.md doesn't say where alternative continuations come from. They're made from the inputs that the scripts use, and the user can add more.
-- Should every pair of save points be tried? Only those under "Other rules" are, so a loss that takes a resume at point 1 and the next at point 4 passes as safe. Trying all would make time grow with the cube of a script's length.
-- Should `replay` report a difference from before the save point? It compares from there on, as `hidden_for` counts from there. So a hand-written trial passes if an earlier interruption's damage has healed by then, though a failed save or restore there is reported.
-- Should a panic in a resumed run be a failure? It ends the check and names no save point, unless the user isolates the step.
-
 ## Rules that must always hold
-1. When I replay a failure's save point and continuation, I see the difference that was reported, and none before it.
+1. When I replay a failure's save point and continuation, I see the difference that was reported, and none before it. The exception is a failure that's marked as not steady.
 2. If my save loses something that my script would show, I'm told, whichever step it was made at.
 3. I'm never told that state was lost just because two saves look different.
 4. If two uninterrupted runs disagree, I'm told so, and no save point is blamed. That includes a lasting change during a check that alters what a reported failure's uninterrupted run shows, or what any continuation shows from a script's first or last point.

@@ -80,7 +80,9 @@ demo/main.stet checks a game that saves JSON, whose script never shows the damag
 | `:resume_after(points)` | Resume a run that was already resumed at earlier points, each of them safe alone. |
 | `:resume_after_saves(points)` | Resume a run that carried on from an earlier save, as with an autosave. |
 
-It then continues with the rest of the script, with each of your `continuations`, and with others that it makes up from the inputs in all of those: every short sequence, each input held down, and random mixes.
+It then continues with the rest of the script, with each of your `continuations`, and with others that it makes up from the inputs in all of those: every short sequence, each input held down, and random mixes. An input that's in none of your scripts or continuations is never tried.
+
+Not every pair of save points is tried, since time would then grow with the cube of a script's length. A second session or a later save follows the script's first safe point, a later save also follows the point just before it, and longer chains resume at every safe point, every second one, every fourth and so on. So a loss that takes a resume at point 1 and the next at point 4 can pass as safe.
 
 | Option | Default | |
 |-|-|-|
@@ -101,8 +103,10 @@ It then continues with the rest of the script, with each of your `continuations`
 
 A failure's `trial` has its `save_point` and `continuation()`, and `replay(computation, failure.trial)` gives its `difference` again. If the save or the restore is itself random, replays vary, `is_steady` is false, and the report says that the stretch's ends may be wrong.
 
+`replay` compares from the trial's save point on. So a hand-written trial passes if the damage from an earlier save or resume has healed by then, though one that failed is reported.
+
 ### When replays vary
-Once a failure's replays vary, or two differences in one script don't repeat at all, finding nothing at a point may just be luck. So **that script is searched 16 more times,** with the same continuations and keeping the failures found so far. A difference then has up to 16 times `confirmations` replays in which to repeat. That makes the script take about 17 times as long, or less if every point is found unsafe to save and resume.
+Once a failure's replays vary, or two differences in one script don't repeat at all, finding nothing at a point may just be luck. So **that script is searched 16 more times,** with the same continuations and keeping the failures found so far. A difference then has up to 16 times `confirmations` replays in which to repeat. Expect that script to take 15 to 30 times as long. It stops early once every point is found unsafe to save and resume.
 
 The effort is fixed, so a loss that's rare enough still comes in scraps, with the wrong inputs or way of saving named, or isn't seen at all. Take the cave in tests/seeds.tests, with the default options. A lost seed that shows in one fight of 100 gave the right stretch in 1,000 checks of 1,000. At one fight of 300 it did in four checks of five, and at one of 1,000 hardly ever. Raise `depth` for those.
 
@@ -110,10 +114,10 @@ The effort is fixed, so a loss that's rare enough still comes in scraps, with th
 
 - **Only observations are compared,** by `==`, and never saves. Observe all that a user could notice, and leave out what saving is meant to change, such as a count of saves. Observe a float's `bits()` if it can be NaN. Observing mustn't change anything, since some runs are observed more often than others.
 - **`step`, `save` and `restore` may fail** with a `Problem`. A failed step is a refused input: the run goes on, and both runs have to refuse it with the same message. So refuse an input that makes no sense where it comes, since made-up continuations give inputs in any order. A failed save or restore makes its point unsafe.
-- **A panic ends the check.** To have it reported, run the step in `tasks.isolated` and fail with a `Problem`, as tests/resources.tests does.
+- **A panic ends the check,** and names no save point. To have it reported, run the step in `tasks.isolated` and fail with a `Problem`, as tests/resources.tests does.
 - **State may be behind a port,** if `start` resets it. Runs never overlap. Have `restore` discard whatever a real restart would.
 - **Time grows with the square of a script's length,** so prefer several short scripts. If the state is one plain value, add `fn duplicate(self, fighter: Fighter) -> Fighter? { fighter }`, and alternatives won't replay the script from its start. With that and a tiny step, 1,000 inputs take 0.1 s, 10,000 take 4 s, and 50,000 take two minutes and 30 MB.
-- **Some observations are kept until a check ends,** to notice an outside change: those of each continuation from the start and from each script's end, and those of each failure after it leaves its script. One that stays the same is kept once. With the default options that's up to 1,400 for each script, or 50 KB if each is a number, and it grows with `depth` and `breadth`.
+- **Some observations are kept until a check ends,** to notice an outside change: those of each continuation from the start and from each script's end, and those of each failure after it leaves its script. One that stays the same is kept once. With the default options and three kinds of input, that's up to 1,300 for each script, or 50 KB if each is a number. It grows with `depth` and `breadth`, and with how long damage hides off the script: 1,500 failures that each took 1,500 inputs, with a new observation at every one, took 290 MB.
 
 ## What's proved, and what's tested
 
@@ -131,7 +135,7 @@ The types rule out comparing two saves for any computation, since a saved form n
 Just before its first save, a run has to show what the uninterrupted ones did. A difference is replayed from the start, beside new uninterrupted runs, before it's blamed on saving. Before the search, every continuation is run uninterrupted from each script's first and last points. When it's over, those runs are made again and have to show the same, and so do every script and each reported failure's uninterrupted run.
 
 ### Only tested
-- Computations that have no `duplicate`, or that use ports or chance. That includes all handling of runs that disagree, `:inconclusive` and unsteady failures. Tests put a glitch in each run, restore and early observation of a check in turn, and in every short cycle of runs. Others make a lasting change to a single observation, anywhere in the runs that are made again. A loss that shows by chance is compared with one that always shows, for each way of saving.
+- Computations that have no `duplicate`, or that use ports or chance. That includes all handling of runs that disagree, noticing a lasting change, `:inconclusive`, unsteady failures and the harder look that follows them. Tests put a glitch in each run, restore and early observation of a check in turn, and in every short cycle of runs. Others make a lasting change to a single observation, anywhere in the runs that are made again. A loss that shows by chance is compared with one that always shows, for each way of saving.
 - That a complete save gets `:safe`. It's only proved to get no stretch.
 - Finding the damage that only another continuation shows, or that takes several sessions or an earlier save, and so where such a stretch ends.
 - That a failure's earlier saves and resumes show no difference before its save point.
