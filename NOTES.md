@@ -4,9 +4,12 @@
 1. When I replay a failure's save point and continuation, I see the difference that was reported, and none before it. The exception is a failure that's marked as not steady.
 2. If my save loses something that my script would show, I'm told, whichever step it was made at.
 3. I'm never told that state was lost just because two saves look different.
-4. If two uninterrupted runs disagree, I'm told so, and no save point is blamed. That includes a lasting change during a check that alters what a reported failure's uninterrupted run shows, or what any continuation shows from a script's first or last point.
+4. If two uninterrupted runs disagree, I'm told so, and no save point is blamed. That includes a lasting change during a check that alters what a reported failure's uninterrupted run shows, or what any continuation shows from a script's first or last point. A diagnosis then has no causes. It notices those changes until it's over, and one that alters a cause's uninterrupted run.
 5. A stretch holds only points that each have a failure of their own, however hard the search looks. It isn't cut short, and names the inputs that lead into it and out of it. If its replays vary, I'm told that its ends may be wrong.
 6. Once a failure's replays are seen to vary, that script's other points get a harder look before they're called safe or blamed on another way of saving. A computation with no chance and no outside change never pays for that.
+7. When I replay a steady cause's trial, with no script at hand, I see the difference that it gives, and none before it.
+8. Every failure of a diagnosis's report is under exactly one cause, and every cause has a failure.
+9. No single cut leaves a steady cause's trial still failing steadily, with no difference before its save point.
 
 ## Other rules
 - A point's failure follows the script if the script shows the damage. Otherwise it's the first alternative that does, cut down to the inputs that it needs. How long the damage hides is that continuation's length, and a shorter one may exist.
@@ -21,3 +24,7 @@
 - A run counts as uninterrupted until its first save, and has to show there what the others did.
 - A disagreement between uninterrupted runs of any script withdraws the findings for all of them.
 - An empty script has one save point. An empty list of scripts is the caller's mistake, and panics.
+- A trial isn't saved one point sooner if one of its earlier saves or resumes is at its save point, since that would then come after it.
+- For a cut, all that a run shows before its last save is before the save point. That includes the result of the lead-in's last input, and an earlier save or resume at the same point.
+- A cut that shows a difference but can't be kept is tried once more, in case that was a fluke.
+- Causes that weren't cut down are ordered among themselves as the others are. Their text also says that their ends may be wrong.
