@@ -3,8 +3,10 @@
 
 pub module
 
+import ./src/causes
 import ./src/computations
 import ./src/controls
+import ./src/diagnoses
 import ./src/findings
 import ./src/meaning
 import ./src/options
@@ -36,6 +38,12 @@ pub type Saving = savings.Saving
 pub type Outcome<Observation: Owned> = runs.Outcome<Observation>
 pub type Difference<Observation: Owned> = runs.Difference<Observation>
 pub type Disagreement<Input: Owned, Observation: Owned> = controls.Disagreement<Input, Observation>
+
+pub type Diagnosis<Input: Owned + Copy, Observation: Owned + Copy> =
+  diagnoses.Diagnosis<Input, Observation>
+
+pub type Cause<Input: Owned + Copy, Observation: Owned + Copy> = causes.Cause<Input, Observation>
+pub type Place = causes.Place
 
 // The text of a safe report. A test that says `expect "{report}" == all_clear` prints the whole
 // report when it fails.
@@ -81,6 +89,21 @@ pub fn check<C: Computation>(
 
   search.check(computation, scripts, continuations, options) catch disagreement {
     :nondeterministic(disagreement)
+  }
+}
+
+// Makes a check, and boils its report down to causes. Each failure's trial is cut down, and those
+// that come down to the same lead-in and way of saving are taken to be one mistake.
+pub fn diagnose<C: Computation>(
+  computation: C,
+  scripts: [List<C.Input>],
+  continuations: [List<C.Input>] = [],
+  options: Options = Options {},
+) -> Diagnosis<C.Input, C.Observation> {
+  require not scripts.is_empty()
+
+  diagnoses.diagnose(computation, scripts, continuations, options) catch disagreement {
+    Diagnosis { report: :nondeterministic(disagreement), causes: [] }
   }
 }
 

@@ -33,6 +33,20 @@ pub fn Stretch.hidden_for(self) -> (Size, Size) {
   (counts[0], counts[counts.size - 1])
 }
 
+pub fn is_steady<Input: Owned + Copy, Observation: Owned + Copy>(
+  stretch: Stretch<Input, Observation>,
+) -> Bool {
+  stretch.failures.all(failure => failure.is_steady)
+}
+
+// Its failure that hides for the fewest inputs, or the first of those.
+pub fn quickest<Input: Owned + Copy, Observation: Owned + Copy>(
+  stretch: Stretch<Input, Observation>,
+) -> Failure<Input, Observation> {
+  stretch.failures.min_by(failure => failure.difference.hidden_for)
+    else panic("a stretch has a point")
+}
+
 // Whether a point is in one of its script's stretches.
 pub fn covers<Input: Owned + Copy, Observation: Owned + Copy>(
   found: [Stretch<Input, Observation>],

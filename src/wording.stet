@@ -61,8 +61,7 @@ fn paragraph<Input: Owned + Copy + Shown, Observation: Owned + Copy + Shown>(
     "still open at the end"
   }
 
-  shortest = stretch.failures.min_by(failure => failure.difference.hidden_for)
-    else panic("a stretch has a point")
+  shortest = findings.quickest(stretch)
   text = """
     Script {stretch.script}, {points}: unsafe to {stretch.saving}.
       {opening}, and {closing}.
@@ -70,7 +69,7 @@ fn paragraph<Input: Owned + Copy + Shown, Observation: Owned + Copy + Shown>(
       To reproduce: {recipe(shortest.trial, shortest.difference)}
     """
 
-  if stretch.failures.all(failure => failure.is_steady) { return text }
+  if findings.is_steady(stretch) { return text }
   """
     {text}
       Replays vary, so the save or the restore may depend on chance or the time.

@@ -9,6 +9,11 @@ test "a check needs a script" {
   expect tasks.isolated(() => savecheck.check(Arena { flaw: :forgets_score }, [])) fails _
 }
 
+test "so does a diagnosis" {
+  sim.allow_panics(1)
+  expect tasks.isolated(() => savecheck.diagnose(Arena { flaw: :forgets_score }, [])) fails _
+}
+
 test "a trial's earlier resumes have to be in order, and in its lead-in" {
   sim.allow_panics(1)
   points: List<Size> = each([2, 1], [1, 3])

@@ -1,5 +1,5 @@
 // A restore draws a new seed, which seldom shows: loot drops in one fight of 100.
-import savecheck { Computation, Report, Saving }
+import savecheck { Computation, Place, Report, Saving }
 
 type Action = walk | enter | fight | leave
 data Hero { seed: Int = 1, loot: Int = 0, steps: Int = 0, is_inside: Bool = false }
@@ -77,5 +77,24 @@ test "a seed that only matters inside is one stretch, from going in to coming ou
   expect reports.count(report => outline(report) == [(:resume, 2, 5, :enter, :leave)]) >= 18
   for report in reports {
     expect report.stretches().all(each => 2 <= each.first and each.last <= 5)
+  }
+}
+
+test "a stretch whose replays vary is one cause, which isn't cut down" {
+  set_time_limit(120s)
+  script: List<Action> = [:walk, :enter, :fight, :walk, :fight, :leave, :walk]
+  diagnoses = List.filled_by(10, _ => savecheck.diagnose(Cave {}, [script])).filter(each => {
+    outline(each.report) == [(:resume, 2, 5, :enter, :leave)]
+      and each.report.failures().any(failure => not failure.is_steady)
+  })
+
+  expect not diagnoses.is_empty()
+  for diagnosis in diagnoses {
+    failures = diagnosis.report.failures()
+    expect diagnosis.causes is [cause]
+      and not cause.is_steady
+      and cause.places == [Place { script: 0, first: 2, last: 5 }]
+      and cause.failures == failures
+      and failures.any(each => each.trial == cause.trial and each.difference == cause.difference)
   }
 }

@@ -1,0 +1,38 @@
+// Boils a check's report down to its causes.
+
+import ./causes { Cause }
+import ./computations { Computation }
+import ./controls { Disagreement }
+import ./findings
+import ./options { Options }
+import ./reports { Report }
+import ./search
+
+// It only has causes if its report is unsafe. Those with the most points come first, except that
+// those whose replays vary come last.
+pub data Diagnosis<Input: Owned + Copy, Observation: Owned + Copy> {
+  report: Report<Input, Observation>,
+  causes: List<Cause<Input, Observation>>,
+}
+
+pub fn diagnose<C: Computation>(
+  computation: C,
+  scripts: [List<C.Input>],
+  continuations: [List<C.Input>],
+  options: Options,
+) -> Diagnosis<C.Input, C.Observation> fails Disagreement<C.Input, C.Observation> {
+  report = search.check(computation, scripts, continuations, options)
+  var found = List<Cause<C.Input, C.Observation>>()
+  for stretch in report.stretches() {
+    if not findings.is_steady(stretch) {
+      found.push(causes.of_unsteady(stretch))
+      continue
+    }
+
+    for failure in stretch.failures {
+      found.push(causes.of_failure(stretch.script, failure, failure))
+    }
+  }
+
+  Diagnosis { report, causes: causes.merge(found) }
+}
