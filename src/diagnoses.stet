@@ -3,6 +3,7 @@
 import ./causes { Cause }
 import ./computations { Computation }
 import ./controls { Disagreement }
+import ./cutting
 import ./findings
 import ./options { Options }
 import ./reports { Report }
@@ -30,7 +31,8 @@ pub fn diagnose<C: Computation>(
     }
 
     for failure in stretch.failures {
-      found.push(causes.of_failure(stretch.script, failure, failure))
+      smallest = cutting.cut_down(computation, failure, options.confirmations)
+      found.push(causes.of_failure(stretch.script, failure, smallest))
     }
   }
 

@@ -39,6 +39,13 @@ pub data Difference<Observation: Owned> {
   actual: Outcome<Observation>,
 }
 
+pub fn is_repeat<Observation: Owned + Equal>(
+  a: Difference<Observation>,
+  b: Difference<Observation>,
+) -> Bool {
+  a.hidden_for == b.hidden_for and is_alike(a.actual, b.actual)
+}
+
 // The states at one save point, for its trials to start from. Without them, or if the computation
 // can't duplicate a state, each trial runs from the start.
 pub data Shortcut<C: Computation> { uninterrupted: C.State? = none, before_save: C.State? = none }
@@ -184,6 +191,38 @@ pub fn play_trial<C: Computation>(
   match play_session(computation, state, trial.saving, trial.continuation(), expected) {
     :agreed(_) => none
     :differed(difference) => difference
+  }
+}
+
+pub type Watched<Observation: Owned> =
+  | agreed
+  | differed_too_soon  // Before the trial's last save.
+  | differed(Difference<Observation>)
+
+// Makes a trial's interrupted run, and compares it from its first save on, and not just its last.
+// `uninterrupted` has what its inputs show from the start.
+pub fn watch_trial<C: Computation>(
+  computation: C,
+  trial: Trial<C.Input>,
+  uninterrupted: [Outcome<C.Observation>],
+) -> Watched<C.Observation> fails Disagreement<C.Input, C.Observation> {
+  lead_in = trial.lead_in()
+  points = trial.saving.earlier_points()
+  earlier = savings.earlier_saving(trial.saving)
+  var state = controls.reach(computation, trials.before_any_save(trial), uninterrupted)
+  for index, point in points {
+    end = points.get(index + 1) else lead_in.size
+    shown = uninterrupted[point..end + 1]
+    match play_session(computation, state, earlier, lead_in[point..end], shown) {
+      :agreed(later) => state = later
+      :differed(_) => return :differed_too_soon
+    }
+  }
+
+  expected = uninterrupted[lead_in.size..]
+  match play_session(computation, state, trial.saving, trial.continuation(), expected) {
+    :agreed(_) => :agreed
+    :differed(difference) => :differed(difference)
   }
 }
 

@@ -36,6 +36,16 @@ pub fn earlier_saving(saving: Saving) -> Saving {
   if saving is :resume_after_saves(_) { :save_and_continue } else { :resume }
 }
 
+// The same way of saving, with other earlier points. With none left, it's a plain save and resume.
+pub fn with_earlier(saving: Saving, points: [Size]) -> Saving {
+  match saving {
+    :resume_after(_) | :resume_after_saves(_) if points.is_empty() => :resume
+    :resume_after(_) => :resume_after(points)
+    :resume_after_saves(_) => :resume_after_saves(points)
+    else => saving
+  }
+}
+
 // The first save point that this can apply to.
 pub fn Saving.first_point(self) -> Size { @earlier_points().last() else 0 }
 

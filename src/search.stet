@@ -586,7 +586,7 @@ fn Search.confirm(edit self, suspect: Suspect<C>) -> Failure<C.Input, C.Observat
 
   // The two kinds of run took turns, so whatever goes in a cycle could have fallen on the replays
   // alone. Uninterrupted runs now take every turn. If it fell on them all, one pair is enough.
-  is_steady = replays.all(replay => replay is some(again) and is_repeat(again, difference))
+  is_steady = replays.all(replay => replay is some(again) and runs.is_repeat(again, difference))
   pairs = if is_steady { 1 } else { replays.size }
   for _ in 0..2 * pairs { controls.rerun(@computation, inputs, uninterrupted) }
 
@@ -607,13 +607,6 @@ fn Search.note_fluke(
 ) {
   if @unconfirmed is not none { @has_varied = true }
   @unconfirmed = (trial, difference)
-}
-
-fn is_repeat<Observation: Owned + Equal>(
-  a: Difference<Observation>,
-  b: Difference<Observation>,
-) -> Bool {
-  a.hidden_for == b.hidden_for and runs.is_alike(a.actual, b.actual)
 }
 
 // Replays a trial as often as the options say. If runs have varied, that's done over while none of

@@ -1,0 +1,149 @@
+// Cuts a steady failure's trial down, until no single cut leaves it failing.
+
+import ./computations { Computation }
+import ./controls { Disagreement }
+import ./findings { Failure }
+import ./options { Count }
+import ./runs { Difference, Outcome }
+import ./savings { Saving }
+import ./shrinking
+import ./trials { Trial }
+
+// The trial of the result is written out, and doesn't hold on to a script.
+pub fn cut_down<C: Computation>(
+  computation: C,
+  failure: Failure<C.Input, C.Observation>,
+  confirmations: Count,
+) -> Failure<C.Input, C.Observation> fails Disagreement<C.Input, C.Observation> {
+  var cutter = Cutter<C> {
+    computation,
+    confirmations,
+    trial: failure.trial,
+    difference: failure.difference,
+    uninterrupted: controls.baseline(computation, failure.trial.inputs()),
+  }
+
+  cutter.run()
+  trial = Trial.new(cutter.trial.lead_in(), cutter.trial.continuation(), cutter.trial.saving)
+  Failure { trial, difference: cutter.difference, is_steady: true }
+}
+
+// The smallest trial so far that fails steadily.
+type Cutter<C: Computation> {
+  computation: read C,
+  confirmations: Count,
+  trial: Trial<C.Input>,
+  difference: Difference<C.Observation>,
+  uninterrupted: List<Outcome<C.Observation>>,  // What its inputs show, from the start.
+  cuts_kept: Int = 0,
+}
+
+// One cut can make room for another, so they're all tried until none is kept.
+fn Cutter.run(edit self) {
+  loop {
+    before = @cuts_kept
+    @simplify_saving()
+    @shorten_continuation()
+    @shorten_lead_in()
+    @save_sooner()
+    if @cuts_kept == before { return }
+  }
+}
+
+fn Cutter.simplify_saving(edit self) {
+  if @trial.saving == :resume or @try_saving(:resume) { return }
+  for index in reverse 0..@trial.saving.earlier_points().size {
+    points = @trial.saving.earlier_points()
+    _ = @try_saving(savings.with_earlier(@trial.saving, points[..index] + points[index + 1..]))
+  }
+}
+
+fn Cutter.shorten_continuation(edit self) {
+  _ = shrinking.shrink(@trial.continuation(), inputs => {
+    @try_inputs(trials.continued_by(@trial, inputs))
+  })
+}
+
+// The oldest inputs go first. A later point often has an older mistake's damage as well as its own,
+// and would otherwise come down to the older one, which has points of its own.
+fn Cutter.shorten_lead_in(edit self) {
+  points = copy @trial.saving.earlier_points()
+  lead_in = List.filled_by(@trial.save_point, at => Entry {
+    input: @trial.lead_in()[at],
+    saves_before: points.partition_point(point => point <= at),
+  })
+
+  _ = shrinking.shrink(lead_in.reversed(), left => {
+    @try_inputs(with_lead_in(@trial, left.reversed()))
+  })
+}
+
+// An input of a lead-in, and how many of the earlier saves or resumes come before it.
+data Entry<Input: Owned> { input: Input, saves_before: Int }
+
+fn with_lead_in<Input: Owned + Copy>(trial: Trial<Input>, entries: [Entry<Input>]) -> Trial<Input> {
+  points = List.filled_by(trial.saving.earlier_points().size, index => {
+    Size(entries.partition_point(entry => entry.saves_before <= index))
+  })
+
+  lead_in = entries.map(entry => entry.input)
+  Trial.new(lead_in, trial.continuation(), savings.with_earlier(trial.saving, points))
+}
+
+fn Cutter.save_sooner(edit self) {
+  while @trial.save_point > @trial.saving.first_point() {
+    if not @try_cut(trials.saved_sooner(@trial), @uninterrupted) { return }
+  }
+}
+
+fn Cutter.try_saving(edit self, saving: Saving) -> Bool {
+  @try_cut(Trial.new(@trial.lead_in(), @trial.continuation(), saving), @uninterrupted)
+}
+
+// Tries a cut that has other inputs.
+fn Cutter.try_inputs(edit self, cut: Trial<C.Input>) -> Bool {
+  @try_cut(cut, controls.baseline(@computation, cut.inputs()))
+}
+
+// Keeps a cut if it fails steadily, and says whether it did. As in a check, a fluke gets a second
+// try, since it may have hidden a difference that repeats.
+fn Cutter.try_cut(edit self, cut: Trial<C.Input>, uninterrupted: [Outcome<C.Observation>]) -> Bool {
+  for _ in 0..2 {
+    difference = match runs.watch_trial(@computation, cut, uninterrupted) {
+      :agreed => return false
+      :differed_too_soon => continue
+      :differed(found) => found
+    }
+
+    trial = trials.cut_short(cut, difference.hidden_for)
+    shown = uninterrupted[..trial.save_point + difference.hidden_for + 1]
+    if not @is_steady(trial, difference, shown) { continue }
+    @trial = trial
+    @difference = difference
+    @uninterrupted = shown
+    @cuts_kept += 1
+    return true
+  }
+
+  false
+}
+
+// Confirms a difference as a check does: replays take turns with uninterrupted runs, and then those
+// take a pair of turns by themselves.
+fn Cutter.is_steady(
+  self,
+  trial: Trial<C.Input>,
+  difference: Difference<C.Observation>,
+  uninterrupted: [Outcome<C.Observation>],
+) -> Bool {
+  inputs = trial.inputs()
+  for _ in 0..@confirmations {
+    controls.rerun(@computation, inputs, uninterrupted)
+    :differed(again) = runs.watch_trial(@computation, trial, uninterrupted) else return false
+    if not runs.is_repeat(again, difference) { return false }
+  }
+
+  for _ in 0..2 { controls.rerun(@computation, inputs, uninterrupted) }
+
+  true
+}

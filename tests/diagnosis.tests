@@ -1,0 +1,117 @@
+// Reports that are boiled down to their causes.
+import savecheck { Cause, Computation, Difference, Trial }
+import ./quest { Deed, Quest }
+
+fn places<Input: Owned + Copy>(cause: Cause<Input, Int>) -> List<(Int, Int, Int)> {
+  cause.places.map(place => (place.script, place.first, place.last))
+}
+
+fn shows(hidden_for: Size, expected: Int, actual: Int) -> Difference<Int> {
+  Difference { hidden_for, expected: :observed(expected), actual: :observed(actual) }
+}
+
+const poisonings: List<List<Deed>> = [
+  [:walk, :poison, :walk, :walk, :walk, :poison, :cure],
+  [:attack, :poison],
+]
+
+fn lost_timer() -> Trial<Deed> { Trial.new([:poison], [:walk, :walk, :walk]) }
+
+test "one mistake is one cause, across stretches and scripts" {
+  quest = Quest { mistakes: [:forgets_timer] }
+  diagnosis = savecheck.diagnose(quest, poisonings)
+  expect diagnosis.report == savecheck.check(quest, poisonings)
+  expect diagnosis.report.stretches().size == 3
+  expect diagnosis.causes is [cause]
+    and (cause.trial, cause.difference) == (lost_timer(), shows(3, 90, 100))
+    and cause.is_steady
+    and cause.failures == diagnosis.report.failures()
+    and places(cause) == [(0, 2, 4), (0, 6, 6), (1, 2, 2)]
+}
+
+test "a complete save has no causes" {
+  diagnosis = savecheck.diagnose(Quest { mistakes: [] }, poisonings)
+  expect diagnosis.report is :safe and diagnosis.causes.is_empty()
+}
+
+test "two mistakes in one stretch are two causes" {
+  quest = Quest { mistakes: [:forgets_timer, :forgets_shield] }
+  diagnosis = savecheck.diagnose(quest, [[:poison, :shield, :cure, :unshield]], [[:attack]])
+  expect diagnosis.report.stretches().map(each => (each.first, each.last)) == [(1, 3)]
+  expect diagnosis.causes is [shield, timer]
+    and places(shield) == [(0, 2, 3)]
+    and (shield.trial, shield.difference)
+      == (Trial<Deed>.new([:shield], [:attack]), shows(1, 99, 95))
+    and places(timer) == [(0, 1, 1)]
+    and timer.trial.lead_in() == [:poison]
+    and timer.trial.continuation().size == 3
+    and timer.difference == shows(3, 90, 100)
+}
+
+test "a lead-in keeps all the inputs that it needs, however far apart" {
+  quest = Quest { mistakes: [:forgets_timer, :forgets_door] }
+  scripts: List<List<Deed>> = [[:poison, :cure], [:walk, :key, :walk, :unlock, :walk, :enter]]
+  expect savecheck.diagnose(quest, scripts).causes is [door, timer]
+    and places(door) == [(1, 4, 6)]
+    and door.trial == Trial<Deed>.new([:key, :unlock], [:enter])
+    and door.difference == shows(1, 120, 100)
+    and places(timer) == [(0, 1, 1)]
+    and timer.trial.lead_in() == [:poison]
+}
+
+test "a save that fails needs no continuation" {
+  quest = Quest { mistakes: [:no_room_for_shield] }
+  expect savecheck.diagnose(quest, [[:walk, :shield, :walk, :unshield, :shield]]).causes is [cause]
+    and places(cause) == [(0, 2, 3), (0, 5, 5)]
+    and cause.trial == Trial<Deed>.new([:shield], [])
+    and cause.difference == Difference<Int> {
+      hidden_for: 0,
+      expected: :observed(100),
+      actual: :save_failed("no room"),
+    }
+}
+
+test "hundreds of stretches are one cause" {
+  round: List<Deed> = [:walk, :poison, :walk, :walk, :walk]
+  script = List.filled(200, round).flat_map(each => each)
+  diagnosis =
+    savecheck.diagnose(Quest { mistakes: [:forgets_timer], can_duplicate: true }, [script])
+  expect diagnosis.report.stretches().size == 200
+  expect diagnosis.causes is [cause]
+    and (cause.trial, cause.difference) == (lost_timer(), shows(3, 90, 100))
+    and cause.point_count() == 600
+    and places(cause) == List.filled_by(200, at => (0, 5 * at + 2, 5 * at + 4))
+}
+
+// Its save only writes the coins if they're marked as changed, and earning one doesn't mark them.
+type Errand = walk | earn
+data Purse {}
+data Pocket { coins: Int = 0, written: Int = 0, is_marked: Bool = true }
+
+Purse is Computation {
+  fn start(self) -> Pocket { Pocket {} }
+
+  fn step(self, edit pocket: Pocket, errand: Errand) {
+    if errand == :walk { pocket.is_marked = true } else { pocket.coins += 1 }
+  }
+
+  fn save(self, edit pocket: Pocket) -> Int {
+    if pocket.is_marked { pocket.written = pocket.coins }
+    pocket.is_marked = false
+    pocket.written
+  }
+
+  fn restore(self, coins: Int) -> Pocket { Pocket { coins } }
+  fn observe(self, pocket: Pocket) -> Int { pocket.coins }
+}
+
+test "an earlier save keeps its place among the inputs that remain" {
+  diagnosis = savecheck.diagnose(Purse {}, [[:walk, :walk, :earn, :walk]])
+  expect diagnosis.report.failures() is [failure]
+    and (failure.trial.saving, failure.trial.save_point) == (:resume_after_saves([2]), 3)
+
+  expect diagnosis.causes is [cause]
+    and places(cause) == [(0, 3, 3)]
+    and cause.trial == Trial.new([:earn], [], :resume_after_saves([0]))
+    and cause.difference == shows(0, 1, 0)
+}
