@@ -22,6 +22,13 @@ pub data Place { script: Size, first: Size, last: Size }
 // The number of points in its places.
 pub fn Cause.point_count(self) -> Int { count_points(@places) }
 
+// The number of points that are in any of the stretches.
+pub fn count_unsafe_points<Input: Owned + Copy, Observation: Owned + Copy>(
+  stretches: [Stretch<Input, Observation>],
+) -> Int {
+  count_points(joined(stretches.map(stretch => place_of(stretch))))
+}
+
 // A cause for one failure of a script, which has been cut down to `smallest`.
 pub fn of_failure<Input: Owned + Copy, Observation: Owned + Copy>(
   script: Size,

@@ -8,12 +8,19 @@ import ./findings
 import ./options { Options }
 import ./reports { Report }
 import ./search
+import ./wording
 
 // It only has causes if its report is unsafe. Those with the most points come first, except that
 // those whose replays vary come last.
 pub data Diagnosis<Input: Owned + Copy, Observation: Owned + Copy> {
   report: Report<Input, Observation>,
   causes: List<Cause<Input, Observation>>,
+}
+
+Diagnosis<Input: Owned + Copy + Shown, Observation: Owned + Copy + Equal + Shown> is Shown {
+  fn text(self) -> Text {
+    if @report is :unsafe(stretches) { wording.diagnosed(stretches, @causes) } else { "{@report}" }
+  }
 }
 
 pub fn diagnose<C: Computation>(

@@ -1,5 +1,6 @@
-// Puts what a check found into words.
+// Puts what a check or a diagnosis found into words.
 
+import ./causes { Cause }
 import ./controls { Disagreement }
 import ./findings { Stretch }
 import ./runs { Difference }
@@ -7,11 +8,25 @@ import ./trials { Trial }
 
 pub const safe = "No lost state was found."
 
+const ends_may_be_wrong = "Chance may have hidden part of this stretch, so its ends may be wrong."
+
+// A cause names this many of its places, and counts the rest.
+const places_named = 3
+
 pub fn unsafe<Input: Owned + Copy + Shown, Observation: Owned + Copy + Shown>(
   stretches: [Stretch<Input, Observation>],
 ) -> Text {
   paragraphs = stretches.map(stretch => paragraph(stretch))
   "Saving is unsafe in {stretches.size.with_noun("stretch", "stretches")}.\n\n{paragraphs.join("\n\n")}"
+}
+
+pub fn diagnosed<Input: Owned + Copy + Shown, Observation: Owned + Copy + Shown>(
+  stretches: [Stretch<Input, Observation>],
+  found: [Cause<Input, Observation>],
+) -> Text {
+  extent = causes.count_unsafe_points(stretches).with_noun("point")
+  paragraphs = List.filled_by(found.size, index => cause_paragraph(index + 1, found[index]))
+  "Saving is unsafe at {extent}, from {found.size.with_noun("cause")}.\n\n{paragraphs.join("\n\n")}"
 }
 
 pub fn nondeterministic<Input: Owned + Shown, Observation: Owned + Equal + Shown>(
@@ -43,12 +58,6 @@ pub fn inconclusive<Input: Owned + Copy + Shown, Observation: Owned + Shown>(
 fn paragraph<Input: Owned + Copy + Shown, Observation: Owned + Copy + Shown>(
   stretch: Stretch<Input, Observation>,
 ) -> Text {
-  points = if stretch.first == stretch.last {
-    "point {stretch.first}"
-  } else {
-    "points {stretch.first} to {stretch.last}"
-  }
-
   opening = if stretch.opened_by is some(input) {
     "Opened by {input}"
   } else {
@@ -63,7 +72,7 @@ fn paragraph<Input: Owned + Copy + Shown, Observation: Owned + Copy + Shown>(
 
   shortest = findings.quickest(stretch)
   text = """
-    Script {stretch.script}, {points}: unsafe to {stretch.saving}.
+    Script {stretch.script}, {points(stretch.first, stretch.last)}: unsafe to {stretch.saving}.
       {opening}, and {closing}.
       {delay(stretch.hidden_for())}
       To reproduce: {recipe(shortest.trial, shortest.difference)}
@@ -73,8 +82,39 @@ fn paragraph<Input: Owned + Copy + Shown, Observation: Owned + Copy + Shown>(
   """
     {text}
       Replays vary, so the save or the restore may depend on chance or the time.
-      Chance may have hidden part of this stretch, so its ends may be wrong.
+      {ends_may_be_wrong}
     """
+}
+
+fn cause_paragraph<Input: Owned + Copy + Shown, Observation: Owned + Copy + Shown>(
+  number: Int,
+  cause: Cause<Input, Observation>,
+) -> Text {
+  var places = cause.places.first_items(places_named)
+    .map(place => { "script {place.script}, {points(place.first, place.last)}" })
+
+  if cause.places.size > places_named {
+    places.push("and {(cause.places.size - places_named).with_commas()} more")
+  }
+
+  extent = cause.point_count().with_noun("point")
+  lead_in = cause.trial.lead_in()
+  text = """
+    Cause {number}, at {extent}: unsafe to {cause.trial.saving} after {lead_in}.
+      Seen at: {places.join("; ")}.
+      To reproduce: start with {lead_in}, {recipe(cause.trial, cause.difference)}
+    """
+
+  if cause.is_steady { return text }
+  """
+    {text}
+      Replays vary, so it wasn't cut down. The save or the restore may depend on chance or the time.
+      {ends_may_be_wrong}
+    """
+}
+
+fn points(first: Size, last: Size) -> Text {
+  if first == last { "point {first}" } else { "points {first} to {last}" }
 }
 
 fn delay(hidden_for: (Size, Size)) -> Text {

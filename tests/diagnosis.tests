@@ -32,6 +32,7 @@ test "one mistake is one cause, across stretches and scripts" {
 test "a complete save has no causes" {
   diagnosis = savecheck.diagnose(Quest { mistakes: [] }, poisonings)
   expect diagnosis.report is :safe and diagnosis.causes.is_empty()
+  expect "{diagnosis}" == "No lost state was found."
 }
 
 test "two mistakes in one stretch are two causes" {
@@ -81,6 +82,9 @@ test "hundreds of stretches are one cause" {
     and (cause.trial, cause.difference) == (lost_timer(), shows(3, 90, 100))
     and cause.point_count() == 600
     and places(cause) == List.filled_by(200, at => (0, 5 * at + 2, 5 * at + 4))
+
+  expect "{diagnosis}".lines()[3]
+    == "  Seen at: script 0, points 2 to 4; script 0, points 7 to 9; script 0, points 12 to 14; and 197 more."
 }
 
 // Its save only writes the coins if they're marked as changed, and earning one doesn't mark them.
@@ -114,4 +118,53 @@ test "an earlier save keeps its place among the inputs that remain" {
     and places(cause) == [(0, 3, 3)]
     and cause.trial == Trial.new([:earn], [], :resume_after_saves([0]))
     and cause.difference == shows(0, 1, 0)
+}
+
+test "a diagnosis is put into words" {
+  expect "{savecheck.diagnose(Quest { mistakes: [:forgets_timer] }, poisonings)}" == """
+    Saving is unsafe at 5 points, from 1 cause.
+
+    Cause 1, at 5 points: unsafe to save and resume after [poison].
+      Seen at: script 0, points 2 to 4; script 0, point 6; script 1, point 2.
+      To reproduce: start with [poison], save and resume at point 1, then continue with [walk, walk, walk].
+        uninterrupted: 90
+        interrupted:   100
+    """
+
+  expect "{savecheck.diagnose(Purse {}, [[:walk, :walk, :earn, :walk]])}" == """
+    Saving is unsafe at 1 point, from 1 cause.
+
+    Cause 1, at 1 point: unsafe to save at [0], carry on, and save and resume after [earn].
+      Seen at: script 0, point 3.
+      To reproduce: start with [earn], save at [0], carry on, and save and resume at point 1, then observe.
+        uninterrupted: 1
+        interrupted:   0
+    """
+}
+
+test "causes are numbered, and each counts its places after the third" {
+  quest = Quest { mistakes: [:forgets_timer, :no_room_for_shield] }
+  scripts: List<List<Deed>> = [[:poison], [:shield], [:shield], [:shield], [:shield]]
+  expect "{savecheck.diagnose(quest, scripts)}" == """
+    Saving is unsafe at 5 points, from 2 causes.
+
+    Cause 1, at 4 points: unsafe to save and resume after [shield].
+      Seen at: script 1, point 1; script 2, point 1; script 3, point 1; and 1 more.
+      To reproduce: start with [shield], save and resume at point 1, then observe.
+        uninterrupted: 100
+        interrupted:   the save failed: no room
+
+    Cause 2, at 1 point: unsafe to save and resume after [poison].
+      Seen at: script 0, point 1.
+      To reproduce: start with [poison], save and resume at point 1, then continue with [shield, shield, poison].
+        uninterrupted: 90
+        interrupted:   100
+    """
+}
+
+test "a point that's in two stretches is counted once" {
+  var diagnosis = savecheck.diagnose(Quest { mistakes: [:forgets_timer] }, poisonings)
+  diagnosis.report = :unsafe(diagnosis.report.stretches() + diagnosis.report.stretches())
+  diagnosis.causes = diagnosis.causes + diagnosis.causes
+  expect "{diagnosis}".starts_with("Saving is unsafe at 5 points, from 2 causes.")
 }

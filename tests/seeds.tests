@@ -96,5 +96,8 @@ test "a stretch whose replays vary is one cause, which isn't cut down" {
       and cause.places == [Place { script: 0, first: 2, last: 5 }]
       and cause.failures == failures
       and failures.any(each => each.trial == cause.trial and each.difference == cause.difference)
+
+    expect "{diagnosis}".contains("Replays vary, so it wasn't cut down.")
+      and "{diagnosis}".contains("its ends may be wrong")
   }
 }
