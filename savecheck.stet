@@ -87,9 +87,11 @@ pub fn check<C: Computation>(
     controls.is_with_itself(found)
   }
 
-  search.check(computation, scripts, continuations, options) catch disagreement {
-    :nondeterministic(disagreement)
+  checked = search.check(computation, scripts, continuations, options) catch disagreement {
+    return :nondeterministic(disagreement)
   }
+
+  take checked.report
 }
 
 // Makes a check, and boils its report down to causes. Each failure's trial is cut down, and those

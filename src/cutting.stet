@@ -9,12 +9,16 @@ import ./savings { Saving }
 import ./shrinking
 import ./trials { Trial }
 
-// The trial of the result is written out, and doesn't hold on to a script.
+pub data CutDown<C: Computation> {
+  failure: Failure<C.Input, C.Observation>,     // Its trial doesn't hold on to a script.
+  uninterrupted: List<Outcome<C.Observation>>,  // What that trial's inputs showed, from the start.
+}
+
 pub fn cut_down<C: Computation>(
   computation: C,
   failure: Failure<C.Input, C.Observation>,
   confirmations: Count,
-) -> Failure<C.Input, C.Observation> fails Disagreement<C.Input, C.Observation> {
+) -> CutDown<C> fails Disagreement<C.Input, C.Observation> {
   var cutter = Cutter<C> {
     computation,
     confirmations,
@@ -25,7 +29,15 @@ pub fn cut_down<C: Computation>(
 
   cutter.run()
   trial = Trial.new(cutter.trial.lead_in(), cutter.trial.continuation(), cutter.trial.saving)
-  Failure { trial, difference: cutter.difference, is_steady: true }
+  CutDown {
+    failure: Failure { trial, difference: cutter.difference, is_steady: true },
+    uninterrupted: cutter.uninterrupted,
+  }
+}
+
+// Makes its uninterrupted run again, which has to show what it did before.
+pub fn CutDown.rerun(self, computation: C) fails Disagreement<C.Input, C.Observation> {
+  controls.rerun(computation, @failure.trial.inputs(), @uninterrupted)
 }
 
 // The smallest trial so far that fails steadily.

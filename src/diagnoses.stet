@@ -3,7 +3,7 @@
 import ./causes { Cause }
 import ./computations { Computation }
 import ./controls { Disagreement }
-import ./cutting
+import ./cutting { CutDown }
 import ./findings
 import ./options { Options }
 import ./reports { Report }
@@ -29,9 +29,11 @@ pub fn diagnose<C: Computation>(
   continuations: [List<C.Input>],
   options: Options,
 ) -> Diagnosis<C.Input, C.Observation> fails Disagreement<C.Input, C.Observation> {
-  report = search.check(computation, scripts, continuations, options)
-  var found = List<Cause<C.Input, C.Observation>>()
-  for stretch in report.stretches() {
+  checked = search.check(computation, scripts, continuations, options)
+  :unsafe(stretches) = checked.report else return Diagnosis { report: checked.report, causes: [] }
+
+  var found = List<Cause<C.Input, C.Observation>>(), cut = List<CutDown<C>>()
+  for stretch in stretches {
     if not findings.is_steady(stretch) {
       found.push(causes.of_unsteady(stretch))
       continue
@@ -39,9 +41,13 @@ pub fn diagnose<C: Computation>(
 
     for failure in stretch.failures {
       smallest = cutting.cut_down(computation, failure, options.confirmations)
-      found.push(causes.of_failure(stretch.script, failure, smallest))
+      found.push(causes.of_failure(stretch.script, failure, smallest.failure))
+      cut.push(smallest)
     }
   }
 
-  Diagnosis { report, causes: causes.merge(found) }
+  // Something outside may have changed while all that went on.
+  for smallest in cut { smallest.rerun(computation) }
+  checked.rerun(computation)
+  Diagnosis { report: checked.report, causes: causes.merge(found) }
 }

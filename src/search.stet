@@ -18,14 +18,21 @@ import ./trials { Trial, plan_of }
 // difference gets this many times the replays in which to repeat. README.md gives this number.
 const extra_effort = 16
 
+// A check that's over, with the runs that it keeps in order to notice an outside change.
+pub type Checked<C: Computation> {
+  pub report: Report<C.Input, C.Observation>,
+  ends: List<Fork<C>>,
+  searches: List<Search<C>>,
+}
+
 pub fn check<C: Computation>(
   computation: C,
   scripts: [List<C.Input>],
   continuations: [List<C.Input>],
   options: Options,
-) -> Report<C.Input, C.Observation> fails Disagreement<C.Input, C.Observation> {
+) -> Checked<C> fails Disagreement<C.Input, C.Observation> {
   claim if is_plain(computation) and succeeds {
-    every stretch in result.stretches() {
+    every stretch in result.report.stretches() {
       stretch.script < scripts.size
         and findings.is_true(computation, scripts[stretch.script], stretch)
     }
@@ -35,7 +42,7 @@ pub fn check<C: Computation>(
     every position, script in scripts {
       every point in 0..=script.size {
         if meaning.script_shows_loss(computation, script, point, options.repeats) {
-          any stretch in result.stretches() {
+          any stretch in result.report.stretches() {
             stretch.script == position and stretch.first <= point <= stretch.last
           }
         }
@@ -70,16 +77,23 @@ pub fn check<C: Computation>(
     search.run()
   }
 
-  // Runs that agree when they're made together may still depend on a slow clock, or on something
-  // that the search left behind. The scripts come last, since a fork isn't observed on its way
-  // there.
-  for fork in ends { fork.rerun(computation) }
-  for search in searches {
+  checked = Checked { report: report_of(searches), ends, searches }
+  checked.rerun(computation)
+  checked
+}
+
+// Runs that agree when they're made together may still depend on a slow clock, or on something that
+// the search left behind. The scripts come last, since a fork isn't observed on its way there.
+pub fn Checked.rerun(self, computation: C) fails Disagreement<C.Input, C.Observation> {
+  for fork in @ends { fork.rerun(computation) }
+  for search in @searches {
     for fork in search.reported_forks { fork.rerun(computation) }
   }
 
-  for search in searches { controls.rerun(computation, search.script, search.baseline) }
+  for search in @searches { controls.rerun(computation, search.script, search.baseline) }
+}
 
+fn report_of<C: Computation>(searches: [Search<C>]) -> Report<C.Input, C.Observation> {
   stretches = searches.flat_map(search => search.stretches)
   if not stretches.is_empty() { return :unsafe(stretches) }
   for search in searches {

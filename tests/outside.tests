@@ -1,7 +1,7 @@
 // Something outside changes for good during a check, and alters a single observation: the one that
 // a run makes after just one list of inputs. Nothing before or after that gives the change away.
 import random
-import savecheck { Computation, Options, Report }
+import savecheck { Computation, Diagnosis, Options, Report }
 
 port World {
   note_save()
@@ -60,8 +60,14 @@ fn random_scripts(edit rng: random.Rng) -> List<Script> {
 const given: Script = [2, 2, 1, 0]
 const continuations: List<Script> = [given, [0], [1], [2]]
 
+const options = Options { breadth: 3, depth: 1, confirmations: 1 }
+
 fn Door.check(self, scripts: [Script]) -> Report<Int, (Bool, Bool)> {
-  savecheck.check(self, scripts, [given], Options { breadth: 3, depth: 1, confirmations: 1 })
+  savecheck.check(self, scripts, [given], options)
+}
+
+fn Door.diagnose(self, scripts: [Script]) -> Diagnosis<Int, (Bool, Bool)> {
+  savecheck.diagnose(self, scripts, [given], options)
 }
 
 fn Door.expect_noticed(self, scripts: [Script], altered: [Int], from_save: Int) {
@@ -119,6 +125,46 @@ test "whenever a change comes, it's reported or else each failure replays" {
       expect door.check(scripts)
         .failures()
         .all(failure => { savecheck.replay(door, failure.trial) == failure.difference })
+    }
+  }
+}
+
+test "a change at a diagnosis's last save is noticed in a cause's run, or in one of its check's" (
+  can_duplicate: Bool,
+  seed: Int,
+) {
+  door = Door { forgets_key: true, can_duplicate }
+  var rng = random.new(seed), quiet = Change {}, runs = List<Script>()
+  scripts = random_scripts(edit rng)
+  with World = edit quiet {
+    diagnosis = door.diagnose(scripts)
+    runs = diagnosis.causes.map(cause => cause.trial.inputs())
+      + diagnosis.report.failures().map(failure => failure.trial.inputs())
+  }
+
+  for inputs in runs + [given, scripts[rng.below(scripts.size)] + given] {
+    altered = inputs[..rng.below(inputs.size + 1)]
+    with World = Change { alters: copy altered, from_save: quiet.saves } {
+      diagnosis = door.diagnose(scripts)
+      expect diagnosis.report is :nondeterministic(found) and found.inputs == altered
+      expect diagnosis.causes.is_empty()
+    }
+  }
+}
+
+test "whenever a change comes to a cause's run, it's reported or else the cause replays" {
+  door = Door { forgets_key: true, can_duplicate: each(false, true) }
+  scripts: List<Script> = [[1, 0, 0, 1]]
+  alters: Script = [0, 2, 2]
+  var quiet = Change {}
+  with World = edit quiet {
+    expect door.diagnose(scripts).causes is [cause] and cause.trial.inputs() == alters
+  }
+
+  for from_save in 1..=quiet.saves {
+    with World = Change { alters, from_save } {
+      causes = door.diagnose(scripts).causes
+      expect causes.all(cause => savecheck.replay(door, cause.trial) == cause.difference)
     }
   }
 }

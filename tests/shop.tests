@@ -1,5 +1,5 @@
 // A shop reads its price from outside, and only a continuation buys anything.
-import savecheck { Computation, Options, Report }
+import savecheck { Computation, Diagnosis, Options, Place, Report, Trial }
 
 port Market {
   price() -> Int
@@ -79,6 +79,31 @@ test "a price rise is reported whenever a check meets both prices" {
 
   for rises_after in 1..steady.purchases {
     with Market = Prices { rises_after } { expect shop.check(options) is :nondeterministic(_) }
+  }
+}
+
+fn diagnose_coupon() -> Diagnosis<Action, Int> {
+  savecheck.diagnose(Shop { forgets_coupon: true }, [[:wait, :coupon, :wait]], [[:buy]], given_only)
+}
+
+test "a forgotten coupon is one cause while the price holds" with Market = Prices {} {
+  expect diagnose_coupon().causes is [cause]
+    and cause.places == [Place { script: 0, first: 2, last: 3 }]
+    and cause.trial == Trial<Action>.new([:coupon], [:buy])
+    and cause.difference.expected == :observed(7)
+    and cause.difference.actual == :observed(10)
+}
+
+test "a price rise withdraws the causes whenever a diagnosis meets both prices" {
+  var steady = Prices {}
+  with Market = edit steady { _ = diagnose_coupon() }
+
+  for rises_after in 1..steady.purchases {
+    with Market = Prices { rises_after } {
+      diagnosis = diagnose_coupon()
+      expect diagnosis.report is :nondeterministic(_) and diagnosis.causes.is_empty()
+      expect "{diagnosis}" == "{diagnosis.report}"
+    }
   }
 }
 

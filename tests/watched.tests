@@ -1,5 +1,5 @@
 // Watches every run that a check makes, and holds the report to what those runs showed.
-import savecheck { Computation, Options }
+import savecheck { Computation, Options, Trial }
 
 port Watcher {
   begin_run() -> Int
@@ -76,8 +76,9 @@ Game is Computation {
   }
 }
 
+const options = Options { breadth: 0, repeats: 2, confirmations: 2 }
+
 fn Game.check(self) -> savecheck.Report<Action, (Int, Int, Bool)> {
-  options = Options { breadth: 0, repeats: 2, confirmations: 2 }
   savecheck.check(self, [[:wait, :earn, :wait, :spend, :wait]], [[:wait, :wait, :count]], options)
 }
 
@@ -111,5 +112,52 @@ test "whichever restore goes wrong, the same stretches are found" {
   game = Game { can_duplicate: each(false, true) }
   for noisy_restore in 1..=game.quiet_tally().restores {
     with Watcher = Tally { noisy_restore } { game.expect_both_losses() }
+  }
+}
+
+const short_script: List<Action> = [:wait, :earn, :spend]
+
+fn Game.diagnose(self) -> savecheck.Diagnosis<Action, (Int, Int, Bool)> {
+  savecheck.diagnose(self, [short_script], [[:wait, :count]], options)
+}
+
+// The lives are lost with no input at all, and the coins once one has been earned.
+fn Game.expect_both_causes(self) {
+  expect @diagnose().causes.map(cause => cause.trial)
+    == [Trial<Action>.new([], [], :resume_after([0, 0])), Trial<Action>.new([:earn], [:count])]
+}
+
+fn Game.quiet_diagnosis_tally(self) -> Tally {
+  var quiet = Tally {}
+  with Watcher = edit quiet { @expect_both_causes() }
+  quiet
+}
+
+fn Game.expect_no_causes(self) {
+  diagnosis = @diagnose()
+  expect diagnosis.report is :nondeterministic(_) and diagnosis.causes.is_empty()
+}
+
+test "whichever run or observation of a diagnosis disagrees before a save, there are no causes" {
+  game = Game { can_duplicate: each(false, true) }
+  quiet = game.quiet_diagnosis_tally()
+  for noisy_run in 1..=quiet.runs {
+    with Watcher = Tally { noisy_run } { game.expect_no_causes() }
+  }
+
+  for misread_observation in 1..=quiet.observations {
+    with Watcher = Tally { misread_observation } { game.expect_no_causes() }
+  }
+}
+
+test "whichever restore goes wrong while cutting down, the same causes are found" {
+  game = Game { can_duplicate: each(false, true) }
+  var checking = Tally {}
+  with Watcher = edit checking {
+    _ = savecheck.check(game, [short_script], [[:wait, :count]], options)
+  }
+
+  for noisy_restore in checking.restores + 1..=game.quiet_diagnosis_tally().restores {
+    with Watcher = Tally { noisy_restore } { game.expect_both_causes() }
   }
 }
