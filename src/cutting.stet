@@ -40,6 +40,17 @@ pub fn CutDown.rerun(self, computation: C) fails Disagreement<C.Input, C.Observa
   controls.rerun(computation, @failure.trial.inputs(), @uninterrupted)
 }
 
+// Whether saving one point sooner turns a failure into the one before it in its stretch. That cut
+// has been confirmed already, so both come down to the same trial. If they show different things,
+// though, the later one may have a mistake of its own.
+pub fn is_one_cut_from<Input: Owned + Copy + Equal, Observation: Owned + Copy + Equal>(
+  failure: Failure<Input, Observation>,
+  before: Failure<Input, Observation>,
+) -> Bool {
+  failure.difference.actual == before.difference.actual
+    and trials.saved_sooner(failure.trial).continuation() == before.trial.continuation()
+}
+
 // The smallest trial so far that fails steadily.
 type Cutter<C: Computation> {
   computation: read C,

@@ -39,10 +39,12 @@ pub fn diagnose<C: Computation>(
       continue
     }
 
-    for failure in stretch.failures {
-      smallest = cutting.cut_down(computation, failure, options.confirmations)
-      found.push(causes.of_failure(stretch.script, failure, smallest.failure))
-      cut.push(smallest)
+    for at, failure in stretch.failures {
+      if at == 0 or not cutting.is_one_cut_from(failure, stretch.failures[at - 1]) {
+        cut.push(cutting.cut_down(computation, failure, options.confirmations))
+      }
+
+      found.push(causes.of_failure(stretch.script, failure, cut[cut.size - 1].failure))
     }
   }
 

@@ -1,4 +1,5 @@
 // Reports that are boiled down to their causes.
+import random
 import savecheck { Cause, Computation, Difference, Trial }
 import ./quest { Deed, Quest }
 
@@ -167,4 +168,33 @@ test "a point that's in two stretches is counted once" {
   diagnosis.report = :unsafe(diagnosis.report.stretches() + diagnosis.report.stretches())
   diagnosis.causes = diagnosis.causes + diagnosis.causes
   expect "{diagnosis}".starts_with("Saving is unsafe at 5 points, from 2 causes.")
+}
+
+// A save forgets both of two switches, which a look shows. Input 2 is the look.
+data Switches {}
+data Panel { on: List<Bool> = [false, false], shown: List<Bool> = [] }
+
+Switches is Computation {
+  fn start(self) -> Panel { Panel {} }
+
+  fn step(self, edit panel: Panel, input: Int) {
+    if input == 2 { panel.shown = panel.on } else { panel.on[input] = true }
+  }
+
+  fn save(self, edit panel: Panel) -> List<Bool> { panel.shown }
+  fn restore(self, shown: List<Bool>) -> Panel { Panel { shown } }
+  fn observe(self, panel: Panel) -> List<Bool> { panel.shown }
+}
+
+test "a mistake isn't hidden by an older one that the same input shows" {
+  expect savecheck.diagnose(Switches {}, [[0, 1, 2]]).causes.map(cause => cause.trial)
+    == [Trial<Int>.new([1], [2]), Trial<Int>.new([0], [2])]
+}
+
+test "each of three mistakes in a recording is a cause" {
+  var rng = random.new(each(0..3))
+  script = List.filled_by(300, _ => Deed.all[rng.below(Deed.all.size)])
+  quest = Quest { mistakes: [:forgets_timer, :forgets_shield, :forgets_door], can_duplicate: true }
+  lead_ins = savecheck.diagnose(quest, [script]).causes.map(cause => "{cause.trial.lead_in()}")
+  expect lead_ins.sorted() == ["[key, unlock]", "[poison]", "[shield]"]
 }
