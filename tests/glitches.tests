@@ -422,3 +422,24 @@ test "a failure isn't steady if its replays show the same thing at another time"
 
   expect late_ones > 0
 }
+
+test "an inconclusive diagnosis has no causes, and the report's text" {
+  with Glitches = Plan { bad_restores: [1] } {
+    diagnosis = savecheck.diagnose(Gauge {}, [[:look]], options: scripts_only)
+    expect diagnosis.report is :inconclusive(_, _) and diagnosis.causes.is_empty()
+    expect "{diagnosis}" == "{diagnosis.report}"
+  }
+}
+
+test "a stretch with one failure that isn't steady is a cause by itself, after the steady ones" {
+  // The second restore is the first replay of script 0's first failure.
+  with Glitches = Plan { bad_restores: [1] + List.filled_by(2_000, at => at + 3) } {
+    diagnosis = savecheck.diagnose(Gauge {}, [[:wait, :look], [:look]], options: scripts_only)
+    expect diagnosis.report.stretches() is [varied, _]
+      and varied.failures.map(failure => failure.is_steady) == [false, true, true]
+      and diagnosis.causes is [steady, whole]
+      and steady.point_count() == 2
+      and not whole.is_steady
+      and (whole.trial, whole.failures) == (varied.failures[1].trial, varied.failures)
+  }
+}
