@@ -1,6 +1,6 @@
 // This file is only here for its proofs, and the package's users can't import it. Its first
-// function is generic and nothing calls it, so all that it calls is proved for any computation, and
-// not just for the demo's.
+// two functions are generic and nothing calls them, so all that they call is proved for any
+// computation, and not just for the demo's.
 import ./savecheck { Computation, Options }
 import ./src/meaning { is_plain }
 
@@ -25,6 +25,24 @@ pub fn replay_a_failure<C: Computation>(
   proof_only(identical(replayed, some(failure.difference)))
 }
 
+// So does replaying any cause of a diagnosis.
+pub fn replay_a_cause<C: Computation>(
+  computation: C,
+  scripts: [List<C.Input>],
+  continuations: [List<C.Input>],
+  options: Options,
+  which: Size,
+) -> ProofOnly<Bool> {
+  claim if is_plain(computation) { result }
+
+  cause = savecheck.diagnose(computation, scripts, continuations, options).causes[which]
+  replayed = savecheck.replay(computation, cause.trial) catch disagreement {
+    return proof_only(disagreement.first != disagreement.first)
+  }
+
+  proof_only(identical(replayed, some(cause.difference)))
+}
+
 // A generic proof takes every value to equal itself, so this has the claims proved with NaNs too.
 data Ratio {}
 
@@ -37,9 +55,11 @@ Ratio is Computation {
   fn duplicate(self, ratio: F64) -> F64? { ratio }
 }
 
-// This mustn't call `replay_a_failure`, which would then be proved for floats alone.
+// This mustn't call the functions above, which would then be proved for floats alone.
 pub fn replay_with_floats(scripts: [List<F64>], continuations: [List<F64>], options: Options) {
   for failure in savecheck.check(Ratio {}, scripts, continuations, options).failures() {
     _ = savecheck.replay(Ratio {}, failure.trial)
   }
+
+  _ = savecheck.diagnose(Ratio {}, scripts, continuations, options)
 }

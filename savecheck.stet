@@ -104,6 +104,21 @@ pub fn diagnose<C: Computation>(
 ) -> Diagnosis<C.Input, C.Observation> {
   require not scripts.is_empty()
 
+  // Each cause is steady. Its trial's runs agree until the end of its continuation, and then differ
+  // just as it says.
+  claim if meaning.is_plain(computation) {
+    every cause in result.causes { causes.is_real(computation, cause) }
+  }
+
+  // The causes have as many failures between them as the report has.
+  claim result.causes.sum(cause => cause.failures.size)
+    == result.report.stretches().sum(stretch => stretch.failures.size)
+
+  claim result.report is :unsafe(_) or result.causes.is_empty()
+  claim if meaning.is_plain(computation) and result.report is :nondeterministic(found) {
+    controls.is_with_itself(found)
+  }
+
   diagnoses.diagnose(computation, scripts, continuations, options) catch disagreement {
     Diagnosis { report: :nondeterministic(disagreement), causes: [] }
   }

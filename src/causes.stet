@@ -1,8 +1,10 @@
 // Groups a report's failures by what they come down to.
 
+import ./computations { Computation }
 import ./findings { Failure, Stretch }
+import ./meaning
 import ./runs { Difference }
-import ./trials { Trial }
+import ./trials { Trial, plan_of }
 
 // Failures that seem to come from one mistake, with one trial that stands for them all.
 pub data Cause<Input: Owned + Copy, Observation: Owned + Copy> {
@@ -15,6 +17,12 @@ pub data Cause<Input: Owned + Copy, Observation: Owned + Copy> {
   failures: List<Failure<Input, Observation>>,  // As they are in the report, and in its order.
   places: List<Place>,                          // Where those are, by script and then position.
 } where not failures.is_empty()
+
+// Whether it's steady, and its trial's runs agree until the end and then differ just as it says.
+pub spec fn is_real<C: Computation>(computation: C, cause: Cause<C.Input, C.Observation>) -> Bool {
+  cause.is_steady
+    and meaning.first_differs_at_end(computation, plan_of(cause.trial), cause.difference)
+}
 
 // Points in a row, in the script at this position.
 pub data Place { script: Size, first: Size, last: Size }
@@ -63,6 +71,13 @@ pub fn of_unsteady<Input: Owned + Copy, Observation: Owned + Copy>(
 pub fn merge<Input: Owned + Copy + Equal, Observation: Owned + Copy>(
   take found: List<Cause<Input, Observation>>,
 ) -> List<Cause<Input, Observation>> {
+  // Each has the trial of one that was given, and the difference that goes with it.
+  claim every cause in result {
+    any given in old found { has_same_example(cause, given) }
+  }
+
+  claim result.sum(cause => cause.failures.size) == (old found).sum(cause => cause.failures.size)
+
   var merged = List<Cause<Input, Observation>>()
   for cause in take found {
     if merged.find_where(known => is_same(known, cause)) is some(at) {
@@ -76,6 +91,15 @@ pub fn merge<Input: Owned + Copy + Equal, Observation: Owned + Copy>(
 
   merged.sort_by(cause => (not cause.is_steady, -cause.point_count()))
   merged
+}
+
+pub spec fn has_same_example<Input: Owned + Copy, Observation: Owned + Copy>(
+  a: Cause<Input, Observation>,
+  b: Cause<Input, Observation>,
+) -> Bool {
+  identical(a.trial, b.trial)
+    and identical(a.difference, b.difference)
+    and a.is_steady == b.is_steady
 }
 
 fn is_same<Input: Owned + Copy + Equal, Observation: Owned + Copy>(

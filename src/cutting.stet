@@ -1,17 +1,30 @@
 // Cuts a steady failure's trial down, until no single cut leaves it failing.
 
 import ./computations { Computation }
-import ./controls { Disagreement }
+import ./controls { Disagreement, is_with_itself }
 import ./findings { Failure }
+import ./meaning { is_history, is_plain, started }
 import ./options { Count }
 import ./runs { Difference, Outcome }
 import ./savings { Saving }
 import ./shrinking
-import ./trials { Trial }
+import ./trials { Trial, plan_of }
 
 pub data CutDown<C: Computation> {
   failure: Failure<C.Input, C.Observation>,     // Its trial doesn't hold on to a script.
   uninterrupted: List<Outcome<C.Observation>>,  // What that trial's inputs showed, from the start.
+}
+
+// Whether its failure is real, and it has what that one's uninterrupted run shows.
+pub spec fn CutDown.is_true(self, computation: C) -> Bool {
+  plan = plan_of(@failure.trial)
+  meaning.first_differs_at_end(computation, plan, @failure.difference)
+    and is_history(
+      computation,
+      started(computation),
+      plan.lead_in + plan.continuation,
+      @uninterrupted,
+    )
 }
 
 pub fn cut_down<C: Computation>(
@@ -19,6 +32,11 @@ pub fn cut_down<C: Computation>(
   failure: Failure<C.Input, C.Observation>,
   confirmations: Count,
 ) -> CutDown<C> fails Disagreement<C.Input, C.Observation> {
+  spec is_real = is_plain(computation)
+    and meaning.first_differs_at_end(computation, plan_of(failure.trial), failure.difference)
+  claim if is_real and succeeds { result.is_true(computation) }
+  claim if is_real and fails found { is_with_itself(found) }
+
   var cutter = Cutter<C> {
     computation,
     confirmations,
@@ -37,6 +55,8 @@ pub fn cut_down<C: Computation>(
 
 // Makes its uninterrupted run again, which has to show what it did before.
 pub fn CutDown.rerun(self, computation: C) fails Disagreement<C.Input, C.Observation> {
+  claim if is_plain(computation) and @is_true(computation) and fails found { is_with_itself(found) }
+
   controls.rerun(computation, @failure.trial.inputs(), @uninterrupted)
 }
 
@@ -61,9 +81,26 @@ type Cutter<C: Computation> {
   cuts_kept: Int = 0,
 }
 
+spec fn Cutter.is_sound(self) -> Bool {
+  plan = plan_of(@trial)
+  is_plain(@computation)
+    and meaning.first_differs_at_end(@computation, plan, @difference)
+    and is_history(
+      @computation,
+      started(@computation),
+      plan.lead_in + plan.continuation,
+      @uninterrupted,
+    )
+}
+
 // One cut can make room for another, so they're all tried until none is kept.
 fn Cutter.run(edit self) {
+  claim if (old self).is_sound() and succeeds { @is_sound() }
+  claim if (old self).is_sound() and fails found { is_with_itself(found) }
+
   loop {
+    invariant if (old self).is_sound() { @is_sound() }
+
     before = @cuts_kept
     @simplify_saving()
     @shorten_continuation()
@@ -74,15 +111,25 @@ fn Cutter.run(edit self) {
 }
 
 fn Cutter.simplify_saving(edit self) {
+  claim if (old self).is_sound() and succeeds { @is_sound() }
+  claim if (old self).is_sound() and fails found { is_with_itself(found) }
+
   if @trial.saving == :resume or @try_saving(:resume) { return }
   for index in reverse 0..@trial.saving.earlier_points().size {
+    invariant if (old self).is_sound() { @is_sound() }
+
     points = @trial.saving.earlier_points()
     _ = @try_saving(savings.with_earlier(@trial.saving, points[..index] + points[index + 1..]))
   }
 }
 
 fn Cutter.shorten_continuation(edit self) {
+  claim if (old self).is_sound() and succeeds { @is_sound() }
+  claim if (old self).is_sound() and fails found { is_with_itself(found) }
+
   _ = shrinking.shrink(@trial.continuation(), inputs => {
+    invariant if (old self).is_sound() { @is_sound() }
+
     @try_inputs(trials.continued_by(@trial, inputs))
   })
 }
@@ -90,6 +137,9 @@ fn Cutter.shorten_continuation(edit self) {
 // The oldest inputs go first. A later point often has an older mistake's damage as well as its own,
 // and would otherwise come down to the older one, which has points of its own.
 fn Cutter.shorten_lead_in(edit self) {
+  claim if (old self).is_sound() and succeeds { @is_sound() }
+  claim if (old self).is_sound() and fails found { is_with_itself(found) }
+
   points = copy @trial.saving.earlier_points()
   lead_in = List.filled_by(@trial.save_point, at => Entry {
     input: @trial.lead_in()[at],
@@ -97,6 +147,8 @@ fn Cutter.shorten_lead_in(edit self) {
   })
 
   _ = shrinking.shrink(lead_in.reversed(), left => {
+    invariant if (old self).is_sound() { @is_sound() }
+
     @try_inputs(with_lead_in(@trial, left.reversed()))
   })
 }
@@ -114,23 +166,39 @@ fn with_lead_in<Input: Owned + Copy>(trial: Trial<Input>, entries: [Entry<Input>
 }
 
 fn Cutter.save_sooner(edit self) {
+  claim if (old self).is_sound() and succeeds { @is_sound() }
+  claim if (old self).is_sound() and fails found { is_with_itself(found) }
+
   while @trial.save_point > @trial.saving.first_point() {
+    invariant if (old self).is_sound() { @is_sound() }
+
     if not @try_cut(trials.saved_sooner(@trial), @uninterrupted) { return }
   }
 }
 
 fn Cutter.try_saving(edit self, saving: Saving) -> Bool {
+  claim if (old self).is_sound() and succeeds { @is_sound() }
+  claim if (old self).is_sound() and fails found { is_with_itself(found) }
+
   @try_cut(Trial.new(@trial.lead_in(), @trial.continuation(), saving), @uninterrupted)
 }
 
 // Tries a cut that has other inputs.
 fn Cutter.try_inputs(edit self, cut: Trial<C.Input>) -> Bool {
+  claim if (old self).is_sound() and succeeds { @is_sound() }
+  claim if (old self).is_sound() and fails found { is_with_itself(found) }
+
   @try_cut(cut, controls.baseline(@computation, cut.inputs()))
 }
 
 // Keeps a cut if it fails steadily, and says whether it did. As in a check, a fluke gets a second
 // try, since it may have hidden a difference that repeats.
 fn Cutter.try_cut(edit self, cut: Trial<C.Input>, uninterrupted: [Outcome<C.Observation>]) -> Bool {
+  spec is_ready = (old self).is_sound()
+    and is_history(old @computation, started(old @computation), cut.inputs(), uninterrupted)
+  claim if is_ready and succeeds { @is_sound() }
+  claim if is_ready and fails found { is_with_itself(found) }
+
   for _ in 0..2 {
     difference = match runs.watch_trial(@computation, cut, uninterrupted) {
       :agreed => return false
@@ -159,6 +227,12 @@ fn Cutter.is_steady(
   difference: Difference<C.Observation>,
   uninterrupted: [Outcome<C.Observation>],
 ) -> Bool {
+  claim if is_plain(@computation)
+      and is_history(@computation, started(@computation), trial.inputs(), uninterrupted)
+      and fails found {
+    is_with_itself(found)
+  }
+
   inputs = trial.inputs()
   for _ in 0..@confirmations {
     controls.rerun(@computation, inputs, uninterrupted)

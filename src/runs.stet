@@ -206,11 +206,33 @@ pub fn watch_trial<C: Computation>(
   trial: Trial<C.Input>,
   uninterrupted: [Outcome<C.Observation>],
 ) -> Watched<C.Observation> fails Disagreement<C.Input, C.Observation> {
+  spec is_ready = is_plain(computation)
+    and is_history(computation, meaning.started(computation), trial.inputs(), uninterrupted)
+  claim if is_ready and succeeds and result is :differed(difference) {
+    meaning.is_verdict(computation, plan_of(trial), difference)
+  }
+
+  claim if is_ready and fails found { is_with_itself(found) }
+
   lead_in = trial.lead_in()
   points = trial.saving.earlier_points()
   earlier = savings.earlier_saving(trial.saving)
   var state = controls.reach(computation, trials.before_any_save(trial), uninterrupted)
+  spec whole = meaning.before_save(computation, lead_in, trial.saving)
+  proof if is_ready and meaning.started(computation) is some(start) {
+    meaning.history_from(computation, plan_of(trial), trial.inputs(), uninterrupted)
+    meaning.played_from_first(computation, start, state, lead_in, points, earlier)
+  }
+
   for index, point in points {
+    invariant if is_ready {
+      spec from = points.get(index) else lead_in.size
+      identical(
+        meaning.played(computation, :going(state), lead_in, from, points[index..], earlier),
+        whole,
+      )
+    }
+
     end = points.get(index + 1) else lead_in.size
     shown = uninterrupted[point..end + 1]
     match play_session(computation, state, earlier, lead_in[point..end], shown) {
@@ -252,6 +274,11 @@ pub fn play_session<C: Computation>(
         some(found.actual),
       )
       and (found.actual != found.expected or found.expected is :save_failed(_) | :restore_failed(_))
+  }
+
+  claim if is_plain(computation) and result is :agreed(later) {
+    run is some(:going(went_on))
+      and identical(state_after(computation, went_on, inputs), some(later))
   }
 
   var resumed = savings.interrupt(computation, state, saving) catch breakdown {
@@ -302,6 +329,10 @@ pub fn first_difference<C: Computation>(
 
   claim if is_plain(computation) and result is some(found) {
     identical(shown_after(computation, old state, inputs[..found.hidden_for]), some(found.actual))
+  }
+
+  claim if is_plain(computation) and result is none {
+    identical(state_after(computation, old state, inputs), some(state))
   }
 
   at_first: Outcome<C.Observation> = :observed(computation.observe(state))

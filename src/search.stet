@@ -25,6 +25,15 @@ pub type Checked<C: Computation> {
   searches: List<Search<C>>,
 }
 
+// Whether all that it has kept is what those runs show.
+pub spec fn Checked.is_sound(self, computation: C) -> Bool {
+  is_plain(computation)
+    and (every fork in @ends { fork.is_true(computation) })
+    and every search in @searches {
+      identical(search.computation, computation) and search.is_sound()
+    }
+}
+
 pub fn check<C: Computation>(
   computation: C,
   scripts: [List<C.Input>],
@@ -50,6 +59,8 @@ pub fn check<C: Computation>(
     }
   }
 
+  claim if is_plain(computation) and succeeds { result.is_sound(computation) }
+  claim if succeeds { result.report is not :nondeterministic(_) }
   claim if is_plain(computation) and fails found { is_with_itself(found) }
 
   detours = Frozen.of(alternatives.choose(scripts, continuations, options))
@@ -85,6 +96,8 @@ pub fn check<C: Computation>(
 // Runs that agree when they're made together may still depend on a slow clock, or on something that
 // the search left behind. The scripts come last, since a fork isn't observed on its way there.
 pub fn Checked.rerun(self, computation: C) fails Disagreement<C.Input, C.Observation> {
+  claim if @is_sound(computation) and fails found { is_with_itself(found) }
+
   for fork in @ends { fork.rerun(computation) }
   for search in @searches {
     for fork in search.reported_forks { fork.rerun(computation) }
@@ -94,6 +107,9 @@ pub fn Checked.rerun(self, computation: C) fails Disagreement<C.Input, C.Observa
 }
 
 fn report_of<C: Computation>(searches: [Search<C>]) -> Report<C.Input, C.Observation> {
+  claim identical(result.stretches(), searches.flat_map(search => search.stretches))
+  claim result is not :nondeterministic(_)
+
   stretches = searches.flat_map(search => search.stretches)
   if not stretches.is_empty() { return :unsafe(stretches) }
   for search in searches {

@@ -30,6 +30,7 @@ fn first_unsafe_point() -> Int? {
   report = savecheck.check(Dice {}, [[1]])
   failure = try report.failures().first()
   _ = savecheck.replay(Dice {}, failure.trial) catch _ { return none }
+  _ = savecheck.diagnose(Dice {}, [[1]])
   failure.trial.save_point
 }
 
