@@ -110,6 +110,42 @@ Once a failure's replays vary, or two differences in one script don't repeat at 
 
 The effort is fixed, so a loss that's rare enough still comes in scraps, with the wrong inputs or way of saving named, or isn't seen at all. Take the cave in tests/seeds.tests, with the default options. A lost seed that shows in one fight of 100 gave the right stretch in 1,000 checks of 1,000. At one fight of 300 it did in four checks of five, and at one of 1,000 hardly ever. Raise `depth` for those.
 
+## From a report to its causes
+
+A recording of real play can turn one mistake into dozens of stretches, and three mistakes into one. `diagnose` takes what `check` takes, and gives the check's `report` with a list of `causes`:
+
+```stet
+diagnosis = savecheck.diagnose(Game {}, [[:wait, :charge, :wait, :hit, :wait, :charge], [:charge]])
+Console.print("{diagnosis}")
+```
+
+```text
+Saving is unsafe at 4 points, from 1 cause.
+
+Cause 1, at 4 points: unsafe to save and resume after [charge].
+  Seen at: script 0, points 2 to 3; script 0, point 6; script 1, point 1.
+  To reproduce: start with [charge], save and resume at point 1, then continue with [hit].
+    uninterrupted: 5
+    interrupted:   1
+```
+
+Each failure's trial is cut down, by removing inputs, saving one point sooner, dropping an earlier save or resume, or using a plain save and resume. A cut is kept if it still fails in every replay and shows no difference before its save point, and cutting stops when no single one can be kept. Failures that come down to the same lead-in and way of saving are one cause.
+
+| A `Cause` has | |
+|-|-|
+| `trial`, `difference` | The cut-down trial with the shortest continuation, which needs no script, and what it shows. |
+| `failures` | The report's failures that came down to it. |
+| `places`, `point_count()` | Where those are. Each place has a `script`, and its `first` and `last` points. |
+| `is_steady` | If false, the cause is a whole stretch whose replays vary. It isn't cut down, and has that stretch's quickest failure. |
+
+Causes with more points come first, and those that aren't steady come last. If the report isn't unsafe there are none, and the text is the report's. If uninterrupted runs disagree before the diagnosis is over, its report is `:nondeterministic`.
+
+**Grouping is a guess.** One mistake may give two causes, if two lead-ins each bring it out and neither can be cut. A cut may also turn one mistake's failure into another's, so the counts are rough, and now and then a mistake gets no cause of its own. Mend what's named, and diagnose again.
+
+**A diagnosis costs a check, and then the cutting.** A cut takes 3 runs at most if it shows nothing, and about 20 if it's kept. They're all made from the start, with or without `duplicate`. If failures come down to a few inputs, expect up to twice a check's time: with a tiny step, 10,000 inputs with 6,000 failures take 8 s, and 25,000 take 45 s and 22 MB. A failure that needs n inputs takes some n cuts, each of n steps or more. So 1,000 inputs whose 476 failures each need 256 take 2.4 s, where their check takes 0.3 s. What each cut-down trial shows is kept until the end.
+
+Cuts make up lead-ins that no script has, so `step` has to refuse what makes no sense there too. As in a check, a panic ends the diagnosis, and a NaN is a disagreement.
+
 ## Writing a computation
 
 - **Only observations are compared,** by `==`, and never saves. Observe all that a user could notice, and leave out what saving is meant to change, such as a count of saves. Observe a float's `bits()` if it can be NaN. Observing mustn't change anything, since some runs are observed more often than others.
@@ -122,25 +158,30 @@ The effort is fixed, so a loss that's rare enough still comes in scraps, with th
 ## What's proved, and what's tested
 
 ### Proved
-These hold for any computation whose functions have no effects and whose `duplicate` returns its state, whenever the call returns. The claims are on `check` and `replay` in savecheck.stet, and in proved.stet. src/meaning.stet defines what a run shows. The general proof takes each value to equal itself, so the cases with a NaN are proved for one computation of floats.
+These hold for any computation whose functions have no effects and whose `duplicate` returns its state, whenever the call returns. The claims are on `check`, `diagnose` and `replay` in savecheck.stet, and in proved.stet. src/meaning.stet defines what a run shows. The general proof takes each value to equal itself, so the cases with a NaN are proved for one computation of floats.
 - **Each failure is real.** From its save point on, its two runs agree until the end of its continuation, and then differ just as it says. So saves that only look different are never reported.
 - **Each failure replays.** `replay` gives the first difference from a trial's save point on, or none if there isn't one. For a reported failure, that's the reported difference, and `is_steady` is true.
 - **Nothing that a script shows is missed.** If one of the first four ways of saving changes what the rest of a script shows, that point is in one of the script's stretches.
 - **A stretch has the failures of its own points,** one each, and names the inputs just before and just after it. The script shows no damage from that way of saving at the point on either side.
-- **The verdict isn't `:nondeterministic`, and `replay` doesn't fail,** unless an observation isn't equal to itself, as a NaN isn't. That's the one exception to the promises above.
+- **Each cause is real, and replays.** From its save point on, its trial's two runs agree until the end of its continuation, and then differ just as it says. `replay` gives that difference, and `is_steady` is true.
+- **A diagnosis's causes have as many failures between them as its report has,** and there are none unless that's unsafe. Which failure is under which cause is only tested.
+- **The verdict of a check or a diagnosis isn't `:nondeterministic`, and `replay` doesn't fail,** unless an observation isn't equal to itself, as a NaN isn't. That's the one exception to the promises above.
 
 The types rule out comparing two saves for any computation, since a saved form needn't have `==`.
 
 ### Checked on every call
 Just before its first save, a run has to show what the uninterrupted ones did. A difference is replayed from the start, beside new uninterrupted runs, before it's blamed on saving. Before the search, every continuation is run uninterrupted from each script's first and last points. When it's over, those runs are made again and have to show the same, and so do every script and each reported failure's uninterrupted run.
 
+A cut is confirmed in the same way, and its runs are compared from their first save on. When the cutting is over, each cut-down trial's uninterrupted run is made again, and then all that the check made again. No cause can be made without a failure.
+
 ### Only tested
 - Computations that have no `duplicate`, or that use ports or chance. That includes all handling of runs that disagree, noticing a lasting change, `:inconclusive`, unsteady failures and the harder look that follows them. Tests put a glitch in each run, restore and early observation of a check in turn, and in every short cycle of runs. Others make a lasting change to a single observation, anywhere in the runs that are made again. A loss that shows by chance is compared with one that always shows, for each way of saving.
 - That a complete save gets `:safe`. It's only proved to get no stretch.
 - Finding the damage that only another continuation shows, or that takes several sessions or an earlier save, and so where such a stretch ends.
-- That a failure's earlier saves and resumes show no difference before its save point.
+- That a failure's or a cause's earlier saves and resumes show no difference before its save point.
+- That a diagnosis's report is the check's, that no single cut leaves a cause's trial failing, and that each failure is under exactly one cause. So are the grouping, the choice of a cause's trial, its places and the order of causes.
 - Cutting a continuation down, which stretches are left out as repeats, their order, a stretch's `hidden_for()`, a report's `failures()`, and the wording.
 
-The slow model in tests/model.tests knows every stretch of a small random machine. Whole reports are compared with it, with and without `duplicate`, over several scripts and with saves and restores that fail. It isn't proved that a check ends, or that it never panics.
+The slow model in tests/model.tests knows every stretch of a small random machine. Whole reports are compared with it, with and without `duplicate`, over several scripts and with saves and restores that fail. It also tries every single cut of each cause. It isn't proved that a check or a diagnosis ends, or that it never panics.
 
-A check is a search, so `:safe` doesn't prove that a save is complete, and a stretch may end early if no continuation that was tried shows its damage. Nondeterminism that's rare enough can go unseen or be taken for an unsteady failure. A lasting change is only sure to be seen if it alters one of the runs that are made again, and comes between the two times that it's made. So it can go unseen if it only shows off the script from a point in the middle, unless a reported failure showed it earlier. So can one that comes during the runs before or after the search.
+A check is a search, so `:safe` doesn't prove that a save is complete, and a stretch may end early if no continuation that was tried shows its damage. Nondeterminism that's rare enough can go unseen or be taken for an unsteady failure. A lasting change is only sure to be seen if it alters one of the runs that are made again, and comes between the two times that it's made. So it can go unseen if it only shows off the script from a point in the middle, unless a reported failure showed it earlier. So can one that comes during the runs before or after the search. Likewise, a change to a cause's run is only sure to be seen if it comes after that trial was cut down, and before its run is made again.
