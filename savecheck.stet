@@ -126,6 +126,7 @@ pub fn diagnose<C: Computation>(
 
 // Runs a trial from the start, beside an uninterrupted run, and returns the first observation from
 // its save point on that differs. It returns none if they agree to the end of the continuation.
+// Where the run doesn't allow saving, it goes on without that save or its restore.
 pub fn replay<C: Computation>(computation: C, trial: Trial<C.Input>) -> Difference<C.Observation>?
     fails Disagreement<C.Input, C.Observation> {
   // It's the first difference between the two runs, and there's none only if they never differ.

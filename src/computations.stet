@@ -25,6 +25,10 @@ pub trait Computation {
   // Returns what someone could see of the state. It's the only way that states are compared.
   observe(self, state: Self.State) -> Self.Observation
 
+  // Optional: whether the state may be saved. `save` is never called on one that mayn't. Like
+  // `observe`, it mustn't change anything.
+  allows_saving(self, _state: Self.State) -> Bool { true }
+
   // Optional, and much faster on long scripts: return the state, and alternative continuations
   // start from copies of it, and not from the start. Leave it out if any state is behind a port.
   duplicate(self, _state: Self.State) -> Self.State? { none }

@@ -186,7 +186,7 @@ pub spec fn begins_history<C: Computation>(
 // A run that has been interrupted goes on, unless a save or a restore failed.
 pub type Run<C: Computation> = going(C.State) | broken(Breakdown)
 
-// What one interruption leaves.
+// What one interruption leaves. A save that isn't allowed is left out, along with its restore.
 pub spec fn interrupted<C: Computation>(computation: C, run: Run<C>?, saving: Saving) -> Run<C>? {
   match saving {
     :resume | :resume_after(_) | :resume_after_saves(_) => resumed(computation, run, 1)
@@ -267,12 +267,14 @@ pub fn started<C: Computation>(computation: C) -> C.State? { computation.start()
 
 fn saved_once<C: Computation>(computation: C, state: C.State) -> Run<C>? {
   var next = try computation.duplicate(state)
+  if not computation.allows_saving(state) { return :going(next) }
   _ = computation.save(edit next) catch problem { return :broken(:in_save(problem)) }
   :going(next)
 }
 
 fn resumed_once<C: Computation>(computation: C, state: C.State) -> Run<C>? {
   var next = try computation.duplicate(state)
+  if not computation.allows_saving(state) { return :going(next) }
   form = computation.save(edit next) catch problem { return :broken(:in_save(problem)) }
   restored = computation.restore(form) catch problem { return :broken(:in_restore(problem)) }
   :going(restored)

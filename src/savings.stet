@@ -51,7 +51,8 @@ pub fn Saving.first_point(self) -> Size { @earlier_points().last() else 0 }
 
 pub type Breakdown = in_save(Problem) | in_restore(Problem)
 
-// Returns the state that the run goes on from.
+// Returns the state that the run goes on from. A save or a restore may change whether saving is
+// allowed, so each save asks for itself.
 pub fn interrupt<C: Computation>(computation: C, take state: C.State, saving: Saving) -> C.State
     fails Breakdown {
   spec before = some(Run<C>.going(old state))
@@ -79,18 +80,23 @@ pub fn interrupt<C: Computation>(computation: C, take state: C.State, saving: Sa
           )
         }
 
-        _ = save(computation, edit state)
+        save_and_continue(computation, edit state)
       }
 
       state = resume(computation, state)
     }
-    :save_and_continue => _ = save(computation, edit state)
+    :save_and_continue => save_and_continue(computation, edit state)
   }
 
   state
 }
 
+fn save_and_continue<C: Computation>(computation: C, edit state: C.State) fails Breakdown {
+  if computation.allows_saving(state) { _ = save(computation, edit state) }
+}
+
 fn resume<C: Computation>(computation: C, take state: C.State) -> C.State fails Breakdown {
+  if not computation.allows_saving(state) { return state }
   form = save_and_quit(computation, state)
   computation.restore(form) catch problem { fail :in_restore(problem) }
 }

@@ -193,7 +193,8 @@ test "a mistake isn't hidden by an older one that the same input shows" {
 
 test "each of three mistakes in a recording is a cause" {
   var rng = random.new(each(0..3))
-  script = List.filled_by(300, _ => Deed.all[rng.below(Deed.all.size)])
+  deeds = Deed.all.filter(deed => deed is not :fight | :flee)
+  script = List.filled_by(300, _ => deeds[rng.below(deeds.size)])
   quest = Quest { mistakes: [:forgets_timer, :forgets_shield, :forgets_door], can_duplicate: true }
   lead_ins = savecheck.diagnose(quest, [script]).causes.map(cause => "{cause.trial.lead_in()}")
   expect lead_ins.sorted() == ["[key, unlock]", "[poison]", "[shield]"]

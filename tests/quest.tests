@@ -1,8 +1,26 @@
 // A game whose save can have several mistakes at once. Only the hero's health is observed.
 import savecheck { Computation, Problem }
 
-pub type Deed = walk | poison | cure | shield | unshield | attack | key | unlock | enter
-pub type Mistake = forgets_timer | forgets_shield | forgets_door | no_room_for_shield
+pub type Deed =
+  | walk
+  | poison
+  | cure
+  | shield
+  | unshield
+  | attack
+  | key
+  | unlock
+  | enter
+  | fight
+  | flee
+
+pub type Mistake =
+  | forgets_timer
+  | forgets_shield
+  | forgets_door
+  | no_room_for_shield
+  | fails_in_fight
+  | panics_in_fight
 
 pub data Quest { mistakes: List<Mistake>, can_duplicate: Bool = false }
 
@@ -12,6 +30,7 @@ pub data Hero {
   has_shield: Bool = false,
   has_key: Bool = false,
   is_door_open: Bool = false,
+  is_fighting: Bool = false,
 }
 
 pub Quest is Computation {
@@ -33,6 +52,8 @@ pub Quest is Computation {
       :key => hero.has_key = true
       :unlock => if hero.has_key { hero.is_door_open = true }
       :enter => if hero.is_door_open { hero.health += 20 }
+      :fight => hero.is_fighting = true
+      :flee => hero.is_fighting = false
     }
   }
 
@@ -44,6 +65,8 @@ pub Quest is Computation {
         :forgets_shield => saved.has_shield = false
         :forgets_door => saved.is_door_open = false
         :no_room_for_shield => if hero.has_shield { fail Problem("no room") }
+        :fails_in_fight => if hero.is_fighting { fail Problem("in a fight") }
+        :panics_in_fight => if hero.is_fighting { panic("saved in a fight") }
       }
     }
 

@@ -1,0 +1,97 @@
+// Games that say where they can't be saved.
+import savecheck { Computation, Difference, Saving, Trial }
+import ./quest { Deed, Hero, Mistake, Quest }
+
+// The quest, with a rule for where it may be saved.
+type Rule = outside_fights | with_key
+data Game { quest: Quest, rule: Rule = :outside_fights }
+
+Game is Computation {
+  fn start(self) -> Hero { @quest.start() }
+  fn step(self, edit hero: Hero, deed: Deed) { @quest.step(edit hero, deed) }
+  fn save(self, edit hero: Hero) -> Hero { @quest.save(edit hero) }
+  fn restore(self, saved: Hero) -> Hero { @quest.restore(saved) }
+  fn observe(self, hero: Hero) -> Int { @quest.observe(hero) }
+  fn duplicate(self, hero: Hero) -> Hero? { @quest.duplicate(hero) }
+
+  fn allows_saving(self, hero: Hero) -> Bool {
+    if @rule == :with_key { hero.has_key } else { not hero.is_fighting }
+  }
+}
+
+fn game_with(mistakes: List<Mistake>) -> Game { Game { quest: Quest { mistakes } } }
+
+const lost_timer = Difference<Int> {
+  hidden_for: 3,
+  expected: :observed(90),
+  actual: :observed(100),
+}
+
+test "a replay passes through a fight, and compares what it shows" {
+  trial = Trial<Deed>.new([:poison], [:fight, :walk, :walk])
+  expect savecheck.replay(game_with([:forgets_timer]), trial) == lost_timer
+}
+
+test "a replay makes no save in a fight, whatever the way of saving" {
+  saving: Saving = each(
+    :resume,
+    :save_and_continue,
+    :resume_repeatedly(2),
+    :save_repeatedly(2),
+    :resume_after([2]),
+    :resume_after_saves([2]),
+  )
+
+  trial = Trial<Deed>.new([:poison, :fight], [:walk, :walk], saving)
+  expect savecheck.replay(game_with([:forgets_timer, :panics_in_fight]), trial) is none
+}
+
+test "a replay that skips one of its resumes still makes the other" {
+  game = game_with([:forgets_timer, :panics_in_fight])
+  skips_first = Trial<Deed>.new([:fight, :flee, :poison], [:walk, :walk, :walk], :resume_after([1]))
+  expect savecheck.replay(game, skips_first) == lost_timer
+
+  skips_last = Trial<Deed>.new([:poison, :fight], [:walk, :walk], :resume_after([1]))
+  expect savecheck.replay(game, skips_last) == Difference { ..lost_timer, hidden_for: 2 }
+}
+
+// After a save, or else after a restore, it can't be saved for a few inputs. It counts its
+// restores.
+data Cooldown { follows_save: Bool, shows_restores: Bool = false }
+data Slot { wait: Int = 0, restores: Int = 0 }
+
+Cooldown is Computation {
+  fn start(self) -> Slot { Slot {} }
+  fn step(self, edit slot: Slot, _input: Int) { slot.wait = max(slot.wait - 1, 0) }
+  fn allows_saving(self, slot: Slot) -> Bool { slot.wait == 0 }
+
+  fn save(self, edit slot: Slot) -> Int {
+    if slot.wait > 0 { panic("saved too soon") }
+    if @follows_save { slot.wait = 2 }
+    slot.restores
+  }
+
+  fn restore(self, restores: Int) -> Slot {
+    Slot { wait: if @follows_save { 0 } else { 2 }, restores: restores + 1 }
+  }
+
+  fn observe(self, slot: Slot) -> Int {
+    if @shows_restores { slot.restores } else { 0 }
+  }
+}
+
+test "a run isn't saved where a save or a restore has stopped allowing it, nor faulted for that" {
+  expect savecheck.check(Cooldown { follows_save: each(false, true) }, [[0, 0, 0, 0]]) is :safe
+}
+
+fn restores_made(follows_save: Bool, saving: Saving) -> savecheck.Outcome<Int>? {
+  cooldown = Cooldown { follows_save, shows_restores: true }
+  savecheck.replay(cooldown, Trial<Int>.new([], [], saving))?.actual
+}
+
+test "each of several saves in a row asks for itself, and takes its restore with it" {
+  expect restores_made(follows_save: true, :resume_repeatedly(3)) is some(:observed(3))
+  expect restores_made(follows_save: false, :resume_repeatedly(3)) is some(:observed(1))
+  expect restores_made(follows_save: true, :save_repeatedly(3)) is none
+  expect restores_made(follows_save: false, :save_repeatedly(3)) is some(:observed(1))
+}
