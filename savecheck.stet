@@ -52,6 +52,7 @@ pub const all_clear: Str = wording.safe
 // Interrupts each script at every point, from before its first input to after its last, and reports
 // where that changes what's observed later. From each point it tries the rest of the script, your
 // `continuations`, and others that it makes up from the inputs in all of those.
+// It skips the points that don't allow saving, and panics if that leaves none in any script.
 pub fn check<C: Computation>(
   computation: C,
   scripts: [List<C.Input>],

@@ -362,7 +362,7 @@ pub fn at_rest<Observation: Owned + Copy>(outcome: Outcome<Observation>) -> Outc
   if outcome is :step_failed(_, observation) { :observed(observation) } else { outcome }
 }
 
-fn advance<C: Computation>(
+pub fn advance<C: Computation>(
   computation: C,
   edit state: C.State,
   input: C.Input,

@@ -12,6 +12,7 @@ import ./reports { Report }
 import ./runs { Difference, Outcome, Shortcut }
 import ./savings { Saving }
 import ./shrinking
+import ./surveys
 import ./trials { Trial, plan_of }
 
 // Once a script's interrupted runs are seen to vary, it's searched this many more times, and a
@@ -64,14 +65,15 @@ pub fn check<C: Computation>(
   claim if is_plain(computation) and fails found { is_with_itself(found) }
 
   detours = Frozen.of(alternatives.choose(scripts, continuations, options))
-  var searches = List.filled_by(scripts.size, position => Search<C> {
-    computation,
-    options,
-    detours,
-    position,
-    script: Frozen.of(copy scripts[position]),
-    baseline: controls.baseline(computation, scripts[position]),
+  var searches = List.filled_by(scripts.size, position => {
+    script = Frozen.of(copy scripts[position])
+    surveys.Survey { baseline, is_allowed } = surveys.make(computation, script)
+    Search<C> { computation, options, detours, position, script, baseline, is_allowed }
   })
+
+  if not searches.any(search => search.is_allowed.has(true)) {
+    panic("no point allows saving, in any script, so nothing would be checked")
+  }
 
   ends = forks_at_ends(computation, searches)
   for done, edit search in searches {
@@ -152,6 +154,7 @@ type Search<C: Computation> {
   position: Size,
   script: Frozen<List<C.Input>>,
   baseline: List<Outcome<C.Observation>>,  // What an uninterrupted run shows at each point.
+  is_allowed: List<Bool>,                  // Whether it allows saving there.
   stretches: List<Stretch<C.Input, C.Observation>> = [],
 
   // The uninterrupted runs of failures that leave the script. Each waits under its save point until
@@ -374,7 +377,10 @@ fn Search.add_stretches(edit self, saving: Saving) {
   @pending_forks.clear()
 }
 
-fn Search.is_safe(self, point: Size) -> Bool { not findings.covers(@stretches, point) }
+// A point that doesn't allow saving is neither safe nor unsafe.
+fn Search.is_safe(self, point: Size) -> Bool {
+  @is_allowed[point] and not findings.covers(@stretches, point)
+}
 
 fn Search.safe_points(self) -> List<Size> {
   List.filled_by(@baseline.size, point => Size(point)).filter(point => @is_safe(point))
@@ -391,11 +397,12 @@ fn Search.failures_by_point(edit self, saving: Saving) -> List<Failure<C.Input, 
 
   var by_point = List<Failure<C.Input, C.Observation>?>()
   for point in 0..=@script.size {
-    by_point.push(if point < saving.first_point() { none } else { @failure_at(point, saving) })
+    is_tried = point >= saving.first_point() and @is_allowed[point]
+    by_point.push(if is_tried { @failure_at(point, saving) } else { none })
   }
 
   for point in 1..by_point.size {
-    if by_point[point] is none and by_point[point - 1] is some(before) {
+    if @is_allowed[point] and by_point[point] is none and by_point[point - 1] is some(before) {
       by_point[point] = @failure_after(before.trial.continuation(), point, saving)
     }
   }
@@ -403,7 +410,7 @@ fn Search.failures_by_point(edit self, saving: Saving) -> List<Failure<C.Input, 
   for point in reverse saving.first_point()..@script.size {
     invariant if (old self).is_sound() { @is_sound() and @are_findings(by_point, saving) }
 
-    if by_point[point] is none and by_point[point + 1] is some(after) {
+    if @is_allowed[point] and by_point[point] is none and by_point[point + 1] is some(after) {
       by_point[point] = @failure_before(after.trial)
     }
   }

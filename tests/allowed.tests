@@ -1,5 +1,8 @@
 // Games that say where they can't be saved.
-import savecheck { Computation, Difference, Saving, Trial }
+import runtime
+import savecheck { Computation, Difference, Report, Saving, Trial }
+import sim
+import tasks
 import ./quest { Deed, Hero, Mistake, Quest }
 
 // The quest, with a rule for where it may be saved.
@@ -20,6 +23,76 @@ Game is Computation {
 }
 
 fn game_with(mistakes: List<Mistake>) -> Game { Game { quest: Quest { mistakes } } }
+
+fn spans(report: Report<Deed, Int>) -> List<(Int, Int)> {
+  report.stretches().map(each => (each.first, each.last))
+}
+
+test "a save that refuses in a fight is safe, if the game says that it's not allowed there" {
+  quest = Quest { mistakes: [:fails_in_fight], can_duplicate: each(false, true) }
+  scripts: List<List<Deed>> = [[:walk, :fight, :walk, :flee, :walk]]
+  report = savecheck.check(Game { quest }, scripts)
+  expect report is :safe and "{report}" == "No lost state was found."
+  expect spans(savecheck.check(quest, scripts)) == [(2, 3)]
+}
+
+test "a save that would panic in a fight is never called there" {
+  game = game_with([:panics_in_fight])
+  scripts: List<List<Deed>> = [[:fight, :attack, :flee, :fight]]
+  expect savecheck.check(game, scripts) is :safe
+
+  diagnosis = savecheck.diagnose(game, scripts)
+  expect diagnosis.report is :safe and diagnosis.causes.is_empty()
+}
+
+test "points after a fight keep their numbers" {
+  script: List<Deed> = [:fight, :flee, :walk, :poison, :walk, :walk, :walk]
+  game = game_with([:forgets_timer])
+  expect savecheck.check(game, [script]).stretches() is [stretch]
+    and (stretch.first, stretch.last) == (4, 6)
+    and stretch.opened_by == :poison
+    and stretch.closed_by == :walk
+
+  expect savecheck.diagnose(game, [script]).causes is [cause]
+    and cause.places == [savecheck.Place { script: 0, first: 4, last: 6 }]
+    and cause.trial.lead_in() == [:poison]
+}
+
+test "a save needn't keep what only lasts for a fight" {
+  script: List<Deed> = [:fight, :poison, :walk, :walk, :walk, :flee]
+  expect savecheck.check(game_with([:forgets_timer]), [script]) is :safe
+}
+
+test "a fight ends a stretch, and what a run shows in it counts" {
+  script: List<Deed> = [:shield, :fight, :attack, :flee, :unshield]
+  expect savecheck.check(game_with([:forgets_shield]), [script]).stretches() is [before, after]
+    and (before.first, before.last, before.closed_by) == (1, 1, some(:fight))
+    and before.failures[0].trial.continuation() == [:fight, :attack]
+    and (after.first, after.last, after.opened_by) == (4, 4, some(:flee))
+}
+
+test "a save that fails where it's allowed is still a failure" {
+  report = savecheck.check(game_with([:no_room_for_shield]), [[:fight, :flee, :shield, :unshield]])
+  expect spans(report) == [(3, 3)]
+  expect report.failures()[0].difference
+    == Difference<Int> { hidden_for: 0, expected: :observed(100), actual: :save_failed("no room") }
+}
+
+fn expect_no_point_allows_saving() {
+  expect runtime.last_stop() is some(stop) and stop.message.contains("no point allows saving")
+}
+
+test "some point of some script has to allow saving" {
+  sim.allow_panics(2)
+  game = Game { quest: Quest { mistakes: [] }, rule: :with_key }
+  expect tasks.isolated(() => savecheck.check(game, [[:walk], [:attack]])) fails _
+  expect_no_point_allows_saving()
+  expect tasks.isolated(() => savecheck.diagnose(game, [[:walk], [:attack]])) fails _
+  expect_no_point_allows_saving()
+
+  expect savecheck.check(game, [[:walk], [:key]]) is :safe
+  expect savecheck.check(game, [[:key], [:walk]]) is :safe
+}
 
 const lost_timer = Difference<Int> {
   hidden_for: 3,
