@@ -321,12 +321,13 @@ fn Search.try_autosaves(edit self) {
   if @safe_points().first() is some(point) { @add_stretches(:resume_after_saves([point])) }
 
   // An input that fails to set a dirty flag only does harm if no other has set it since the last
-  // save, so each input is also tried alone between two saves. Following one up takes a whole
-  // search, so only the first is.
+  // save, so each input is also tried between the nearest saves on either side. Following one up
+  // takes a whole search, so only the first is.
   for point in @safe_points() {
-    if point == @script.size or not @is_safe(point + 1) { continue }
+    next = @next_allowed(point) else break
+    if not @is_safe(next) { continue }
     saving = Saving.resume_after_saves([point])
-    if @failure_at(point + 1, saving) is some(failure) {
+    if @failure_at(next, saving) is some(failure) {
       @known.push(failure)
       @add_stretches(saving)
       return
@@ -386,6 +387,11 @@ fn Search.safe_points(self) -> List<Size> {
   List.filled_by(@baseline.size, point => Size(point)).filter(point => @is_safe(point))
 }
 
+// The first later point that allows saving.
+fn Search.next_allowed(self, point: Size) -> Size? {
+  point + 1 + try @is_allowed[point + 1..].find(true)
+}
+
 // What shows the damage at one point is tried at the points beside it too. Otherwise a stretch
 // would end where its damage gets hard to find, and the wrong input would be named.
 fn Search.failures_by_point(edit self, saving: Saving) -> List<Failure<C.Input, C.Observation>?> {
@@ -401,17 +407,22 @@ fn Search.failures_by_point(edit self, saving: Saving) -> List<Failure<C.Input, 
     by_point.push(if is_tried { @failure_at(point, saving) } else { none })
   }
 
-  for point in 1..by_point.size {
-    if @is_allowed[point] and by_point[point] is none and by_point[point - 1] is some(before) {
-      by_point[point] = @failure_after(before.trial.continuation(), point, saving)
+  for point in 0..@script.size {
+    if by_point[point] is some(before)
+        and @next_allowed(point) is some(next)
+        and by_point[next] is none {
+      by_point[next] = @failure_after(before.trial.continuation(), point, next, saving)
     }
   }
 
   for point in reverse saving.first_point()..@script.size {
     invariant if (old self).is_sound() { @is_sound() and @are_findings(by_point, saving) }
 
-    if @is_allowed[point] and by_point[point] is none and by_point[point + 1] is some(after) {
-      by_point[point] = @failure_before(after.trial)
+    if @is_allowed[point]
+        and by_point[point] is none
+        and @next_allowed(point) is some(next)
+        and by_point[next] is some(after) {
+      by_point[point] = @failure_before(after.trial, point)
     }
   }
 
@@ -461,11 +472,12 @@ fn Search.failure_at(edit self, point: Size, saving: Saving) -> Failure<C.Input,
   none
 }
 
-// Tries the continuation that failed one point earlier. If that began by following the script, then
-// what's left of it is tried too, since it may only work at just the right moment.
+// Tries the continuation that failed at an earlier point. If that began by following the script,
+// then what's left of it is tried too, since it may only work at just the right moment.
 fn Search.failure_after(
   edit self,
   continuation: [C.Input],
+  earlier: Size,
   point: Size,
   saving: Saving,
 ) -> Failure<C.Input, C.Observation>? {
@@ -478,14 +490,18 @@ fn Search.failure_after(
 
   scripted = trials.along(@script, point, saving)
   if @failure_of(trials.continued_by(scripted, continuation)) is some(failure) { return failure }
-  if try continuation.first() != @script[point - 1] { return none }
-  @failure_of(trials.continued_by(scripted, continuation[1..]))
+  if not continuation.starts_with(@script[earlier..point]) { return none }
+  @failure_of(trials.continued_by(scripted, continuation[point - earlier..]))
 }
 
-// Tries a failure's run with its save one point sooner. The input in between may cover up the
-// damage, so the continuation is tried without it too.
-fn Search.failure_before(edit self, later: Trial<C.Input>) -> Failure<C.Input, C.Observation>? {
-  sooner = trials.saved_sooner(later)
+// Tries a failure's run with its save at an earlier point. The inputs in between may cover up the
+// damage, so the continuation is tried without them too.
+fn Search.failure_before(
+  edit self,
+  later: Trial<C.Input>,
+  point: Size,
+) -> Failure<C.Input, C.Observation>? {
+  sooner = trials.saved_sooner(later, later.save_point - point)
   @failure_of(sooner) else @failure_of(trials.continued_by(sooner, later.continuation()))
 }
 

@@ -83,11 +83,11 @@ pub fn continued_by<Input: Owned + Copy>(
   Trial { ..trial, branch_point: trial.save_point, detour: continuation }
 }
 
-// The same inputs, interrupted one step sooner.
-pub fn saved_sooner<Input: Owned + Copy>(trial: Trial<Input>) -> Trial<Input> {
-  require trial.save_point > trial.saving.first_point()
+// The same inputs, interrupted some steps sooner.
+pub fn saved_sooner<Input: Owned + Copy>(trial: Trial<Input>, steps: Size = 1) -> Trial<Input> {
+  require trial.save_point - steps >= trial.saving.first_point()
 
-  Trial { ..trial, save_point: trial.save_point - 1 }
+  Trial { ..trial, save_point: trial.save_point - steps }
 }
 
 // Keeps only the first `count` inputs of the continuation.

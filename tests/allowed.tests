@@ -1,6 +1,6 @@
 // Games that say where they can't be saved.
 import runtime
-import savecheck { Computation, Difference, Report, Saving, Trial }
+import savecheck { Computation, Difference, Options, Report, Saving, Trial }
 import sim
 import tasks
 import ./quest { Deed, Hero, Mistake, Quest }
@@ -76,6 +76,16 @@ test "a save that fails where it's allowed is still a failure" {
   expect spans(report) == [(3, 3)]
   expect report.failures()[0].difference
     == Difference<Int> { hidden_for: 0, expected: :observed(100), actual: :save_failed("no room") }
+}
+
+test "what shows the damage on one side of a fight is tried on the other" {
+  game = game_with([:forgets_timer, :forgets_shield])
+  options = Options { breadth: 0 }
+  found_after = savecheck.check(game, [[:poison, :fight, :flee]], [[:walk]], options)
+  expect spans(found_after) == [(1, 1), (3, 3)]
+
+  found_before = savecheck.check(game, [[:shield, :fight, :attack, :flee]], [], options)
+  expect spans(found_before) == [(1, 1), (4, 4)]
 }
 
 fn expect_no_point_allows_saving() {

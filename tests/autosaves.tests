@@ -50,6 +50,31 @@ test "a second save misses a change that didn't mark the first as out of date" {
     and stretch.closed_by == :rename
 }
 
+// The notebook, which can't be saved between an append and the next idle moment.
+data Busy { notebook: Notebook }
+data Session { desk: Desk, is_busy: Bool = false }
+
+Busy is Computation {
+  fn start(self) -> Session { Session { desk: @notebook.start() } }
+
+  fn step(self, edit session: Session, change: Edit) {
+    @notebook.step(edit session.desk, change)
+    if change != :rename { session.is_busy = change == :append }
+  }
+
+  fn allows_saving(self, session: Session) -> Bool { not session.is_busy }
+  fn save(self, edit session: Session) -> Page { @notebook.save(edit session.desk) }
+  fn restore(self, page: Page) -> Session { Session { desk: @notebook.restore(page) } }
+  fn observe(self, session: Session) -> Page { session.desk.page }
+}
+
+test "inputs that can't be saved between are tried with a save on either side of them all" {
+  busy = Busy { notebook: Notebook { flaw: :misses_appends } }
+  report = savecheck.check(busy, [[:rename, :append, :append, :idle, :rename]])
+  expect report.stretches() is [stretch]
+    and (stretch.saving, stretch.first, stretch.last) == (:resume_after_saves([1]), 4, 4)
+}
+
 // Whether saving at any one point, and resuming at that or any later one, changes the page.
 fn Notebook.can_lose_work(self, script: [Edit]) -> Bool {
   for earlier in 0..=script.size {
