@@ -43,10 +43,21 @@ pub fn rerun<C: Computation>(computation: C, inputs: [C.Input], earlier: [Outcom
     is_with_itself(disagreement)
   }
 
-  var state = computation.start()
+  carry_on(computation, computation.start(), [], inputs, earlier)
+}
+
+// Goes on with a run that has taken the lead-in and was never saved. `earlier` has what another
+// showed from there on.
+pub fn carry_on<C: Computation>(
+  computation: C,
+  take state: C.State,
+  lead_in: [C.Input],
+  inputs: [C.Input],
+  earlier: [Outcome<C.Observation>],
+) fails Disagreement<C.Input, C.Observation> {
   if runs.first_difference(computation, edit state, inputs, earlier) is some(found) {
     fail Disagreement {
-      inputs: inputs[..found.hidden_for],
+      inputs: lead_in + inputs[..found.hidden_for],
       first: found.expected,
       second: found.actual,
     }

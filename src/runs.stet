@@ -80,7 +80,7 @@ pub fn shortcut_to<C: Computation>(
 
   // Each trial will meet the breakdown for itself, and report it.
   unsaved = controls.reach(computation, trials.before_any_save(trial), baseline)
-  before_save = go_on_to_save_point(computation, unsaved, trial) catch _ { return Shortcut {} }
+  before_save = go_on_to_save_point(computation, unsaved, trial, 0) catch _ { return Shortcut {} }
   Shortcut { uninterrupted, before_save }
 }
 
@@ -88,11 +88,43 @@ pub fn duplicate<C: Computation>(computation: C, kept: C.State?) -> C.State? {
   if kept is some(state) { computation.duplicate(state) } else { none }
 }
 
+// Starts a trial's run, and takes it past any earlier points that don't allow saving, until one
+// does or it's at its save point. Returns its state, and how many it passed. It's still
+// uninterrupted, so it has to show what the baseline does.
+fn reach_first_save<C: Computation>(
+  computation: C,
+  trial: Trial<C.Input>,
+  baseline: [Outcome<C.Observation>],
+) -> (C.State, Size) fails Disagreement<C.Input, C.Observation> {
+  lead_in = trial.lead_in()
+  points = trial.saving.earlier_points()
+  var state = controls.reach(computation, trials.before_any_save(trial), baseline)
+  for index, point in points {
+    if computation.allows_saving(state) { return (state, index) }
+    end = points.get(index + 1) else lead_in.size
+    state = feed(computation, state, lead_in[point..end])
+    controls.check_arrival(lead_in[..end], baseline, :observed(computation.observe(state)))
+  }
+
+  (state, points.size)
+}
+
+// Whether a run that has got that far makes no save at all.
+fn never_saves<C: Computation>(
+  computation: C,
+  state: C.State,
+  trial: Trial<C.Input>,
+  skipped: Size,
+) -> Bool {
+  skipped == trial.saving.earlier_points().size and not computation.allows_saving(state)
+}
+
 // Takes a trial's run from just before its first save, through any earlier interruptions.
 fn go_on_to_save_point<C: Computation>(
   computation: C,
   take state: C.State,
   trial: Trial<C.Input>,
+  skipped: Size,
 ) -> C.State fails Breakdown {
   spec is_ready = is_plain(computation)
     and identical(meaning.reached(computation, trials.before_any_save(trial)), some(old state))
@@ -101,9 +133,9 @@ fn go_on_to_save_point<C: Computation>(
   claim if is_ready and fails breakdown { identical(whole, some(:broken(breakdown))) }
 
   lead_in = trial.lead_in()
-  points = trial.saving.earlier_points()
+  points = trial.saving.earlier_points()[skipped..]
   earlier = savings.earlier_saving(trial.saving)
-  var done = trials.before_any_save(trial).size
+  var done = points.first() else lead_in.size
   proof if is_ready and meaning.started(computation) is some(start) {
     meaning.played_from_first(computation, start, state, lead_in, points, earlier)
   }
@@ -182,8 +214,13 @@ pub fn play_trial<C: Computation>(
 
   kept = duplicate(computation, shortcut.before_save)
   state = take kept else {
-    unsaved = controls.reach(computation, trials.before_any_save(trial), baseline)
-    go_on_to_save_point(computation, unsaved, trial) catch breakdown {
+    (unsaved, skipped) = reach_first_save(computation, trial, baseline)
+    if never_saves(computation, unsaved, trial, skipped) {
+      controls.carry_on(computation, unsaved, trial.lead_in(), trial.continuation(), expected)
+      return none
+    }
+
+    go_on_to_save_point(computation, unsaved, trial, skipped) catch breakdown {
       return broken(breakdown, expected[0])
     }
   }
@@ -214,10 +251,13 @@ pub fn watch_trial<C: Computation>(
 
   claim if is_ready and fails found { is_with_itself(found) }
 
+  (unsaved, skipped) = reach_first_save(computation, trial, uninterrupted)
+  if never_saves(computation, unsaved, trial, skipped) { return :agreed }
+
   lead_in = trial.lead_in()
-  points = trial.saving.earlier_points()
+  points = trial.saving.earlier_points()[skipped..]
   earlier = savings.earlier_saving(trial.saving)
-  var state = controls.reach(computation, trials.before_any_save(trial), uninterrupted)
+  var state = take unsaved
   spec whole = meaning.before_save(computation, lead_in, trial.saving)
   proof if is_ready and meaning.started(computation) is some(start) {
     meaning.history_from(computation, plan_of(trial), trial.inputs(), uninterrupted)

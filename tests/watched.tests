@@ -115,6 +115,59 @@ test "whichever restore goes wrong, the same stretches are found" {
   }
 }
 
+// The same game, which can't be saved while there are coins to lose, or before it has had any.
+data Wary { game: Game }
+data Visit { player: Player, has_earned: Bool = false }
+
+Wary is Computation {
+  fn start(self) -> Visit { Visit { player: @game.start() } }
+
+  fn step(self, edit visit: Visit, action: Action) {
+    @game.step(edit visit.player, action)
+    if action == :earn { visit.has_earned = true }
+  }
+
+  fn allows_saving(self, visit: Visit) -> Bool { visit.has_earned and visit.player.coins == 0 }
+  fn save(self, edit visit: Visit) -> Player { @game.save(edit visit.player) }
+
+  fn restore(self, saved: Player) -> Visit {
+    Visit { player: @game.restore(saved), has_earned: true }
+  }
+
+  fn observe(self, visit: Visit) -> (Int, Int, Bool) { @game.observe(visit.player) }
+}
+
+const wary = Wary { game: Game { can_duplicate: false } }
+
+test "a replay whose saves are skipped is an uninterrupted run until it makes one" {
+  lead_in: List<Action> = each([:wait, :earn], [:wait, :earn, :spend])
+  saving: savecheck.Saving = each(:resume, :resume_after([0, 2]), :resume_after_saves([1]))
+  trial = Trial.new(lead_in, [:wait, :count], saving)
+  var quiet = Tally {}
+  with Watcher = edit quiet { expect savecheck.replay(wary, trial) is none }
+
+  for misread_observation in 1..=quiet.observations {
+    with Watcher = Tally { misread_observation } {
+      expect savecheck.replay(wary, trial) fails found and trial.inputs().starts_with(found.inputs)
+    }
+  }
+}
+
+test "so is a cut whose saves are skipped" {
+  scripts: List<List<Action>> = [[:earn, :spend, :wait, :wait]]
+  var quiet = Tally {}
+  with Watcher = edit quiet {
+    expect savecheck.diagnose(wary, scripts, [], options).causes.map(cause => cause.trial)
+      == [Trial<Action>.new([:earn, :spend], [], :resume_after([2, 2]))]
+  }
+
+  for misread_observation in 1..=quiet.observations {
+    with Watcher = Tally { misread_observation } {
+      expect savecheck.diagnose(wary, scripts, [], options).report is :nondeterministic(_)
+    }
+  }
+}
+
 const short_script: List<Action> = [:wait, :earn, :spend]
 
 fn Game.diagnose(self) -> savecheck.Diagnosis<Action, (Int, Int, Bool)> {
