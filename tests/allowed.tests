@@ -178,3 +178,37 @@ test "each of several saves in a row asks for itself, and takes its restore with
   expect restores_made(follows_save: true, :save_repeatedly(3)) is none
   expect restores_made(follows_save: false, :save_repeatedly(3)) is some(:observed(1))
 }
+
+// A restore at the very start jams it. It then can't be saved, and a look shows that once it has
+// been wound.
+type Touch = wind | look
+data Toy {}
+data Spring { is_wound: Bool = false, is_jammed: Bool = false, looks_jammed: Bool = false }
+
+Toy is Computation {
+  fn start(self) -> Spring { Spring {} }
+
+  fn step(self, edit spring: Spring, touch: Touch) {
+    if touch == :wind {
+      spring.is_wound = true
+    } else {
+      spring.looks_jammed = spring.is_wound and spring.is_jammed
+    }
+  }
+
+  fn allows_saving(self, spring: Spring) -> Bool { not spring.is_jammed }
+  fn save(self, edit spring: Spring) -> Spring { spring }
+  fn restore(self, saved: Spring) -> Spring { Spring { ..saved, is_jammed: not saved.is_wound } }
+  fn observe(self, spring: Spring) -> Bool { spring.looks_jammed }
+}
+
+test "what a resumed run shows still counts, where only it doesn't allow saving" {
+  options = Options { breadth: 0 }
+  expect savecheck.check(Toy {}, [[:wind]], [], options) is :safe
+
+  diagnosis = savecheck.diagnose(Toy {}, [[:wind]], [[:look]], options)
+  expect diagnosis.report.stretches().map(each => (each.saving, each.first, each.last))
+    == [(:resume_after([0]), 0, 1)]
+
+  expect diagnosis.causes is [cause] and cause.trial == Trial<Touch>.new([], [:wind, :look])
+}

@@ -3,6 +3,8 @@ import random
 import savecheck {
   Cause, Computation, Difference, Options, Outcome, Problem, Saving, Stretch, Trial,
 }
+import sim
+import tasks
 
 const input_count = 3
 const place_count = 4
@@ -26,7 +28,12 @@ data Place {
 // What happens to one state. With none, the save or the restore fails.
 data Handling { saves_as: State?, left_as: State, restores_as: State? }
 
-data Machine { places: List<Place>, handling: Map<State, Handling>, can_duplicate: Bool = false }
+data Machine {
+  places: List<Place>,
+  handling: Map<State, Handling>,
+  can_duplicate: Bool = false,
+  forbidden: List<State> = [],
+}
 
 Machine is Computation {
   fn start(self) -> State { State { place: 0, wear: 0 } }
@@ -37,7 +44,10 @@ Machine is Computation {
     if place.refuses == input { fail Problem("no") }
   }
 
+  fn allows_saving(self, state: State) -> Bool { not @forbidden.has(state) }
+
   fn save(self, edit state: State) -> State {
+    if @forbidden.has(state) { panic("saved where it isn't allowed") }
     handling = @handling[state]
     state = handling.left_as
     handling.saves_as else fail Problem("can't save")
@@ -84,6 +94,20 @@ fn random_machine(edit rng: random.Rng) -> Machine {
   Machine { places, handling }
 }
 
+// Saving is forbidden in some places, and with some amounts of wear, so that a run that has been
+// saved or resumed may answer differently.
+fn strict_machine(edit rng: random.Rng) -> Machine {
+  var machine = random_machine(edit rng)
+  for place in 0..place_count {
+    odds = if rng.chance(0.3) { 0.9 } else { 0.1 }
+    for wear in 0..wear_count {
+      if rng.chance(odds) { machine.forbidden.push(State { place, wear }) }
+    }
+  }
+
+  machine
+}
+
 fn mishandle(edit rng: random.Rng, state: State, risk: F64) -> State {
   if rng.chance(risk) { State { ..state, place: rng.below(place_count) } } else { state }
 }
@@ -103,6 +127,7 @@ fn Machine.interrupted(self, state: State, saving: Saving) -> State fails Broke 
 
   var now = state
   for round in 0..discarded + round_trips {
+    if @forbidden.has(now) { continue }
     saved = @handling[now].saves_as else fail Broke { outcome: :save_failed("can't save") }
     now = if round < discarded {
       @handling[now].left_as
@@ -153,27 +178,39 @@ fn interruptions_of(point: Int, saving: Saving) -> List<Interruption> {
   earlier + [(point, saving)]
 }
 
+// The points where a script allows saving, when it's left alone.
+fn Machine.allowed_points(self, script: [Int]) -> List<Size> {
+  var state = State { place: 0, wear: 0 }, points = List<Size>()
+  for point in 0..=script.size {
+    if not @forbidden.has(state) { points.push(point) }
+    input = script.get(point) else break
+    place = @places[state.place]
+    state = State { place: place.next[input], wear: place.wears_to[state.wear] }
+  }
+
+  points
+}
+
 // Of four places, any two that ever behave differently do so within three inputs.
 const futures = List.filled_by(27, n => [n / 9, n / 3 % 3, n % 3])
 
 // This is exact, since it tries all of those.
 fn Machine.is_unsafe(self, script: [Int], point: Int, saving: Saving) -> Bool {
   interruptions = interruptions_of(point, saving)
-  interruptions.all(((at, _)) => at <= point)
+  @allowed_points(script).has(Size(point))
+    and interruptions.all(((at, _)) => at <= point)
     and futures.any(future => @differs(script[..point] + future, interruptions))
 }
 
 data Span { saving: Saving, first: Int, last: Int }
 
-fn safe_points(script: [Int], spans: [Span]) -> List<Size> {
-  List
-    .filled_by(script.size + 1, point => Size(point))
-    .filter(point => not spans.any(span => span.first <= point <= span.last))
+fn Machine.safe_points(self, script: [Int], spans: [Span]) -> List<Size> {
+  @allowed_points(script).filter(point => not spans.any(span => span.first <= point <= span.last))
 }
 
 // Adds each longest run of unsafe points, unless it has no new one.
 fn Machine.add_spans(self, edit spans: List<Span>, script: [Int], saving: Saving) {
-  still_safe = safe_points(script, spans)
+  still_safe = @safe_points(script, spans)
   points = List.filled_by(script.size + 1, point => (point, @is_unsafe(script, point, saving)))
   for run in points.chunks_by(each => each.1) {
     if run[0].1 and run.any(each => still_safe.has(Size(each.0))) {
@@ -198,12 +235,12 @@ fn expect_stretches(machine: Machine, script: [Int], repeats: Int, found: [Stret
   machine.add_spans(edit spans, script, :save_and_continue)
   machine.add_spans(edit spans, script, :resume_repeatedly(savecheck.Repeats(repeats)))
   machine.add_spans(edit spans, script, :save_repeatedly(savecheck.Repeats(repeats)))
-  if safe_points(script, spans).first() is some(point) {
+  if machine.safe_points(script, spans).first() is some(point) {
     machine.add_spans(edit spans, script, :resume_after([point]))
   }
 
   // The package may cut a chain down to any of its resumes, as long as each one is needed.
-  if machine.harmful_chain(script, safe_points(script, spans)) is some(chain) {
+  if machine.harmful_chain(script, machine.safe_points(script, spans)) is some(chain) {
     expect found.size > spans.size
     saving = found[spans.size].saving
     expect saving is :resume_after(earlier)
@@ -213,13 +250,15 @@ fn expect_stretches(machine: Machine, script: [Int], repeats: Int, found: [Stret
     machine.add_spans(edit spans, script, saving)
   }
 
-  if safe_points(script, spans).first() is some(point) {
+  if machine.safe_points(script, spans).first() is some(point) {
     machine.add_spans(edit spans, script, :resume_after_saves([point]))
   }
 
-  safe = safe_points(script, spans)
+  safe = machine.safe_points(script, spans)
   harms_next = safe.filter(point => {
-    safe.has(point + 1) and machine.is_unsafe(script, point + 1, :resume_after_saves([point]))
+    machine.allowed_points(script).first_where(later => later > point) is some(next)
+      and safe.has(next)
+      and machine.is_unsafe(script, next, :resume_after_saves([point]))
   })
 
   if harms_next is [point, ..] {
@@ -307,6 +346,24 @@ test "reports agree with a slow model" (seed: Int, scripts: Scripts) {
   }
 }
 
+test "so do those of machines that forbid some saves" (seed: Int, scripts: Scripts) {
+  sim.allow_panics(3)
+  var rng = random.new(seed)
+  plain_scripts = scripts.map(script => script.map(key => Int(key)))
+  for repeats in 2..=4 {
+    machine = strict_machine(edit rng)
+    if machine.can_be_saved(plain_scripts) {
+      _ = compare_with_model(machine, plain_scripts, repeats)
+    } else {
+      expect tasks.isolated(() => savecheck.check(machine, plain_scripts)) fails _
+    }
+  }
+}
+
+fn Machine.can_be_saved(self, scripts: [List<Int>]) -> Bool {
+  scripts.any(script => not @allowed_points(script).is_empty())
+}
+
 // Neither a failure's inputs nor just its continuation show any damage with a save at this point.
 fn expect_harmless_at(machine: Machine, script: [Int], trial: Trial<Int>, point: Int) {
   interruptions = interruptions_of(point, trial.saving)
@@ -317,19 +374,36 @@ fn expect_harmless_at(machine: Machine, script: [Int], trial: Trial<Int>, point:
   }
 }
 
+fn is_in(stretches: [Stretch<Int, Int>], point: Int) -> Bool {
+  stretches.any(stretch => stretch.first <= point <= stretch.last)
+}
+
+// Beyond points that forbid saving, they may go on working, but then that point is reported too.
 test "however little is tried, a stretch only ends where its own failures stop working" (
   seed: Int,
 ) {
   var rng = random.new(seed)
-  for _ in 0..10 {
-    machine = random_machine(edit rng)
+  for round in 0..20 {
+    machine = if round < 10 { random_machine(edit rng) } else { strict_machine(edit rng) }
     script = List.filled_by(8, _ => rng.below(input_count))
+    allowed = machine.allowed_points(script)
+    if allowed.is_empty() { continue }
     continuation = List.filled_by(rng.below(4), _ => rng.below(input_count))
     options = Options { breadth: 0, confirmations: 1 }
-    for stretch in savecheck.check(machine, [script], [continuation], options).stretches() {
+    report = savecheck.check(machine, [script], [continuation], options)
+    found = report.stretches()
+    for stretch in found {
       trials = stretch.failures.map(failure => failure.trial)
-      expect_harmless_at(machine, script, trials[0], stretch.first - 1)
-      expect_harmless_at(machine, script, trials[trials.size - 1], stretch.last + 1)
+      expect trials.all(trial => allowed.has(trial.save_point))
+      before = allowed.last_where(point => point < stretch.first)
+      after = allowed.first_where(point => point > stretch.last)
+      if before is some(point) and (point == stretch.first - 1 or not is_in(found, point)) {
+        expect_harmless_at(machine, script, trials[0], point)
+      }
+
+      if after is some(point) and (point == stretch.last + 1 or not is_in(found, point)) {
+        expect_harmless_at(machine, script, trials[trials.size - 1], point)
+      }
     }
   }
 }
@@ -361,6 +435,28 @@ test "the random machines fail in every way" {
   expect differences.any(difference => difference.actual is :restore_failed(_))
   expect differences.any(difference => difference.actual is :step_failed(_, _))
   expect differences.any(difference => difference.hidden_for >= 3)
+}
+
+test "the machines that forbid some saves have failures beside those points" {
+  var rng = random.new(3), past_forbidden = List<Saving>()
+  for _ in 0..300 {
+    machine = strict_machine(edit rng)
+    script = List.filled_by(8, _ => rng.below(input_count))
+    allowed = machine.allowed_points(script)
+    if allowed.is_empty() { continue }
+    for stretch in compare_with_model(machine, [script], 2) {
+      if stretch.first > 0 and not allowed.has(stretch.first - 1) {
+        past_forbidden.push(stretch.saving)
+      }
+    }
+  }
+
+  for saving in [Saving.resume, :save_and_continue, :resume_repeatedly(2), :save_repeatedly(2)] {
+    expect past_forbidden.has(saving)
+  }
+
+  expect past_forbidden.any(saving => saving is :resume_after(_))
+  expect past_forbidden.any(saving => saving is :resume_after_saves(_))
 }
 
 // The model of a diagnosis. It doesn't say which cuts are made, since their order is free.
@@ -496,6 +592,19 @@ test "diagnoses agree with a slow model" (seed: Int, scripts: Scripts, can_dupli
   for _ in 0..3 {
     machine = Machine { ..random_machine(edit rng), can_duplicate }
     _ = compare_diagnosis(machine, scripts.map(script => script.map(key => Int(key))))
+  }
+}
+
+test "so do diagnoses of machines that forbid some saves" (
+  seed: Int,
+  scripts: Scripts,
+  can_duplicate: Bool,
+) {
+  var rng = random.new(seed)
+  plain_scripts = scripts.map(script => script.map(key => Int(key)))
+  for _ in 0..3 {
+    machine = Machine { ..strict_machine(edit rng), can_duplicate }
+    if machine.can_be_saved(plain_scripts) { _ = compare_diagnosis(machine, plain_scripts) }
   }
 }
 
