@@ -52,6 +52,7 @@ Ratio is Computation {
   fn save(self, edit ratio: F64) -> F64 { ratio }
   fn restore(self, saved: F64) -> F64 { saved / saved }
   fn observe(self, ratio: F64) -> F64 { ratio }
+  fn allows_saving(self, ratio: F64) -> Bool { ratio != 2.0 }
   fn duplicate(self, ratio: F64) -> F64? { ratio }
 }
 

@@ -70,7 +70,17 @@ pub fn check<C: Computation>(
     }
   }
 
-  // Every point is reported where saving changes something that the rest of its script shows.
+  // No failure is at a point that doesn't allow saving.
+  claim if meaning.is_plain(computation) {
+    every stretch in result.stretches() {
+      every point in stretch.first..=stretch.last {
+        meaning.is_allowed_at(computation, scripts[stretch.script], point)
+      }
+    }
+  }
+
+  // Every point is reported where saving is allowed, and changes something that the rest of its
+  // script shows.
   claim if meaning.is_plain(computation) and result is not :nondeterministic(_) {
     every position, script in scripts {
       every point in 0..=script.size {
@@ -133,6 +143,14 @@ pub fn replay<C: Computation>(computation: C, trial: Trial<C.Input>) -> Differen
   // It's the first difference between the two runs, and there's none only if they never differ.
   claim if meaning.is_plain(computation) and succeeds {
     meaning.is_verdict(computation, trials.plan_of(trial), result)
+  }
+
+  // A run whose only save point doesn't allow saving is never faulted.
+  claim if meaning.is_plain(computation)
+      and succeeds
+      and trial.saving.earlier_points().is_empty()
+      and not meaning.is_allowed_at(computation, trial.lead_in(), trial.save_point) {
+    result is none
   }
 
   claim if meaning.is_plain(computation) and fails disagreement {

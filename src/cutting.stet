@@ -194,12 +194,15 @@ fn Cutter.try_inputs(edit self, cut: Trial<C.Input>) -> Bool {
 // Keeps a cut if it fails steadily, and says whether it did. As in a check, a fluke gets a second
 // try, since it may have hidden a difference that repeats.
 fn Cutter.try_cut(edit self, cut: Trial<C.Input>, uninterrupted: [Outcome<C.Observation>]) -> Bool {
+  spec inputs = cut.lead_in() + plan_of(cut).continuation
   spec is_ready = (old self).is_sound()
-    and is_history(old @computation, started(old @computation), cut.inputs(), uninterrupted)
+    and is_history(old @computation, started(old @computation), inputs, uninterrupted)
   claim if is_ready and succeeds { @is_sound() }
   claim if is_ready and fails found { is_with_itself(found) }
 
   for _ in 0..2 {
+    invariant identical(self, old self)
+
     difference = match runs.watch_trial(@computation, cut, uninterrupted) {
       :agreed => return false
       :differed_too_soon => continue
@@ -208,6 +211,16 @@ fn Cutter.try_cut(edit self, cut: Trial<C.Input>, uninterrupted: [Outcome<C.Obse
 
     trial = trials.cut_short(cut, difference.hidden_for)
     shown = uninterrupted[..trial.save_point + difference.hidden_for + 1]
+    proof if is_ready {
+      meaning.ends_at_difference(
+        @computation,
+        plan_of(cut),
+        plan_of(trial),
+        difference,
+        uninterrupted,
+      )
+    }
+
     if not @is_steady(trial, difference, shown) { continue }
     @trial = trial
     @difference = difference

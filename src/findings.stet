@@ -78,8 +78,8 @@ pub spec fn is_true<C: Computation>(
     }
 }
 
-// Whether this is a real and steady failure of that point, or with none, whether the script shows
-// no damage.
+// Whether this is a real and steady failure of a point that allows saving, or with none, whether
+// the script shows no damage.
 pub spec fn is_finding<C: Computation>(
   computation: C,
   script: [C.Input],
@@ -88,7 +88,8 @@ pub spec fn is_finding<C: Computation>(
   found: Failure<C.Input, C.Observation>?,
 ) -> Bool {
   failure = found else return not meaning.script_shows_damage(computation, script, point, saving)
-  failure.trial.save_point == point
+  meaning.is_allowed_at(computation, script, point)
+    and failure.trial.save_point == point
     and failure.trial.saving == saving
     and failure.is_steady
     and is_on(failure.trial, script)

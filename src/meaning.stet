@@ -29,7 +29,15 @@ pub spec fn first_differs_at_end<C: Computation>(
   is_verdict(computation, plan, difference) and difference.hidden_for == plan.continuation.size
 }
 
-// Whether interrupting a script at one of its points changes anything that the rest of it shows.
+// Whether an uninterrupted run of a script allows saving at this point.
+pub spec fn is_allowed_at<C: Computation>(computation: C, script: [C.Input], point: Int) -> Bool {
+  0 <= point <= script.size
+    and reached(computation, script[..point]) is some(state)
+    and allowed(computation, state) == some(true)
+}
+
+// Whether interrupting a script at a point that allows saving changes anything that the rest of it
+// shows.
 pub spec fn script_shows_damage<C: Computation>(
   computation: C,
   script: [C.Input],
@@ -42,7 +50,7 @@ pub spec fn script_shows_damage<C: Computation>(
     0
   }
 
-  if not (earliest <= point <= script.size) { return false }
+  if point < earliest or not is_allowed_at(computation, script, point) { return false }
   plan = Plan { lead_in: script[..point], saving, continuation: script[point..] }
   not is_verdict(computation, plan, none)
 }
@@ -280,6 +288,10 @@ fn resumed_once<C: Computation>(computation: C, state: C.State) -> Run<C>? {
   :going(restored)
 }
 
+fn allowed<C: Computation>(computation: C, state: C.State) -> Bool? {
+  computation.allows_saving(state)
+}
+
 fn observed<C: Computation>(computation: C, state: C.State) -> Outcome<C.Observation>? {
   :observed(computation.observe(state))
 }
@@ -347,6 +359,26 @@ pub proof fn history_joined<C: Computation>(
   }
 }
 
+// A plan that's cut short at its first difference still has that one, and the start of its history.
+pub proof fn ends_at_difference<C: Computation>(
+  computation: C,
+  plan: Plan<C.Input>,
+  short: Plan<C.Input>,
+  difference: Difference<C.Observation>,
+  history: [Outcome<C.Observation>],
+) {
+  require is_verdict(computation, plan, difference)
+  require is_history(computation, started(computation), plan.lead_in + plan.continuation, history)
+  require identical(short, Plan {
+    ..plan,
+    continuation: plan.continuation[..difference.hidden_for],
+  })
+
+  spec inputs = short.lead_in + short.continuation
+  claim first_differs_at_end(computation, short, difference)
+  claim is_history(computation, started(computation), inputs, history[..inputs.size + 1])
+}
+
 // A run can be picked up at its first interruption.
 pub proof fn played_from_first<C: Computation>(
   computation: C,
@@ -367,6 +399,32 @@ pub proof fn played_from_first<C: Computation>(
   )
 }
 
+// A run that comes to its save point unsaved, and can't be saved there, is the uninterrupted one.
+pub proof fn stays_unsaved<C: Computation>(computation: C, plan: Plan<C.Input>, state: C.State) {
+  require is_plain(computation), allowed(computation, state) == some(false)
+  require identical(reached(computation, plan.lead_in), some(state))
+  require identical(before_save(computation, plan.lead_in, plan.saving), some(:going(state)))
+  claim every count in 0..=plan.continuation.size {
+    identical(actual_at(computation, plan, count), expected_at(computation, plan, count))
+  }
+
+  match plan.saving {
+    :resume_repeatedly(times) => stays_put(computation, state, times)
+    :save_repeatedly(times) => stays_put(computation, state, times - 1)
+    else => {}
+  }
+
+  stays_put(computation, state, 1)
+}
+
+proof fn stays_put<C: Computation>(computation: C, state: C.State, times: Int) {
+  require is_plain(computation), allowed(computation, state) == some(false)
+  claim identical(saved(computation, :going(state), times), some(:going(state)))
+  claim identical(resumed(computation, :going(state), times), some(:going(state)))
+
+  if times > 0 { stays_put(computation, state, times - 1) }
+}
+
 proof fn shows_the_same<C: Computation>(computation: C, plan: Plan<C.Input>, count: Int) {
   require is_plain(computation), 0 <= count <= plan.continuation.size
 
@@ -383,7 +441,7 @@ proof fn shows_the_same<C: Computation>(computation: C, plan: Plan<C.Input>, cou
   }
 }
 
-proof fn goes_on<C: Computation>(
+pub proof fn goes_on<C: Computation>(
   computation: C,
   state: C.State?,
   first: [C.Input],

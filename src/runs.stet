@@ -79,13 +79,43 @@ pub fn shortcut_to<C: Computation>(
     else return Shortcut {}
 
   // Each trial will meet the breakdown for itself, and report it.
-  unsaved = controls.reach(computation, trials.before_any_save(trial), baseline)
-  before_save = go_on_to_save_point(computation, unsaved, trial, 0) catch _ { return Shortcut {} }
+  (unsaved, skipped) = reach_first_save(computation, trial, baseline)
+  before_save = go_on_to_save_point(computation, unsaved, trial, skipped) catch _ {
+    return Shortcut {}
+  }
+
   Shortcut { uninterrupted, before_save }
 }
 
 pub fn duplicate<C: Computation>(computation: C, kept: C.State?) -> C.State? {
   if kept is some(state) { computation.duplicate(state) } else { none }
+}
+
+// Whether it's a trial's run at the point after the first `skipped` of its earlier ones, and it
+// hasn't been saved at any of those.
+spec fn is_unsaved<C: Computation>(
+  computation: C,
+  trial: Trial<C.Input>,
+  state: C.State,
+  skipped: Int,
+) -> Bool {
+  lead_in = trial.lead_in()
+  points = trial.saving.earlier_points()
+  point = points.get(skipped) else lead_in.size
+  0 <= skipped <= points.size
+    and point <= lead_in.size
+    and identical(meaning.reached(computation, lead_in[..point]), some(state))
+    and identical(
+      meaning.played(
+        computation,
+        :going(state),
+        lead_in,
+        point,
+        points[skipped..],
+        savings.earlier_saving(trial.saving),
+      ),
+      meaning.before_save(computation, lead_in, trial.saving),
+    )
 }
 
 // Starts a trial's run, and takes it past any earlier points that don't allow saving, until one
@@ -96,13 +126,39 @@ fn reach_first_save<C: Computation>(
   trial: Trial<C.Input>,
   baseline: [Outcome<C.Observation>],
 ) -> (C.State, Size) fails Disagreement<C.Input, C.Observation> {
+  claim if is_plain(computation) and succeeds { is_unsaved(computation, trial, result.0, result.1) }
+  claim if is_plain(computation)
+      and begins_history(computation, trial.lead_in(), baseline)
+      and fails found {
+    is_with_itself(found)
+  }
+
   lead_in = trial.lead_in()
   points = trial.saving.earlier_points()
   var state = controls.reach(computation, trials.before_any_save(trial), baseline)
+  proof if is_plain(computation) and meaning.started(computation) is some(start) {
+    meaning.played_from_first(
+      computation,
+      start,
+      state,
+      lead_in,
+      points,
+      savings.earlier_saving(trial.saving),
+    )
+  }
+
   for index, point in points {
+    invariant if is_plain(computation) { is_unsaved(computation, trial, state, index) }
+
     if computation.allows_saving(state) { return (state, index) }
     end = points.get(index + 1) else lead_in.size
     state = feed(computation, state, lead_in[point..end])
+    proof meaning.goes_on(
+      computation,
+      meaning.started(computation),
+      lead_in[..point],
+      lead_in[point..end],
+    )
     controls.check_arrival(lead_in[..end], baseline, :observed(computation.observe(state)))
   }
 
@@ -126,8 +182,7 @@ fn go_on_to_save_point<C: Computation>(
   trial: Trial<C.Input>,
   skipped: Size,
 ) -> C.State fails Breakdown {
-  spec is_ready = is_plain(computation)
-    and identical(meaning.reached(computation, trials.before_any_save(trial)), some(old state))
+  spec is_ready = is_plain(computation) and is_unsaved(computation, trial, old state, skipped)
   spec whole = meaning.before_save(computation, trial.lead_in(), trial.saving)
   claim if is_ready and succeeds { identical(whole, some(:going(result))) }
   claim if is_ready and fails breakdown { identical(whole, some(:broken(breakdown))) }
@@ -136,10 +191,6 @@ fn go_on_to_save_point<C: Computation>(
   points = trial.saving.earlier_points()[skipped..]
   earlier = savings.earlier_saving(trial.saving)
   var done = points.first() else lead_in.size
-  proof if is_ready and meaning.started(computation) is some(start) {
-    meaning.played_from_first(computation, start, state, lead_in, points, earlier)
-  }
-
   for index, point in points {
     invariant if is_ready {
       identical(
@@ -208,6 +259,7 @@ pub fn play_trial<C: Computation>(
 
   claim if is_plain(computation)
       and begins_history(computation, trial.lead_in(), baseline)
+      and meaning.is_expected(computation, plan_of(trial), expected)
       and fails found {
     is_with_itself(found)
   }
@@ -216,6 +268,7 @@ pub fn play_trial<C: Computation>(
   state = take kept else {
     (unsaved, skipped) = reach_first_save(computation, trial, baseline)
     if never_saves(computation, unsaved, trial, skipped) {
+      proof if is_plain(computation) { meaning.stays_unsaved(computation, plan_of(trial), unsaved) }
       controls.carry_on(computation, unsaved, trial.lead_in(), trial.continuation(), expected)
       return none
     }
@@ -243,8 +296,9 @@ pub fn watch_trial<C: Computation>(
   trial: Trial<C.Input>,
   uninterrupted: [Outcome<C.Observation>],
 ) -> Watched<C.Observation> fails Disagreement<C.Input, C.Observation> {
+  spec inputs = trial.lead_in() + plan_of(trial).continuation
   spec is_ready = is_plain(computation)
-    and is_history(computation, meaning.started(computation), trial.inputs(), uninterrupted)
+    and is_history(computation, meaning.started(computation), inputs, uninterrupted)
   claim if is_ready and succeeds and result is :differed(difference) {
     meaning.is_verdict(computation, plan_of(trial), difference)
   }
@@ -259,9 +313,8 @@ pub fn watch_trial<C: Computation>(
   earlier = savings.earlier_saving(trial.saving)
   var state = take unsaved
   spec whole = meaning.before_save(computation, lead_in, trial.saving)
-  proof if is_ready and meaning.started(computation) is some(start) {
-    meaning.history_from(computation, plan_of(trial), trial.inputs(), uninterrupted)
-    meaning.played_from_first(computation, start, state, lead_in, points, earlier)
+  proof if is_ready {
+    meaning.history_from(computation, plan_of(trial), inputs, uninterrupted)
   }
 
   for index, point in points {

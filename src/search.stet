@@ -65,16 +65,7 @@ pub fn check<C: Computation>(
   claim if is_plain(computation) and fails found { is_with_itself(found) }
 
   detours = Frozen.of(alternatives.choose(scripts, continuations, options))
-  var searches = List.filled_by(scripts.size, position => {
-    script = Frozen.of(copy scripts[position])
-    surveys.Survey { baseline, is_allowed } = surveys.make(computation, script)
-    Search<C> { computation, options, detours, position, script, baseline, is_allowed }
-  })
-
-  if not searches.any(search => search.is_allowed.has(true)) {
-    panic("no point allows saving, in any script, so nothing would be checked")
-  }
-
+  var searches = prepare(computation, scripts, detours, options)
   ends = forks_at_ends(computation, searches)
   for done, edit search in searches {
     invariant searches.size == scripts.size and every position, each in searches {
@@ -93,6 +84,47 @@ pub fn check<C: Computation>(
   checked = Checked { report: report_of(searches), ends, searches }
   checked.rerun(computation)
   checked
+}
+
+// Returns a search for each script, which hasn't been run yet.
+fn prepare<C: Computation>(
+  computation: C,
+  scripts: [List<C.Input>],
+  detours: Frozen<List<List<C.Input>>>,
+  options: Options,
+) -> List<Search<C>> fails Disagreement<C.Input, C.Observation> {
+  from computation
+  claim if succeeds {
+    result.size == scripts.size and every position, each in result {
+      each.position == position
+        and identical(each.script[..], scripts[position])
+        and identical(each.computation, computation)
+        and each.options == options
+        and if is_plain(computation) { each.is_sound() }
+    }
+  }
+
+  claim if is_plain(computation) and fails found { is_with_itself(found) }
+
+  var searches = List<Search<C>>()
+  for position, script in scripts {
+    surveys.Survey { baseline, is_allowed } = surveys.make(computation, script)
+    searches.push(Search {
+      computation,
+      options,
+      detours,
+      position,
+      script: Frozen.of(copy script),
+      baseline,
+      is_allowed,
+    })
+  }
+
+  if not searches.any(search => search.is_allowed.has(true)) {
+    panic("no point allows saving, in any script, so nothing would be checked")
+  }
+
+  searches
 }
 
 // Runs that agree when they're made together may still depend on a slow clock, or on something that
@@ -175,8 +207,7 @@ type Search<C: Computation> {
 // These mustn't become claims on the type. Users would then have to prove them for their own
 // computations, which can't be done for one that has effects.
 spec fn Search.is_ready(self) -> Bool {
-  is_plain(@computation)
-    and meaning.is_history(@computation, started(@computation), @script, @baseline)
+  is_plain(@computation) and surveys.is_true(@computation, @script, @baseline, @is_allowed)
 }
 
 // Whether it's ready, and all that it has found or kept for later is so.
@@ -440,6 +471,7 @@ spec fn Search.are_findings(
 }
 
 fn Search.failure_at(edit self, point: Size, saving: Saving) -> Failure<C.Input, C.Observation>? {
+  require @is_allowed[point]
   claim if (old self).is_sound() and succeeds {
     @is_sound() and findings.is_finding(@computation, @script, point, saving, result)
   }
@@ -481,6 +513,7 @@ fn Search.failure_after(
   point: Size,
   saving: Saving,
 ) -> Failure<C.Input, C.Observation>? {
+  require @is_allowed[point]
   claim if (old self).is_sound() and succeeds { @is_sound() }
   claim if (old self).is_sound() and succeeds and result is not none {
     findings.is_finding(@computation, @script, point, saving, result)
@@ -594,7 +627,11 @@ fn Search.compare(
     }
   }
 
-  claim if @can_try(trial, shortcut) and fails found { is_with_itself(found) }
+  claim if @can_try(trial, shortcut)
+      and meaning.is_expected(@computation, plan_of(trial), expected)
+      and fails found {
+    is_with_itself(found)
+  }
 
   difference = try runs.play_trial(@computation, trial, @baseline, expected, shortcut)
   count = difference.hidden_for
