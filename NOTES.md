@@ -32,5 +32,6 @@
 - If a resumed run doesn't allow saving at a point where its script does, it goes on unsaved, and a difference that it then shows is still a failure of that point.
 - A trial isn't saved one point sooner if one of its earlier saves or resumes is at its save point, since that would then come after it.
 - For a cut, all that a run shows before its last save is before the save point. That includes the result of the lead-in's last input, and an earlier save or resume at the same point.
+- A cut is judged by its own run. So a cause with an earlier save or resume may have a save point that only that run allows, or rarely one that it skips, when no cut can take that away.
 - A cut that shows a difference but can't be kept is tried once more, in case that was a fluke.
 - Causes that weren't cut down are ordered among themselves as the others are. Their text also says that their ends may be wrong.

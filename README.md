@@ -67,9 +67,25 @@ test "a charge survives a save" {
 
 demo/main.stet checks a game that saves JSON, whose script never shows the damage by itself.
 
+## Where it can't be saved
+
+If your game doesn't let the player save during a fight, say so beside its other functions:
+
+```stet
+fn allows_saving(self, hero: Hero) -> Bool { not hero.is_fighting }
+```
+
+It's optional, and without it saving is allowed everywhere. Like `observe`, it can't fail and mustn't change anything.
+
+- **`save` is never called on a state that doesn't allow it.** A check or a diagnosis skips those points of a script, and the others keep their numbers. So a fight splits a stretch in two.
+- **Runs still pass through those states,** and what they show there is compared. The answer itself isn't, so observe it if a restore has to keep it.
+- **A run goes on without a save that it doesn't allow,** and without that save's restore. That holds for a trial that you `replay`, too.
+- **A save that fails where it's allowed** is still a failure.
+- **If no point of any script allows saving,** a check or a diagnosis panics, since nothing would be checked.
+
 ## What it tries
 
-`check(computation, scripts, continuations = [], options = Options {})` interrupts each point in each of these ways:
+`check(computation, scripts, continuations = [], options = Options {})` interrupts each point that allows saving in each of these ways:
 
 | `Saving` | What's done |
 |-|-|
@@ -82,7 +98,7 @@ demo/main.stet checks a game that saves JSON, whose script never shows the damag
 
 It then continues with the rest of the script, with each of your `continuations`, and with others that it makes up from the inputs in all of those: every short sequence, each input held down, and random mixes. An input that's in none of your scripts or continuations is never tried.
 
-Not every pair of save points is tried, since time would then grow with the cube of a script's length. A second session or a later save follows the script's first safe point, a later save also follows the point just before it, and longer chains resume at every safe point, every second one, every fourth and so on. So a loss that takes a resume at point 1 and the next at point 4 can pass as safe.
+Not every pair of save points is tried, since time would then grow with the cube of a script's length. A second session or a later save follows the script's first safe point, a later save also follows the nearest point before it that allows saving, and longer chains resume at every safe point, every second one, every fourth and so on. So a loss that takes a resume at point 1 and the next at point 4 can pass as safe.
 
 | Option | Default | |
 |-|-|-|
@@ -140,7 +156,7 @@ Each failure's trial is cut down, by removing inputs, saving one point sooner, d
 
 Causes with more points come first, and those that aren't steady come last. If the report isn't unsafe there are none, and the text is the report's. If uninterrupted runs disagree before the diagnosis is over, its report is `:nondeterministic`.
 
-**Grouping is a guess.** One mistake may give two causes, if two lead-ins each bring it out and neither can be cut. A cut may also turn one mistake's failure into another's, so the counts are rough, and now and then a mistake gets no cause of its own. Mend what's named, and diagnose again.
+**Grouping is a guess.** One mistake may give two causes, if two lead-ins each bring it out and neither can be cut. A save isn't moved back across a fight, for one, so a forgotten timer may have a cause after `[poison]` and another after `[poison, fight, flee]`. A cut may also turn one mistake's failure into another's, so the counts are rough, and now and then a mistake gets no cause of its own. Mend what's named, and diagnose again.
 
 **A diagnosis costs a check, and then the cutting.** A cut takes 3 runs at most if it shows nothing, and about 20 if it's kept. They're all made from the start, with or without `duplicate`. If failures come down to a few inputs, expect up to twice a check's time: with a tiny step, 10,000 inputs with 6,000 failures take 8 s, and 25,000 take 45 s and 22 MB. A failure that needs n inputs takes some n cuts, each of n steps or more. So 1,000 inputs whose 476 failures each need 256 take 2.4 s, where their check takes 0.3 s. What each cut-down trial shows is kept until the end.
 
@@ -161,8 +177,9 @@ Cuts make up lead-ins that no script has, so `step` has to refuse what makes no 
 These hold for any computation whose functions have no effects and whose `duplicate` returns its state, whenever the call returns. The claims are on `check`, `diagnose` and `replay` in savecheck.stet, and in proved.stet. src/meaning.stet defines what a run shows. The general proof takes each value to equal itself, so the cases with a NaN are proved for one computation of floats.
 - **Each failure is real.** From its save point on, its two runs agree until the end of its continuation, and then differ just as it says. So saves that only look different are never reported.
 - **Each failure replays.** `replay` gives the first difference from a trial's save point on, or none if there isn't one. For a reported failure, that's the reported difference, and `is_steady` is true.
-- **Nothing that a script shows is missed.** If one of the first four ways of saving changes what the rest of a script shows, that point is in one of the script's stretches.
-- **A stretch has the failures of its own points,** one each, and names the inputs just before and just after it. The script shows no damage from that way of saving at the point on either side.
+- **Nothing that a script shows is missed.** If a point allows saving, and one of the first four ways of saving there changes what the rest of the script shows, that point is in one of the script's stretches.
+- **A check reports no failure at a point that doesn't allow saving.** `replay` finds no difference in a trial whose only save point doesn't allow it.
+- **A stretch has the failures of its own points,** one each, and names the inputs just before and just after it. The script shows no damage from that way of saving at the point on either side, if that allows saving.
 - **Each cause is real, and replays.** From its save point on, its trial's two runs agree until the end of its continuation, and then differ just as it says. `replay` gives that difference, and `is_steady` is true.
 - **A diagnosis's causes have as many failures between them as its report has,** and there are none unless that's unsafe. Which failure is under which cause is only tested.
 - **The verdict of a check or a diagnosis isn't `:nondeterministic`, and `replay` doesn't fail,** unless an observation isn't equal to itself, as a NaN isn't. That's the one exception to the promises above.
@@ -170,18 +187,19 @@ These hold for any computation whose functions have no effects and whose `duplic
 The types rule out comparing two saves for any computation, since a saved form needn't have `==`.
 
 ### Checked on every call
-Just before its first save, a run has to show what the uninterrupted ones did. A difference is replayed from the start, beside new uninterrupted runs, before it's blamed on saving. Before the search, every continuation is run uninterrupted from each script's first and last points. When it's over, those runs are made again and have to show the same, and so do every script and each reported failure's uninterrupted run.
+Each save is made only once that very state has allowed it. Just before its first save, a run has to show what the uninterrupted ones did, and so does a replay that never makes one, to its end. A difference is replayed from the start, beside new uninterrupted runs, before it's blamed on saving. Before the search, every continuation is run uninterrupted from each script's first and last points. When it's over, those runs are made again and have to show the same, and so do every script and each reported failure's uninterrupted run.
 
 A cut is confirmed in the same way, and its runs are compared from their first save on. When the cutting is over, each cut-down trial's uninterrupted run is made again, and then all that the check made again. No cause can be made without a failure.
 
 ### Only tested
 - Computations that have no `duplicate`, or that use ports or chance. That includes all handling of runs that disagree, noticing a lasting change, `:inconclusive`, unsteady failures and the harder look that follows them. Tests put a glitch in each run, restore and early observation of a check in turn, and in every short cycle of runs. Others make a lasting change to a single observation, anywhere in the runs that are made again. A loss that shows by chance is compared with one that always shows, for each way of saving.
+- That `save` is never called where it isn't allowed, by saves that panic there, and the panic when no point allows saving.
 - That a complete save gets `:safe`. It's only proved to get no stretch.
 - Finding the damage that only another continuation shows, or that takes several sessions or an earlier save, and so where such a stretch ends.
 - That a failure's or a cause's earlier saves and resumes show no difference before its save point.
 - That a diagnosis's report is the check's, that no single cut leaves a cause's trial failing, and that each failure is under exactly one cause. So are the grouping, the choice of a cause's trial, its places and the order of causes.
 - Cutting a continuation down, which stretches are left out as repeats, their order, a stretch's `hidden_for()`, a report's `failures()`, and the wording.
 
-The slow model in tests/model.tests knows every stretch of a small random machine. Whole reports are compared with it, with and without `duplicate`, over several scripts and with saves and restores that fail. It also tries every single cut of each cause. It isn't proved that a check or a diagnosis ends, or that it never panics.
+The slow model in tests/model.tests knows every stretch of a small random machine. Whole reports are compared with it, with and without `duplicate`, over several scripts, with saves and restores that fail, and with states that don't allow saving. It also tries every single cut of each cause. It isn't proved that a check or a diagnosis ends, or that it never panics.
 
 A check is a search, so `:safe` doesn't prove that a save is complete, and a stretch may end early if no continuation that was tried shows its damage. Nondeterminism that's rare enough can go unseen or be taken for an unsteady failure. A lasting change is only sure to be seen if it alters one of the runs that are made again, and comes between the two times that it's made. So it can go unseen if it only shows off the script from a point in the middle, unless a reported failure showed it earlier. So can one that comes during the runs before or after the search. Likewise, a change to a cause's run is only sure to be seen if it comes after that trial was cut down, and before its run is made again.

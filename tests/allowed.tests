@@ -88,6 +88,13 @@ test "what shows the damage on one side of a fight is tried on the other" {
   expect spans(found_before) == [(1, 1), (4, 4)]
 }
 
+test "a cut doesn't move a save into a fight, or back across one" {
+  game = game_with([:forgets_timer, :panics_in_fight])
+  diagnosis = savecheck.diagnose(game, [[:poison, :fight, :flee]])
+  expect diagnosis.causes.map(cause => "{cause.trial.lead_in()}")
+    == ["[poison]", "[poison, fight, flee]"]
+}
+
 fn expect_no_point_allows_saving() {
   expect runtime.last_stop() is some(stop) and stop.message.contains("no point allows saving")
 }
