@@ -174,15 +174,22 @@ Cuts make up lead-ins that no script has, so `step` has to refuse what makes no 
 ## What's proved, and what's tested
 
 ### Proved
-These hold for any computation whose functions have no effects and whose `duplicate` returns its state, whenever the call returns. The claims are on `check`, `diagnose` and `replay` in savecheck.stet, and in proved.stet. src/meaning.stet defines what a run shows. The general proof takes each value to equal itself, so the cases with a NaN are proved for one computation of floats.
+These hold whenever the call returns, if the computation's functions have no effects and its `duplicate` returns its state. The example at the top has no `duplicate`, so for one like that they're only tested.
+
+Of `check` and `replay`:
 - **Each failure is real.** From its save point on, its two runs agree until the end of its continuation, and then differ just as it says. So saves that only look different are never reported.
 - **Each failure replays.** `replay` gives the first difference from a trial's save point on, or none if there isn't one. For a reported failure, that's the reported difference, and `is_steady` is true.
-- **Nothing that a script shows is missed.** If a point allows saving, and one of the first four ways of saving there changes what the rest of the script shows, that point is in one of the script's stretches.
-- **A check reports no failure at a point that doesn't allow saving.** `replay` finds no difference in a trial whose only save point doesn't allow it.
-- **A stretch has the failures of its own points,** one each, and names the inputs just before and just after it. The script shows no damage from that way of saving at the point on either side, if that allows saving.
-- **Each cause is real, and replays.** From its save point on, its trial's two runs agree until the end of its continuation, and then differ just as it says. `replay` gives that difference, and `is_steady` is true.
-- **A diagnosis's causes have as many failures between them as its report has,** and there are none unless that's unsafe. Which failure is under which cause is only tested.
-- **The verdict of a check or a diagnosis isn't `:nondeterministic`, and `replay` doesn't fail,** unless an observation isn't equal to itself, as a NaN isn't. That's the one exception to the promises above.
+- **No loss is missed that comes from saving at one point, and that the script shows.** If a point allows saving, and one of the table's first four ways of saving there changes what the rest of the script shows, that point is in one of the script's stretches. A loss that takes saves at two points can be missed.
+- **No failure is at a point that doesn't allow saving.** `replay` finds no difference in a trial whose only save point doesn't allow it.
+- **A stretch has the failures of its own points,** one each, and names the inputs just before and just after it. The point on either side doesn't allow saving, or else the script shows no damage from that way of saving there.
+
+It's only tested that a diagnosis's report is the check's, and so keeps those promises. Of its causes, this is proved:
+- **Each cause is real, and replays,** in the same sense as a failure. But if it has an earlier save or resume, its save point may be one where an uninterrupted run can't save.
+- **The causes have as many failures between them as the report has,** and there are none unless the report is unsafe. Which failure is under which cause is only tested.
+
+**For such a computation, no verdict is `:nondeterministic` and `replay` doesn't fail,** unless an observation isn't equal to itself, as a NaN isn't. That's the one exception to the promises above. What happens with a NaN is proved for just one sample computation of floats.
+
+The claims are in savecheck.stet and proved.stet, and src/meaning.stet defines what a run shows.
 
 The types rule out comparing two saves for any computation, since a saved form needn't have `==`.
 
@@ -197,7 +204,7 @@ A cut is confirmed in the same way, and its runs are compared from their first s
 - That a complete save gets `:safe`. It's only proved to get no stretch.
 - Finding the damage that only another continuation shows, or that takes several sessions or an earlier save, and so where such a stretch ends.
 - That a failure's or a cause's earlier saves and resumes show no difference before its save point.
-- That a diagnosis's report is the check's, that no single cut leaves a cause's trial failing, and that each failure is under exactly one cause. So are the grouping, the choice of a cause's trial, its places and the order of causes.
+- That no single cut leaves a cause's trial failing, and that each failure is under exactly one cause. So are the grouping, the choice of a cause's trial, its places and the order of causes.
 - Cutting a continuation down, which stretches are left out as repeats, their order, a stretch's `hidden_for()`, a report's `failures()`, and the wording.
 
 The slow model in tests/model.tests knows every stretch of a small random machine. Whole reports are compared with it, with and without `duplicate`, over several scripts, with saves and restores that fail, and with states that don't allow saving. It also tries every single cut of each cause. It isn't proved that a check or a diagnosis ends, or that it never panics.
