@@ -408,6 +408,24 @@ test "however little is tried, a stretch only ends where its own failures stop w
   }
 }
 
+test "with more inputs than the breadth, a script that's unsafe alone is unsafe among others" (
+  seed: Int,
+) {
+  var rng = random.new(seed)
+  for _ in 0..20 {
+    machine = random_machine(edit rng)
+    var scripts = List.filled_by(3, _ => List.filled_by(rng.below(3), _ => rng.below(input_count)))
+    scripts.insert(rng.below(4), below(input_count))
+    given = List.filled_by(rng.below(2), _ => List.filled(1, rng.below(input_count)))
+    options = Options { breadth: 1 + rng.below(2), depth: 3, seed, confirmations: 1 }
+    together = savecheck.check(machine, scripts, given, options).stretches()
+    for position, script in scripts {
+      if savecheck.check(machine, [script], given, options) is :safe { continue }
+      expect together.any(stretch => stretch.script == position)
+    }
+  }
+}
+
 // A model shows nothing about the cases that its machines never reach.
 test "the random machines fail in every way" {
   var rng = random.new(1), found = List<Stretch<Int, Int>>()

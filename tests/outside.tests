@@ -97,6 +97,23 @@ test "a change is noticed anywhere in a continuation from either end of a script
   }
 }
 
+test "so it is in those that a script would get alone, if there are more inputs than the breadth" (
+  door: Door,
+  seed: Int,
+) {
+  // Alone, a script of one kind of input gets that input held.
+  scripts: List<Script> = [[0], [1], [2]]
+  for script in scripts {
+    for lead_in in [script[..0], script[..]] {
+      alters = lead_in + List.filled(3, script[0])
+      with World = Change { alters } {
+        report = savecheck.check(door, scripts, [], Options { breadth: 1, depth: 3, seed })
+        expect report is :nondeterministic(found) and found.inputs == alters
+      }
+    }
+  }
+}
+
 test "a change is noticed anywhere in the uninterrupted run of a failure that was found" (
   can_duplicate: Bool,
   seed: Int,
