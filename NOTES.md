@@ -15,6 +15,7 @@
 
 ## Other rules
 - A point's failure follows the script if the script shows the damage. Otherwise it's the first alternative that does, cut down to the inputs that it needs. How long the damage hides is that continuation's length, and a shorter one may exist.
+- The continuations that a script would get alone are tried after those that all scripts share.
 - A failure's run is also tried with its save one point sooner, and one point later if it follows the script that far. Its continuation is also tried unchanged from the points on either side.
 - If a run shows a difference that doesn't repeat, it's made once more, in case that hid a later one. A continuation is only cut down to one whose difference repeats.
 - A failure that was found before a harder look is kept, unless a simpler way of saving now covers its stretch, or one of its earlier saves or resumes is at a point that has turned out to be unsafe.

@@ -98,6 +98,8 @@ It's optional, and without it saving is allowed everywhere. Like `observe`, it c
 
 It then continues with the rest of the script, with each of your `continuations`, and with others that it makes up from the inputs in all of those: every short sequence, each input held down, and random mixes. An input that's in none of your scripts or continuations is never tried.
 
+If those have more distinct inputs than `breadth`, as a recorded mouse does, the continuations are made from a sample of them. Each script is then also tried with the continuations that it would get if it were checked alone, which may double the time. **An input may still never be tried** in a continuation, as when its own script has too many. To be sure of one, pass it in `continuations`.
+
 Not every pair of save points is tried, since time would then grow with the cube of a script's length. A second session or a later save follows the script's first safe point, a later save also follows the nearest point before it that allows saving, and longer chains resume at every safe point, every second one, every fourth and so on. So a loss that takes a resume at point 1 and the next at point 4 can pass as safe.
 
 | Option | Default | |
@@ -169,7 +171,7 @@ Cuts make up lead-ins that no script has, so `step` has to refuse what makes no 
 - **A panic ends the check,** and names no save point. To have it reported, run the step in `tasks.isolated` and fail with a `Problem`, as tests/resources.tests does.
 - **State may be behind a port,** if `start` resets it. Runs never overlap. Have `restore` discard whatever a real restart would.
 - **Time grows with the square of a script's length,** so prefer several short scripts. If the state is one plain value, add `fn duplicate(self, fighter: Fighter) -> Fighter? { fighter }`, and alternatives won't replay the script from its start. With that and a tiny step, 1,000 inputs take 0.1 s, 10,000 take 4 s, and 50,000 take two minutes and 30 MB.
-- **Some observations are kept until a check ends,** to notice an outside change: those of each continuation from the start and from each script's end, and those of each failure after it leaves its script. One that stays the same is kept once. With the default options and three kinds of input, that's up to 1,300 for each script, or 50 KB if each is a number. It grows with `depth` and `breadth`, and with how long damage hides off the script: 1,500 failures that each took 1,500 inputs, with a new observation at every one, took 290 MB.
+- **Some observations are kept until a check ends,** to notice an outside change: those of each continuation from the start and from each script's end, and those of each failure after it leaves its script. One that stays the same is kept once. With the default options and three kinds of input, that's up to 1,300 for each script, or 50 KB if each is a number. It's up to three times that if there are more distinct inputs than `breadth`. It grows with `depth` and `breadth`, and with how long damage hides off the script: 1,500 failures that each took 1,500 inputs, with a new observation at every one, took 290 MB.
 
 ## What's proved, and what's tested
 

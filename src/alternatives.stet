@@ -10,9 +10,34 @@ pub fn choose<Input: Owned + Copy + Equal>(
   given: [List<Input>],
   options: Options,
 ) -> List<List<Input>> {
-  inputs = distinct((scripts + given).flat_map(script => script))
+  inputs = inputs_of(scripts + given)
   if inputs.is_empty() { return [] }
+  distinct(given + make_up(inputs, options))
+}
 
+// With more inputs than the breadth, one script's may be crowded out of the `shared` continuations.
+// Returns, for each script, the others that it would get alone.
+pub fn choose_own<Input: Owned + Copy + Equal>(
+  scripts: [List<Input>],
+  given: [List<Input>],
+  options: Options,
+  shared: [List<Input>],
+) -> List<List<List<Input>>> {
+  if inputs_of(scripts + given).size <= options.breadth { return List.filled(scripts.size, []) }
+
+  given_inputs = inputs_of(given)
+  scripts.map(script => {
+    inputs = distinct(script) + given_inputs.filter(input => not script.has(input))
+    if inputs.is_empty() { return [] }
+    distinct(make_up(inputs, options)).filter(continuation => not shared.has(continuation))
+  })
+}
+
+fn inputs_of<Input: Owned + Copy + Equal>(lists: [List<Input>]) -> List<Input> {
+  distinct(lists.flat_map(list => list))
+}
+
+fn make_up<Input: Owned + Copy>(inputs: [Input], options: Options) -> List<List<Input>> {
   var rng = random.new(options.seed)
   chosen = if inputs.size <= options.breadth {
     copy inputs
@@ -26,7 +51,7 @@ pub fn choose<Input: Owned + Copy + Equal>(
     List.filled_by(options.depth, _ => inputs[rng.below(inputs.size)])
   })
 
-  distinct(given + short_sequences(chosen, options) + held + mixed)
+  short_sequences(chosen, options) + held + mixed
 }
 
 // Returns every sequence of one input, then of two, and so on while those fit in the breadth. With

@@ -49,3 +49,20 @@ test "the inputs that are made up are in proportion to the breadth and the depth
   made_up = choose<Int>([script], [], options).sum(continuation => continuation.size)
   expect made_up <= 4 * options.breadth * options.depth
 }
+
+type Digit = Int where 0 <= it <= 5
+
+test "beyond the breadth, a script gets all that it would alone, and nothing twice" (
+  scripts: List<List<Digit>>,
+  given: List<List<Digit>>,
+  seed: Int,
+) {
+  options = Options { breadth: 3, depth: 3, seed }
+  is_crowded = Set.of((scripts + given).flat_map(each => each)).size > 3
+  shared = choose(scripts, given, options)
+  own = choose_own(scripts, given, options, shared)
+  for position, script in scripts {
+    missing = choose([script], given, options).filter(each => not shared.has(each))
+    expect own[position] == if is_crowded { missing } else { [] }
+  }
+}

@@ -64,8 +64,7 @@ pub fn check<C: Computation>(
   claim if succeeds { result.report is not :nondeterministic(_) }
   claim if is_plain(computation) and fails found { is_with_itself(found) }
 
-  detours = Frozen.of(alternatives.choose(scripts, continuations, options))
-  var searches = prepare(computation, scripts, detours, options)
+  var searches = prepare(computation, scripts, continuations, options)
   ends = forks_at_ends(computation, searches)
   for done, edit search in searches {
     invariant searches.size == scripts.size and every position, each in searches {
@@ -90,7 +89,7 @@ pub fn check<C: Computation>(
 fn prepare<C: Computation>(
   computation: C,
   scripts: [List<C.Input>],
-  detours: Frozen<List<List<C.Input>>>,
+  continuations: [List<C.Input>],
   options: Options,
 ) -> List<Search<C>> fails Disagreement<C.Input, C.Observation> {
   from computation
@@ -106,6 +105,8 @@ fn prepare<C: Computation>(
 
   claim if is_plain(computation) and fails found { is_with_itself(found) }
 
+  detours = Frozen.of(alternatives.choose(scripts, continuations, options))
+  var own_detours = alternatives.choose_own(scripts, continuations, options, detours)
   var searches = List<Search<C>>()
   for position, script in scripts {
     surveys.Survey { baseline, is_allowed } = surveys.make(computation, script)
@@ -113,6 +114,7 @@ fn prepare<C: Computation>(
       computation,
       options,
       detours,
+      own_detours: Frozen.of(replace(edit own_detours[position], [])),
       position,
       script: Frozen.of(copy script),
       baseline,
@@ -153,7 +155,8 @@ fn report_of<C: Computation>(searches: [Search<C>]) -> Report<C.Input, C.Observa
   :safe
 }
 
-// Runs every continuation from each script's first and last points. All have the same first one.
+// Runs every continuation from each script's first and last points. All have the same first one,
+// so the continuations that they share are only run from there once.
 fn forks_at_ends<C: Computation>(computation: C, searches: [Search<C>]) -> List<Fork<C>> {
   spec is_ready = every each in searches {
     identical(each.computation, computation) and each.is_ready()
@@ -166,13 +169,15 @@ fn forks_at_ends<C: Computation>(computation: C, searches: [Search<C>]) -> List<
   claim if is_ready and fails found { is_with_itself(found) }
 
   var ends = List<Fork<C>>()
-  for position, Search { script, baseline, detours, .. } in searches {
+  for position, Search { script, baseline, detours, own_detours, .. } in searches {
     if position == 0 {
       ends.push(forks.make(computation, script, baseline, 0, detours))
     }
 
+    ends.push(forks.make(computation, script, baseline, 0, own_detours))
     if script.is_empty() { continue }
     ends.push(forks.make(computation, script, baseline, script.size, detours))
+    ends.push(forks.make(computation, script, baseline, script.size, own_detours))
   }
 
   ends
@@ -182,7 +187,8 @@ fn forks_at_ends<C: Computation>(computation: C, searches: [Search<C>]) -> List<
 type Search<C: Computation> {
   computation: read C,
   options: Options,
-  detours: Frozen<List<List<C.Input>>>,
+  detours: Frozen<List<List<C.Input>>>,  // The continuations that every script gets.
+  own_detours: Frozen<List<List<C.Input>>>,
   position: Size,
   script: Frozen<List<C.Input>>,
   baseline: List<Outcome<C.Observation>>,  // What an uninterrupted run shows at each point.
@@ -496,9 +502,11 @@ fn Search.failure_at(edit self, point: Size, saving: Saving) -> Failure<C.Input,
   }
 
   shortcut = runs.shortcut_to(@computation, scripted, @baseline)
-  for detour in copy @detours {
-    failure = @failure_of(trials.continued_by(scripted, detour), shortcut) else continue
-    return @shorten(failure, shortcut)
+  for group in [@detours, @own_detours] {
+    for detour in group {
+      failure = @failure_of(trials.continued_by(scripted, detour), shortcut) else continue
+      return @shorten(failure, shortcut)
+    }
   }
 
   none
