@@ -4,7 +4,7 @@
 1. When I replay a failure's save point and continuation, I see the difference that was reported, and none before it. The exception is a failure that's marked as not steady.
 2. If my save loses something that my script would show, I'm told, whichever step it was made at, so long as saving is allowed there.
 3. I'm never told that state was lost just because two saves look different.
-4. If two uninterrupted runs disagree, I'm told so, and no save point is blamed. That includes a lasting change during a check that alters what a reported failure's uninterrupted run shows, or what any continuation shows from a script's first or last point. A diagnosis then has no causes. It notices those changes until it's over, and one that alters a cause's uninterrupted run.
+4. If two uninterrupted runs disagree, I'm told so, and no save point is blamed. That includes a lasting change during a check that alters what a reported failure's uninterrupted run shows, what any continuation shows from a script's first or last point, or where a script's uninterrupted run allows saving. A diagnosis then has no causes. It notices those changes until it's over, and one that alters a cause's uninterrupted run.
 5. A stretch holds only points that each have a failure of their own, however hard the search looks. It isn't cut short, and names the inputs that lead into it and out of it. If its replays vary, I'm told that its ends may be wrong.
 6. Once a failure's replays are seen to vary, that script's other points get a harder look before they're called safe or blamed on another way of saving. A computation with no chance and no outside change never pays for that.
 7. When I replay a steady cause's trial, with no script at hand, I see the difference that it gives, and none before it.
@@ -24,10 +24,11 @@
 - Stretches are listed by script, then by way of saving, then by position. Scripts are numbered from 0.
 - A second session is tried from a script's first safe point, with every continuation. Longer chains of resumes are looked for only along the script, at every safe point, every second one, every fourth and so on.
 - A later save is tried at every point after a save at the first safe one. Each input between two safe points is also tried with a save on either side, and the first in a script that loses something is followed to the end of its stretch.
-- A run counts as uninterrupted until its first save, and has to show there what the others did. A save that's skipped doesn't count.
+- A run counts as uninterrupted until its first save, and has to show there what the others did, and to agree with them on whether saving is allowed. A save that's skipped doesn't count. That goes for a cut's runs and a replay's, too.
+- If a duplicate refuses a first save that its script allows, the trial is made from the start instead, and only that run's answer counts.
 - A disagreement between uninterrupted runs of any script withdraws the findings for all of them.
 - An empty script has one save point. An empty list of scripts is the caller's mistake, and panics.
-- Which points of a script allow saving is decided by its first uninterrupted run. A point that doesn't is neither safe nor unsafe. It ends a stretch, and no earlier save or resume is made there.
+- A point of a script that doesn't allow saving is neither safe nor unsafe. It ends a stretch, and no earlier save or resume is made there.
 - In a check, the rules above about the next point or the one before pass over those that don't allow saving. So all of a fight's inputs are tried together, with a save on either side.
 - Each save of a repeated saving asks for itself. If the last of several isn't allowed, nothing is restored.
 - If a resumed run doesn't allow saving at a point where its script does, it goes on unsaved, and a difference that it then shows is still a failure of that point.

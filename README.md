@@ -78,7 +78,8 @@ fn allows_saving(self, hero: Hero) -> Bool { not hero.is_fighting }
 It's optional, and without it saving is allowed everywhere. Like `observe`, it can't fail and mustn't change anything.
 
 - **`save` is never called on a state that doesn't allow it.** A check or a diagnosis skips those points of a script, and the others keep their numbers. So a fight splits a stretch in two.
-- **Runs still pass through those states,** and what they show there is compared. The answer itself isn't, so observe it if a restore has to keep it.
+- **Runs still pass through those states,** and what they show there is compared. A run that has been saved or resumed may answer as it likes, so observe the answer if a restore has to keep it.
+- **Uninterrupted runs have to agree on the answer,** or the verdict is `:nondeterministic`, and `replay` fails. So if saves fill up slots that are outside the state, have `start` empty them.
 - **A run goes on without a save that it doesn't allow,** and without that save's restore. That holds for a trial that you `replay`, too.
 - **A save that fails where it's allowed** is still a failure.
 - **If no point of any script allows saving,** a check or a diagnosis panics, since nothing would be checked.
@@ -116,7 +117,7 @@ Not every pair of save points is tried, since time would then grow with the cube
 |-|-|
 | `:safe` | No run that was tried showed a difference. |
 | `:unsafe(stretches)` | Each has its `script`, `saving`, `first` and `last` points, `opened_by`, `closed_by`, `hidden_for()`, and one of its `failures` for each point. |
-| `:nondeterministic(disagreement)` | Two uninterrupted runs disagreed, so no save point is blamed. |
+| `:nondeterministic(disagreement)` | Two uninterrupted runs disagreed, so no save point is blamed. If it was on whether saving is allowed, `first_allowed_saving` has the first run's answer. |
 | `:inconclusive(trial, difference)` | An interrupted run differed once and never again, and nothing else was found. |
 
 A failure's `trial` has its `save_point` and `continuation()`, and `replay(computation, failure.trial)` gives its `difference` again. If the save or the restore is itself random, replays vary, `is_steady` is false, and the report says that the stretch's ends may be wrong.
@@ -196,12 +197,12 @@ The claims are in savecheck.stet and proved.stet, and src/meaning.stet defines w
 The types rule out comparing two saves for any computation, since a saved form needn't have `==`.
 
 ### Checked on every call
-Each save is made only once that very state has allowed it. Just before its first save, a run has to show what the uninterrupted ones did, and so does a replay that never makes one, to its end. A difference is replayed from the start, beside new uninterrupted runs, before it's blamed on saving. Before the search, every continuation is run uninterrupted from each script's first and last points. When it's over, those runs are made again and have to show the same, and so do every script and each reported failure's uninterrupted run.
+Each save is made only once that very state has allowed it. Just before its first save, a run has to show what the uninterrupted ones did, and to allow saving if they did. A replay that never makes one has to show the same to its end. A difference is replayed from the start, beside new uninterrupted runs, before it's blamed on saving. Before the search, every continuation is run uninterrupted from each script's first and last points. When it's over, those runs are made again and have to show the same, and so do every script and each reported failure's uninterrupted run. Each script also has to allow saving at the same points as before.
 
 A cut is confirmed in the same way, and its runs are compared from their first save on. When the cutting is over, each cut-down trial's uninterrupted run is made again, and then all that the check made again. No cause can be made without a failure.
 
 ### Only tested
-- Computations that have no `duplicate`, or that use ports or chance. That includes all handling of runs that disagree, noticing a lasting change, `:inconclusive`, unsteady failures and the harder look that follows them. Tests put a glitch in each run, restore and early observation of a check in turn, and in every short cycle of runs. Others make a lasting change to a single observation, anywhere in the runs that are made again. A loss that shows by chance is compared with one that always shows, for each way of saving.
+- Computations that have no `duplicate`, or that use ports or chance. That includes all handling of runs that disagree, noticing a lasting change, `:inconclusive`, unsteady failures and the harder look that follows them. Tests put a glitch in each run, restore and early observation of a check in turn, and in every short cycle of runs. Others make a lasting change to a single observation, anywhere in the runs that are made again. Whether an uninterrupted run allows saving is changed in both of those ways. A loss that shows by chance is compared with one that always shows, for each way of saving.
 - That `save` is never called where it isn't allowed, by saves that panic there, and the panic when no point allows saving.
 - That a complete save gets `:safe`. It's only proved to get no stretch.
 - Finding the damage that only another continuation shows, or that takes several sessions or an earlier save, and so where such a stretch ends.

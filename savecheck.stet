@@ -14,6 +14,7 @@ import ./src/reports
 import ./src/runs
 import ./src/savings
 import ./src/search
+import ./src/surveys
 import ./src/trials
 import ./src/wording
 
@@ -158,10 +159,10 @@ pub fn replay<C: Computation>(computation: C, trial: Trial<C.Input>) -> Differen
   }
 
   inputs = trial.inputs()
-  expected = controls.baseline(computation, inputs)
+  survey = surveys.make(computation, inputs)
   proof if meaning.is_plain(computation) {
-    meaning.history_from(computation, trials.plan_of(trial), inputs, expected)
+    meaning.history_from(computation, trials.plan_of(trial), inputs, survey.baseline)
   }
 
-  runs.play_trial(computation, trial, expected, expected[trial.save_point..])
+  runs.play_trial(computation, trial, survey, survey.baseline[trial.save_point..])
 }

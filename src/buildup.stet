@@ -2,9 +2,11 @@
 
 import ./computations { Computation }
 import ./controls
-import ./meaning { begins_history, is_plain }
-import ./runs { Difference, Outcome }
+import ./meaning { is_plain }
+import ./runs { Difference }
+import ./savings
 import ./shrinking
+import ./surveys { Survey }
 import ./trials { Trial }
 
 // Resumes one run at all of the points, then at every second one, every fourth and so on. If such a
@@ -13,20 +15,20 @@ import ./trials { Trial }
 pub fn find<C: Computation>(
   computation: C,
   script: Frozen<List<C.Input>>,
-  baseline: [Outcome<C.Observation>],
+  survey: Survey<C>,
   take points: List<Size>,
 ) -> (Trial<C.Input>, Difference<C.Observation>)? {
   claim if is_plain(computation)
-      and begins_history(computation, script, baseline)
+      and survey.begins_with(computation, script)
       and fails disagreement {
     controls.is_with_itself(disagreement)
   }
 
   while points.size >= 2 {
-    var found = play_sessions(computation, script, baseline, points)
+    var found = play_sessions(computation, script, survey, points)
     if found is not none {
       _ = shrinking.shrink(points, fewer => {
-        found = play_sessions(computation, script, baseline, fewer) else return false
+        found = play_sessions(computation, script, survey, fewer) else return false
         true
       })
 
@@ -43,26 +45,26 @@ pub fn find<C: Computation>(
 fn play_sessions<C: Computation>(
   computation: C,
   script: Frozen<List<C.Input>>,
-  baseline: [Outcome<C.Observation>],
+  survey: Survey<C>,
   points: [Size],
 ) -> (Trial<C.Input>, Difference<C.Observation>)? {
   claim if is_plain(computation)
-      and begins_history(computation, script, baseline)
+      and survey.begins_with(computation, script)
       and fails disagreement {
     controls.is_with_itself(disagreement)
   }
 
-  var state = controls.reach(computation, script[..try points.first()], baseline)
+  var asked = survey.reach(computation, script[..try points.first()])
   for index, point in points {
     end = points.get(index + 1) else script.size
     match runs.play_session(
       computation,
-      state,
+      asked,
       :resume,
       script[point..end],
-      baseline[point..end + 1],
+      survey.baseline[point..end + 1],
     ) {
-      :agreed(later) => state = later
+      :agreed(later) => asked = savings.ask(computation, later)
       :differed(difference) => {
         trial = trials.along(script, point, :resume_after(points[..index]))
         return (trials.cut_short(trial, difference.hidden_for), difference)

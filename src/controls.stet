@@ -5,11 +5,15 @@ import ./computations { Computation }
 import ./meaning { begins_history, is_history, is_plain, started }
 import ./runs { Outcome }
 
-// Two uninterrupted runs took these inputs from the start, and then showed different things.
+// Two uninterrupted runs took these inputs from the start, and then showed different things, or
+// gave different answers on whether saving is allowed.
 pub data Disagreement<Input: Owned, Observation: Owned> {
   inputs: List<Input>,
   first: Outcome<Observation>,
   second: Outcome<Observation>,
+
+  // The first run's answer, if that's what they disagreed on. They then showed the same.
+  first_allowed_saving: Bool? = none,
 }
 
 // Whether the runs showed the very same thing, which only differs from itself as a NaN does.
@@ -17,21 +21,6 @@ pub spec fn is_with_itself<Input: Owned, Observation: Owned + Equal>(
   found: Disagreement<Input, Observation>,
 ) -> Bool {
   identical(found.first, found.second) and found.first != found.second
-}
-
-// Returns what an uninterrupted run shows at each point, once a second run has agreed with it.
-pub fn baseline<C: Computation>(computation: C, inputs: [C.Input]) -> List<Outcome<C.Observation>>
-    fails Disagreement<C.Input, C.Observation> {
-  claim if succeeds { result.size == inputs.size + 1 }
-  claim if is_plain(computation) and succeeds {
-    is_history(computation, started(computation), inputs, result)
-  }
-
-  claim if is_plain(computation) and fails found { is_with_itself(found) }
-
-  outcomes = runs.outcomes(computation, computation.start(), inputs)
-  rerun(computation, inputs, outcomes)
-  outcomes
 }
 
 // Makes one more uninterrupted run, which has to show what an earlier one did.

@@ -3,28 +3,24 @@
 import ./computations { Computation }
 import ./controls { Disagreement, is_with_itself }
 import ./findings { Failure }
-import ./meaning { is_history, is_plain, started }
+import ./meaning { is_plain }
 import ./options { Count }
-import ./runs { Difference, Outcome }
+import ./runs { Difference }
 import ./savings { Saving }
 import ./shrinking
+import ./surveys { Survey }
 import ./trials { Trial, plan_of }
 
 pub data CutDown<C: Computation> {
-  failure: Failure<C.Input, C.Observation>,     // Its trial doesn't hold on to a script.
-  uninterrupted: List<Outcome<C.Observation>>,  // What that trial's inputs showed, from the start.
+  failure: Failure<C.Input, C.Observation>,  // Its trial doesn't hold on to a script.
+  survey: Survey<C>,                         // Of that trial's inputs.
 }
 
 // Whether its failure is real, and it has what that one's uninterrupted run shows.
 pub spec fn CutDown.is_true(self, computation: C) -> Bool {
   plan = plan_of(@failure.trial)
   meaning.first_differs_at_end(computation, plan, @failure.difference)
-    and is_history(
-      computation,
-      started(computation),
-      plan.lead_in + plan.continuation,
-      @uninterrupted,
-    )
+    and @survey.is_true(computation, plan.lead_in + plan.continuation)
 }
 
 pub fn cut_down<C: Computation>(
@@ -42,22 +38,22 @@ pub fn cut_down<C: Computation>(
     confirmations,
     trial: failure.trial,
     difference: failure.difference,
-    uninterrupted: controls.baseline(computation, failure.trial.inputs()),
+    survey: surveys.make(computation, failure.trial.inputs()),
   }
 
   cutter.run()
   trial = Trial.new(cutter.trial.lead_in(), cutter.trial.continuation(), cutter.trial.saving)
   CutDown {
     failure: Failure { trial, difference: cutter.difference, is_steady: true },
-    uninterrupted: cutter.uninterrupted,
+    survey: cutter.survey,
   }
 }
 
-// Makes its uninterrupted run again, which has to show what it did before.
+// Makes its uninterrupted run again, which has to agree with the one before.
 pub fn CutDown.rerun(self, computation: C) fails Disagreement<C.Input, C.Observation> {
   claim if is_plain(computation) and @is_true(computation) and fails found { is_with_itself(found) }
 
-  controls.rerun(computation, @failure.trial.inputs(), @uninterrupted)
+  @survey.rerun(computation, @failure.trial.inputs())
 }
 
 // Whether saving one point sooner turns a failure into the one before it in its stretch. That cut
@@ -77,7 +73,7 @@ type Cutter<C: Computation> {
   confirmations: Count,
   trial: Trial<C.Input>,
   difference: Difference<C.Observation>,
-  uninterrupted: List<Outcome<C.Observation>>,  // What its inputs show, from the start.
+  survey: Survey<C>,  // Of its inputs.
   cuts_kept: Int = 0,
 }
 
@@ -85,12 +81,7 @@ spec fn Cutter.is_sound(self) -> Bool {
   plan = plan_of(@trial)
   is_plain(@computation)
     and meaning.first_differs_at_end(@computation, plan, @difference)
-    and is_history(
-      @computation,
-      started(@computation),
-      plan.lead_in + plan.continuation,
-      @uninterrupted,
-    )
+    and @survey.is_true(@computation, plan.lead_in + plan.continuation)
 }
 
 // One cut can make room for another, so they're all tried until none is kept.
@@ -172,7 +163,7 @@ fn Cutter.save_sooner(edit self) {
   while @trial.save_point > @trial.saving.first_point() {
     invariant if (old self).is_sound() { @is_sound() }
 
-    if not @try_cut(trials.saved_sooner(@trial), @uninterrupted) { return }
+    if not @try_cut(trials.saved_sooner(@trial), @survey) { return }
   }
 }
 
@@ -180,7 +171,7 @@ fn Cutter.try_saving(edit self, saving: Saving) -> Bool {
   claim if (old self).is_sound() and succeeds { @is_sound() }
   claim if (old self).is_sound() and fails found { is_with_itself(found) }
 
-  @try_cut(Trial.new(@trial.lead_in(), @trial.continuation(), saving), @uninterrupted)
+  @try_cut(Trial.new(@trial.lead_in(), @trial.continuation(), saving), @survey)
 }
 
 // Tries a cut that has other inputs.
@@ -188,43 +179,42 @@ fn Cutter.try_inputs(edit self, cut: Trial<C.Input>) -> Bool {
   claim if (old self).is_sound() and succeeds { @is_sound() }
   claim if (old self).is_sound() and fails found { is_with_itself(found) }
 
-  @try_cut(cut, controls.baseline(@computation, cut.inputs()))
+  @try_cut(cut, surveys.make(@computation, cut.inputs()))
 }
 
 // Keeps a cut if it fails steadily, and says whether it did. As in a check, a fluke gets a second
 // try, since it may have hidden a difference that repeats.
-fn Cutter.try_cut(edit self, cut: Trial<C.Input>, uninterrupted: [Outcome<C.Observation>]) -> Bool {
+fn Cutter.try_cut(edit self, cut: Trial<C.Input>, survey: Survey<C>) -> Bool {
   spec inputs = cut.lead_in() + plan_of(cut).continuation
-  spec is_ready = (old self).is_sound()
-    and is_history(old @computation, started(old @computation), inputs, uninterrupted)
+  spec is_ready = (old self).is_sound() and survey.is_true(old @computation, inputs)
   claim if is_ready and succeeds { @is_sound() }
   claim if is_ready and fails found { is_with_itself(found) }
 
   for _ in 0..2 {
     invariant identical(self, old self)
 
-    difference = match runs.watch_trial(@computation, cut, uninterrupted) {
+    difference = match runs.watch_trial(@computation, cut, survey) {
       :agreed => return false
       :differed_too_soon => continue
       :differed(found) => found
     }
 
     trial = trials.cut_short(cut, difference.hidden_for)
-    shown = uninterrupted[..trial.save_point + difference.hidden_for + 1]
+    shown = survey.cut_short(trial.save_point + difference.hidden_for)
     proof if is_ready {
       meaning.ends_at_difference(
         @computation,
         plan_of(cut),
         plan_of(trial),
         difference,
-        uninterrupted,
+        survey.baseline,
       )
     }
 
     if not @is_steady(trial, difference, shown) { continue }
     @trial = trial
     @difference = difference
-    @uninterrupted = shown
+    @survey = shown
     @cuts_kept += 1
     return true
   }
@@ -238,22 +228,20 @@ fn Cutter.is_steady(
   self,
   trial: Trial<C.Input>,
   difference: Difference<C.Observation>,
-  uninterrupted: [Outcome<C.Observation>],
+  survey: Survey<C>,
 ) -> Bool {
-  claim if is_plain(@computation)
-      and is_history(@computation, started(@computation), trial.inputs(), uninterrupted)
-      and fails found {
+  claim if is_plain(@computation) and survey.is_true(@computation, trial.inputs()) and fails found {
     is_with_itself(found)
   }
 
   inputs = trial.inputs()
   for _ in 0..@confirmations {
-    controls.rerun(@computation, inputs, uninterrupted)
-    :differed(again) = runs.watch_trial(@computation, trial, uninterrupted) else return false
+    controls.rerun(@computation, inputs, survey.baseline)
+    :differed(again) = runs.watch_trial(@computation, trial, survey) else return false
     if not runs.is_repeat(again, difference) { return false }
   }
 
-  for _ in 0..2 { controls.rerun(@computation, inputs, uninterrupted) }
+  for _ in 0..2 { controls.rerun(@computation, inputs, survey.baseline) }
 
   true
 }

@@ -288,7 +288,7 @@ fn resumed_once<C: Computation>(computation: C, state: C.State) -> Run<C>? {
   :going(restored)
 }
 
-fn allowed<C: Computation>(computation: C, state: C.State) -> Bool? {
+pub fn allowed<C: Computation>(computation: C, state: C.State) -> Bool? {
   computation.allows_saving(state)
 }
 

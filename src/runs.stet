@@ -2,8 +2,9 @@
 
 import ./computations { Computation }
 import ./controls { Disagreement, is_with_itself }
-import ./meaning { begins_history, due, is_history, is_plain, shown_after, state_after }
-import ./savings { Breakdown, Saving }
+import ./meaning { due, is_history, is_plain, shown_after, state_after }
+import ./savings { Asked, Breakdown, Saving }
+import ./surveys { Survey }
 import ./trials { Trial, plan_of }
 
 // What a run shows at one point. Only an interrupted run can have the last two, and it ends there.
@@ -65,26 +66,39 @@ pub spec fn Shortcut.fits(self, computation: C, trial: Trial<C.Input>) -> Bool {
 pub fn shortcut_to<C: Computation>(
   computation: C,
   trial: Trial<C.Input>,
-  baseline: [Outcome<C.Observation>],
+  survey: Survey<C>,
 ) -> Shortcut<C> fails Disagreement<C.Input, C.Observation> {
   claim if is_plain(computation) and succeeds { result.fits(computation, trial) }
   claim if is_plain(computation)
-      and begins_history(computation, trial.lead_in(), baseline)
+      and survey.begins_with(computation, trial.lead_in())
       and fails found {
     is_with_itself(found)
   }
 
   // Only duplicates are kept, since a state that has none may hold something that a new run needs.
-  uninterrupted = computation.duplicate(controls.reach(computation, trial.lead_in(), baseline))
-    else return Shortcut {}
+  uninterrupted = computation.duplicate(
+    controls.reach(computation, trial.lead_in(), survey.baseline)
+  ) else return Shortcut {}
 
   // Each trial will meet the breakdown for itself, and report it.
-  (unsaved, skipped) = reach_first_save(computation, trial, baseline)
+  (unsaved, skipped) = reach_first_save(computation, trial, survey)
   before_save = go_on_to_save_point(computation, unsaved, trial, skipped) catch _ {
     return Shortcut {}
   }
 
-  Shortcut { uninterrupted, before_save }
+  Shortcut { uninterrupted, before_save: before_save.into_state() }
+}
+
+// Returns a trial's run at its save point, unless it has to be made from the start. So it does if
+// its first save is refused, since only that shows whether a start would have put things right.
+fn take_shortcut<C: Computation>(
+  computation: C,
+  trial: Trial<C.Input>,
+  shortcut: Shortcut<C>,
+) -> Asked<C>? {
+  asked = savings.ask(computation, try duplicate(computation, shortcut.before_save))
+  if not asked.is_allowed and trial.saving.earlier_points().is_empty() { return none }
+  asked
 }
 
 pub fn duplicate<C: Computation>(computation: C, kept: C.State?) -> C.State? {
@@ -96,7 +110,7 @@ pub fn duplicate<C: Computation>(computation: C, kept: C.State?) -> C.State? {
 spec fn is_unsaved<C: Computation>(
   computation: C,
   trial: Trial<C.Input>,
-  state: C.State,
+  asked: Asked<C>,
   skipped: Int,
 ) -> Bool {
   lead_in = trial.lead_in()
@@ -104,11 +118,12 @@ spec fn is_unsaved<C: Computation>(
   point = points.get(skipped) else lead_in.size
   0 <= skipped <= points.size
     and point <= lead_in.size
-    and identical(meaning.reached(computation, lead_in[..point]), some(state))
+    and asked.is_true(computation)
+    and identical(meaning.reached(computation, lead_in[..point]), some(asked.state))
     and identical(
       meaning.played(
         computation,
-        :going(state),
+        :going(asked.state),
         lead_in,
         point,
         points[skipped..],
@@ -120,27 +135,32 @@ spec fn is_unsaved<C: Computation>(
 
 // Starts a trial's run, and takes it past any earlier points that don't allow saving, until one
 // does or it's at its save point. Returns its state, and how many it passed. It's still
-// uninterrupted, so it has to show what the baseline does.
+// uninterrupted, so it has to agree with the survey. If that state doesn't allow saving, the run
+// makes no save at all.
 fn reach_first_save<C: Computation>(
   computation: C,
   trial: Trial<C.Input>,
-  baseline: [Outcome<C.Observation>],
-) -> (C.State, Size) fails Disagreement<C.Input, C.Observation> {
+  survey: Survey<C>,
+) -> (Asked<C>, Size) fails Disagreement<C.Input, C.Observation> {
   claim if is_plain(computation) and succeeds { is_unsaved(computation, trial, result.0, result.1) }
+  claim if succeeds {
+    result.0.is_allowed or result.1 == trial.saving.earlier_points().size
+  }
+
   claim if is_plain(computation)
-      and begins_history(computation, trial.lead_in(), baseline)
+      and survey.begins_with(computation, trial.lead_in())
       and fails found {
     is_with_itself(found)
   }
 
   lead_in = trial.lead_in()
   points = trial.saving.earlier_points()
-  var state = controls.reach(computation, trials.before_any_save(trial), baseline)
+  var asked = survey.reach(computation, trials.before_any_save(trial))
   proof if is_plain(computation) and meaning.started(computation) is some(start) {
     meaning.played_from_first(
       computation,
       start,
-      state,
+      asked.state,
       lead_in,
       points,
       savings.earlier_saving(trial.saving),
@@ -148,63 +168,57 @@ fn reach_first_save<C: Computation>(
   }
 
   for index, point in points {
-    invariant if is_plain(computation) { is_unsaved(computation, trial, state, index) }
+    invariant if is_plain(computation) { is_unsaved(computation, trial, asked, index) }
 
-    if computation.allows_saving(state) { return (state, index) }
+    if asked.is_allowed { return (asked, index) }
     end = points.get(index + 1) else lead_in.size
-    state = feed(computation, state, lead_in[point..end])
+    state = feed(computation, asked.into_state(), lead_in[point..end])
     proof meaning.goes_on(
       computation,
       meaning.started(computation),
       lead_in[..point],
       lead_in[point..end],
     )
-    controls.check_arrival(lead_in[..end], baseline, :observed(computation.observe(state)))
+    asked = survey.arrive(computation, state, lead_in[..end])
   }
 
-  (state, points.size)
-}
-
-// Whether a run that has got that far makes no save at all.
-fn never_saves<C: Computation>(
-  computation: C,
-  state: C.State,
-  trial: Trial<C.Input>,
-  skipped: Size,
-) -> Bool {
-  skipped == trial.saving.earlier_points().size and not computation.allows_saving(state)
+  (asked, points.size)
 }
 
 // Takes a trial's run from just before its first save, through any earlier interruptions.
 fn go_on_to_save_point<C: Computation>(
   computation: C,
-  take state: C.State,
+  take asked: Asked<C>,
   trial: Trial<C.Input>,
   skipped: Size,
-) -> C.State fails Breakdown {
-  spec is_ready = is_plain(computation) and is_unsaved(computation, trial, old state, skipped)
+) -> Asked<C> fails Breakdown {
+  spec is_ready = is_plain(computation) and is_unsaved(computation, trial, old asked, skipped)
   spec whole = meaning.before_save(computation, trial.lead_in(), trial.saving)
-  claim if is_ready and succeeds { identical(whole, some(:going(result))) }
+  claim if is_ready and succeeds {
+    result.is_true(computation) and identical(whole, some(:going(result.state)))
+  }
+
   claim if is_ready and fails breakdown { identical(whole, some(:broken(breakdown))) }
 
   lead_in = trial.lead_in()
   points = trial.saving.earlier_points()[skipped..]
   earlier = savings.earlier_saving(trial.saving)
-  var done = points.first() else lead_in.size
   for index, point in points {
     invariant if is_ready {
-      identical(
-        meaning.played(computation, :going(state), lead_in, done, points[index..], earlier),
-        whole,
-      )
+      spec from = points.get(index) else lead_in.size
+      asked.is_true(computation)
+        and identical(
+          meaning.played(computation, :going(asked.state), lead_in, from, points[index..], earlier),
+          whole,
+        )
     }
 
-    state = feed(computation, state, lead_in[done..point])
-    state = savings.interrupt(computation, state, earlier)
-    done = point
+    end = points.get(index + 1) else lead_in.size
+    state = savings.interrupt(computation, asked, earlier)
+    asked = savings.ask(computation, feed(computation, state, lead_in[point..end]))
   }
 
-  feed(computation, state, lead_in[done..])
+  asked
 }
 
 pub fn feed<C: Computation>(computation: C, take state: C.State, inputs: [C.Input]) -> C.State {
@@ -241,12 +255,12 @@ pub fn outcomes<C: Computation>(
   seen
 }
 
-// Makes a trial's interrupted run. `baseline` has an uninterrupted run's outcomes at least as far
-// as the save point, and `expected` has them from there on.
+// Makes a trial's interrupted run. The survey goes at least as far as the save point, and
+// `expected` has an uninterrupted run's outcomes from there on.
 pub fn play_trial<C: Computation>(
   computation: C,
   trial: Trial<C.Input>,
-  baseline: [Outcome<C.Observation>],
+  survey: Survey<C>,
   expected: [Outcome<C.Observation>],
   shortcut: Shortcut<C> = Shortcut {},
 ) -> Difference<C.Observation>? fails Disagreement<C.Input, C.Observation> {
@@ -258,18 +272,18 @@ pub fn play_trial<C: Computation>(
   }
 
   claim if is_plain(computation)
-      and begins_history(computation, trial.lead_in(), baseline)
+      and survey.begins_with(computation, trial.lead_in())
       and meaning.is_expected(computation, plan_of(trial), expected)
       and fails found {
     is_with_itself(found)
   }
 
-  kept = duplicate(computation, shortcut.before_save)
-  state = take kept else {
-    (unsaved, skipped) = reach_first_save(computation, trial, baseline)
-    if never_saves(computation, unsaved, trial, skipped) {
-      proof if is_plain(computation) { meaning.stays_unsaved(computation, plan_of(trial), unsaved) }
-      controls.carry_on(computation, unsaved, trial.lead_in(), trial.continuation(), expected)
+  asked = take_shortcut(computation, trial, shortcut) else {
+    (unsaved, skipped) = reach_first_save(computation, trial, survey)
+    if not unsaved.is_allowed {
+      state = unsaved.into_state()
+      proof if is_plain(computation) { meaning.stays_unsaved(computation, plan_of(trial), state) }
+      controls.carry_on(computation, state, trial.lead_in(), trial.continuation(), expected)
       return none
     }
 
@@ -278,7 +292,7 @@ pub fn play_trial<C: Computation>(
     }
   }
 
-  match play_session(computation, state, trial.saving, trial.continuation(), expected) {
+  match play_session(computation, asked, trial.saving, trial.continuation(), expected) {
     :agreed(_) => none
     :differed(difference) => difference
   }
@@ -290,52 +304,52 @@ pub type Watched<Observation: Owned> =
   | differed(Difference<Observation>)
 
 // Makes a trial's interrupted run, and compares it from its first save on, and not just its last.
-// `uninterrupted` has what its inputs show from the start.
+// The survey is of all its inputs.
 pub fn watch_trial<C: Computation>(
   computation: C,
   trial: Trial<C.Input>,
-  uninterrupted: [Outcome<C.Observation>],
+  survey: Survey<C>,
 ) -> Watched<C.Observation> fails Disagreement<C.Input, C.Observation> {
   spec inputs = trial.lead_in() + plan_of(trial).continuation
-  spec is_ready = is_plain(computation)
-    and is_history(computation, meaning.started(computation), inputs, uninterrupted)
+  spec is_ready = is_plain(computation) and survey.is_true(computation, inputs)
   claim if is_ready and succeeds and result is :differed(difference) {
     meaning.is_verdict(computation, plan_of(trial), difference)
   }
 
   claim if is_ready and fails found { is_with_itself(found) }
 
-  (unsaved, skipped) = reach_first_save(computation, trial, uninterrupted)
-  if never_saves(computation, unsaved, trial, skipped) { return :agreed }
+  (unsaved, skipped) = reach_first_save(computation, trial, survey)
+  if not unsaved.is_allowed { return :agreed }
 
   lead_in = trial.lead_in()
   points = trial.saving.earlier_points()[skipped..]
   earlier = savings.earlier_saving(trial.saving)
-  var state = take unsaved
+  var asked = take unsaved
   spec whole = meaning.before_save(computation, lead_in, trial.saving)
   proof if is_ready {
-    meaning.history_from(computation, plan_of(trial), inputs, uninterrupted)
+    meaning.history_from(computation, plan_of(trial), inputs, survey.baseline)
   }
 
   for index, point in points {
     invariant if is_ready {
       spec from = points.get(index) else lead_in.size
-      identical(
-        meaning.played(computation, :going(state), lead_in, from, points[index..], earlier),
-        whole,
-      )
+      asked.is_true(computation)
+        and identical(
+          meaning.played(computation, :going(asked.state), lead_in, from, points[index..], earlier),
+          whole,
+        )
     }
 
     end = points.get(index + 1) else lead_in.size
-    shown = uninterrupted[point..end + 1]
-    match play_session(computation, state, earlier, lead_in[point..end], shown) {
-      :agreed(later) => state = later
+    shown = survey.baseline[point..end + 1]
+    match play_session(computation, asked, earlier, lead_in[point..end], shown) {
+      :agreed(later) => asked = savings.ask(computation, later)
       :differed(_) => return :differed_too_soon
     }
   }
 
-  expected = uninterrupted[lead_in.size..]
-  match play_session(computation, state, trial.saving, trial.continuation(), expected) {
+  expected = survey.baseline[lead_in.size..]
+  match play_session(computation, asked, trial.saving, trial.continuation(), expected) {
     :agreed(_) => :agreed
     :differed(difference) => :differed(difference)
   }
@@ -346,20 +360,21 @@ pub type Session<C: Computation> = agreed(C.State) | differed(Difference<C.Obser
 // Interrupts a state, and runs the inputs from there.
 pub fn play_session<C: Computation>(
   computation: C,
-  take state: C.State,
+  take asked: Asked<C>,
   saving: Saving,
   inputs: [C.Input],
   expected: [Outcome<C.Observation>],
 ) -> Session<C> {
-  spec run = meaning.interrupted(computation, :going(old state), saving)
+  spec is_ready = is_plain(computation) and (old asked).is_true(computation)
+  spec run = meaning.interrupted(computation, :going((old asked).state), saving)
   spec agreed = if result is :differed(found) { found.hidden_for } else { expected.size }
-  claim if is_plain(computation) {
+  claim if is_ready {
     every count in 0..agreed {
       meaning.shown_by(computation, run, inputs[..count]) == due(expected, count)
     }
   }
 
-  claim if is_plain(computation) and result is :differed(found) {
+  claim if is_ready and result is :differed(found) {
     found.hidden_for <= inputs.size
       and identical(found.expected, due(expected, found.hidden_for))
       and identical(
@@ -369,12 +384,12 @@ pub fn play_session<C: Computation>(
       and (found.actual != found.expected or found.expected is :save_failed(_) | :restore_failed(_))
   }
 
-  claim if is_plain(computation) and result is :agreed(later) {
+  claim if is_ready and result is :agreed(later) {
     run is some(:going(went_on))
       and identical(state_after(computation, went_on, inputs), some(later))
   }
 
-  var resumed = savings.interrupt(computation, state, saving) catch breakdown {
+  var resumed = savings.interrupt(computation, asked, saving) catch breakdown {
     return :differed(broken(breakdown, expected[0]))
   }
 

@@ -51,53 +51,71 @@ pub fn Saving.first_point(self) -> Size { @earlier_points().last() else 0 }
 
 pub type Breakdown = in_save(Problem) | in_restore(Problem)
 
+// A state, and what it has just said about saving. A save goes by that answer and doesn't ask
+// again, so no second answer can skip it unnoticed.
+pub type Asked<C: Computation> { pub readonly state: C.State, pub readonly is_allowed: Bool }
+
+pub spec fn Asked.is_true(self, computation: C) -> Bool {
+  meaning.allowed(computation, @state) == some(@is_allowed)
+}
+
+pub fn ask<C: Computation>(computation: C, take state: C.State) -> Asked<C> {
+  is_allowed = computation.allows_saving(state)
+  Asked { state, is_allowed }
+}
+
+pub fn Asked.into_state(take self) -> C.State { take @state }
+
 // Returns the state that the run goes on from. A save or a restore may change whether saving is
-// allowed, so each save asks for itself.
-pub fn interrupt<C: Computation>(computation: C, take state: C.State, saving: Saving) -> C.State
+// allowed, so each later save asks for itself.
+pub fn interrupt<C: Computation>(computation: C, take asked: Asked<C>, saving: Saving) -> C.State
     fails Breakdown {
-  spec before = some(Run<C>.going(old state))
+  spec is_ready = is_plain(computation) and (old asked).is_true(computation)
+  spec before = some(Run<C>.going((old asked).state))
   spec after = interrupted(computation, before, saving)
-  claim if is_plain(computation) and succeeds { identical(after, some(:going(result))) }
-  claim if is_plain(computation) and fails breakdown { identical(after, some(:broken(breakdown))) }
+  claim if is_ready and succeeds { identical(after, some(:going(result))) }
+  claim if is_ready and fails breakdown { identical(after, some(:broken(breakdown))) }
 
   match saving {
-    :resume | :resume_after(_) | :resume_after_saves(_) => state = resume(computation, state)
+    :resume | :resume_after(_) | :resume_after_saves(_) => {}
     :resume_repeatedly(times) => {
-      for done in 0..times {
-        invariant if is_plain(computation) {
-          identical(resumed(computation, :going(state), times - done), after)
+      for next in 1..times {
+        invariant if is_ready {
+          asked.is_true(computation)
+            and identical(resumed(computation, :going(asked.state), times - next + 1), after)
         }
 
-        state = resume(computation, state)
+        asked = ask(computation, resume(computation, asked))
       }
     }
     :save_repeatedly(times) => {
       for next in 1..times {
-        invariant if is_plain(computation) {
-          identical(
-            saved(computation, :going(state), times - next),
-            saved(computation, before, times - 1),
-          )
+        invariant if is_ready {
+          asked.is_true(computation)
+            and identical(
+              saved(computation, :going(asked.state), times - next),
+              saved(computation, before, times - 1),
+            )
         }
 
-        save_and_continue(computation, edit state)
+        asked = ask(computation, save_and_continue(computation, asked))
       }
-
-      state = resume(computation, state)
     }
-    :save_and_continue => save_and_continue(computation, edit state)
+    :save_and_continue => return save_and_continue(computation, asked)
   }
 
-  state
+  resume(computation, asked)
 }
 
-fn save_and_continue<C: Computation>(computation: C, edit state: C.State) fails Breakdown {
-  if computation.allows_saving(state) { _ = save(computation, edit state) }
+fn save_and_continue<C: Computation>(computation: C, take asked: Asked<C>) -> C.State
+    fails Breakdown {
+  if asked.is_allowed { _ = save(computation, edit asked.state) }
+  asked.into_state()
 }
 
-fn resume<C: Computation>(computation: C, take state: C.State) -> C.State fails Breakdown {
-  if not computation.allows_saving(state) { return state }
-  form = save_and_quit(computation, state)
+fn resume<C: Computation>(computation: C, take asked: Asked<C>) -> C.State fails Breakdown {
+  if not asked.is_allowed { return asked.into_state() }
+  form = save_and_quit(computation, asked.into_state())
   computation.restore(form) catch problem { fail :in_restore(problem) }
 }
 

@@ -12,7 +12,7 @@ import ./reports { Report }
 import ./runs { Difference, Outcome, Shortcut }
 import ./savings { Saving }
 import ./shrinking
-import ./surveys
+import ./surveys { Survey }
 import ./trials { Trial, plan_of }
 
 // Once a script's interrupted runs are seen to vary, it's searched this many more times, and a
@@ -109,7 +109,6 @@ fn prepare<C: Computation>(
   var own_detours = alternatives.choose_own(scripts, continuations, options, detours)
   var searches = List<Search<C>>()
   for position, script in scripts {
-    surveys.Survey { baseline, is_allowed } = surveys.make(computation, script)
     searches.push(Search {
       computation,
       options,
@@ -117,12 +116,11 @@ fn prepare<C: Computation>(
       own_detours: Frozen.of(replace(edit own_detours[position], [])),
       position,
       script: Frozen.of(copy script),
-      baseline,
-      is_allowed,
+      survey: surveys.make(computation, script),
     })
   }
 
-  if not searches.any(search => search.is_allowed.has(true)) {
+  if not searches.any(search => search.survey.is_allowed.has(true)) {
     panic("no point allows saving, in any script, so nothing would be checked")
   }
 
@@ -139,7 +137,7 @@ pub fn Checked.rerun(self, computation: C) fails Disagreement<C.Input, C.Observa
     for fork in search.reported_forks { fork.rerun(computation) }
   }
 
-  for search in @searches { controls.rerun(computation, search.script, search.baseline) }
+  for search in @searches { search.survey.rerun(computation, search.script) }
 }
 
 fn report_of<C: Computation>(searches: [Search<C>]) -> Report<C.Input, C.Observation> {
@@ -169,7 +167,8 @@ fn forks_at_ends<C: Computation>(computation: C, searches: [Search<C>]) -> List<
   claim if is_ready and fails found { is_with_itself(found) }
 
   var ends = List<Fork<C>>()
-  for position, Search { script, baseline, detours, own_detours, .. } in searches {
+  for position, Search { script, survey, detours, own_detours, .. } in searches {
+    baseline = survey.baseline
     if position == 0 {
       ends.push(forks.make(computation, script, baseline, 0, detours))
     }
@@ -191,8 +190,7 @@ type Search<C: Computation> {
   own_detours: Frozen<List<List<C.Input>>>,
   position: Size,
   script: Frozen<List<C.Input>>,
-  baseline: List<Outcome<C.Observation>>,  // What an uninterrupted run shows at each point.
-  is_allowed: List<Bool>,                  // Whether it allows saving there.
+  survey: Survey<C>,
   stretches: List<Stretch<C.Input, C.Observation>> = [],
 
   // The uninterrupted runs of failures that leave the script. Each waits under its save point until
@@ -213,7 +211,7 @@ type Search<C: Computation> {
 // These mustn't become claims on the type. Users would then have to prove them for their own
 // computations, which can't be done for one that has effects.
 spec fn Search.is_ready(self) -> Bool {
-  is_plain(@computation) and surveys.is_true(@computation, @script, @baseline, @is_allowed)
+  is_plain(@computation) and @survey.is_true(@computation, @script)
 }
 
 // Whether it's ready, and all that it has found or kept for later is so.
@@ -342,7 +340,7 @@ fn Search.try_sessions(edit self) {
 
   // A fluke leaves a chain of resumes that does no harm, and may have hidden one that does.
   for _ in 0..2 {
-    (trial, difference) = buildup.find(@computation, @script, @baseline, @safe_points()) else return
+    (trial, difference) = buildup.find(@computation, @script, @survey, @safe_points()) else return
     @add_stretches(trial.saving)
     if not @is_safe(trial.save_point) { return }
     @note_fluke(trial, difference)
@@ -417,16 +415,16 @@ fn Search.add_stretches(edit self, saving: Saving) {
 
 // A point that doesn't allow saving is neither safe nor unsafe.
 fn Search.is_safe(self, point: Size) -> Bool {
-  @is_allowed[point] and not findings.covers(@stretches, point)
+  @survey.is_allowed[point] and not findings.covers(@stretches, point)
 }
 
 fn Search.safe_points(self) -> List<Size> {
-  List.filled_by(@baseline.size, point => Size(point)).filter(point => @is_safe(point))
+  List.filled_by(@survey.baseline.size, point => Size(point)).filter(point => @is_safe(point))
 }
 
 // The first later point that allows saving.
 fn Search.next_allowed(self, point: Size) -> Size? {
-  point + 1 + try @is_allowed[point + 1..].find(true)
+  point + 1 + try @survey.is_allowed[point + 1..].find(true)
 }
 
 // What shows the damage at one point is tried at the points beside it too. Otherwise a stretch
@@ -440,7 +438,7 @@ fn Search.failures_by_point(edit self, saving: Saving) -> List<Failure<C.Input, 
 
   var by_point = List<Failure<C.Input, C.Observation>?>()
   for point in 0..=@script.size {
-    is_tried = point >= saving.first_point() and @is_allowed[point]
+    is_tried = point >= saving.first_point() and @survey.is_allowed[point]
     by_point.push(if is_tried { @failure_at(point, saving) } else { none })
   }
 
@@ -455,7 +453,7 @@ fn Search.failures_by_point(edit self, saving: Saving) -> List<Failure<C.Input, 
   for point in reverse saving.first_point()..@script.size {
     invariant if (old self).is_sound() { @is_sound() and @are_findings(by_point, saving) }
 
-    if @is_allowed[point]
+    if @survey.is_allowed[point]
         and by_point[point] is none
         and @next_allowed(point) is some(next)
         and by_point[next] is some(after) {
@@ -477,7 +475,7 @@ spec fn Search.are_findings(
 }
 
 fn Search.failure_at(edit self, point: Size, saving: Saving) -> Failure<C.Input, C.Observation>? {
-  require @is_allowed[point]
+  require @survey.is_allowed[point]
   claim if (old self).is_sound() and succeeds {
     @is_sound() and findings.is_finding(@computation, @script, point, saving, result)
   }
@@ -490,18 +488,18 @@ fn Search.failure_at(edit self, point: Size, saving: Saving) -> Failure<C.Input,
 
   scripted = trials.along(@script, point, saving)
   proof if (old self).is_sound() {
-    meaning.history_from(@computation, plan_of(scripted), @script, @baseline)
+    meaning.history_from(@computation, plan_of(scripted), @script, @survey.baseline)
   }
 
   // A run stops at its first difference, so one that doesn't repeat may have hidden one that does.
   for tries in 0..2 {
     invariant if (old self).is_sound() { tries == 0 }
 
-    suspect = @compare(scripted, @baseline[point..]) else break
+    suspect = @compare(scripted, @survey.baseline[point..]) else break
     if @confirm(suspect) is some(failure) { return failure }
   }
 
-  shortcut = runs.shortcut_to(@computation, scripted, @baseline)
+  shortcut = runs.shortcut_to(@computation, scripted, @survey)
   for group in [@detours, @own_detours] {
     for detour in group {
       failure = @failure_of(trials.continued_by(scripted, detour), shortcut) else continue
@@ -521,7 +519,7 @@ fn Search.failure_after(
   point: Size,
   saving: Saving,
 ) -> Failure<C.Input, C.Observation>? {
-  require @is_allowed[point]
+  require @survey.is_allowed[point]
   claim if (old self).is_sound() and succeeds { @is_sound() }
   claim if (old self).is_sound() and succeeds and result is not none {
     findings.is_finding(@computation, @script, point, saving, result)
@@ -611,9 +609,9 @@ fn Search.attempt(self, trial: Trial<C.Input>, shortcut: Shortcut<C>) -> Suspect
   claim if @can_try(trial, shortcut) and fails found { is_with_itself(found) }
 
   kept = runs.duplicate(@computation, shortcut.uninterrupted)
-  state = take kept else controls.reach(@computation, trial.lead_in(), @baseline)
+  state = take kept else controls.reach(@computation, trial.lead_in(), @survey.baseline)
   expected = runs.outcomes(@computation, state, trial.continuation())
-  controls.check_arrival(trial.lead_in(), @baseline, expected[0])
+  controls.check_arrival(trial.lead_in(), @survey.baseline, expected[0])
   @compare(trial, expected, shortcut)
 }
 
@@ -641,7 +639,7 @@ fn Search.compare(
     is_with_itself(found)
   }
 
-  difference = try runs.play_trial(@computation, trial, @baseline, expected, shortcut)
+  difference = try runs.play_trial(@computation, trial, @survey, expected, shortcut)
   count = difference.hidden_for
   Suspect { trial: trials.cut_short(trial, count), difference, expected: expected[1..count + 1] }
 }
@@ -665,12 +663,12 @@ fn Search.confirm(edit self, suspect: Suspect<C>) -> Failure<C.Input, C.Observat
 
   Suspect { trial, difference, expected } = suspect
   inputs = trial.inputs()
-  uninterrupted = @baseline[..trial.save_point + 1] + expected
+  uninterrupted = @survey.baseline[..trial.save_point + 1] + expected
   proof if is_real {
     meaning.history_joined(
       @computation,
       plan_of(trial),
-      @baseline[..trial.save_point + 1],
+      @survey.baseline[..trial.save_point + 1],
       expected,
     )
   }
@@ -714,7 +712,8 @@ fn Search.replays(
   trial: Trial<C.Input>,
   uninterrupted: [Outcome<C.Observation>],
 ) -> List<Difference<C.Observation>?> {
-  spec is_ready = is_plain(@computation)
+  spec is_ready = @is_ready()
+    and findings.is_on(trial, @script)
     and meaning.is_history(@computation, started(@computation), trial.inputs(), uninterrupted)
   claim if is_ready and succeeds {
     result.size > 0
@@ -738,7 +737,8 @@ fn Search.replay(
   trial: Trial<C.Input>,
   uninterrupted: [Outcome<C.Observation>],
 ) -> Difference<C.Observation>? {
-  spec is_ready = is_plain(@computation)
+  spec is_ready = @is_ready()
+    and findings.is_on(trial, @script)
     and meaning.is_history(@computation, started(@computation), trial.inputs(), uninterrupted)
   claim if is_ready and succeeds { meaning.is_verdict(@computation, plan_of(trial), result) }
   claim if is_ready and fails found { is_with_itself(found) }
@@ -749,5 +749,5 @@ fn Search.replay(
   }
 
   controls.rerun(@computation, inputs, uninterrupted)
-  runs.play_trial(@computation, trial, uninterrupted, uninterrupted[trial.save_point..])
+  runs.play_trial(@computation, trial, @survey, uninterrupted[trial.save_point..])
 }

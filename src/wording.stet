@@ -32,8 +32,16 @@ pub fn diagnosed<Input: Owned + Copy + Shown, Observation: Owned + Copy + Shown>
 pub fn nondeterministic<Input: Owned + Shown, Observation: Owned + Equal + Shown>(
   disagreement: Disagreement<Input, Observation>,
 ) -> Text {
-  Disagreement { inputs, first, second } = disagreement
+  Disagreement { inputs, first, second, first_allowed_saving } = disagreement
   place = if inputs.is_empty() { "at the start" } else { "after {inputs}" }
+  if first_allowed_saving is some(is_allowed) {
+    return """
+      Two uninterrupted runs disagree on whether saving is allowed {place}, so no save point is blamed.
+        first:  {answer(is_allowed)}
+        second: {answer(not is_allowed)}
+      """
+  }
+
   text = """
     Two uninterrupted runs disagree {place}, so no save point is blamed.
       first:  {first}
@@ -111,6 +119,10 @@ fn cause_paragraph<Input: Owned + Copy + Shown, Observation: Owned + Copy + Show
       Replays vary, so it wasn't cut down. The save or the restore may depend on chance or the time.
       {ends_may_be_wrong}
     """
+}
+
+fn answer(is_allowed: Bool) -> Str {
+  if is_allowed { "allowed" } else { "not allowed" }
 }
 
 fn points(first: Size, last: Size) -> Text {
