@@ -101,3 +101,35 @@ test "a stretch whose replays vary is one cause, which isn't cut down" {
       and "{diagnosis}".contains("its ends may be wrong")
   }
 }
+
+// Going in sets the seed, and opening the chest gives loot with one seed in six.
+type Move = walk | enter | open
+data Treasury {}
+
+Treasury is Computation {
+  fn start(self) -> Hero { Hero {} }
+
+  fn step(self, edit hero: Hero, move: Move) {
+    if move == :enter { hero = Hero { ..hero, seed: 0, is_inside: true } }
+    if move == :open and hero.is_inside {
+      if hero.seed % 6 == 0 { hero.loot += 1 }
+      hero.is_inside = false
+    }
+  }
+
+  fn save(self, edit hero: Hero) -> Hero { Hero { ..hero, seed: 0 } }
+  fn restore(self, saved: Hero) -> Hero { Hero { ..saved, seed: Random.below(1_000_000) } }
+  fn observe(self, hero: Hero) -> Int { hero.loot }
+  fn duplicate(self, hero: Hero) -> Hero? { hero }
+}
+
+test "a loss that shows five times in six isn't steady, though some of its replays all agree" {
+  set_time_limit(120s)
+  round: List<Move> = [:walk, :enter, :open, :walk]
+  script = List.filled(10, round).flat_map(each => each)
+  for _ in 0..20 {
+    diagnosis = savecheck.diagnose(Treasury {}, [script])
+    expect diagnosis.report.failures().map(failure => failure.is_steady) == List.filled(10, false)
+    expect diagnosis.causes.map(cause => cause.is_steady) == List.filled(10, false)
+  }
+}
