@@ -6,7 +6,7 @@
 3. I'm never told that state was lost just because two saves look different.
 4. If two uninterrupted runs disagree, I'm told so, and no save point is blamed. That includes a lasting change during a check that alters what a reported failure's uninterrupted run shows, what any continuation shows from a script's first or last point, or where a script's uninterrupted run allows saving. A diagnosis then has no causes. It notices those changes until it's over, and one that alters a cause's uninterrupted run.
 5. A stretch holds only points that each have a failure of their own, however hard the search looks. It isn't cut short, and names the inputs that lead into it and out of it. If its replays vary, I'm told that its ends may be wrong.
-6. Once a failure's replays are seen to vary, that script's other points get a harder look before they're called safe or blamed on another way of saving. A computation with no chance and no outside change never pays for that.
+6. Once a failure's replays are seen to vary, that script's other points get a harder look before they're called safe or blamed on another way of saving. Each of its failures and causes, however early it was found, is then steady only if it repeats in all of 16 times `confirmations` replays. A computation with no chance and no outside change never pays for that.
 7. When I replay a steady cause's trial, with no script at hand, I see the difference that it gives, and none before it.
 8. Every failure of a diagnosis's report is under exactly one cause, and every cause has a failure.
 9. No single cut leaves a steady cause's trial still failing steadily, with no difference before its save point.
@@ -36,4 +36,5 @@
 - For a cut, all that a run shows before its last save is before the save point. That includes the result of the lead-in's last input, and an earlier save or resume at the same point.
 - A cut is judged by its own run. So a cause with an earlier save or resume may have a save point that only that run allows, or rarely one that it skips, when no cut can take that away.
 - A cut that shows a difference but can't be kept is tried once more, in case that was a fluke.
+- A script's replays also count as varying once two differences in its cuts haven't repeated in every replay, or if a cause that it shares with a script that varies doesn't repeat in the longer count. The diagnosis then gives that script the harder look, and cuts everything again.
 - Causes that weren't cut down are ordered among themselves as the others are. Their text also says that their ends may be wrong.

@@ -127,6 +127,8 @@ A failure's `trial` has its `save_point` and `continuation()`, and `replay(compu
 ### When replays vary
 Once a failure's replays vary, or two differences in one script don't repeat at all, finding nothing at a point may just be luck. So **that script is searched 16 more times,** with the same continuations and keeping the failures found so far. A difference then has up to 16 times `confirmations` replays in which to repeat. Expect that script to take 15 to 30 times as long. It stops early once every point is found unsafe to save and resume.
 
+Each of that script's failures and causes, however early it was found, is then steady only if it repeats in all of 16 times `confirmations` replays. **Chance can still pass for steady.** A loss that shows five times in six gets through 8 replays about one time in four, and if no other replay of its script varies, there's no warning. One that shows 999 times in 1,000 usually gets through 128. Raise `confirmations` for those.
+
 The effort is fixed, so a loss that's rare enough still comes in scraps, with the wrong inputs or way of saving named, or isn't seen at all. Take the cave in tests/seeds.tests, with the default options. A lost seed that shows in one fight of 100 gave the right stretch in 1,000 checks of 1,000. At one fight of 300 it did in four checks of five, and at one of 1,000 hardly ever. Raise `depth` for those.
 
 ## From a report to its causes
@@ -157,7 +159,7 @@ Each failure's trial is cut down, by removing inputs, saving one point sooner, d
 | `places`, `point_count()` | Where those are. Each place has a `script`, and its `first` and `last` points. |
 | `is_steady` | If false, the cause is a whole stretch whose replays vary. It isn't cut down, and has that stretch's quickest failure. |
 
-Causes with more points come first, and those that aren't steady come last. If the report isn't unsafe there are none, and the text is the report's. If uninterrupted runs disagree before the diagnosis is over, its report is `:nondeterministic`.
+Causes with more points come first, and those that aren't steady come last. If the report isn't unsafe there are none, and the text is the report's. If uninterrupted runs disagree before the diagnosis is over, its report is `:nondeterministic`. If a script's replays are first seen to vary in its cuts, it gets the harder look then, so the report may say more than a check's would have.
 
 **Grouping is a guess.** One mistake may give two causes, if two lead-ins each bring it out and neither can be cut. A save isn't moved back across a fight, for one, so a forgotten timer may have a cause after `[poison]` and another after `[poison, fight, flee]`. A cut may also turn one mistake's failure into another's, so the counts are rough, and now and then a mistake gets no cause of its own. Mend what's named, and diagnose again.
 

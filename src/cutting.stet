@@ -14,6 +14,7 @@ import ./trials { Trial, plan_of }
 pub data CutDown<C: Computation> {
   failure: Failure<C.Input, C.Observation>,  // Its trial doesn't hold on to a script.
   survey: Survey<C>,                         // Of that trial's inputs.
+  flukes: Int,                               // How many differences didn't repeat on the way.
 }
 
 // Whether its failure is real, and it has what that one's uninterrupted run shows.
@@ -46,6 +47,7 @@ pub fn cut_down<C: Computation>(
   CutDown {
     failure: Failure { trial, difference: cutter.difference, is_steady: true },
     survey: cutter.survey,
+    flukes: cutter.flukes,
   }
 }
 
@@ -75,6 +77,7 @@ type Cutter<C: Computation> {
   difference: Difference<C.Observation>,
   survey: Survey<C>,  // Of its inputs.
   cuts_kept: Int = 0,
+  flukes: Int = 0,
 }
 
 spec fn Cutter.is_sound(self) -> Bool {
@@ -191,7 +194,7 @@ fn Cutter.try_cut(edit self, cut: Trial<C.Input>, survey: Survey<C>) -> Bool {
   claim if is_ready and fails found { is_with_itself(found) }
 
   for _ in 0..2 {
-    invariant identical(self, old self)
+    invariant identical(self, Cutter { ..old self, flukes: @flukes })
 
     difference = match runs.watch_trial(@computation, cut, survey) {
       :agreed => return false
@@ -211,7 +214,11 @@ fn Cutter.try_cut(edit self, cut: Trial<C.Input>, survey: Survey<C>) -> Bool {
       )
     }
 
-    if not @is_steady(trial, difference, shown) { continue }
+    if not is_steady(@computation, trial, difference, shown, @confirmations) {
+      @flukes += 1
+      continue
+    }
+
     @trial = trial
     @difference = difference
     @survey = shown
@@ -224,24 +231,25 @@ fn Cutter.try_cut(edit self, cut: Trial<C.Input>, survey: Survey<C>) -> Bool {
 
 // Confirms a difference as a check does: replays take turns with uninterrupted runs, and then those
 // take a pair of turns by themselves.
-fn Cutter.is_steady(
-  self,
+pub fn is_steady<C: Computation>(
+  computation: C,
   trial: Trial<C.Input>,
   difference: Difference<C.Observation>,
   survey: Survey<C>,
-) -> Bool {
-  claim if is_plain(@computation) and survey.is_true(@computation, trial.inputs()) and fails found {
+  confirmations: Count,
+) -> Bool fails Disagreement<C.Input, C.Observation> {
+  claim if is_plain(computation) and survey.is_true(computation, trial.inputs()) and fails found {
     is_with_itself(found)
   }
 
   inputs = trial.inputs()
-  for _ in 0..@confirmations {
-    controls.rerun(@computation, inputs, survey.baseline)
-    :differed(again) = runs.watch_trial(@computation, trial, survey) else return false
+  for _ in 0..confirmations {
+    controls.rerun(computation, inputs, survey.baseline)
+    :differed(again) = runs.watch_trial(computation, trial, survey) else return false
     if not runs.is_repeat(again, difference) { return false }
   }
 
-  for _ in 0..2 { controls.rerun(@computation, inputs, survey.baseline) }
+  for _ in 0..2 { controls.rerun(computation, inputs, survey.baseline) }
 
   true
 }

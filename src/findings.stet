@@ -78,6 +78,17 @@ pub spec fn is_true<C: Computation>(
     }
 }
 
+// Whether each of its failures is real and steady.
+pub spec fn is_real<C: Computation>(
+  computation: C,
+  stretch: Stretch<C.Input, C.Observation>,
+) -> Bool {
+  every failure in stretch.failures {
+    failure.is_steady
+      and meaning.first_differs_at_end(computation, plan_of(failure.trial), failure.difference)
+  }
+}
+
 // Whether this is a real and steady failure of a point that allows saving, or with none, whether
 // the script shows no damage.
 pub spec fn is_finding<C: Computation>(

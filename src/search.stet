@@ -7,7 +7,7 @@ import ./controls { Disagreement, is_with_itself }
 import ./findings { Failure, Stretch }
 import ./forks { Fork }
 import ./meaning { is_plain, started }
-import ./options { Options }
+import ./options { Count, Options }
 import ./reports { Report }
 import ./runs { Difference, Outcome, Shortcut }
 import ./savings { Saving }
@@ -15,8 +15,9 @@ import ./shrinking
 import ./surveys { Survey }
 import ./trials { Trial, plan_of }
 
-// Once a script's interrupted runs are seen to vary, it's searched this many more times, and a
-// difference gets this many times the replays in which to repeat. README.md gives this number.
+// Once a script's interrupted runs are seen to vary, it's searched this many more times. A
+// difference gets this many times the replays in which to repeat, and has to repeat in that many to
+// be steady. README.md gives this number.
 const extra_effort = 16
 
 // A check that's over, with the runs that it keeps in order to notice an outside change.
@@ -26,9 +27,10 @@ pub type Checked<C: Computation> {
   searches: List<Search<C>>,
 }
 
-// Whether all that it has kept is what those runs show.
+// Whether its report's failures are real, and all that it has kept is what those runs show.
 pub spec fn Checked.is_sound(self, computation: C) -> Bool {
   is_plain(computation)
+    and (every stretch in @report.stretches() { findings.is_real(computation, stretch) })
     and (every fork in @ends { fork.is_true(computation) })
     and every search in @searches {
       identical(search.computation, computation) and search.is_sound()
@@ -138,6 +140,29 @@ pub fn Checked.rerun(self, computation: C) fails Disagreement<C.Input, C.Observa
   }
 
   for search in @searches { search.survey.rerun(computation, search.script) }
+}
+
+// Whether a script's interrupted runs have been seen to vary.
+pub fn Checked.has_varied(self, script: Size) -> Bool { @searches[script].has_varied }
+
+// The number of replays that a script's failures and causes have to repeat in, to be steady.
+pub fn Checked.replays_due(self, script: Size) -> Count { @searches[script].replays_due() }
+
+// Goes on with the check, as if it had seen these scripts' interrupted runs vary.
+pub fn Checked.note_variation(edit self, computation: C, scripts: [Size])
+    fails Disagreement<C.Input, C.Observation> {
+  claim if (old self).is_sound(computation) and succeeds { @is_sound(computation) }
+  claim if succeeds { @report is not :nondeterministic(_) }
+  claim if (old self).is_sound(computation) and fails found { is_with_itself(found) }
+
+  for edit search in @searches {
+    if search.has_varied or not scripts.has(search.position) { continue }
+    search.has_varied = true
+    search.look_harder()
+  }
+
+  @report = report_of(@searches)
+  @rerun(computation)
 }
 
 fn report_of<C: Computation>(searches: [Search<C>]) -> Report<C.Input, C.Observation> {
@@ -275,22 +300,64 @@ spec fn Search.still_covers(self, earlier: [Stretch<C.Input, C.Observation>]) ->
   }
 }
 
-// Each search makes its stretches anew, from what it finds and what the last one reported. So
-// scraps join up, and a point that turns out to be unsafe in a simple way isn't blamed on another.
 fn Search.run(edit self) {
   claim if (old self).is_sound() and succeeds { @is_sound() }
   claim if (old self).is_sound() and succeeds { @has_missed_nothing() }
   claim if (old self).is_sound() and fails found { is_with_itself(found) }
 
   @try_savings()
-  for _ in 0..extra_effort {
-    invariant if (old self).is_sound() { @is_sound() and @has_missed_nothing() }
+  if @has_varied { @look_harder() }
+}
 
-    if not @has_varied or @is_never_safe_to_resume() { return }
+// Each search makes its stretches anew, from what it finds and what the last one reported. So
+// scraps join up, and a point that turns out to be unsafe in a simple way isn't blamed on another.
+fn Search.look_harder(edit self) {
+  claim if (old self).is_sound() and succeeds { @is_sound() }
+  claim if (old self).is_sound() and (old self).has_missed_nothing() and succeeds {
+    @has_missed_nothing()
+  }
+
+  claim if (old self).is_sound() and fails found { is_with_itself(found) }
+
+  for _ in 0..extra_effort {
+    invariant if (old self).is_sound() { @is_sound() }
+    invariant if (old self).is_sound() and (old self).has_missed_nothing() { @has_missed_nothing() }
+
+    if @is_never_safe_to_resume() { break }
     @known = @stretches.flat_map(stretch => stretch.failures)
     @stretches = []
     @try_savings()
   }
+
+  // A few replays may all have agreed by luck.
+  for index in 0..@stretches.size {
+    for at in 0..@stretches[index].failures.size {
+      failure = @stretches[index].failures[at]
+      if failure.is_steady and not @always_repeats(failure) {
+        @stretches[index].failures[at].is_steady = false
+      }
+    }
+  }
+}
+
+fn Search.replays_due(self) -> Count {
+  if @has_varied { extra_effort * @options.confirmations } else { @options.confirmations }
+}
+
+fn Search.always_repeats(self, failure: Failure<C.Input, C.Observation>) -> Bool {
+  spec is_real = @is_ready()
+    and findings.is_on(failure.trial, @script)
+    and meaning.first_differs_at_end(@computation, plan_of(failure.trial), failure.difference)
+  claim if is_real and succeeds { result }
+  claim if is_real and fails found { is_with_itself(found) }
+
+  uninterrupted = runs.outcomes(@computation, @computation.start(), failure.trial.inputs())
+  for _ in 0..@replays_due() {
+    again = @replay(failure.trial, uninterrupted) else return false
+    if not runs.is_repeat(again, failure.difference) { return false }
+  }
+
+  true
 }
 
 // If so, no more searching can change the stretches.

@@ -125,7 +125,7 @@ test "a script whose replays are first seen to vary in its cuts is held to the s
   losses = [
     Loss { lead_in: [0], period: 128 },
     Loss { lead_in: [0, 1, 2] },
-    Loss { lead_in: [2], period: 3 },
+    Loss { lead_in: [1, 2], period: 3 },
   ]
 
   diagnosis = diagnose([[0, 1, 2]], losses)
