@@ -88,11 +88,14 @@ test "what shows the damage on one side of a fight is tried on the other" {
   expect spans(found_before) == [(1, 1), (4, 4)]
 }
 
-test "a cut doesn't move a save into a fight, or back across one" {
+test "a cut moves a save back across a fight, and never into one" {
   game = game_with([:forgets_timer, :panics_in_fight])
-  diagnosis = savecheck.diagnose(game, [[:poison, :fight, :flee]])
-  expect diagnosis.causes.map(cause => "{cause.trial.lead_in()}")
-    == ["[poison]", "[poison, fight, flee]"]
+  script: List<Deed> = each([:poison, :fight, :flee], [:poison, :fight, :flee, :walk])
+  expect savecheck.diagnose(game, [script]).causes is [cause]
+    and cause.places.map(place => (place.first, place.last)) == [(1, 1), (3, 3)]
+    and cause.trial.lead_in() == [:poison]
+    and cause.difference == lost_timer
+    and (script.size == 3 or cause.trial.continuation() == [:fight, :flee, :walk])
 }
 
 fn expect_no_point_allows_saving() {
