@@ -480,7 +480,7 @@ test "the machines that forbid some saves have failures beside those points" {
 // The model of a diagnosis. It doesn't say which cuts are made, since their order is free.
 
 // Every trial that one cut leaves, if that removes one input at most.
-fn single_cuts(trial: Trial<Int>) -> List<Trial<Int>> {
+fn Machine.single_cuts(self, trial: Trial<Int>) -> List<Trial<Int>> {
   (lead_in, continuation, saving) = (trial.lead_in(), trial.continuation(), trial.saving)
   earlier = saving.earlier_points()
   var cuts = List<Trial<Int>>()
@@ -495,6 +495,11 @@ fn single_cuts(trial: Trial<Int>) -> List<Trial<Int>> {
 
   if lead_in.last() is some(last) and earlier.all(point => point < lead_in.size) {
     cuts.push(Trial.new(lead_in[..lead_in.size - 1], [last] + continuation, saving))
+  }
+
+  if @allowed_points(lead_in).last_where(point => point < lead_in.size) is some(nearest)
+      and earlier.all(point => point <= nearest) {
+    cuts.push(Trial.new(lead_in[..nearest], lead_in[nearest..] + continuation, saving))
   }
 
   for at in 0..earlier.size {
@@ -563,7 +568,8 @@ fn compare_diagnosis(machine: Machine, scripts: [List<Int>]) -> List<Cause<Int, 
     trial = cause.trial
     expect cause.is_steady and savecheck.replay(machine, trial) == cause.difference
     expect_first_difference(machine, trial, cause.difference)
-    expect machine.can_keep(trial) and not single_cuts(trial).any(cut => machine.can_keep(cut))
+    expect machine.can_keep(trial)
+      and not machine.single_cuts(trial).any(cut => machine.can_keep(cut))
     expect causes.count(each => {
       each.trial.lead_in() == trial.lead_in() and each.trial.saving == trial.saving
     }) == 1
@@ -632,7 +638,7 @@ test "the random machines need every kind of cut, and have cuts that differ too 
     machine = random_machine(edit rng)
     causes = compare_diagnosis(machine, [List.filled_by(8, _ => rng.below(input_count))])
     too_soon += causes.count(cause => {
-      single_cuts(cause.trial).any(cut => machine.differs_too_soon(cut))
+      machine.single_cuts(cause.trial).any(cut => machine.differs_too_soon(cut))
     })
 
     found.append(causes)
@@ -645,4 +651,23 @@ test "the random machines need every kind of cut, and have cuts that differ too 
   expect changes.any(((was, now)) => {
     was.saving.earlier_points().size > now.saving.earlier_points().size > 0
   })
+}
+
+test "the machines that forbid some saves need cuts across those points" {
+  var rng = random.new(4), crossings = 0
+  for _ in 0..600 {
+    machine = strict_machine(edit rng)
+    script = List.filled_by(8, _ => rng.below(input_count))
+    if not machine.can_be_saved([script]) { continue }
+    for cause in compare_diagnosis(machine, [script]) {
+      trial = cause.trial
+      crossings += cause.failures.count(failure => {
+        failure.trial.inputs() == trial.inputs()
+          and failure.trial.save_point > trial.save_point + 1
+          and not machine.allowed_points(script).has(trial.save_point + 1)
+      })
+    }
+  }
+
+  expect crossings > 0
 }
