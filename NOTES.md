@@ -9,7 +9,7 @@
 6. Once a failure's replays are seen to vary, that script's other points get a harder look before they're called safe or blamed on another way of saving. Each of its failures and causes, however early it was found, is then steady only if it repeats in all of 16 times `confirmations` replays. A computation with no chance and no outside change never pays for that.
 7. When I replay a steady cause's trial, with no script at hand, I see the difference that it gives, and none before it.
 8. Every failure of a diagnosis's report is under exactly one cause, and every cause has a failure.
-9. No single cut leaves a steady cause's trial still failing steadily, with no difference before its save point.
+9. No single cut, including one across a fight, leaves a steady cause's trial still failing steadily, with no difference before its save point.
 10. My save is never called on a state that doesn't allow saving, and no failure is reported at a point of a script that doesn't.
 11. A computation that doesn't say where saving is allowed needs no change for that, gets the same answers as one that allows it everywhere, and is no slower for the question.
 
@@ -32,7 +32,7 @@
 - In a check, the rules above about the next point or the one before pass over those that don't allow saving. So all of a fight's inputs are tried together, with a save on either side.
 - Each save of a repeated saving asks for itself. If the last of several isn't allowed, nothing is restored.
 - If a resumed run doesn't allow saving at a point where its script does, it goes on unsaved, and a difference that it then shows is still a failure of that point.
-- A trial isn't saved one point sooner if one of its earlier saves or resumes is at its save point, since that would then come after it.
+- A trial isn't saved sooner, by one point or across a fight, if one of its earlier saves or resumes would then come after it.
 - For a cut, all that a run shows before its last save is before the save point. That includes the result of the lead-in's last input, and an earlier save or resume at the same point.
 - A cut is judged by its own run. So a cause with an earlier save or resume may have a save point that only that run allows, or rarely one that it skips, when no cut can take that away.
 - A cut that shows a difference but can't be kept is tried once more, in case that was a fluke.

@@ -150,7 +150,7 @@ Cause 1, at 4 points: unsafe to save and resume after [charge].
     interrupted:   1
 ```
 
-Each failure's trial is cut down, by removing inputs, saving one point sooner, dropping an earlier save or resume, or using a plain save and resume. A cut is kept if it still fails in every replay and shows no difference before its save point, and cutting stops when no single one can be kept. Failures that come down to the same lead-in and way of saving are one cause.
+Each failure's trial is cut down, by removing inputs, saving one point sooner, saving at the nearest earlier point where an uninterrupted run allows it, dropping an earlier save or resume, or using a plain save and resume. A cut is kept if it still fails in every replay and shows no difference before its save point, and cutting stops when no single one can be kept. Failures that come down to the same lead-in and way of saving are one cause.
 
 | A `Cause` has | |
 |-|-|
@@ -161,7 +161,7 @@ Each failure's trial is cut down, by removing inputs, saving one point sooner, d
 
 Causes with more points come first, and those that aren't steady come last. If the report isn't unsafe there are none, and the text is the report's. If uninterrupted runs disagree before the diagnosis is over, its report is `:nondeterministic`. If a script's replays are first seen to vary in its cuts, it gets the harder look then, so the report may say more than a check's would have.
 
-**Grouping is a guess.** One mistake may give two causes, if two lead-ins each bring it out and neither can be cut. A save isn't moved back across a fight, for one, so a forgotten timer may have a cause after `[poison]` and another after `[poison, fight, flee]`. A cut may also turn one mistake's failure into another's, so the counts are rough, and now and then a mistake gets no cause of its own. Mend what's named, and diagnose again.
+**Grouping is a guess.** One mistake may give two causes, if two lead-ins each bring it out and neither can be cut. A forgotten clock, for one, may have a cause after `[walk]` and another after `[attack]`. A cut may also turn one mistake's failure into another's, so the counts are rough, and now and then a mistake gets no cause of its own. Mend what's named, and diagnose again.
 
 **A diagnosis costs a check, and then the cutting.** A cut takes 3 runs at most if it shows nothing, and about 20 if it's kept. They're all made from the start, with or without `duplicate`. If failures come down to a few inputs, expect up to twice a check's time: with a tiny step, 10,000 inputs with 6,000 failures take 8 s, and 25,000 take 45 s and 22 MB. A failure that needs n inputs takes some n cuts, each of n steps or more. So 1,000 inputs whose 476 failures each need 256 take 2.4 s, where their check takes 0.3 s. What each cut-down trial shows is kept until the end.
 

@@ -166,7 +166,13 @@ fn Cutter.save_sooner(edit self) {
   while @trial.save_point > @trial.saving.first_point() {
     invariant if (old self).is_sound() { @is_sound() }
 
-    if not @try_cut(trials.saved_sooner(@trial), @survey) { return }
+    // A run that has been saved or resumed may allow saving where an uninterrupted one doesn't.
+    if @try_cut(trials.saved_sooner(@trial), @survey) { continue }
+
+    point = @survey.allowed_before(@trial.save_point) else return
+    steps = @trial.save_point - point
+    if steps == 1 or point < @trial.saving.first_point() { return }
+    if not @try_cut(trials.saved_sooner(@trial, steps), @survey) { return }
   }
 }
 

@@ -124,6 +124,11 @@ fn Survey.check_answer(self, inputs: [C.Input], is_allowed: Bool)
   fail Disagreement { inputs, first: shown, second: shown, first_allowed_saving: not is_allowed }
 }
 
+// The nearest earlier point that allows saving.
+pub fn Survey.allowed_before(self, point: Size) -> Size? {
+  @is_allowed[..point].find_last_where(is_allowed => is_allowed)
+}
+
 // The survey of its first inputs.
 pub fn Survey.cut_short(self, count: Size) -> Survey<C> {
   Survey { baseline: @baseline[..count + 1], is_allowed: @is_allowed[..count + 1] }

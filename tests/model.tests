@@ -653,18 +653,26 @@ test "the random machines need every kind of cut, and have cuts that differ too 
   })
 }
 
-test "the machines that forbid some saves need cuts across those points" {
+// Each input leads on to the next place, until the last, and a restore goes back to the first. So
+// few inputs can be removed, and the save has to move.
+test "machines that forget a clock need cuts across the points that forbid saving" {
   var rng = random.new(4), crossings = 0
-  for _ in 0..600 {
-    machine = strict_machine(edit rng)
+  for _ in 0..300 {
+    var machine = strict_machine(edit rng)
+    for at, edit place in machine.places {
+      place.next = List.filled(input_count, min(at + 1, place_count - 1))
+    }
+
+    for _, edit handling in machine.handling { handling.restores_as = State { place: 0, wear: 0 } }
+
     script = List.filled_by(8, _ => rng.below(input_count))
     if not machine.can_be_saved([script]) { continue }
     for cause in compare_diagnosis(machine, [script]) {
       trial = cause.trial
+      if machine.allowed_points(trial.inputs()).has(trial.save_point + 1) { continue }
       crossings += cause.failures.count(failure => {
-        failure.trial.inputs() == trial.inputs()
-          and failure.trial.save_point > trial.save_point + 1
-          and not machine.allowed_points(script).has(trial.save_point + 1)
+        failure.trial.saving == :resume
+          and failure.trial.continuation().size + 2 <= trial.continuation().size
       })
     }
   }
