@@ -35,6 +35,7 @@
 - A trial isn't saved sooner, by one point or across a fight, if one of its earlier saves or resumes would then come after it.
 - For a cut, all that a run shows before its last save is before the save point. That includes the result of the lead-in's last input, and an earlier save or resume at the same point.
 - A cut is judged by its own run. So a cause with an earlier save or resume may have a save point that only that run allows, or rarely one that it skips, when no cut can take that away.
+- If one cut leads from a failure to several trials of more than 32 inputs, it joins the shortest. First its lead-in's last 1, 2, 4 and so on inputs are tried alone, up to half that trial's inputs in all, and if one of those cuts is kept, it's cut down for itself.
 - A cut that shows a difference but can't be kept is tried once more, in case that was a fluke.
 - A script's replays also count as varying once two differences in its cuts haven't repeated in every replay, or if a cause that it shares with a script that varies doesn't repeat in the longer count. The diagnosis then gives that script the harder look, and cuts everything again.
 - Causes that weren't cut down are ordered among themselves as the others are. Their text also says that their ends may be wrong.

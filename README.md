@@ -163,7 +163,11 @@ Causes with more points come first, and those that aren't steady come last. If t
 
 **Grouping is a guess.** One mistake may give two causes, if two lead-ins each bring it out and neither can be cut. A forgotten clock, for one, may have a cause after `[walk]` and another after `[attack]`. A cut may also turn one mistake's failure into another's, so the counts are rough, and now and then a mistake gets no cause of its own. Mend what's named, and diagnose again.
 
-**A diagnosis costs a check, and then the cutting.** A cut takes 3 runs at most if it shows nothing, and about 20 if it's kept. They're all made from the start, with or without `duplicate`. If failures come down to a few inputs, expect up to twice a check's time: with a tiny step, 10,000 inputs with 6,000 failures take 8 s, and 25,000 take 45 s and 22 MB. A failure that needs n inputs takes some n cuts, each of n steps or more. So 1,000 inputs whose 476 failures each need 256 take 2.4 s, where their check takes 0.3 s. What each cut-down trial shows is kept until the end.
+**A diagnosis costs a check, and then the cutting.** A cut takes 3 runs at most if it shows nothing, and about 20 if it's kept. They're all made from the start, with or without `duplicate`. If failures come down to a few inputs, expect up to twice a check's time: with a tiny step, 10,000 inputs with 6,000 failures take 8 s, and 25,000 take 45 s and 22 MB. What each cut-down trial shows is kept until the end.
+
+A failure that needs n inputs takes some n cuts, each of n steps or more. So once one has come down to more than 32 inputs, a later failure of that script joins it if a single cut leaves that trial, or the last failure that joined it. The exception is one that still fails with just its last few inputs, which is taken to have a mistake of its own. So 4,000 inputs whose 2,002 failures each need 1,000 take under 2 s, nearly all of it for the check.
+
+**What's still slow** is many failures that each need hundreds of inputs, and aren't one cut from an earlier one. That's so if they're in separate scripts, or if only a long made-up continuation shows them. With `depth` 1,000, a forgotten clock whose day takes 1,000 inputs takes 6 s to diagnose on a script of 500, where its check takes 0.7 s. The check itself is slow if the damage hides for very long: a day of 10,000 inputs takes 30 s. And in a script whose replays vary, a kept cut takes 16 times the runs.
 
 Cuts make up lead-ins that no script has, so `step` has to refuse what makes no sense there too. As in a check, a panic ends the diagnosis, and a NaN is a disagreement.
 

@@ -14,7 +14,6 @@ import ./trials { Trial, plan_of }
 pub data CutDown<C: Computation> {
   failure: Failure<C.Input, C.Observation>,  // Its trial doesn't hold on to a script.
   survey: Survey<C>,                         // Of that trial's inputs.
-  flukes: Int,                               // How many differences didn't repeat on the way.
 }
 
 // Whether its failure is real, and it has what that one's uninterrupted run shows.
@@ -22,33 +21,6 @@ pub spec fn CutDown.is_true(self, computation: C) -> Bool {
   plan = plan_of(@failure.trial)
   meaning.first_differs_at_end(computation, plan, @failure.difference)
     and @survey.is_true(computation, plan.lead_in + plan.continuation)
-}
-
-pub fn cut_down<C: Computation>(
-  computation: C,
-  failure: Failure<C.Input, C.Observation>,
-  confirmations: Count,
-) -> CutDown<C> fails Disagreement<C.Input, C.Observation> {
-  spec is_real = is_plain(computation)
-    and meaning.first_differs_at_end(computation, plan_of(failure.trial), failure.difference)
-  claim if is_real and succeeds { result.is_true(computation) }
-  claim if is_real and fails found { is_with_itself(found) }
-
-  var cutter = Cutter<C> {
-    computation,
-    confirmations,
-    trial: failure.trial,
-    difference: failure.difference,
-    survey: surveys.make(computation, failure.trial.inputs()),
-  }
-
-  cutter.run()
-  trial = Trial.new(cutter.trial.lead_in(), cutter.trial.continuation(), cutter.trial.saving)
-  CutDown {
-    failure: Failure { trial, difference: cutter.difference, is_steady: true },
-    survey: cutter.survey,
-    flukes: cutter.flukes,
-  }
 }
 
 // Makes its uninterrupted run again, which has to agree with the one before.
@@ -70,26 +42,66 @@ pub fn is_one_cut_from<Input: Owned + Copy + Equal, Observation: Owned + Copy + 
 }
 
 // The smallest trial so far that fails steadily.
-type Cutter<C: Computation> {
-  computation: read C,
+pub type Cutter<C: Computation> {
+  pub readonly computation: read C,
   confirmations: Count,
   trial: Trial<C.Input>,
   difference: Difference<C.Observation>,
   survey: Survey<C>,  // Of its inputs.
   cuts_kept: Int = 0,
-  flukes: Int = 0,
+  pub readonly flukes: Int = 0,  // How many differences didn't repeat.
 }
 
-spec fn Cutter.is_sound(self) -> Bool {
+pub spec fn Cutter.is_sound(self) -> Bool {
   plan = plan_of(@trial)
   is_plain(@computation)
     and meaning.first_differs_at_end(@computation, plan, @difference)
     and @survey.is_true(@computation, plan.lead_in + plan.continuation)
 }
 
-// One cut can make room for another, so they're all tried until none is kept.
-fn Cutter.run(edit self) {
+pub fn begin<C: Computation>(
+  computation: C,
+  failure: Failure<C.Input, C.Observation>,
+  confirmations: Count,
+) -> Cutter<C> fails Disagreement<C.Input, C.Observation> {
+  from computation
+  spec is_real = is_plain(computation)
+    and meaning.first_differs_at_end(computation, plan_of(failure.trial), failure.difference)
+  claim if succeeds { identical(result.computation, computation) }
+  claim if is_real and succeeds { result.is_sound() }
+  claim if is_real and fails found { is_with_itself(found) }
+
+  Cutter {
+    computation,
+    confirmations,
+    trial: failure.trial,
+    difference: failure.difference,
+    survey: surveys.make(computation, failure.trial.inputs()),
+  }
+}
+
+// Tries keeping just the lead-in's last input, its last two, its last four and so on, while that
+// leaves no more than `most` inputs in all. Says whether one of those cuts was kept.
+pub fn Cutter.try_recent_inputs(edit self, most: Int) -> Bool {
   claim if (old self).is_sound() and succeeds { @is_sound() }
+  claim if (old self).is_sound() and fails found { is_with_itself(found) }
+
+  entries = entries_of(@trial)
+  room = min(entries.size - 1, most - @difference.hidden_for)
+  var count = 1
+  while count <= room {
+    invariant if (old self).is_sound() { @is_sound() }
+
+    if @try_inputs(with_lead_in(@trial, entries.last_items(count))) { return true }
+    count *= 2
+  }
+
+  false
+}
+
+// One cut can make room for another, so they're all tried until none is kept.
+pub fn Cutter.cut_down(edit self) -> CutDown<C> {
+  claim if (old self).is_sound() and succeeds { result.is_true(@computation) }
   claim if (old self).is_sound() and fails found { is_with_itself(found) }
 
   loop {
@@ -100,8 +112,11 @@ fn Cutter.run(edit self) {
     @shorten_continuation()
     @shorten_lead_in()
     @save_sooner()
-    if @cuts_kept == before { return }
+    if @cuts_kept == before { break }
   }
+
+  trial = Trial.new(@trial.lead_in(), @trial.continuation(), @trial.saving)
+  CutDown { failure: Failure { trial, difference: @difference, is_steady: true }, survey: @survey }
 }
 
 fn Cutter.simplify_saving(edit self) {
@@ -134,13 +149,7 @@ fn Cutter.shorten_lead_in(edit self) {
   claim if (old self).is_sound() and succeeds { @is_sound() }
   claim if (old self).is_sound() and fails found { is_with_itself(found) }
 
-  points = copy @trial.saving.earlier_points()
-  lead_in = List.filled_by(@trial.save_point, at => Entry {
-    input: @trial.lead_in()[at],
-    saves_before: points.partition_point(point => point <= at),
-  })
-
-  _ = shrinking.shrink(lead_in.reversed(), left => {
+  _ = shrinking.shrink(entries_of(@trial).reversed(), left => {
     invariant if (old self).is_sound() { @is_sound() }
 
     @try_inputs(with_lead_in(@trial, left.reversed()))
@@ -149,6 +158,13 @@ fn Cutter.shorten_lead_in(edit self) {
 
 // An input of a lead-in, and how many of the earlier saves or resumes come before it.
 data Entry<Input: Owned> { input: Input, saves_before: Int }
+
+fn entries_of<Input: Owned + Copy>(trial: Trial<Input>) -> List<Entry<Input>> {
+  List.filled_by(trial.save_point, at => Entry {
+    input: trial.lead_in()[at],
+    saves_before: trial.saving.earlier_points().partition_point(point => point <= at),
+  })
+}
 
 fn with_lead_in<Input: Owned + Copy>(trial: Trial<Input>, entries: [Entry<Input>]) -> Trial<Input> {
   points = List.filled_by(trial.saving.earlier_points().size, index => {
@@ -167,12 +183,12 @@ fn Cutter.save_sooner(edit self) {
     invariant if (old self).is_sound() { @is_sound() }
 
     // A run that has been saved or resumed may allow saving where an uninterrupted one doesn't.
-    if @try_cut(trials.saved_sooner(@trial), @survey) { continue }
+    if @try_cut(trials.saved_sooner(@trial), copy @survey) { continue }
 
     point = @survey.allowed_before(@trial.save_point) else return
     steps = @trial.save_point - point
     if steps == 1 or point < @trial.saving.first_point() { return }
-    if not @try_cut(trials.saved_sooner(@trial, steps), @survey) { return }
+    if not @try_cut(trials.saved_sooner(@trial, steps), copy @survey) { return }
   }
 }
 

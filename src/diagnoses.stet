@@ -4,12 +4,14 @@ import ./causes { Cause }
 import ./computations { Computation }
 import ./controls { Disagreement, is_with_itself }
 import ./cutting { CutDown }
-import ./findings
+import ./findings { Failure }
 import ./meaning { is_plain }
 import ./options { Options }
+import ./precedents { Precedents }
 import ./reports { Report }
 import ./search { Checked }
 import ./surveys
+import ./trials { plan_of }
 import ./wording
 
 // It only has causes if its report is unsafe. Those with the most points come first, except that
@@ -85,34 +87,68 @@ fn boil_down<C: Computation>(computation: C, checked: Checked<C>) -> Boiled<C>
   claim if checked.is_sound(computation) and fails found { is_with_itself(found) }
 
   stretches = checked.report.stretches()
-  var boiled = Boiled<C> {}
+  var boiled = Boiled<C> {}, precedents = Precedents<C.Input>.new()
   for done, stretch in stretches {
     invariant if checked.is_sound(computation) { boiled.is_real(computation) }
     invariant boiled.causes.sum(cause => cause.failures.size)
       == stretches[..done].sum(each => each.failures.size)
+
+    // Another script's cuts may have had fewer replays.
+    if done > 0 and stretches[done - 1].script != stretch.script { precedents = Precedents.new() }
 
     if not findings.is_steady(stretch) {
       boiled.causes.push(causes.of_unsteady(stretch))
       continue
     }
 
+    var number: Size = 0  // Of the cut-down trial that the latest failure came down to.
     for at, failure in stretch.failures {
       invariant if checked.is_sound(computation) { boiled.is_real(computation) }
       invariant boiled.causes.sum(cause => cause.failures.size)
         == stretches[..done].sum(each => each.failures.size) + at
 
       if at == 0 or not cutting.is_one_cut_from(failure, stretch.failures[at - 1]) {
-        smallest = cutting.cut_down(computation, failure, checked.replays_due(stretch.script))
-        boiled.flukes.get_or_insert(stretch.script, 0) += smallest.flukes
-        boiled.cut.push(smallest)
+        number = boiled.cut_down(computation, checked, stretch.script, failure, precedents)
       }
 
-      example = boiled.cut[boiled.cut.size - 1].failure
-      boiled.causes.push(causes.of_failure(stretch.script, failure, example))
+      smallest = boiled.cut[number].failure
+      precedents.note(failure.trial, number, smallest.trial)
+      boiled.causes.push(causes.of_failure(stretch.script, failure, smallest))
     }
   }
 
   Boiled { ..boiled, causes: causes.merge(boiled.causes) }
+}
+
+// Returns the position in `cut` of what a script's failure comes down to.
+fn Boiled.cut_down(
+  edit self,
+  computation: C,
+  checked: Checked<C>,
+  script: Size,
+  failure: Failure<C.Input, C.Observation>,
+  precedents: Precedents<C.Input>,
+) -> Size fails Disagreement<C.Input, C.Observation> {
+  spec is_real = is_plain(computation)
+    and (old self).is_real(computation)
+    and meaning.first_differs_at_end(computation, plan_of(failure.trial), failure.difference)
+  claim if is_real and succeeds { @is_real(computation) }
+  claim if is_real and fails found { is_with_itself(found) }
+
+  var cutter = cutting.begin(computation, failure, checked.replays_due(script))
+  allowed_before = checked.allowed_before(script, failure.trial.save_point)
+
+  // A failure that also fails with far fewer inputs than its precedent has a mistake of its own.
+  number = if precedents.find(failure.trial, allowed_before) is some(known)
+      and not cutter.try_recent_inputs(@cut[known].failure.trial.size() / 2) {
+    known
+  } else {
+    @cut.push(cutter.cut_down())
+    Size(@cut.size - 1)
+  }
+
+  @flukes.get_or_insert(script, 0) += cutter.flukes
+  number
 }
 
 // Returns the scripts whose replays the check didn't see vary, and the diagnosis has.

@@ -148,6 +148,11 @@ pub fn Checked.has_varied(self, script: Size) -> Bool { @searches[script].has_va
 // The number of replays that a script's failures and causes have to repeat in, to be steady.
 pub fn Checked.replays_due(self, script: Size) -> Count { @searches[script].replays_due() }
 
+// The nearest earlier point of a script that allows saving.
+pub fn Checked.allowed_before(self, script: Size, point: Size) -> Size? {
+  @searches[script].survey.allowed_before(point)
+}
+
 // Goes on with the check, as if it had seen these scripts' interrupted runs vary.
 pub fn Checked.note_variation(edit self, computation: C, scripts: [Size])
     fails Disagreement<C.Input, C.Observation> {

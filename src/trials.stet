@@ -59,6 +59,9 @@ pub fn Trial.continuation(self) -> List<Input> {
 // All of the inputs, from the start.
 pub fn Trial.inputs(self) -> List<Input> { @lead_in() + @continuation() }
 
+// The number of those.
+internal fn Trial.size(self) -> Int { @branch_point + @detour.size }
+
 // The inputs that its run takes before it's first interrupted.
 pub fn before_any_save<Input: Owned + Copy>(trial: Trial<Input>) -> [Input] {
   trial.lead_in()[..trial.saving.earlier_points().first() else trial.save_point]
