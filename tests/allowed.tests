@@ -71,6 +71,25 @@ test "a fight ends a stretch, and what a run shows in it counts" {
     and (after.first, after.last, after.opened_by) == (4, 4, some(:flee))
 }
 
+fn ends_in_words(report: Report<Deed, Int>) -> List<Text> {
+  "{report}".lines().filter(line => line.starts_with("  Open")).map(line => "{line.trim()}")
+}
+
+test "a fight isn't blamed for the damage on either side of it" {
+  game = game_with([:forgets_shield])
+  script: List<Deed> = [:walk, :shield, :walk, :fight, :attack, :flee, :walk, :unshield]
+  report = savecheck.check(game, [script])
+  expect spans(report) == [(2, 3), (6, 7)]
+  expect ends_in_words(report) == [
+    "Opened by shield, and still open when fight forbids saving.",
+    "Open when flee allows saving, and closed by unshield.",
+  ]
+
+  anywhere = savecheck.check(game.quest, [script])
+  expect spans(anywhere) == [(2, 7)]
+  expect ends_in_words(anywhere) == ["Opened by shield, and closed by unshield."]
+}
+
 test "a save that fails where it's allowed is still a failure" {
   report = savecheck.check(game_with([:no_room_for_shield]), [[:fight, :flee, :shield, :unshield]])
   expect spans(report) == [(3, 3)]
