@@ -333,9 +333,23 @@ fn compare_with_model(
     expect_stretches(machine, script, repeats, found.filter(each => each.script == position))
   }
 
-  for stretch in found { expect_failures(machine, scripts[stretch.script], stretch) }
+  for stretch in found {
+    expect_failures(machine, scripts[stretch.script], stretch)
+    expect_blame(machine, scripts[stretch.script], stretch)
+  }
 
   found
+}
+
+// An input is only said to open or close a stretch if the point beyond it was tried, and is safe.
+fn expect_blame(machine: Machine, script: [Int], stretch: Stretch<Int, Int>) {
+  text = "{savecheck.Report<Int, Int>.unsafe([stretch])}"
+  safe = machine.allowed_points(script)
+    .filter(point => not machine.is_unsafe(script, point, stretch.saving))
+    .map(point => Int(point))
+
+  expect text.contains("Opened by") == safe.has(stretch.first - 1)
+  expect text.contains("closed by") == safe.has(stretch.last + 1)
 }
 
 test "reports agree with a slow model" (seed: Int, scripts: Scripts) {
