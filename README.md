@@ -77,7 +77,7 @@ fn allows_saving(self, hero: Hero) -> Bool { not hero.is_fighting }
 
 It's optional, and without it saving is allowed everywhere. Like `observe`, it can't fail and mustn't change anything.
 
-- **`save` is never called on a state that doesn't allow it.** A check or a diagnosis skips those points of a script, and the others keep their numbers. So a fight splits a stretch in two.
+- **`save` is never called on a state that doesn't allow it.** A check or a diagnosis skips those points of a script, and the others keep their numbers. So a fight splits a stretch in two. The first then reads "still open when fight forbids saving", and has `forbids_saving_after`. The second reads "Open when flee allows saving", and has `forbids_saving_before`.
 - **Runs still pass through those states,** and what they show there is compared. A run that has been saved or resumed may answer as it likes, so observe the answer if a restore has to keep it.
 - **Uninterrupted runs have to agree on the answer,** or the verdict is `:nondeterministic`, and `replay` fails. So if saves fill up slots that are outside the state, have `start` empty them.
 - **A run goes on without a save that it doesn't allow,** and without that save's restore. That holds for a trial that you `replay`, too.
@@ -116,7 +116,7 @@ Not every pair of save points is tried, since time would then grow with the cube
 | `Report` | Meaning |
 |-|-|
 | `:safe` | No run that was tried showed a difference. |
-| `:unsafe(stretches)` | Each has its `script`, `saving`, `first` and `last` points, `opened_by`, `closed_by`, `hidden_for()`, and one of its `failures` for each point. |
+| `:unsafe(stretches)` | Each has its `script`, `saving`, `first` and `last` points, `opened_by`, `closed_by`, `forbids_saving_before`, `forbids_saving_after`, `hidden_for()`, and one of its `failures` for each point. |
 | `:nondeterministic(disagreement)` | Two uninterrupted runs disagreed, so no save point is blamed. If it was on whether saving is allowed, `first_allowed_saving` has the first run's answer. |
 | `:inconclusive(trial, difference)` | An interrupted run differed once and never again, and nothing else was found. |
 
@@ -190,7 +190,7 @@ Of `check` and `replay`:
 - **Each failure replays.** `replay` gives the first difference from a trial's save point on, or none if there isn't one. For a reported failure, that's the reported difference, and `is_steady` is true.
 - **No loss is missed that comes from saving at one point, and that the script shows.** If a point allows saving, and one of the table's first four ways of saving there changes what the rest of the script shows, that point is in one of the script's stretches. A loss that takes saves at two points can be missed.
 - **No failure is at a point that doesn't allow saving.** `replay` finds no difference in a trial whose only save point doesn't allow it.
-- **A stretch has the failures of its own points,** one each, and names the inputs just before and just after it. The point on either side doesn't allow saving, or else the script shows no damage from that way of saving there.
+- **A stretch has the failures of its own points,** one each, and names the inputs just before and just after it. Its values say rightly whether the point on either side forbids saving. If that allows it, the script shows no damage from that way of saving there.
 
 It's only tested that a diagnosis's report is the check's, and so keeps those promises. Of its causes, this is proved:
 - **Each cause is real, and replays,** in the same sense as a failure. But if it has an earlier save or resume, its save point may be one where an uninterrupted run can't save.

@@ -25,6 +25,11 @@ pub data Stretch<Input: Owned + Copy, Observation: Owned + Copy> {
   opened_by: Input?,  // The input before the first point, or none at the start of the script.
   closed_by: Input?,  // The input after the last point, or none at the end of the script.
   failures: List<Failure<Input, Observation>>,  // One for each point, in order.
+
+  // Whether there's a point just before it, or just after it, that doesn't allow saving. The input
+  // on that side may then have nothing to do with the damage.
+  forbids_saving_before: Bool = false,
+  forbids_saving_after: Bool = false,
 } where first <= last and failures.size == last - first + 1
 
 // The fewest and the most inputs that its failures took to show.
@@ -71,6 +76,11 @@ pub spec fn is_true<C: Computation>(
   stretch.last <= script.size
     and identical(stretch.opened_by, script[..stretch.first].last())
     and identical(stretch.closed_by, script[stretch.last..].first())
+    and stretch.forbids_saving_before
+      == (stretch.first > 0 and not meaning.is_allowed_at(computation, script, stretch.first - 1))
+    and stretch.forbids_saving_after
+      == (stretch.last < script.size
+        and not meaning.is_allowed_at(computation, script, stretch.last + 1))
     and not meaning.script_shows_damage(computation, script, stretch.first - 1, stretch.saving)
     and not meaning.script_shows_damage(computation, script, stretch.last + 1, stretch.saving)
     and every offset, failure in stretch.failures {
@@ -116,6 +126,7 @@ pub spec fn is_on<Input: Owned + Copy>(trial: Trial<Input>, script: [Input]) -> 
 pub fn stretches<Input: Owned + Copy, Observation: Owned + Copy>(
   script: Size,
   inputs: [Input],
+  is_allowed: [Bool],
   saving: Saving,
   by_point: [Failure<Input, Observation>?],
 ) -> List<Stretch<Input, Observation>> {
@@ -148,6 +159,8 @@ pub fn stretches<Input: Owned + Copy, Observation: Owned + Copy>(
       and stretch.last <= inputs.size
       and identical(stretch.opened_by, inputs[..stretch.first].last())
       and identical(stretch.closed_by, inputs[stretch.last..].first())
+      and stretch.forbids_saving_before == (is_allowed.get(stretch.first - 1) == false)
+      and stretch.forbids_saving_after == (is_allowed.get(stretch.last + 1) == false)
   }
 
   spans(by_point.map(failure => failure is not none)).map(Span { first, last } => Stretch {
@@ -158,6 +171,8 @@ pub fn stretches<Input: Owned + Copy, Observation: Owned + Copy>(
     opened_by: inputs.get(first - 1),
     closed_by: inputs.get(last),
     failures: by_point[first..last + 1].filter_map(failure => failure),
+    forbids_saving_before: is_allowed.get(first - 1) == false,
+    forbids_saving_after: is_allowed.get(last + 1) == false,
   })
 }
 

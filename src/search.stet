@@ -458,7 +458,7 @@ fn Search.add_stretches(edit self, saving: Saving) {
   claim if (old self).is_sound() and fails found { is_with_itself(found) }
 
   by_point = @failures_by_point(saving)
-  found = findings.stretches(@position, @script, saving, by_point)
+  found = findings.stretches(@position, @script, @survey.is_allowed, saving, by_point)
   for done, stretch in found {
     invariant if (old self).is_sound() { @is_sound() }
     invariant every point: Int {

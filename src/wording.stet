@@ -67,13 +67,21 @@ fn paragraph<Input: Owned + Copy + Shown, Observation: Owned + Copy + Shown>(
   stretch: Stretch<Input, Observation>,
 ) -> Text {
   opening = if stretch.opened_by is some(input) {
-    "Opened by {input}"
+    if stretch.forbids_saving_before {
+      "Open when {input} allows saving"
+    } else {
+      "Opened by {input}"
+    }
   } else {
     "Open from the start"
   }
 
   closing = if stretch.closed_by is some(input) {
-    "closed by {input}"
+    if stretch.forbids_saving_after {
+      "still open when {input} forbids saving"
+    } else {
+      "closed by {input}"
+    }
   } else {
     "still open at the end"
   }

@@ -80,6 +80,9 @@ test "a fight isn't blamed for the damage on either side of it" {
   script: List<Deed> = [:walk, :shield, :walk, :fight, :attack, :flee, :walk, :unshield]
   report = savecheck.check(game, [script])
   expect spans(report) == [(2, 3), (6, 7)]
+  expect report.stretches().map(each => (each.forbids_saving_before, each.forbids_saving_after))
+    == [(false, true), (true, false)]
+
   expect ends_in_words(report) == [
     "Opened by shield, and still open when fight forbids saving.",
     "Open when flee allows saving, and closed by unshield.",
