@@ -52,3 +52,29 @@ test "a restore that seldom fails isn't a second session that has no first" {
     expect not savings_in(check(script, 100, seed)).has(:resume_after([]))
   }
 }
+
+// The place of a way of saving in README.md's table. One that has no first session has none.
+fn rank(saving: Saving) -> Int? {
+  match saving {
+    :resume => 0
+    :save_and_continue => 1
+    :resume_repeatedly(_) => 2
+    :save_repeatedly(_) => 3
+    :resume_after([_, ..]) => 4
+    :resume_after_saves([_, ..]) => 5
+    else => none
+  }
+}
+
+test "whichever restores fail, a report has real ways of saving, in order, and no point twice" (
+  seed: Int,
+) {
+  var rng = random.new(seed)
+  for _ in 0..20 {
+    report = check(round[..1 + rng.below(4)], odds: 2 + rng.below(40), rng.below(1_000_000))
+    expect savings_in(report).all(saving => rank(saving) is not none)
+    expect report.stretches().filter_map(stretch => rank(stretch.saving)).is_sorted()
+    tried = report.failures().map(failure => (failure.trial.saving, failure.trial.save_point))
+    expect tried.all(each => tried.count(other => other == each) == 1)
+  }
+}
