@@ -23,6 +23,7 @@
 - Each way of saving has its own stretches, simplest first. One is left out if all of its points are in earlier ones of the same script.
 - Stretches are listed by script, then by way of saving, then by position. Scripts are numbered from 0.
 - A second session is tried from a script's first safe point, with every continuation. Longer chains of resumes are looked for only along the script, at every safe point, every second one, every fourth and so on.
+- If a chain differs after just its first resume, that's a plain save and resume at a point that had passed. It counts as a difference that didn't repeat.
 - A later save is tried at every point after a save at the first safe one. Each input between two safe points is also tried with a save on either side, and the first in a script that loses something is followed to the end of its stretch.
 - A run counts as uninterrupted until its first save, and has to show there what the others did, and to agree with them on whether saving is allowed. A save that's skipped doesn't count. That goes for a cut's runs and a replay's, too.
 - If a duplicate refuses a first save that its script allows, the trial is made from the start instead, and only that run's answer counts.

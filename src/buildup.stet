@@ -4,7 +4,7 @@ import ./computations { Computation }
 import ./controls
 import ./meaning { is_plain }
 import ./runs { Difference }
-import ./savings
+import ./savings { Saving }
 import ./shrinking
 import ./surveys { Survey }
 import ./trials { Trial }
@@ -66,7 +66,8 @@ fn play_sessions<C: Computation>(
     ) {
       :agreed(later) => asked = savings.ask(computation, later)
       :differed(difference) => {
-        trial = trials.along(script, point, :resume_after(points[..index]))
+        saving: Saving = if index == 0 { :resume } else { :resume_after(points[..index]) }
+        trial = trials.along(script, point, saving)
         return (trials.cut_short(trial, difference.hidden_for), difference)
       }
     }

@@ -413,7 +413,10 @@ fn Search.try_sessions(edit self) {
   // A fluke leaves a chain of resumes that does no harm, and may have hidden one that does.
   for _ in 0..2 {
     (trial, difference) = buildup.find(@computation, @script, @survey, @safe_points()) else return
-    @add_stretches(trial.saving)
+
+    // A plain resume has passed at that point already, so its difference is one that doesn't
+    // repeat.
+    if trial.saving != :resume { @add_stretches(trial.saving) }
     if not @is_safe(trial.save_point) { return }
     @note_fluke(trial, difference)
   }
