@@ -213,6 +213,15 @@ fn go_on_to_save_point<C: Computation>(
         )
     }
 
+    // What's left of the run begins with this interruption.
+    spec run = meaning.interrupted(computation, :going(asked.state), earlier)
+    prove if is_ready {
+      identical(
+        meaning.played(computation, run, lead_in, point, points[index + 1..], earlier),
+        whole,
+      )
+    }
+
     end = points.get(index + 1) else lead_in.size
     state = savings.interrupt(computation, asked, earlier)
     asked = savings.ask(computation, feed(computation, state, lead_in[point..end]))

@@ -334,9 +334,20 @@ fn Search.look_harder(edit self) {
     @try_savings()
   }
 
-  // A few replays may all have agreed by luck.
+  @confirm_steadiness()
+}
+
+// A failure's first few replays may all have agreed by luck.
+fn Search.confirm_steadiness(edit self) {
+  claim if (old self).is_sound() and succeeds { identical(self, old self) }
+  claim if (old self).is_sound() and fails found { is_with_itself(found) }
+
   for index in 0..@stretches.size {
+    invariant if (old self).is_sound() { identical(self, old self) }
+
     for at in 0..@stretches[index].failures.size {
+      invariant if (old self).is_sound() { identical(self, old self) }
+
       failure = @stretches[index].failures[at]
       if failure.is_steady and not @always_repeats(failure) {
         @stretches[index].failures[at].is_steady = false
