@@ -346,8 +346,6 @@ fn Search.confirm_steadiness(edit self) {
     invariant if (old self).is_sound() { identical(self, old self) }
 
     for at in 0..@stretches[index].failures.size {
-      invariant if (old self).is_sound() { identical(self, old self) }
-
       failure = @stretches[index].failures[at]
       if failure.is_steady and not @always_repeats(failure) {
         @stretches[index].failures[at].is_steady = false
