@@ -1,5 +1,8 @@
 # Notes
 
+## Open question
+Do a cut's replays count as its script's? They're taken to, from the second difference that doesn't repeat, since the package has then seen the loss vary. The price is that such a diagnosis's report may differ from a check's, by the harder look.
+
 ## Rules that must always hold
 1. When I replay a failure's save point and continuation, I see the difference that was reported, and none before it. The exception is a failure that's marked as not steady.
 2. If my save loses something that my script would show, I'm told, whichever step it was made at, so long as saving is allowed there.

@@ -208,14 +208,14 @@ Each save is made only once that very state has allowed it. Just before its firs
 A cut is confirmed in the same way, and its runs are compared from their first save on. When the cutting is over, each cut-down trial's uninterrupted run is made again, and then all that the check made again. No cause can be made without a failure.
 
 ### Only tested
-- Computations that have no `duplicate`, or that use ports or chance. That includes all handling of runs that disagree, noticing a lasting change, `:inconclusive`, unsteady failures and the harder look that follows them. Tests put a glitch in each run, restore and early observation of a check in turn, and in every short cycle of runs. Others make a lasting change to a single observation, anywhere in the runs that are made again. Whether an uninterrupted run allows saving is changed in both of those ways. A loss that shows by chance is compared with one that always shows, for each way of saving.
+- Computations that have no `duplicate`, or that use ports or chance. That includes all handling of runs that disagree, noticing a lasting change, `:inconclusive`, unsteady failures and the harder look that follows them. Tests put a glitch in each run, restore and early observation of a check in turn, and in every short cycle of runs. Others make a lasting change to a single observation, anywhere in the runs that are made again. Whether an uninterrupted run allows saving is changed in both of those ways. A loss that shows by chance is compared with one that always shows, for each way of saving. Whatever stays steady in a script that varies is replayed, among losses that skip one run in so many.
 - That `save` is never called where it isn't allowed, by saves that panic there, and the panic when no point allows saving.
 - That a complete save gets `:safe`. It's only proved to get no stretch.
-- Finding the damage that only another continuation shows, or that takes several sessions or an earlier save, and so where such a stretch ends.
+- Finding the damage that only another continuation shows, or that takes several sessions or an earlier save, and so where such a stretch ends. So is giving a script the continuations that it would get alone.
 - That a failure's or a cause's earlier saves and resumes show no difference before its save point.
-- That no single cut leaves a cause's trial failing, and that each failure is under exactly one cause. So are the grouping, the choice of a cause's trial, its places and the order of causes.
+- That no single cut leaves a cause's trial failing, and that each failure is under exactly one cause. So are the grouping, the choice of a cause's trial, its places, the order of causes and the time that cutting takes.
 - Cutting a continuation down, which stretches are left out as repeats, their order, a stretch's `hidden_for()`, a report's `failures()`, and the wording.
 
 The slow model in tests/model.tests knows every stretch of a small random machine. Whole reports are compared with it, with and without `duplicate`, over several scripts, with saves and restores that fail, and with states that don't allow saving. It also tries every single cut of each cause. It isn't proved that a check or a diagnosis ends, or that it never panics.
 
-A check is a search, so `:safe` doesn't prove that a save is complete, and a stretch may end early if no continuation that was tried shows its damage. Nondeterminism that's rare enough can go unseen or be taken for an unsteady failure. A lasting change is only sure to be seen if it alters one of the runs that are made again, and comes between the two times that it's made. So it can go unseen if it only shows off the script from a point in the middle, unless a reported failure showed it earlier. So can one that comes during the runs before or after the search. Likewise, a change to a cause's run is only sure to be seen if it comes after that trial was cut down, and before its run is made again.
+A check is a search, so `:safe` doesn't prove that a save is complete, and a stretch may end early if no continuation that was tried shows its damage. Nondeterminism that's rare enough can go unseen or be taken for an unsteady failure. A lasting change is only sure to be seen if it alters one of the runs that are made again, and comes between the two times that it's made. So it can go unseen if it only shows off the script from a point in the middle, unless a reported failure showed it earlier. So can one that comes during the runs before or after the search. That goes for a change to where saving is allowed, too. Likewise, a change to a cause's run is only sure to be seen if it comes after that trial was cut down, and before its run is made again.
