@@ -244,3 +244,40 @@ test "what a resumed run shows still counts, where only it doesn't allow saving"
 
   expect diagnosis.causes is [cause] and cause.trial == Trial<Touch>.new([], [:wind, :look])
 }
+
+// Its save forgets the gem, which only shows if the fourth input is a look.
+type Turn = fight | attack | flee | look
+data Showcase {}
+data Hoard { gems: Int, turns: Int = 0, display: Int = 0, is_fighting: Bool = false }
+
+Showcase is Computation {
+  fn start(self) -> Hoard { Hoard { gems: 1 } }
+
+  fn step(self, edit hoard: Hoard, turn: Turn) {
+    hoard.turns += 1
+    match turn {
+      :fight | :flee => hoard.is_fighting = turn == :fight
+      :attack => {}
+      :look => if hoard.turns == 4 { hoard.display = hoard.gems }
+    }
+  }
+
+  fn allows_saving(self, hoard: Hoard) -> Bool { not hoard.is_fighting }
+  fn save(self, edit hoard: Hoard) -> Hoard { Hoard { ..hoard, gems: 0 } }
+  fn restore(self, saved: Hoard) -> Hoard { saved }
+  fn observe(self, hoard: Hoard) -> Int { hoard.display }
+}
+
+test "a continuation that follows the script through a fight has its rest tried after the fight" {
+  fight: List<Turn> = [:fight, :attack, :flee]
+  report = savecheck.check(Showcase {}, [fight], [fight + [Turn.look]], Options { breadth: 0 })
+  expect report.stretches().map(each => (each.saving, each.first, each.last))
+    == [(:resume, 0, 0), (:resume, 3, 3)]
+
+  expect report.failures().map(failure => failure.trial.continuation())
+    == [[:fight, :attack, :flee, :look], [:look]]
+
+  for failure in report.failures() {
+    expect failure.difference.expected == :observed(1) and failure.difference.actual == :observed(0)
+  }
+}

@@ -145,3 +145,15 @@ test "so is one that would keep a cause from replaying, though no script has its
     )
   }
 }
+
+test "if only the very first asking forbids saving, the report gives that as the first answer" {
+  with Keeper = Whim { odd_asking: 1 } {
+    report = savecheck.check(Gate { forgets_key: false }, [[0]])
+    expect report is :nondeterministic(found) and found.first_allowed_saving == false
+    expect "{report}" == """
+      Two uninterrupted runs disagree on whether saving is allowed at the start, so no save point is blamed.
+        first:  not allowed
+        second: allowed
+      """
+  }
+}

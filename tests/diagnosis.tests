@@ -199,3 +199,26 @@ test "each of three mistakes in a recording is a cause" {
   lead_ins = savecheck.diagnose(quest, [script]).causes.map(cause => "{cause.trial.lead_in()}")
   expect lead_ins.sorted() == ["[key, unlock]", "[poison]", "[shield]"]
 }
+
+test "failures whose interrupted runs show the same may still have different causes" {
+  quest = Quest { mistakes: [:forgets_timer, :forgets_door] }
+  diagnosis = savecheck.diagnose(quest, [[:key, :poison, :unlock, :cure]], [[:enter]])
+  expect diagnosis.report.failures().all(failure => failure.difference.actual == :observed(100))
+  expect diagnosis.causes is [door, timer]
+    and places(door) == [(0, 3, 4)]
+    and door.trial == Trial<Deed>.new([:key, :unlock], [:enter])
+    and door.difference == shows(1, 120, 100)
+    and places(timer) == [(0, 2, 2)]
+    and timer.trial.lead_in() == [:poison]
+    and timer.trial.continuation().size == 3
+    and timer.difference == shows(3, 90, 100)
+}
+
+test "a diagnosis writes its thousands with commas" {
+  scripts = List.filled(1_004, List.filled(1, Deed.shield))
+  quest = Quest { mistakes: [:no_room_for_shield] }
+  text = "{savecheck.diagnose(quest, scripts, options: savecheck.Options { breadth: 0 })}"
+  expect text.lines()[0] == "Saving is unsafe at 1,004 points, from 1 cause."
+  expect text.lines()[3]
+    == "  Seen at: script 0, point 1; script 1, point 1; script 2, point 1; and 1,001 more."
+}

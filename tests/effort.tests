@@ -1,6 +1,6 @@
 // Mistakes that take many inputs to show, and have a failure at most points of a recording.
 import random
-import savecheck { Computation, Diagnosis, Options, Problem }
+import savecheck { Computation, Diagnosis, Options, Place, Problem }
 
 port Meter {
   note_step()
@@ -103,4 +103,40 @@ test "such a mistake doesn't hide a later one that the same input shows" with Me
   expect town.diagnose(script).causes is [riches, gem]
     and riches.trial.lead_in() == List.filled(40, Deed.coin)
     and gem.trial.lead_in() == [:gem]
+}
+
+// Its save fails once it has 40 coins or 40 gems.
+type Trade = coin | gem | spend
+data Chest {}
+data Riches { coins: Int = 0, gems: Int = 0 }
+
+Chest is Computation {
+  fn start(self) -> Riches { Riches {} }
+
+  fn step(self, edit riches: Riches, trade: Trade) {
+    match trade {
+      :coin => riches.coins += 1
+      :gem => riches.gems += 1
+      :spend => riches.coins = 0
+    }
+  }
+
+  fn save(self, edit riches: Riches) -> Riches {
+    if riches.coins >= 40 or riches.gems >= 40 { fail Problem("too many") }
+    riches
+  }
+
+  fn restore(self, saved: Riches) -> Riches { saved }
+  fn observe(self, riches: Riches) -> Int { riches.coins + riches.gems }
+}
+
+test "a failure doesn't join another script's long trial" {
+  (coins, gems) = (List.filled(40, Trade.coin), List.filled(40, Trade.gem))
+  spree = List.filled(20, Trade.coin) + [Trade.spend]
+  expect savecheck.diagnose(Chest {}, [coins, spree + spree + gems], [], options).causes
+      is [first, second]
+    and first.places == [Place { script: 0, first: 40, last: 40 }]
+    and first.trial.lead_in() == coins
+    and second.places == [Place { script: 1, first: 82, last: 82 }]
+    and second.trial.lead_in() == gems
 }

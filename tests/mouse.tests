@@ -1,5 +1,6 @@
 // Recordings of a mouse have more distinct inputs than can all be tried.
 import savecheck { Computation, Difference, Options }
+import ./quest { Deed, Quest }
 
 type Move = charge | hit | aim(Int)
 data Fighter { score: Int = 0, is_charged: Bool = false }
@@ -31,4 +32,14 @@ test "recordings of a harmless mouse don't hide a forgotten charge" {
     and stretch.failures[0].trial.continuation() == [:hit]
     and stretch.failures[0].difference
       == Difference<Int> { hidden_for: 1, expected: :observed(6), actual: :observed(2) }
+}
+
+test "a given continuation is tried before those that a script would get alone" {
+  quest = Quest { mistakes: [:forgets_timer, :forgets_shield] }
+  scripts: List<List<Deed>> = [[:poison, :shield], [:walk, :key]]
+  report = savecheck.check(quest, scripts, [[:attack]], Options { breadth: 3, seed: each(0..10) })
+  expect report.failures().filter(each => each.trial.lead_in() == scripts[0]) is [failure]
+    and failure.trial.continuation() == [:attack]
+    and failure.difference
+      == Difference<Int> { hidden_for: 1, expected: :observed(99), actual: :observed(95) }
 }
