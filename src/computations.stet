@@ -29,8 +29,8 @@ pub trait Computation {
   // `observe`, it mustn't change anything.
   allows_saving(self, _state: Self.State) -> Bool { true }
 
-  // Optional, and much faster on long scripts: return the state, and alternative continuations
-  // start from copies of it, and not from the start. Leave it out if any state is behind a port.
+  // Optional, and much faster on long scripts: return the state, and a point's continuations start
+  // from copies of it, and not from the start. Leave it out if any state is behind a port.
   duplicate(self, _state: Self.State) -> Self.State? { none }
 }
 

@@ -1,8 +1,8 @@
 // Looks for a failure at each point of each script.
 
-import ./alternatives
 import ./buildup
 import ./computations { Computation }
+import ./continuations { Batch }
 import ./controls { Disagreement, is_with_itself }
 import ./findings { Failure, Stretch }
 import ./forks { Fork }
@@ -40,7 +40,7 @@ pub spec fn Checked.is_sound(self, computation: C) -> Bool {
 pub fn check<C: Computation>(
   computation: C,
   scripts: [List<C.Input>],
-  continuations: [List<C.Input>],
+  given: [List<C.Input>],
   options: Options,
 ) -> Checked<C> fails Disagreement<C.Input, C.Observation> {
   claim if is_plain(computation) and succeeds {
@@ -66,7 +66,7 @@ pub fn check<C: Computation>(
   claim if succeeds { result.report is not :nondeterministic(_) }
   claim if is_plain(computation) and fails found { is_with_itself(found) }
 
-  var searches = prepare(computation, scripts, continuations, options)
+  var searches = prepare(computation, scripts, given, options)
   ends = forks_at_ends(computation, searches)
   for done, edit search in searches {
     invariant searches.size == scripts.size and every position, each in searches {
@@ -91,7 +91,7 @@ pub fn check<C: Computation>(
 fn prepare<C: Computation>(
   computation: C,
   scripts: [List<C.Input>],
-  continuations: [List<C.Input>],
+  given: [List<C.Input>],
   options: Options,
 ) -> List<Search<C>> fails Disagreement<C.Input, C.Observation> {
   from computation
@@ -107,15 +107,13 @@ fn prepare<C: Computation>(
 
   claim if is_plain(computation) and fails found { is_with_itself(found) }
 
-  detours = Frozen.of(alternatives.choose(scripts, continuations, options))
-  var own_detours = alternatives.choose_own(scripts, continuations, options, detours)
+  batches = continuations.for_each_script(scripts, given, options)
   var searches = List<Search<C>>()
   for position, script in scripts {
     searches.push(Search {
       computation,
       options,
-      detours,
-      own_detours: Frozen.of(replace(edit own_detours[position], [])),
+      batches: batches[position],
       position,
       script: Frozen.of(copy script),
       survey: surveys.make(computation, script),
@@ -197,16 +195,14 @@ fn forks_at_ends<C: Computation>(computation: C, searches: [Search<C>]) -> List<
   claim if is_ready and fails found { is_with_itself(found) }
 
   var ends = List<Fork<C>>()
-  for position, Search { script, survey, detours, own_detours, .. } in searches {
-    baseline = survey.baseline
-    if position == 0 {
-      ends.push(forks.make(computation, script, baseline, 0, detours))
+  for position, Search { script, survey, batches, .. } in searches {
+    points: List<Size> = if script.is_empty() { [0] } else { [0, script.size] }
+    for point in points {
+      for batch in batches {
+        if batch.is_shared and point == 0 and position > 0 { continue }
+        ends.push(forks.make(computation, script, survey.baseline, point, batch.continuations))
+      }
     }
-
-    ends.push(forks.make(computation, script, baseline, 0, own_detours))
-    if script.is_empty() { continue }
-    ends.push(forks.make(computation, script, baseline, script.size, detours))
-    ends.push(forks.make(computation, script, baseline, script.size, own_detours))
   }
 
   ends
@@ -216,8 +212,7 @@ fn forks_at_ends<C: Computation>(computation: C, searches: [Search<C>]) -> List<
 type Search<C: Computation> {
   computation: read C,
   options: Options,
-  detours: Frozen<List<List<C.Input>>>,  // The continuations that every script gets.
-  own_detours: Frozen<List<List<C.Input>>>,
+  batches: List<Batch<C.Input>>,
   position: Size,
   script: Frozen<List<C.Input>>,
   survey: Survey<C>,
@@ -584,9 +579,9 @@ fn Search.failure_at(edit self, point: Size, saving: Saving) -> Failure<C.Input,
   }
 
   shortcut = runs.shortcut_to(@computation, scripted, @survey)
-  for group in [@detours, @own_detours] {
-    for detour in group {
-      failure = @failure_of(trials.continued_by(scripted, detour), shortcut) else continue
+  for batch in copy @batches {
+    for continuation in batch.continuations {
+      failure = @failure_of(trials.continued_by(scripted, continuation), shortcut) else continue
       return @shorten(failure, shortcut)
     }
   }

@@ -4,7 +4,7 @@ import ./meaning { Plan }
 import ./savings { Saving }
 
 // The run follows a script up to the save point, and is interrupted there. Its continuation follows
-// the script on to `branch_point`, and then takes the detour.
+// the script on to `branch_point`, and then takes the detour, which is the part off the script.
 pub type Trial<Input: Owned + Copy> {
   // Shared, since a long script may have a failure at every point.
   internal readonly script: Frozen<List<Input>>,

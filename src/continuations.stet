@@ -4,8 +4,26 @@
 import random
 import ./options { Options }
 
+// Some of a script's continuations. Those that every script gets are only stored once.
+pub data Batch<Input: Owned + Copy> { continuations: Frozen<List<List<Input>>>, is_shared: Bool }
+
+// Returns each script's continuations, in the order that they're tried.
+pub fn for_each_script<Input: Owned + Copy + Equal>(
+  scripts: [List<Input>],
+  given: [List<Input>],
+  options: Options,
+) -> List<List<Batch<Input>>> {
+  shared = Batch { continuations: Frozen.of(choose(scripts, given, options)), is_shared: true }
+  var batches = List<List<Batch<Input>>>()
+  for own in take choose_own(scripts, given, options, shared.continuations) {
+    batches.push([shared, Batch { continuations: Frozen.of(own), is_shared: false }])
+  }
+
+  batches
+}
+
 // Returns the user's own continuations, and then ones that are made from the inputs in use.
-pub fn choose<Input: Owned + Copy + Equal>(
+fn choose<Input: Owned + Copy + Equal>(
   scripts: [List<Input>],
   given: [List<Input>],
   options: Options,
@@ -17,7 +35,7 @@ pub fn choose<Input: Owned + Copy + Equal>(
 
 // With more inputs than the breadth, one script's may be crowded out of the `shared` continuations.
 // Returns, for each script, the others that it would get alone.
-pub fn choose_own<Input: Owned + Copy + Equal>(
+fn choose_own<Input: Owned + Copy + Equal>(
   scripts: [List<Input>],
   given: [List<Input>],
   options: Options,
