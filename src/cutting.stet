@@ -1,6 +1,7 @@
 // Cuts a steady failure's trial down, until no single cut leaves it failing.
 
 import ./computations { Computation }
+import ./confirming { Suspect }
 import ./controls { Disagreement, is_with_itself }
 import ./findings { Failure }
 import ./meaning { is_plain }
@@ -251,27 +252,18 @@ fn Cutter.try_cut(edit self, cut: Trial<C.Input>, survey: Survey<C>) -> Bool {
   false
 }
 
-// Confirms a difference as a check does: replays take turns with uninterrupted runs, and then those
-// take a pair of turns by themselves.
+// Whether a cut-down trial shows its difference in every one of so many replays.
 pub fn is_steady<C: Computation>(
   computation: C,
   trial: Trial<C.Input>,
   difference: Difference<C.Observation>,
   survey: Survey<C>,
-  confirmations: Count,
+  replays: Count,
 ) -> Bool fails Disagreement<C.Input, C.Observation> {
   claim if is_plain(computation) and survey.is_true(computation, trial.inputs()) and fails found {
     is_with_itself(found)
   }
 
-  inputs = trial.inputs()
-  for _ in 0..confirmations {
-    controls.rerun(computation, inputs, survey.baseline)
-    :differed(again) = runs.watch_trial(computation, trial, survey) else return false
-    if not runs.is_repeat(again, difference) { return false }
-  }
-
-  for _ in 0..2 { controls.rerun(computation, inputs, survey.baseline) }
-
-  true
+  suspect = Suspect<C> { trial, difference, uninterrupted: survey.baseline }
+  suspect.confirm(computation, survey, :cut, replays) == :steady
 }

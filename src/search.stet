@@ -2,6 +2,7 @@
 
 import ./buildup
 import ./computations { Computation }
+import ./confirming { Suspect }
 import ./continuations { Batch }
 import ./controls { Disagreement, is_with_itself }
 import ./findings { Failure, Stretch }
@@ -263,24 +264,6 @@ spec fn Search.are_forks_true(self) -> Bool {
     and every fork in @reported_forks { fork.is_true(@computation) }
 }
 
-// A difference that has been seen once. The trial ends where it showed, and `expected` has an
-// uninterrupted run's outcome for each input of the continuation.
-type Suspect<C: Computation> {
-  trial: Trial<C.Input>,
-  difference: Difference<C.Observation>,
-  expected: List<Outcome<C.Observation>>,
-}
-
-// Whether it's the trial's first difference, at the end of its continuation.
-spec fn Suspect.is_real(self, computation: C) -> Bool {
-  plan = plan_of(@trial)
-  meaning.first_differs_at_end(computation, plan, @difference)
-    and @expected.size == plan.continuation.size
-    and every count, outcome in @expected {
-      identical(meaning.expected_at(computation, plan, count + 1), some(outcome))
-    }
-}
-
 // Whether two trials are interrupted in the same way, after the same inputs.
 spec fn saves_alike<Input: Owned + Copy>(a: Trial<Input>, b: Trial<Input>) -> Bool {
   identical(a.lead_in(), b.lead_in()) and a.saving == b.saving
@@ -360,13 +343,10 @@ fn Search.always_repeats(self, failure: Failure<C.Input, C.Observation>) -> Bool
   claim if is_real and succeeds { result }
   claim if is_real and fails found { is_with_itself(found) }
 
-  uninterrupted = runs.outcomes(@computation, @computation.start(), failure.trial.inputs())
-  for _ in 0..@replays_due() {
-    again = @replay(failure.trial, uninterrupted) else return false
-    if not runs.is_repeat(again, failure.difference) { return false }
-  }
-
-  true
+  Failure { trial, difference, .. } = failure
+  uninterrupted = runs.outcomes(@computation, @computation.start(), trial.inputs())
+  suspect = Suspect<C> { trial, difference, uninterrupted }
+  suspect.confirm(@computation, @survey, :recheck, @replays_due()) == :steady
 }
 
 // If so, no more searching can change the stretches.
@@ -720,12 +700,17 @@ fn Search.compare(
 
   difference = try runs.play_trial(@computation, trial, @survey, expected, shortcut)
   count = difference.hidden_for
-  Suspect { trial: trials.cut_short(trial, count), difference, expected: expected[1..count + 1] }
+  short = trials.cut_short(trial, count)
+  before = @survey.baseline[..trial.save_point + 1]
+  proof if @can_try(trial, shortcut)
+      and meaning.is_expected(@computation, plan_of(trial), expected) {
+    meaning.history_joined(@computation, plan_of(short), before, expected[1..count + 1])
+  }
+
+  Suspect { trial: short, difference, uninterrupted: before + expected[1..count + 1] }
 }
 
-// Blames a difference on saving only if more uninterrupted runs all agree, and another interrupted
-// run differs too. They needn't all differ, or a restore that picks a new random seed would get
-// off.
+// Blames a difference on saving, unless it's a fluke.
 fn Search.confirm(edit self, suspect: Suspect<C>) -> Failure<C.Input, C.Observation>? {
   spec is_real = (old self).is_sound()
     and findings.is_on(suspect.trial, old @script)
@@ -740,31 +725,15 @@ fn Search.confirm(edit self, suspect: Suspect<C>) -> Failure<C.Input, C.Observat
 
   claim if is_real and fails found { is_with_itself(found) }
 
-  Suspect { trial, difference, expected } = suspect
-  inputs = trial.inputs()
-  uninterrupted = @survey.baseline[..trial.save_point + 1] + expected
-  proof if is_real {
-    meaning.history_joined(
-      @computation,
-      plan_of(trial),
-      @survey.baseline[..trial.save_point + 1],
-      expected,
-    )
-  }
-
-  replays = @replays(trial, uninterrupted)
-  prove if is_real { replays[0] is not none }
-  if replays.all(replay => replay is none) {
+  Suspect { trial, difference, uninterrupted } = suspect
+  rounds = if @has_varied { extra_effort } else { 1 }
+  verdict = suspect.confirm(@computation, @survey, :sighting, @options.confirmations, rounds)
+  if verdict == :fluke {
     @note_fluke(trial, difference)
     return none
   }
 
-  // The two kinds of run took turns, so whatever goes in a cycle could have fallen on the replays
-  // alone. Uninterrupted runs now take every turn. If it fell on them all, one pair is enough.
-  is_steady = replays.all(replay => replay is some(again) and runs.is_repeat(again, difference))
-  pairs = if is_steady { 1 } else { replays.size }
-  for _ in 0..2 * pairs { controls.rerun(@computation, inputs, uninterrupted) }
-
+  is_steady = verdict == :steady
   if not is_steady { @has_varied = true }
   if not trial.detour.is_empty() {
     @pending_forks[trial.save_point] = forks.of_trial(@computation, trial, uninterrupted)
@@ -782,51 +751,4 @@ fn Search.note_fluke(
 ) {
   if @unconfirmed is not none { @has_varied = true }
   @unconfirmed = (trial, difference)
-}
-
-// Replays a trial as often as the options say. If runs have varied, that's done over while none of
-// them differs.
-fn Search.replays(
-  self,
-  trial: Trial<C.Input>,
-  uninterrupted: [Outcome<C.Observation>],
-) -> List<Difference<C.Observation>?> {
-  spec is_ready = @is_ready()
-    and findings.is_on(trial, @script)
-    and meaning.is_history(@computation, started(@computation), trial.inputs(), uninterrupted)
-  claim if is_ready and succeeds {
-    result.size > 0
-      and every replay in result { meaning.is_verdict(@computation, plan_of(trial), replay) }
-  }
-
-  claim if is_ready and fails found { is_with_itself(found) }
-
-  var replays = List<Difference<C.Observation>?>()
-  for _ in 0..extra_effort {
-    replays.append(List.filled_by(@options.confirmations, _ => @replay(trial, uninterrupted)))
-    if not @has_varied or replays.any(replay => replay is not none) { break }
-  }
-
-  replays
-}
-
-// Makes both of a trial's runs again, from the start.
-fn Search.replay(
-  self,
-  trial: Trial<C.Input>,
-  uninterrupted: [Outcome<C.Observation>],
-) -> Difference<C.Observation>? {
-  spec is_ready = @is_ready()
-    and findings.is_on(trial, @script)
-    and meaning.is_history(@computation, started(@computation), trial.inputs(), uninterrupted)
-  claim if is_ready and succeeds { meaning.is_verdict(@computation, plan_of(trial), result) }
-  claim if is_ready and fails found { is_with_itself(found) }
-
-  inputs = trial.inputs()
-  proof if is_ready {
-    meaning.history_from(@computation, plan_of(trial), inputs, uninterrupted)
-  }
-
-  controls.rerun(@computation, inputs, uninterrupted)
-  runs.play_trial(@computation, trial, @survey, uninterrupted[trial.save_point..])
 }
