@@ -4,6 +4,7 @@ import ./computations { Computation }
 import ./confirming { Suspect }
 import ./controls { Disagreement, is_with_itself }
 import ./findings { Failure }
+import ./flukes { Flukes }
 import ./meaning { is_plain }
 import ./options { Count }
 import ./runs { Difference }
@@ -50,7 +51,7 @@ pub type Cutter<C: Computation> {
   difference: Difference<C.Observation>,
   survey: Survey<C>,  // Of its inputs.
   cuts_kept: Int = 0,
-  pub readonly flukes: Int = 0,  // How many differences didn't repeat.
+  pub readonly flukes: Flukes = Flukes.new(),  // Differences that some replay didn't repeat.
 }
 
 pub spec fn Cutter.is_sound(self) -> Bool {
@@ -208,15 +209,14 @@ fn Cutter.try_inputs(edit self, cut: Trial<C.Input>) -> Bool {
   @try_cut(cut, surveys.make(@computation, cut.inputs()))
 }
 
-// Keeps a cut if it fails steadily, and says whether it did. As in a check, a fluke gets a second
-// try, since it may have hidden a difference that repeats.
+// Keeps a cut if it fails steadily, and says whether it did.
 fn Cutter.try_cut(edit self, cut: Trial<C.Input>, survey: Survey<C>) -> Bool {
   spec inputs = cut.lead_in() + plan_of(cut).continuation
   spec is_ready = (old self).is_sound() and survey.is_true(old @computation, inputs)
   claim if is_ready and succeeds { @is_sound() }
   claim if is_ready and fails found { is_with_itself(found) }
 
-  for _ in 0..2 {
+  for _ in 0..flukes.tries {
     invariant identical(self, Cutter { ..old self, flukes: @flukes })
 
     difference = match runs.watch_trial(@computation, cut, survey) {
@@ -238,7 +238,7 @@ fn Cutter.try_cut(edit self, cut: Trial<C.Input>, survey: Survey<C>) -> Bool {
     }
 
     if not is_steady(@computation, trial, difference, shown, @confirmations) {
-      @flukes += 1
+      @flukes.note()
       continue
     }
 

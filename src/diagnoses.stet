@@ -5,6 +5,7 @@ import ./computations { Computation }
 import ./controls { Disagreement, is_with_itself }
 import ./cutting { CutDown }
 import ./findings { Failure }
+import ./flukes { Flukes }
 import ./meaning { is_plain }
 import ./options { Options }
 import ./precedents { Precedents }
@@ -68,7 +69,7 @@ pub fn diagnose<C: Computation>(
 data Boiled<C: Computation> {
   causes: List<Cause<C.Input, C.Observation>> = [],
   cut: List<CutDown<C>> = [],
-  flukes: Map<Size, Int> = Map(),  // How many differences didn't repeat, in each script's cuts.
+  flukes: Map<Size, Flukes> = Map(),  // Those in each script's cuts.
 }
 
 spec fn Boiled.is_real(self, computation: C) -> Bool {
@@ -147,7 +148,7 @@ fn Boiled.cut_down(
     Size(@cut.size - 1)
   }
 
-  @flukes.get_or_insert(script, 0) += cutter.flukes
+  @flukes.get_or_insert(script, Flukes.new()).add(cutter.flukes)
   number
 }
 
@@ -159,8 +160,7 @@ fn scripts_that_vary<C: Computation>(
 ) -> List<Size> fails Disagreement<C.Input, C.Observation> {
   claim if is_plain(computation) and fails found { is_with_itself(found) }
 
-  // As in a check, one fluke may be an accident.
-  var varied = boiled.flukes.keys().filter(script => boiled.flukes[script] >= 2)
+  var varied = boiled.flukes.keys().filter(script => boiled.flukes[script].show_variation())
 
   // A cause that several scripts share has its trial from just one, and has to do for them all.
   for cause in boiled.causes {

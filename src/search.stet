@@ -6,6 +6,7 @@ import ./confirming { Suspect }
 import ./continuations { Batch }
 import ./controls { Disagreement, is_with_itself }
 import ./findings { Failure, Stretch }
+import ./flukes { Flukes, extra_effort }
 import ./forks { Fork }
 import ./meaning { is_plain, started }
 import ./options { Count, Options }
@@ -15,11 +16,6 @@ import ./savings { Saving }
 import ./shrinking
 import ./surveys { Survey }
 import ./trials { Trial, plan_of }
-
-// Once a script's interrupted runs are seen to vary, it's searched this many more times. A
-// difference gets this many times the replays in which to repeat, and has to repeat in that many to
-// be steady. README.md gives this number.
-const extra_effort = 16
 
 // A check that's over, with the runs that it keeps in order to notice an outside change.
 pub type Checked<C: Computation> {
@@ -176,7 +172,7 @@ fn report_of<C: Computation>(searches: [Search<C>]) -> Report<C.Input, C.Observa
   stretches = searches.flat_map(search => search.stretches)
   if not stretches.is_empty() { return :unsafe(stretches) }
   for search in searches {
-    if search.unconfirmed is some((trial, difference)) { return :inconclusive(trial, difference) }
+    if search.last_fluke is some((trial, difference)) { return :inconclusive(trial, difference) }
   }
 
   :safe
@@ -224,8 +220,10 @@ type Search<C: Computation> {
   pending_forks: Map<Size, Fork<C>> = Map(),
   reported_forks: List<Fork<C>> = [],
 
-  // A difference that was only seen once. It matters if no stretch is found.
-  unconfirmed: (Trial<C.Input>, Difference<C.Observation>)? = none,
+  flukes: Flukes = Flukes.new(),
+
+  // The report gives this if no stretch is found.
+  last_fluke: (Trial<C.Input>, Difference<C.Observation>)? = none,
 
   // Whether interrupted runs have been seen to vary, so that finding nothing may just be luck.
   has_varied: Bool = false,
@@ -394,8 +392,8 @@ fn Search.try_sessions(edit self) {
 
   if @safe_points().first() is some(point) { @add_stretches(:resume_after([point])) }
 
-  // A fluke leaves a chain of resumes that does no harm, and may have hidden one that does.
-  for _ in 0..2 {
+  // A fluke leaves a chain of resumes that does no harm.
+  for _ in 0..flukes.tries {
     (trial, difference) = buildup.find(@computation, @script, @survey, @safe_points()) else return
 
     // A plain resume has passed at that point already, so its difference is one that doesn't
@@ -550,9 +548,8 @@ fn Search.failure_at(edit self, point: Size, saving: Saving) -> Failure<C.Input,
     meaning.history_from(@computation, plan_of(scripted), @script, @survey.baseline)
   }
 
-  // A run stops at its first difference, so one that doesn't repeat may have hidden one that does.
-  for tries in 0..2 {
-    invariant if (old self).is_sound() { tries == 0 }
+  for tried in 0..flukes.tries {
+    invariant if (old self).is_sound() { tried == 0 }
 
     suspect = @compare(scripted, @survey.baseline[point..]) else break
     if @confirm(suspect) is some(failure) { return failure }
@@ -614,9 +611,15 @@ fn Search.failure_of(
   claim if can_try and succeeds and result is some(failure) { @is_failure_like(failure, trial) }
   claim if can_try and fails found { is_with_itself(found) }
 
-  // As with the script, a fluke gets a second try. That's from the start, since the fluke may be in
-  // the shortcut's state.
-  @confirm(try @attempt(trial, shortcut)) else @confirm(try @attempt(trial, Shortcut {}))
+  for tried in 0..flukes.tries {
+    invariant if can_try { tried == 0 and @can_try(trial, shortcut) }
+
+    // A second try is from the start, since the fluke may be in the shortcut's state.
+    suspect = try if tried == 0 { @attempt(trial, shortcut) } else { @attempt(trial, Shortcut {}) }
+    if @confirm(suspect) is some(failure) { return failure }
+  }
+
+  none
 }
 
 // Whether it's a real failure, with the same interruption as the trial.
@@ -742,13 +745,12 @@ fn Search.confirm(edit self, suspect: Suspect<C>) -> Failure<C.Input, C.Observat
   Failure { trial, difference, is_steady }
 }
 
-// One difference that doesn't repeat may be an accident. A second suggests a loss that's too rare
-// for its replays to show.
 fn Search.note_fluke(
   edit self,
   take trial: Trial<C.Input>,
   take difference: Difference<C.Observation>,
 ) {
-  if @unconfirmed is not none { @has_varied = true }
-  @unconfirmed = (trial, difference)
+  @last_fluke = (trial, difference)
+  @flukes.note()
+  if @flukes.show_variation() { @has_varied = true }
 }
