@@ -129,6 +129,11 @@ pub fn Survey.allowed_before(self, point: Size) -> Size? {
   @is_allowed[..point].find_last_where(is_allowed => is_allowed)
 }
 
+// The nearest later one.
+pub fn Survey.allowed_after(self, point: Size) -> Size? {
+  point + 1 + try @is_allowed[point + 1..].find(true)
+}
+
 // The survey of its first inputs.
 pub fn Survey.cut_short(self, count: Size) -> Survey<C> {
   Survey { baseline: @baseline[..count + 1], is_allowed: @is_allowed[..count + 1] }
