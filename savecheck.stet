@@ -4,6 +4,7 @@
 pub module
 
 import ./src/causes
+import ./src/checks
 import ./src/computations
 import ./src/controls
 import ./src/diagnoses
@@ -13,7 +14,6 @@ import ./src/options
 import ./src/reports
 import ./src/runs
 import ./src/savings
-import ./src/search
 import ./src/surveys
 import ./src/trials
 import ./src/wording
@@ -99,7 +99,7 @@ pub fn check<C: Computation>(
     controls.is_with_itself(found)
   }
 
-  checked = search.check(computation, scripts, continuations, options) catch disagreement {
+  checked = checks.check(computation, scripts, continuations, options) catch disagreement {
     return :nondeterministic(disagreement)
   }
 

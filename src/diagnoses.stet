@@ -1,6 +1,7 @@
 // Boils a check's report down to its causes.
 
 import ./causes { Cause }
+import ./checks { Checked }
 import ./computations { Computation }
 import ./controls { Disagreement, is_with_itself }
 import ./cutting { CutDown }
@@ -10,7 +11,6 @@ import ./meaning { is_plain }
 import ./options { Options }
 import ./precedents { Precedents }
 import ./reports { Report }
-import ./search { Checked }
 import ./surveys
 import ./trials { plan_of }
 import ./wording
@@ -47,7 +47,7 @@ pub fn diagnose<C: Computation>(
   claim if succeeds { result.report is not :nondeterministic(_) }
   claim if is_plain(computation) and fails found { is_with_itself(found) }
 
-  var checked = search.check(computation, scripts, continuations, options)
+  var checked = checks.check(computation, scripts, continuations, options)
   loop {
     invariant if is_plain(computation) { checked.is_sound(computation) }
     invariant checked.report is not :nondeterministic(_)
