@@ -9,6 +9,7 @@ import ./src/computations
 import ./src/controls
 import ./src/diagnoses
 import ./src/findings
+import ./src/interruptions
 import ./src/meaning
 import ./src/options
 import ./src/reports
@@ -164,5 +165,5 @@ pub fn replay<C: Computation>(computation: C, trial: Trial<C.Input>) -> Differen
     meaning.history_from(computation, trials.plan_of(trial), inputs, survey.baseline)
   }
 
-  runs.play_trial(computation, trial, survey, survey.baseline[trial.save_point..])
+  interruptions.play_trial(computation, trial, survey, survey.baseline[trial.save_point..])
 }

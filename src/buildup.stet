@@ -2,6 +2,7 @@
 
 import ./computations { Computation }
 import ./controls
+import ./interruptions
 import ./meaning { is_plain }
 import ./runs { Difference }
 import ./savings { Saving }
@@ -57,7 +58,7 @@ fn play_sessions<C: Computation>(
   var asked = survey.reach(computation, script[..try points.first()])
   for index, point in points {
     end = points.get(index + 1) else script.size
-    match runs.play_session(
+    match interruptions.play_session(
       computation,
       asked,
       :resume,

@@ -3,6 +3,7 @@
 
 import ./computations { Computation }
 import ./controls { Disagreement, is_with_itself }
+import ./interruptions
 import ./meaning { is_history, is_plain, started }
 import ./options { Count }
 import ./runs { Difference, Outcome }
@@ -118,7 +119,7 @@ fn Suspect.replay(
   claim if is_ready and fails found { is_with_itself(found) }
 
   if purpose.is_watched {
-    :differed(found) = runs.watch_trial(computation, @trial, survey) else return none
+    :differed(found) = interruptions.watch_trial(computation, @trial, survey) else return none
     return found
   }
 
@@ -126,5 +127,5 @@ fn Suspect.replay(
     meaning.history_from(computation, plan, plan.lead_in + plan.continuation, @uninterrupted)
   }
 
-  runs.play_trial(computation, @trial, survey, @uninterrupted[@trial.save_point..])
+  interruptions.play_trial(computation, @trial, survey, @uninterrupted[@trial.save_point..])
 }

@@ -5,6 +5,7 @@ import ./confirming { Suspect }
 import ./controls { Disagreement, is_with_itself }
 import ./findings { Failure }
 import ./flukes { Flukes }
+import ./interruptions
 import ./meaning { is_plain }
 import ./options { Count }
 import ./runs { Difference }
@@ -219,7 +220,7 @@ fn Cutter.try_cut(edit self, cut: Trial<C.Input>, survey: Survey<C>) -> Bool {
   for _ in 0..flukes.tries {
     invariant identical(self, Cutter { ..old self, flukes: @flukes })
 
-    difference = match runs.watch_trial(@computation, cut, survey) {
+    difference = match interruptions.watch_trial(@computation, cut, survey) {
       :agreed => return false
       :differed_too_soon => continue
       :differed(found) => found

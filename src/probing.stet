@@ -7,9 +7,10 @@ import ./controls { Disagreement, is_with_itself }
 import ./findings { Failure }
 import ./flukes { Flukes, extra_effort }
 import ./forks { Fork }
+import ./interruptions { Shortcut }
 import ./meaning { is_plain }
 import ./options { Count, Options }
-import ./runs { Difference, Outcome, Shortcut }
+import ./runs { Difference, Outcome }
 import ./savings { Saving }
 import ./shrinking
 import ./surveys { Survey }
@@ -162,7 +163,7 @@ pub fn Prober.failure_at(
     if @confirm(suspect) is some(failure) { return failure }
   }
 
-  shortcut = runs.shortcut_to(@computation, scripted, @survey)
+  shortcut = interruptions.shortcut_to(@computation, scripted, @survey)
   for batch in copy @batches {
     for continuation in batch.continuations {
       failure = @failure_of(trials.continued_by(scripted, continuation), shortcut) else continue
@@ -313,7 +314,7 @@ fn Prober.compare(
     is_with_itself(found)
   }
 
-  difference = try runs.play_trial(@computation, trial, @survey, expected, shortcut)
+  difference = try interruptions.play_trial(@computation, trial, @survey, expected, shortcut)
   count = difference.hidden_for
   short = trials.cut_short(trial, count)
   before = @survey.baseline[..trial.save_point + 1]

@@ -1,11 +1,7 @@
-// Drives a computation, with or without an interruption, and compares what it shows.
+// Steps a computation's state, and compares what it shows. It knows nothing of saving.
 
 import ./computations { Computation }
-import ./controls { Disagreement, is_with_itself }
 import ./meaning { due, is_history, is_plain, shown_after, state_after }
-import ./savings { Asked, Breakdown, Saving }
-import ./surveys { Survey }
-import ./trials { Trial, plan_of }
 
 // What a run shows at one point. Only an interrupted run can have the last two, and it ends there.
 pub type Outcome<Observation: Owned> =
@@ -47,187 +43,8 @@ pub fn is_repeat<Observation: Owned + Equal>(
   a.hidden_for == b.hidden_for and is_alike(a.actual, b.actual)
 }
 
-// The states at one save point, for its trials to start from. Without them, or if the computation
-// can't duplicate a state, each trial runs from the start.
-pub data Shortcut<C: Computation> { uninterrupted: C.State? = none, before_save: C.State? = none }
-
-// Whether any states that it has are those of a trial with this lead-in and way of saving.
-pub spec fn Shortcut.fits(self, computation: C, trial: Trial<C.Input>) -> Bool {
-  (@uninterrupted is none
-      or identical(@uninterrupted, meaning.reached(computation, trial.lead_in())))
-    and if @before_save is some(state) {
-      identical(
-        meaning.before_save(computation, trial.lead_in(), trial.saving),
-        some(:going(state)),
-      )
-    }
-}
-
-pub fn shortcut_to<C: Computation>(
-  computation: C,
-  trial: Trial<C.Input>,
-  survey: Survey<C>,
-) -> Shortcut<C> fails Disagreement<C.Input, C.Observation> {
-  claim if is_plain(computation) and succeeds { result.fits(computation, trial) }
-  claim if is_plain(computation)
-      and survey.begins_with(computation, trial.lead_in())
-      and fails found {
-    is_with_itself(found)
-  }
-
-  // Only duplicates are kept, since a state that has none may hold something that a new run needs.
-  uninterrupted = computation.duplicate(
-    controls.reach(computation, trial.lead_in(), survey.baseline)
-  ) else return Shortcut {}
-
-  // Each trial will meet the breakdown for itself, and report it.
-  (unsaved, skipped) = reach_first_save(computation, trial, survey)
-  before_save = go_on_to_save_point(computation, unsaved, trial, skipped) catch _ {
-    return Shortcut {}
-  }
-
-  Shortcut { uninterrupted, before_save: before_save.into_state() }
-}
-
-// Returns a trial's run at its save point, unless it has to be made from the start. So it does if
-// its first save is refused, since only that shows whether a start would have put things right.
-fn take_shortcut<C: Computation>(
-  computation: C,
-  trial: Trial<C.Input>,
-  shortcut: Shortcut<C>,
-) -> Asked<C>? {
-  asked = savings.ask(computation, try duplicate(computation, shortcut.before_save))
-  if not asked.is_allowed and trial.saving.earlier_points().is_empty() { return none }
-  asked
-}
-
 pub fn duplicate<C: Computation>(computation: C, kept: C.State?) -> C.State? {
   if kept is some(state) { computation.duplicate(state) } else { none }
-}
-
-// Whether it's a trial's run at the point after the first `skipped` of its earlier ones, and it
-// hasn't been saved at any of those.
-spec fn is_unsaved<C: Computation>(
-  computation: C,
-  trial: Trial<C.Input>,
-  asked: Asked<C>,
-  skipped: Int,
-) -> Bool {
-  lead_in = trial.lead_in()
-  points = trial.saving.earlier_points()
-  point = points.get(skipped) else lead_in.size
-  0 <= skipped <= points.size
-    and point <= lead_in.size
-    and asked.is_true(computation)
-    and identical(meaning.reached(computation, lead_in[..point]), some(asked.state))
-    and identical(
-      meaning.played(
-        computation,
-        :going(asked.state),
-        lead_in,
-        point,
-        points[skipped..],
-        savings.earlier_saving(trial.saving),
-      ),
-      meaning.before_save(computation, lead_in, trial.saving),
-    )
-}
-
-// Starts a trial's run, and takes it past any earlier points that don't allow saving, until one
-// does or it's at its save point. Returns its state, and how many it passed. It's still
-// uninterrupted, so it has to agree with the survey. If that state doesn't allow saving, the run
-// makes no save at all.
-fn reach_first_save<C: Computation>(
-  computation: C,
-  trial: Trial<C.Input>,
-  survey: Survey<C>,
-) -> (Asked<C>, Size) fails Disagreement<C.Input, C.Observation> {
-  claim if is_plain(computation) and succeeds { is_unsaved(computation, trial, result.0, result.1) }
-  claim if succeeds {
-    result.0.is_allowed or result.1 == trial.saving.earlier_points().size
-  }
-
-  claim if is_plain(computation)
-      and survey.begins_with(computation, trial.lead_in())
-      and fails found {
-    is_with_itself(found)
-  }
-
-  lead_in = trial.lead_in()
-  points = trial.saving.earlier_points()
-  var asked = survey.reach(computation, trials.before_any_save(trial))
-  proof if is_plain(computation) and meaning.started(computation) is some(start) {
-    meaning.played_from_first(
-      computation,
-      start,
-      asked.state,
-      lead_in,
-      points,
-      savings.earlier_saving(trial.saving),
-    )
-  }
-
-  for index, point in points {
-    invariant if is_plain(computation) { is_unsaved(computation, trial, asked, index) }
-
-    if asked.is_allowed { return (asked, index) }
-    end = points.get(index + 1) else lead_in.size
-    state = feed(computation, asked.into_state(), lead_in[point..end])
-    proof meaning.goes_on(
-      computation,
-      meaning.started(computation),
-      lead_in[..point],
-      lead_in[point..end],
-    )
-    asked = survey.arrive(computation, state, lead_in[..end])
-  }
-
-  (asked, points.size)
-}
-
-// Takes a trial's run from just before its first save, through any earlier interruptions.
-fn go_on_to_save_point<C: Computation>(
-  computation: C,
-  take asked: Asked<C>,
-  trial: Trial<C.Input>,
-  skipped: Size,
-) -> Asked<C> fails Breakdown {
-  spec is_ready = is_plain(computation) and is_unsaved(computation, trial, old asked, skipped)
-  spec whole = meaning.before_save(computation, trial.lead_in(), trial.saving)
-  claim if is_ready and succeeds {
-    result.is_true(computation) and identical(whole, some(:going(result.state)))
-  }
-
-  claim if is_ready and fails breakdown { identical(whole, some(:broken(breakdown))) }
-
-  lead_in = trial.lead_in()
-  points = trial.saving.earlier_points()[skipped..]
-  earlier = savings.earlier_saving(trial.saving)
-  for index, point in points {
-    invariant if is_ready {
-      spec from = points.get(index) else lead_in.size
-      asked.is_true(computation)
-        and identical(
-          meaning.played(computation, :going(asked.state), lead_in, from, points[index..], earlier),
-          whole,
-        )
-    }
-
-    // What's left of the run begins with this interruption.
-    spec run = meaning.interrupted(computation, :going(asked.state), earlier)
-    prove if is_ready {
-      identical(
-        meaning.played(computation, run, lead_in, point, points[index + 1..], earlier),
-        whole,
-      )
-    }
-
-    end = points.get(index + 1) else lead_in.size
-    state = savings.interrupt(computation, asked, earlier)
-    asked = savings.ask(computation, feed(computation, state, lead_in[point..end]))
-  }
-
-  asked
 }
 
 pub fn feed<C: Computation>(computation: C, take state: C.State, inputs: [C.Input]) -> C.State {
@@ -262,161 +79,6 @@ pub fn outcomes<C: Computation>(
   }
 
   seen
-}
-
-// Makes a trial's interrupted run. The survey goes at least as far as the save point, and
-// `expected` has an uninterrupted run's outcomes from there on.
-pub fn play_trial<C: Computation>(
-  computation: C,
-  trial: Trial<C.Input>,
-  survey: Survey<C>,
-  expected: [Outcome<C.Observation>],
-  shortcut: Shortcut<C> = Shortcut {},
-) -> Difference<C.Observation>? fails Disagreement<C.Input, C.Observation> {
-  claim if is_plain(computation)
-      and succeeds
-      and shortcut.fits(computation, trial)
-      and meaning.is_expected(computation, plan_of(trial), expected) {
-    meaning.is_verdict(computation, plan_of(trial), result)
-  }
-
-  claim if is_plain(computation)
-      and survey.begins_with(computation, trial.lead_in())
-      and meaning.is_expected(computation, plan_of(trial), expected)
-      and fails found {
-    is_with_itself(found)
-  }
-
-  asked = take_shortcut(computation, trial, shortcut) else {
-    (unsaved, skipped) = reach_first_save(computation, trial, survey)
-    if not unsaved.is_allowed {
-      state = unsaved.into_state()
-      proof if is_plain(computation) { meaning.stays_unsaved(computation, plan_of(trial), state) }
-      controls.carry_on(computation, state, trial.lead_in(), trial.continuation(), expected)
-      return none
-    }
-
-    go_on_to_save_point(computation, unsaved, trial, skipped) catch breakdown {
-      return broken(breakdown, expected[0])
-    }
-  }
-
-  match play_session(computation, asked, trial.saving, trial.continuation(), expected) {
-    :agreed(_) => none
-    :differed(difference) => difference
-  }
-}
-
-pub type Watched<Observation: Owned> =
-  | agreed
-  | differed_too_soon  // Before the trial's last save.
-  | differed(Difference<Observation>)
-
-// Makes a trial's interrupted run, and compares it from its first save on, and not just its last.
-// The survey is of all its inputs.
-pub fn watch_trial<C: Computation>(
-  computation: C,
-  trial: Trial<C.Input>,
-  survey: Survey<C>,
-) -> Watched<C.Observation> fails Disagreement<C.Input, C.Observation> {
-  spec inputs = trial.lead_in() + plan_of(trial).continuation
-  spec is_ready = is_plain(computation) and survey.is_true(computation, inputs)
-  claim if is_ready and succeeds and result is :differed(difference) {
-    meaning.is_verdict(computation, plan_of(trial), difference)
-  }
-
-  claim if is_ready and fails found { is_with_itself(found) }
-
-  (unsaved, skipped) = reach_first_save(computation, trial, survey)
-  if not unsaved.is_allowed { return :agreed }
-
-  lead_in = trial.lead_in()
-  points = trial.saving.earlier_points()[skipped..]
-  earlier = savings.earlier_saving(trial.saving)
-  var asked = take unsaved
-  spec whole = meaning.before_save(computation, lead_in, trial.saving)
-  proof if is_ready {
-    meaning.history_from(computation, plan_of(trial), inputs, survey.baseline)
-  }
-
-  for index, point in points {
-    invariant if is_ready {
-      spec from = points.get(index) else lead_in.size
-      asked.is_true(computation)
-        and identical(
-          meaning.played(computation, :going(asked.state), lead_in, from, points[index..], earlier),
-          whole,
-        )
-    }
-
-    end = points.get(index + 1) else lead_in.size
-    shown = survey.baseline[point..end + 1]
-    match play_session(computation, asked, earlier, lead_in[point..end], shown) {
-      :agreed(later) => asked = savings.ask(computation, later)
-      :differed(_) => return :differed_too_soon
-    }
-  }
-
-  expected = survey.baseline[lead_in.size..]
-  match play_session(computation, asked, trial.saving, trial.continuation(), expected) {
-    :agreed(_) => :agreed
-    :differed(difference) => :differed(difference)
-  }
-}
-
-pub type Session<C: Computation> = agreed(C.State) | differed(Difference<C.Observation>)
-
-// Interrupts a state, and runs the inputs from there.
-pub fn play_session<C: Computation>(
-  computation: C,
-  take asked: Asked<C>,
-  saving: Saving,
-  inputs: [C.Input],
-  expected: [Outcome<C.Observation>],
-) -> Session<C> {
-  spec is_ready = is_plain(computation) and (old asked).is_true(computation)
-  spec run = meaning.interrupted(computation, :going((old asked).state), saving)
-  spec agreed = if result is :differed(found) { found.hidden_for } else { expected.size }
-  claim if is_ready {
-    every count in 0..agreed {
-      meaning.shown_by(computation, run, inputs[..count]) == due(expected, count)
-    }
-  }
-
-  claim if is_ready and result is :differed(found) {
-    found.hidden_for <= inputs.size
-      and identical(found.expected, due(expected, found.hidden_for))
-      and identical(
-        meaning.shown_by(computation, run, inputs[..found.hidden_for]),
-        some(found.actual),
-      )
-      and (found.actual != found.expected or found.expected is :save_failed(_) | :restore_failed(_))
-  }
-
-  claim if is_ready and result is :agreed(later) {
-    run is some(:going(went_on))
-      and identical(state_after(computation, went_on, inputs), some(later))
-  }
-
-  var resumed = savings.interrupt(computation, asked, saving) catch breakdown {
-    return :differed(broken(breakdown, expected[0]))
-  }
-
-  difference =
-    first_difference(computation, edit resumed, inputs, expected) else return :agreed(resumed)
-  :differed(difference)
-}
-
-fn broken<Observation: Owned + Copy>(
-  breakdown: Breakdown,
-  expected: Outcome<Observation>,
-) -> Difference<Observation> {
-  actual: Outcome<Observation> = match breakdown {
-    :in_save(problem) => :save_failed(problem.message)
-    :in_restore(problem) => :restore_failed(problem.message)
-  }
-
-  Difference { hidden_for: 0, expected: at_rest(expected), actual }
 }
 
 // Compares a run with the outcomes of another. It stops at the first difference, since a state
