@@ -6,7 +6,6 @@ pub module
 import ./src/causes
 import ./src/checks
 import ./src/computations
-import ./src/controls
 import ./src/diagnoses
 import ./src/findings
 import ./src/interruptions
@@ -39,7 +38,7 @@ pub type Trial<Input: Owned + Copy> = trials.Trial<Input>
 pub type Saving = savings.Saving
 pub type Outcome<Observation: Owned> = runs.Outcome<Observation>
 pub type Difference<Observation: Owned> = runs.Difference<Observation>
-pub type Disagreement<Input: Owned, Observation: Owned> = controls.Disagreement<Input, Observation>
+pub type Disagreement<Input: Owned, Observation: Owned> = surveys.Disagreement<Input, Observation>
 
 pub type Diagnosis<Input: Owned + Copy, Observation: Owned + Copy> =
   diagnoses.Diagnosis<Input, Observation>
@@ -97,7 +96,7 @@ pub fn check<C: Computation>(
 
   // Runs that can't vary aren't said to, unless an observation isn't equal to itself.
   claim if meaning.is_plain(computation) and result is :nondeterministic(found) {
-    controls.is_with_itself(found)
+    surveys.is_with_itself(found)
   }
 
   checked = checks.check(computation, scripts, continuations, options) catch disagreement {
@@ -129,7 +128,7 @@ pub fn diagnose<C: Computation>(
 
   claim result.report is :unsafe(_) or result.causes.is_empty()
   claim if meaning.is_plain(computation) and result.report is :nondeterministic(found) {
-    controls.is_with_itself(found)
+    surveys.is_with_itself(found)
   }
 
   diagnoses.diagnose(computation, scripts, continuations, options) catch disagreement {
@@ -156,7 +155,7 @@ pub fn replay<C: Computation>(computation: C, trial: Trial<C.Input>) -> Differen
   }
 
   claim if meaning.is_plain(computation) and fails disagreement {
-    controls.is_with_itself(disagreement)
+    surveys.is_with_itself(disagreement)
   }
 
   inputs = trial.inputs()

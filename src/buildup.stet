@@ -1,7 +1,6 @@
 // Looks for damage that builds up over several sessions, such as a rounding error in each save.
 
 import ./computations { Computation }
-import ./controls
 import ./interruptions
 import ./meaning { is_plain }
 import ./runs { Difference }
@@ -22,7 +21,7 @@ pub fn find<C: Computation>(
   claim if is_plain(computation)
       and survey.begins_with(computation, script)
       and fails disagreement {
-    controls.is_with_itself(disagreement)
+    surveys.is_with_itself(disagreement)
   }
 
   while points.size >= 2 {
@@ -52,10 +51,11 @@ fn play_sessions<C: Computation>(
   claim if is_plain(computation)
       and survey.begins_with(computation, script)
       and fails disagreement {
-    controls.is_with_itself(disagreement)
+    surveys.is_with_itself(disagreement)
   }
 
-  var asked = survey.reach(computation, script[..try points.first()])
+  unsaved = script[..try points.first()]
+  var asked = survey.ask(computation, survey.reach(computation, unsaved), unsaved)
   for index, point in points {
     end = points.get(index + 1) else script.size
     match interruptions.play_session(

@@ -2,7 +2,6 @@
 
 import ./computations { Computation }
 import ./continuations
-import ./controls { Disagreement, is_with_itself }
 import ./findings
 import ./forks { Fork }
 import ./harder_look
@@ -11,6 +10,7 @@ import ./options { Count, Options }
 import ./probing { Prober }
 import ./reports { Report }
 import ./search { Search }
+import ./surveys { Disagreement, is_with_itself }
 
 // A check that's over, with the runs that it keeps in order to notice an outside change.
 pub type Checked<C: Computation> {
@@ -200,7 +200,7 @@ fn forks_at_ends<C: Computation>(computation: C, searches: [Search<C>]) -> List<
     for point in points {
       for batch in batches {
         if batch.is_shared and point == 0 and position > 0 { continue }
-        ends.push(forks.make(computation, script, survey.baseline, point, batch.continuations))
+        ends.push(forks.make(computation, script, survey, point, batch.continuations))
       }
     }
   }

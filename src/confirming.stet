@@ -2,12 +2,11 @@
 // control, which is a new uninterrupted run that has to show what the first one did.
 
 import ./computations { Computation }
-import ./controls { Disagreement, is_with_itself }
 import ./interruptions
 import ./meaning { is_history, is_plain, started }
 import ./options { Count }
 import ./runs { Difference, Outcome }
-import ./surveys { Survey }
+import ./surveys { Disagreement, Survey, is_with_itself }
 import ./trials { Trial, plan_of }
 
 // Why a difference is replayed. These columns are the only ways in which that matters.
@@ -80,7 +79,7 @@ pub fn Suspect.confirm(
     for done in 0..replays {
       invariant if must_repeat { not has_missed and (has_differed or done == 0) }
 
-      controls.rerun(computation, inputs, @uninterrupted)
+      @run_control(computation, inputs)
       again = @replay(computation, survey, purpose)
       if again is not none { has_differed = true }
       if again is some(found) and runs.is_repeat(found, @difference) { continue }
@@ -97,10 +96,22 @@ pub fn Suspect.confirm(
   // alone. Controls now take both turns. If it fell on every replay, one pair of turns is enough.
   if purpose.has_closing_controls {
     pairs = if has_missed { made } else { 1 }
-    for _ in 0..2 * pairs { controls.rerun(computation, inputs, @uninterrupted) }
+    for _ in 0..2 * pairs { @run_control(computation, inputs) }
   }
 
   if has_missed { :unsteady } else { :steady }
+}
+
+// `inputs` are its trial's.
+fn Suspect.run_control(self, computation: C, inputs: [C.Input])
+    fails Disagreement<C.Input, C.Observation> {
+  claim if is_plain(computation)
+      and is_history(computation, started(computation), inputs, @uninterrupted)
+      and fails found {
+    is_with_itself(found)
+  }
+
+  surveys.carry_on(computation, computation.start(), [], inputs, @uninterrupted)
 }
 
 // Makes its interrupted run again, from the start.

@@ -2,7 +2,6 @@
 
 import ./computations { Computation }
 import ./confirming { Suspect }
-import ./controls { Disagreement, is_with_itself }
 import ./findings { Failure }
 import ./flukes { Flukes }
 import ./interruptions
@@ -11,7 +10,7 @@ import ./options { Count }
 import ./runs { Difference }
 import ./savings { Saving }
 import ./shrinking
-import ./surveys { Survey }
+import ./surveys { Disagreement, Survey, is_with_itself }
 import ./trials { Trial, plan_of }
 
 pub data CutDown<C: Computation> {

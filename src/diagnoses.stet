@@ -3,7 +3,6 @@
 import ./causes { Cause }
 import ./checks { Checked }
 import ./computations { Computation }
-import ./controls { Disagreement, is_with_itself }
 import ./cutting { CutDown }
 import ./findings { Failure }
 import ./flukes { Flukes }
@@ -11,7 +10,7 @@ import ./meaning { is_plain }
 import ./options { Options }
 import ./precedents { Precedents }
 import ./reports { Report }
-import ./surveys
+import ./surveys { Disagreement, is_with_itself }
 import ./trials { plan_of }
 import ./wording
 

@@ -2,9 +2,9 @@
 // the check is over. Runs that are made together agree even if something outside has changed.
 
 import ./computations { Computation }
-import ./controls { Disagreement, is_with_itself }
 import ./meaning { begins_history, is_history, is_plain, reached, shown_after, started }
 import ./runs { Outcome }
+import ./surveys { Disagreement, Survey, is_with_itself }
 import ./trials { Trial }
 
 // Runs that follow a script to one point, and then each take one of the continuations.
@@ -40,17 +40,17 @@ spec fn are_shown<C: Computation>(
   }
 }
 
-// Makes a run of each continuation. `baseline` has what the script shows.
+// Makes a run of each continuation. The survey is the script's.
 pub fn make<C: Computation>(
   computation: C,
   script: Frozen<List<C.Input>>,
-  baseline: [Outcome<C.Observation>],
+  survey: Survey<C>,
   point: Size,
   continuations: Frozen<List<List<C.Input>>>,
 ) -> Fork<C> fails Disagreement<C.Input, C.Observation> {
   claim if is_plain(computation) and succeeds { result.is_true(computation) }
   claim if is_plain(computation)
-      and begins_history(computation, script[..point], baseline)
+      and begins_history(computation, script[..point], survey.baseline)
       and fails found {
     is_with_itself(found)
   }
@@ -67,7 +67,7 @@ pub fn make<C: Computation>(
       }
 
     outcomes = follow(computation, edit kept, lead_in, inputs)
-    controls.check_arrival(lead_in, baseline, outcomes[0])
+    survey.check_arrival(lead_in, outcomes[0])
     shown.push(spells_of(outcomes))
   }
 

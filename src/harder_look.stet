@@ -2,9 +2,9 @@
 // luck, and so may a few replays that all agree.
 
 import ./computations { Computation }
-import ./controls { Disagreement, is_with_itself }
 import ./flukes { extra_effort }
 import ./search { Search }
+import ./surveys { Disagreement, is_with_itself }
 
 // Each search makes its stretches anew, from what it finds and what the last one reported. So
 // scraps join up, and a point that turns out to be unsafe in a simple way isn't blamed on another.

@@ -1,11 +1,10 @@
 // Makes a trial's interrupted run, and compares it with an uninterrupted one.
 
 import ./computations { Computation }
-import ./controls { Disagreement, is_with_itself }
 import ./meaning { due, is_plain, state_after }
 import ./runs { Difference, Outcome }
 import ./savings { Asked, Breakdown, Saving }
-import ./surveys { Survey }
+import ./surveys { Disagreement, Survey, is_with_itself }
 import ./trials { Trial, plan_of }
 
 // The states at one save point, for its trials to start from. Without them, or if the computation
@@ -37,9 +36,8 @@ pub fn shortcut_to<C: Computation>(
   }
 
   // Only duplicates are kept, since a state that has none may hold something that a new run needs.
-  uninterrupted = computation.duplicate(
-    controls.reach(computation, trial.lead_in(), survey.baseline)
-  ) else return Shortcut {}
+  uninterrupted = computation.duplicate(survey.reach(computation, trial.lead_in()))
+    else return Shortcut {}
 
   // Each trial will meet the breakdown for itself, and report it.
   (unsaved, skipped) = reach_first_save(computation, trial, survey)
@@ -112,7 +110,8 @@ fn reach_first_save<C: Computation>(
 
   lead_in = trial.lead_in()
   points = trial.saving.earlier_points()
-  var asked = survey.reach(computation, trials.before_any_save(trial))
+  unsaved = trials.before_any_save(trial)
+  var asked = survey.ask(computation, survey.reach(computation, unsaved), unsaved)
   proof if is_plain(computation) and meaning.started(computation) is some(start) {
     meaning.played_from_first(
       computation,
@@ -136,7 +135,8 @@ fn reach_first_save<C: Computation>(
       lead_in[..point],
       lead_in[point..end],
     )
-    asked = survey.arrive(computation, state, lead_in[..end])
+    survey.check_arrival(lead_in[..end], :observed(computation.observe(state)))
+    asked = survey.ask(computation, state, lead_in[..end])
   }
 
   (asked, points.size)
@@ -215,7 +215,7 @@ pub fn play_trial<C: Computation>(
     if not unsaved.is_allowed {
       state = unsaved.into_state()
       proof if is_plain(computation) { meaning.stays_unsaved(computation, plan_of(trial), state) }
-      controls.carry_on(computation, state, trial.lead_in(), trial.continuation(), expected)
+      surveys.carry_on(computation, state, trial.lead_in(), trial.continuation(), expected)
       return none
     }
 

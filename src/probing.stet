@@ -3,7 +3,6 @@
 import ./computations { Computation }
 import ./confirming { Suspect }
 import ./continuations { Batch }
-import ./controls { Disagreement, is_with_itself }
 import ./findings { Failure }
 import ./flukes { Flukes, extra_effort }
 import ./forks { Fork }
@@ -13,7 +12,7 @@ import ./options { Count, Options }
 import ./runs { Difference, Outcome }
 import ./savings { Saving }
 import ./shrinking
-import ./surveys { Survey }
+import ./surveys { Disagreement, Survey, is_with_itself }
 import ./trials { Trial, plan_of }
 
 // Makes one script's trials, and keeps what they show besides failures.
@@ -284,9 +283,9 @@ fn Prober.attempt(self, trial: Trial<C.Input>, shortcut: Shortcut<C>) -> Suspect
   claim if @can_try(trial, shortcut) and fails found { is_with_itself(found) }
 
   kept = runs.duplicate(@computation, shortcut.uninterrupted)
-  state = take kept else controls.reach(@computation, trial.lead_in(), @survey.baseline)
+  state = take kept else @survey.reach(@computation, trial.lead_in())
   expected = runs.outcomes(@computation, state, trial.continuation())
-  controls.check_arrival(trial.lead_in(), @survey.baseline, expected[0])
+  @survey.check_arrival(trial.lead_in(), expected[0])
   @compare(trial, expected, shortcut)
 }
 

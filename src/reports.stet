@@ -1,8 +1,8 @@
 // The verdict of a check.
 
-import ./controls { Disagreement }
 import ./findings { Failure, Stretch }
 import ./runs { Difference }
+import ./surveys { Disagreement }
 import ./trials { Trial }
 import ./wording
 

@@ -2,12 +2,12 @@
 
 import ./buildup
 import ./computations { Computation }
-import ./controls { is_with_itself }
 import ./findings { Failure, Stretch }
 import ./flukes
 import ./meaning
 import ./probing { Prober }
 import ./savings { Saving }
+import ./surveys { is_with_itself }
 
 pub data Search<C: Computation> {
   position: Size,  // Among the scripts.

@@ -1,12 +1,34 @@
-// What some inputs show when their run is left alone, and where it may be saved. Any run of them
-// is an uninterrupted one until its first save, and has to agree on both.
+// Uninterrupted runs, which have to agree with each other. Unless they do, a difference in an
+// interrupted run says nothing about saving. Any run is an uninterrupted one until its first save.
+//
+// They all have to agree on what they show. Whether saving is allowed is only asked where something
+// depends on the answer: at each point of a survey's own runs, and just before a run's first save.
+// A run that's only made to be compared is never saved, so it isn't slowed down by the question.
 
 import ./computations { Computation }
-import ./controls { Disagreement, is_with_itself }
 import ./meaning { begins_history, is_history, is_plain, started }
 import ./runs { Outcome }
 import ./savings { Asked }
 
+// Two uninterrupted runs took these inputs from the start, and then showed different things, or
+// gave different answers on whether saving is allowed.
+pub data Disagreement<Input: Owned, Observation: Owned> {
+  inputs: List<Input>,
+  first: Outcome<Observation>,
+  second: Outcome<Observation>,
+
+  // The first run's answer, if that's what they disagreed on. They then showed the same.
+  first_allowed_saving: Bool? = none,
+}
+
+// Whether the runs showed the very same thing, which only differs from itself as a NaN does.
+pub spec fn is_with_itself<Input: Owned, Observation: Owned + Equal>(
+  found: Disagreement<Input, Observation>,
+) -> Bool {
+  identical(found.first, found.second) and found.first != found.second
+}
+
+// What some inputs show when their run is left alone, and where it may be saved.
 // Both lists have an item for each point.
 pub data Survey<C: Computation> { baseline: List<Outcome<C.Observation>>, is_allowed: List<Bool> }
 
@@ -67,7 +89,7 @@ pub fn Survey.rerun(self, computation: C, inputs: [C.Input])
     is_with_itself(found)
   }
 
-  var state = @arrive(computation, computation.start(), []).into_state()
+  var state = @ask(computation, @reach(computation, []), []).into_state()
   for done, input in inputs {
     invariant if is_plain(computation) {
       identical(meaning.reached(computation, inputs[..done]), some(state))
@@ -82,23 +104,33 @@ pub fn Survey.rerun(self, computation: C, inputs: [C.Input])
   }
 }
 
-// Starts a run, and takes it through some of the survey's first inputs to where it may be saved.
-pub fn Survey.reach(self, computation: C, inputs: [C.Input]) -> Asked<C>
+// Starts a run, and returns the state that some of the survey's first inputs lead to.
+pub fn Survey.reach(self, computation: C, inputs: [C.Input]) -> C.State
     fails Disagreement<C.Input, C.Observation> {
   claim if is_plain(computation) and succeeds {
-    result.is_true(computation)
-      and identical(meaning.reached(computation, inputs), some(result.state))
+    identical(meaning.reached(computation, inputs), some(result))
   }
 
-  claim if is_plain(computation) and @begins_with(computation, inputs) and fails found {
+  claim if is_plain(computation)
+      and begins_history(computation, inputs, @baseline)
+      and fails found {
     is_with_itself(found)
   }
 
-  @arrive(computation, runs.feed(computation, computation.start(), inputs), inputs)
+  state = runs.feed(computation, computation.start(), inputs)
+  @check_arrival(inputs, :observed(computation.observe(state)))
+  state
+}
+
+// A run that has taken those inputs again has to show what the survey has there.
+pub fn Survey.check_arrival(self, inputs: [C.Input], second: Outcome<C.Observation>)
+    fails Disagreement<C.Input, C.Observation> {
+  first = runs.at_rest(@baseline[inputs.size])
+  if first != second { fail Disagreement { inputs, first, second } }
 }
 
 // Asks a run that has taken the inputs, and was never saved, whether it allows saving.
-pub fn Survey.arrive(self, computation: C, take state: C.State, inputs: [C.Input]) -> Asked<C>
+pub fn Survey.ask(self, computation: C, take state: C.State, inputs: [C.Input]) -> Asked<C>
     fails Disagreement<C.Input, C.Observation> {
   claim if succeeds {
     result.is_true(computation) and identical(result.state, old state)
@@ -106,12 +138,10 @@ pub fn Survey.arrive(self, computation: C, take state: C.State, inputs: [C.Input
 
   claim if is_plain(computation)
       and @begins_with(computation, inputs)
-      and identical(meaning.reached(computation, inputs), some(old state))
-      and fails found {
-    is_with_itself(found)
+      and identical(meaning.reached(computation, inputs), some(old state)) {
+    succeeds
   }
 
-  controls.check_arrival(inputs, @baseline, :observed(computation.observe(state)))
   asked = savings.ask(computation, state)
   @check_answer(inputs, asked.is_allowed)
   asked
@@ -137,4 +167,22 @@ pub fn Survey.allowed_after(self, point: Size) -> Size? {
 // The survey of its first inputs.
 pub fn Survey.cut_short(self, count: Size) -> Survey<C> {
   Survey { baseline: @baseline[..count + 1], is_allowed: @is_allowed[..count + 1] }
+}
+
+// Goes on with a run that has taken the lead-in, and is never saved. `earlier` has what another
+// showed from there on, since these inputs needn't have a survey.
+pub fn carry_on<C: Computation>(
+  computation: C,
+  take state: C.State,
+  lead_in: [C.Input],
+  inputs: [C.Input],
+  earlier: [Outcome<C.Observation>],
+) fails Disagreement<C.Input, C.Observation> {
+  if runs.first_difference(computation, edit state, inputs, earlier) is some(found) {
+    fail Disagreement {
+      inputs: lead_in + inputs[..found.hidden_for],
+      first: found.expected,
+      second: found.actual,
+    }
+  }
 }

@@ -1,9 +1,9 @@
 // Puts what a check or a diagnosis found into words.
 
 import ./causes { Cause }
-import ./controls { Disagreement }
 import ./findings { Stretch }
 import ./runs { Difference }
+import ./surveys { Disagreement }
 import ./trials { Trial }
 
 pub const safe = "No lost state was found."
