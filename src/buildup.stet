@@ -4,7 +4,7 @@ import ./computations { Computation }
 import ./interruptions
 import ./meaning { is_plain }
 import ./runs { Difference }
-import ./savings { Saving }
+import ./savings
 import ./shrinking
 import ./surveys { Survey }
 import ./trials { Trial }
@@ -55,24 +55,11 @@ fn play_sessions<C: Computation>(
   }
 
   unsaved = script[..try points.first()]
-  var asked = survey.ask(computation, survey.reach(computation, unsaved), unsaved)
-  for index, point in points {
-    end = points.get(index + 1) else script.size
-    match interruptions.play_session(
-      computation,
-      asked,
-      :resume,
-      script[point..end],
-      survey.baseline[point..end + 1],
-    ) {
-      :agreed(later) => asked = savings.ask(computation, later)
-      :differed(difference) => {
-        saving: Saving = if index == 0 { :resume } else { :resume_after(points[..index]) }
-        trial = trials.along(script, point, saving)
-        return (trials.cut_short(trial, difference.hidden_for), difference)
-      }
-    }
-  }
+  asked = survey.ask(computation, survey.reach(computation, unsaved), unsaved)
+  walk = interruptions.walk(computation, asked, script, points, :resume, survey, is_watched: true)
+  :stopped(index, difference) = take walk else return none
 
-  none
+  saving = savings.with_earlier(:resume_after(points), points[..index])
+  trial = trials.along(script, points[index], saving)
+  (trials.cut_short(trial, difference.hidden_for), difference)
 }

@@ -122,7 +122,8 @@ pub spec fn is_on<Input: Owned + Copy>(trial: Trial<Input>, script: [Input]) -> 
   trial.save_point <= script.size and identical(trial.lead_in(), script[..trial.save_point])
 }
 
-// Groups a script's failures. `by_point` has each point's failure, or none where it's safe.
+// Groups a script's failures. `by_point` has each point's failure, if it has one. A point that has
+// none needn't be safe, since it may not allow saving, or be too early for this way of saving.
 pub fn stretches<Input: Owned + Copy, Observation: Owned + Copy>(
   script: Size,
   inputs: [Input],
@@ -138,7 +139,7 @@ pub fn stretches<Input: Owned + Copy, Observation: Owned + Copy>(
       == any stretch in result { stretch.first <= point <= stretch.last }
   }
 
-  // They're in order, with a safe point between any two, so none is cut short.
+  // They're in order, and a point with no failure comes between any two, so none is cut short.
   claim every at in 1..result.size { result[at - 1].last + 1 < result[at].first }
 
   claim every stretch in result {

@@ -1,7 +1,7 @@
 // Makes a trial's interrupted run, and compares it with an uninterrupted one.
 
 import ./computations { Computation }
-import ./meaning { due, is_plain, state_after }
+import ./meaning { due, is_plain }
 import ./runs { Difference, Outcome }
 import ./savings { Asked, Breakdown, Saving }
 import ./surveys { Disagreement, Survey, is_with_itself }
@@ -41,9 +41,8 @@ pub fn shortcut_to<C: Computation>(
 
   // Each trial will meet the breakdown for itself, and report it.
   (unsaved, skipped) = reach_first_save(computation, trial, survey)
-  before_save = go_on_to_save_point(computation, unsaved, trial, skipped) catch _ {
-    return Shortcut {}
-  }
+  :arrived(before_save) = walk_to_save_point(computation, unsaved, trial, skipped, survey)
+    else return Shortcut {}
 
   Shortcut { uninterrupted, before_save: before_save.into_state() }
 }
@@ -142,49 +141,101 @@ fn reach_first_save<C: Computation>(
   (asked, points.size)
 }
 
-// Takes a trial's run from just before its first save, through any earlier interruptions.
-fn go_on_to_save_point<C: Computation>(
+pub type Walk<C: Computation> =
+  | arrived(Asked<C>)
+  // In the session that began at this one of its points.
+  | stopped(Size, Difference<C.Observation>)
+
+// Takes a run from the first of the points to the end of the inputs, and interrupts it at each. It
+// stops if a save or a restore fails. If it's watched, it also stops where it departs from the
+// survey, and otherwise it isn't observed.
+pub fn walk<C: Computation>(
   computation: C,
   take asked: Asked<C>,
-  trial: Trial<C.Input>,
-  skipped: Size,
-) -> Asked<C> fails Breakdown {
-  spec is_ready = is_plain(computation) and is_unsaved(computation, trial, old asked, skipped)
-  spec whole = meaning.before_save(computation, trial.lead_in(), trial.saving)
-  claim if is_ready and succeeds {
-    result.is_true(computation) and identical(whole, some(:going(result.state)))
+  inputs: [C.Input],
+  points: [Size],
+  saving: Saving,
+  survey: Survey<C>,
+  is_watched: Bool,
+) -> Walk<C> {
+  spec is_ready = is_plain(computation) and (old asked).is_true(computation)
+  spec first = points.first() else inputs.size
+  spec whole = meaning.played(computation, :going((old asked).state), inputs, first, points, saving)
+  claim if is_ready and result is :arrived(later) {
+    later.is_true(computation) and identical(whole, some(:going(later.state)))
   }
 
-  claim if is_ready and fails breakdown { identical(whole, some(:broken(breakdown))) }
+  claim if is_ready and not is_watched and result is :stopped(_, found) {
+    is_broken(computation, whole, found)
+  }
 
-  lead_in = trial.lead_in()
-  points = trial.saving.earlier_points()[skipped..]
-  earlier = savings.earlier_saving(trial.saving)
   for index, point in points {
     invariant if is_ready {
-      spec from = points.get(index) else lead_in.size
+      spec from = points.get(index) else inputs.size
       asked.is_true(computation)
         and identical(
-          meaning.played(computation, :going(asked.state), lead_in, from, points[index..], earlier),
+          meaning.played(computation, :going(asked.state), inputs, from, points[index..], saving),
           whole,
         )
     }
 
     // What's left of the run begins with this interruption.
-    spec run = meaning.interrupted(computation, :going(asked.state), earlier)
+    spec run = meaning.interrupted(computation, :going(asked.state), saving)
     prove if is_ready {
-      identical(
-        meaning.played(computation, run, lead_in, point, points[index + 1..], earlier),
-        whole,
-      )
+      identical(meaning.played(computation, run, inputs, point, points[index + 1..], saving), whole)
     }
 
-    end = points.get(index + 1) else lead_in.size
-    state = savings.interrupt(computation, asked, earlier)
-    asked = savings.ask(computation, runs.feed(computation, state, lead_in[point..end]))
+    end = points.get(index + 1) else inputs.size
+    (session, shown) = (inputs[point..end], survey.baseline[point..end + 1])
+    var state = savings.interrupt(computation, asked, saving) catch breakdown {
+      return :stopped(index, broken(breakdown, shown[0]))
+    }
+
+    if not is_watched {
+      state = runs.feed(computation, state, session)
+    } else if runs.first_difference(computation, edit state, session, shown) is some(found) {
+      return :stopped(index, found)
+    }
+
+    asked = savings.ask(computation, state)
   }
 
-  asked
+  :arrived(asked)
+}
+
+// Whether a save or a restore has ended the run, and the difference gives that failure.
+pub spec fn is_broken<C: Computation>(
+  computation: C,
+  run: meaning.Run<C>?,
+  found: Difference<C.Observation>,
+) -> Bool {
+  run is some(:broken(_))
+    and found.hidden_for == 0
+    and identical(meaning.shown_by(computation, run, []), some(found.actual))
+}
+
+// Walks a trial's run from just before its first save, through any earlier interruptions.
+fn walk_to_save_point<C: Computation>(
+  computation: C,
+  take asked: Asked<C>,
+  trial: Trial<C.Input>,
+  skipped: Size,
+  survey: Survey<C>,
+  is_watched: Bool = false,
+) -> Walk<C> {
+  spec is_ready = is_plain(computation) and is_unsaved(computation, trial, old asked, skipped)
+  spec whole = meaning.before_save(computation, trial.lead_in(), trial.saving)
+  claim if is_ready and result is :arrived(later) {
+    later.is_true(computation) and identical(whole, some(:going(later.state)))
+  }
+
+  claim if is_ready and not is_watched and result is :stopped(_, found) {
+    is_broken(computation, whole, found)
+  }
+
+  points = trial.saving.earlier_points()[skipped..]
+  earlier = savings.earlier_saving(trial.saving)
+  walk(computation, asked, trial.lead_in(), points, earlier, survey, is_watched)
 }
 
 // Makes a trial's interrupted run. The survey goes at least as far as the save point, and
@@ -219,15 +270,14 @@ pub fn play_trial<C: Computation>(
       return none
     }
 
-    go_on_to_save_point(computation, unsaved, trial, skipped) catch breakdown {
-      return broken(breakdown, expected[0])
+    // A trial is only compared from its save point on, so that's where an earlier breakdown shows.
+    match walk_to_save_point(computation, unsaved, trial, skipped, survey) {
+      :arrived(arrived) => arrived
+      :stopped(_, found) => return Difference { ..found, expected: runs.at_rest(expected[0]) }
     }
   }
 
-  match play_session(computation, asked, trial.saving, trial.continuation(), expected) {
-    :agreed(_) => none
-    :differed(difference) => difference
-  }
+  play_last_session(computation, asked, trial.saving, trial.continuation(), expected)
 }
 
 pub type Watched<Observation: Owned> =
@@ -253,60 +303,42 @@ pub fn watch_trial<C: Computation>(
   (unsaved, skipped) = reach_first_save(computation, trial, survey)
   if not unsaved.is_allowed { return :agreed }
 
-  lead_in = trial.lead_in()
-  points = trial.saving.earlier_points()[skipped..]
-  earlier = savings.earlier_saving(trial.saving)
-  var asked = take unsaved
-  spec whole = meaning.before_save(computation, lead_in, trial.saving)
+  :arrived(asked) = walk_to_save_point(
+    computation,
+    unsaved,
+    trial,
+    skipped,
+    survey,
+    is_watched: true,
+  ) else return :differed_too_soon
+
   proof if is_ready {
     meaning.history_from(computation, plan_of(trial), inputs, survey.baseline)
   }
 
-  for index, point in points {
-    invariant if is_ready {
-      spec from = points.get(index) else lead_in.size
-      asked.is_true(computation)
-        and identical(
-          meaning.played(computation, :going(asked.state), lead_in, from, points[index..], earlier),
-          whole,
-        )
-    }
-
-    end = points.get(index + 1) else lead_in.size
-    shown = survey.baseline[point..end + 1]
-    match play_session(computation, asked, earlier, lead_in[point..end], shown) {
-      :agreed(later) => asked = savings.ask(computation, later)
-      :differed(_) => return :differed_too_soon
-    }
-  }
-
-  expected = survey.baseline[lead_in.size..]
-  match play_session(computation, asked, trial.saving, trial.continuation(), expected) {
-    :agreed(_) => :agreed
-    :differed(difference) => :differed(difference)
-  }
+  expected = survey.baseline[trial.save_point..]
+  found = play_last_session(computation, asked, trial.saving, trial.continuation(), expected)
+  :differed(found else return :agreed)
 }
 
-pub type Session<C: Computation> = agreed(C.State) | differed(Difference<C.Observation>)
-
-// Interrupts a state, and runs the inputs from there.
-pub fn play_session<C: Computation>(
+// Interrupts a run at its save point, and compares it from there.
+fn play_last_session<C: Computation>(
   computation: C,
   take asked: Asked<C>,
   saving: Saving,
   inputs: [C.Input],
   expected: [Outcome<C.Observation>],
-) -> Session<C> {
+) -> Difference<C.Observation>? {
   spec is_ready = is_plain(computation) and (old asked).is_true(computation)
   spec run = meaning.interrupted(computation, :going((old asked).state), saving)
-  spec agreed = if result is :differed(found) { found.hidden_for } else { expected.size }
+  spec agreed = if result is some(found) { found.hidden_for } else { expected.size }
   claim if is_ready {
     every count in 0..agreed {
       meaning.shown_by(computation, run, inputs[..count]) == due(expected, count)
     }
   }
 
-  claim if is_ready and result is :differed(found) {
+  claim if is_ready and result is some(found) {
     found.hidden_for <= inputs.size
       and identical(found.expected, due(expected, found.hidden_for))
       and identical(
@@ -316,18 +348,11 @@ pub fn play_session<C: Computation>(
       and (found.actual != found.expected or found.expected is :save_failed(_) | :restore_failed(_))
   }
 
-  claim if is_ready and result is :agreed(later) {
-    run is some(:going(went_on))
-      and identical(state_after(computation, went_on, inputs), some(later))
-  }
-
   var resumed = savings.interrupt(computation, asked, saving) catch breakdown {
-    return :differed(broken(breakdown, expected[0]))
+    return broken(breakdown, expected[0])
   }
 
-  difference =
-    runs.first_difference(computation, edit resumed, inputs, expected) else return :agreed(resumed)
-  :differed(difference)
+  runs.first_difference(computation, edit resumed, inputs, expected)
 }
 
 fn broken<Observation: Owned + Copy>(
