@@ -13,23 +13,40 @@ import ./shrinking
 import ./surveys { Disagreement, Survey, is_with_itself }
 import ./trials { Trial, plan_of }
 
+// A failing trial, as far as it has been cut down.
 pub data CutDown<C: Computation> {
-  failure: Failure<C.Input, C.Observation>,  // Its trial doesn't hold on to a script.
-  survey: Survey<C>,                         // Of that trial's inputs.
+  trial: Trial<C.Input>,
+  difference: Difference<C.Observation>,
+  survey: Survey<C>,  // Of the trial's inputs.
 }
 
-// Whether its failure is real, and it has what that one's uninterrupted run shows.
+// Whether its difference is real, and it has what its uninterrupted run shows.
 pub spec fn CutDown.is_true(self, computation: C) -> Bool {
-  plan = plan_of(@failure.trial)
-  meaning.first_differs_at_end(computation, plan, @failure.difference)
+  plan = plan_of(@trial)
+  meaning.first_differs_at_end(computation, plan, @difference)
     and @survey.is_true(computation, plan.lead_in + plan.continuation)
+}
+
+pub fn CutDown.failure(self) -> Failure<C.Input, C.Observation> {
+  Failure { trial: @trial, difference: @difference, is_steady: true }
 }
 
 // Makes its uninterrupted run again, which has to agree with the one before.
 pub fn CutDown.rerun(self, computation: C) fails Disagreement<C.Input, C.Observation> {
   claim if is_plain(computation) and @is_true(computation) and fails found { is_with_itself(found) }
 
-  @survey.rerun(computation, @failure.trial.inputs())
+  @survey.rerun(computation, @trial.inputs())
+}
+
+// Whether it shows its difference in every one of so many replays.
+pub fn CutDown.is_steady(self, computation: C, replays: Count) -> Bool
+    fails Disagreement<C.Input, C.Observation> {
+  claim if is_plain(computation) and @survey.is_true(computation, @trial.inputs()) and fails found {
+    is_with_itself(found)
+  }
+
+  suspect = Suspect<C> { trial: @trial, difference: @difference, uninterrupted: @survey.baseline }
+  suspect.confirm(computation, @survey, :cut, replays) == :steady
 }
 
 // Whether saving one point sooner turns a failure into the one before it in its stretch. That cut
@@ -43,22 +60,17 @@ pub fn is_one_cut_from<Input: Owned + Copy + Equal, Observation: Owned + Copy + 
     and trials.saved_sooner(failure.trial).continuation() == before.trial.continuation()
 }
 
-// The smallest trial so far that fails steadily.
+// Cuts one failure down.
 pub type Cutter<C: Computation> {
   pub readonly computation: read C,
   confirmations: Count,
-  trial: Trial<C.Input>,
-  difference: Difference<C.Observation>,
-  survey: Survey<C>,  // Of its inputs.
+  smallest: CutDown<C>,  // The smallest trial so far that fails steadily.
   cuts_kept: Int = 0,
   pub readonly flukes: Flukes = Flukes.new(),  // Differences that some replay didn't repeat.
 }
 
 pub spec fn Cutter.is_sound(self) -> Bool {
-  plan = plan_of(@trial)
-  is_plain(@computation)
-    and meaning.first_differs_at_end(@computation, plan, @difference)
-    and @survey.is_true(@computation, plan.lead_in + plan.continuation)
+  is_plain(@computation) and @smallest.is_true(@computation)
 }
 
 pub fn begin<C: Computation>(
@@ -73,13 +85,9 @@ pub fn begin<C: Computation>(
   claim if is_real and succeeds { result.is_sound() }
   claim if is_real and fails found { is_with_itself(found) }
 
-  Cutter {
-    computation,
-    confirmations,
-    trial: failure.trial,
-    difference: failure.difference,
-    survey: surveys.make(computation, failure.trial.inputs()),
-  }
+  Failure { trial, difference, .. } = failure
+  survey = surveys.make(computation, trial.inputs())
+  Cutter { computation, confirmations, smallest: CutDown { trial, difference, survey } }
 }
 
 // Tries keeping just the lead-in's last input, its last two, its last four and so on, while that
@@ -88,13 +96,13 @@ pub fn Cutter.try_recent_inputs(edit self, most: Int) -> Bool {
   claim if (old self).is_sound() and succeeds { @is_sound() }
   claim if (old self).is_sound() and fails found { is_with_itself(found) }
 
-  entries = entries_of(@trial)
-  room = min(entries.size - 1, most - @difference.hidden_for)
+  entries = entries_of(@smallest.trial)
+  room = min(entries.size - 1, most - @smallest.difference.hidden_for)
   var count = 1
   while count <= room {
     invariant if (old self).is_sound() { @is_sound() }
 
-    if @try_inputs(with_lead_in(@trial, entries.last_items(count))) { return true }
+    if @try_inputs(with_lead_in(@smallest.trial, entries.last_items(count))) { return true }
     count *= 2
   }
 
@@ -117,20 +125,22 @@ pub fn Cutter.cut_down(edit self) -> CutDown<C> {
     if @cuts_kept == before { break }
   }
 
-  trial = Trial.new(@trial.lead_in(), @trial.continuation(), @trial.saving)
-  CutDown { failure: Failure { trial, difference: @difference, is_steady: true }, survey: @survey }
+  // A new trial doesn't hold on to the script.
+  trial = @smallest.trial
+  CutDown { ..@smallest, trial: Trial.new(trial.lead_in(), trial.continuation(), trial.saving) }
 }
 
 fn Cutter.simplify_saving(edit self) {
   claim if (old self).is_sound() and succeeds { @is_sound() }
   claim if (old self).is_sound() and fails found { is_with_itself(found) }
 
-  if @trial.saving == :resume or @try_saving(:resume) { return }
-  for index in reverse 0..@trial.saving.earlier_points().size {
+  if @smallest.trial.saving == :resume or @try_saving(:resume) { return }
+  for index in reverse 0..@smallest.trial.saving.earlier_points().size {
     invariant if (old self).is_sound() { @is_sound() }
 
-    points = @trial.saving.earlier_points()
-    _ = @try_saving(savings.with_earlier(@trial.saving, points[..index] + points[index + 1..]))
+    saving = @smallest.trial.saving
+    points = saving.earlier_points()
+    _ = @try_saving(savings.with_earlier(saving, points[..index] + points[index + 1..]))
   }
 }
 
@@ -138,10 +148,10 @@ fn Cutter.shorten_continuation(edit self) {
   claim if (old self).is_sound() and succeeds { @is_sound() }
   claim if (old self).is_sound() and fails found { is_with_itself(found) }
 
-  _ = shrinking.shrink(@trial.continuation(), inputs => {
+  _ = shrinking.shrink(@smallest.trial.continuation(), inputs => {
     invariant if (old self).is_sound() { @is_sound() }
 
-    @try_inputs(trials.continued_by(@trial, inputs))
+    @try_inputs(trials.continued_by(@smallest.trial, inputs))
   })
 }
 
@@ -151,10 +161,10 @@ fn Cutter.shorten_lead_in(edit self) {
   claim if (old self).is_sound() and succeeds { @is_sound() }
   claim if (old self).is_sound() and fails found { is_with_itself(found) }
 
-  _ = shrinking.shrink(entries_of(@trial).reversed(), left => {
+  _ = shrinking.shrink(entries_of(@smallest.trial).reversed(), left => {
     invariant if (old self).is_sound() { @is_sound() }
 
-    @try_inputs(with_lead_in(@trial, left.reversed()))
+    @try_inputs(with_lead_in(@smallest.trial, left.reversed()))
   })
 }
 
@@ -181,24 +191,33 @@ fn Cutter.save_sooner(edit self) {
   claim if (old self).is_sound() and succeeds { @is_sound() }
   claim if (old self).is_sound() and fails found { is_with_itself(found) }
 
-  while @trial.save_point > @trial.saving.first_point() {
+  while @smallest.trial.save_point > @smallest.trial.saving.first_point() {
     invariant if (old self).is_sound() { @is_sound() }
 
     // A run that has been saved or resumed may allow saving where an uninterrupted one doesn't.
-    if @try_cut(trials.saved_sooner(@trial), copy @survey) { continue }
+    if @try_sooner(1) { continue }
 
-    point = @survey.allowed_before(@trial.save_point) else return
-    steps = @trial.save_point - point
-    if steps == 1 or point < @trial.saving.first_point() { return }
-    if not @try_cut(trials.saved_sooner(@trial, steps), copy @survey) { return }
+    trial = @smallest.trial
+    point = @smallest.survey.allowed_before(trial.save_point) else return
+    steps = trial.save_point - point
+    if steps == 1 or point < trial.saving.first_point() { return }
+    if not @try_sooner(steps) { return }
   }
+}
+
+fn Cutter.try_sooner(edit self, steps: Size) -> Bool {
+  claim if (old self).is_sound() and succeeds { @is_sound() }
+  claim if (old self).is_sound() and fails found { is_with_itself(found) }
+
+  @try_cut(trials.saved_sooner(@smallest.trial, steps), copy @smallest.survey)
 }
 
 fn Cutter.try_saving(edit self, saving: Saving) -> Bool {
   claim if (old self).is_sound() and succeeds { @is_sound() }
   claim if (old self).is_sound() and fails found { is_with_itself(found) }
 
-  @try_cut(Trial.new(@trial.lead_in(), @trial.continuation(), saving), @survey)
+  CutDown { trial, survey, .. } = @smallest
+  @try_cut(Trial.new(trial.lead_in(), trial.continuation(), saving), survey)
 }
 
 // Tries a cut that has other inputs.
@@ -237,33 +256,16 @@ fn Cutter.try_cut(edit self, cut: Trial<C.Input>, survey: Survey<C>) -> Bool {
       )
     }
 
-    if not is_steady(@computation, trial, difference, shown, @confirmations) {
+    smaller = CutDown { trial, difference, survey: shown }
+    if not smaller.is_steady(@computation, @confirmations) {
       @flukes.note()
       continue
     }
 
-    @trial = trial
-    @difference = difference
-    @survey = shown
+    @smallest = smaller
     @cuts_kept += 1
     return true
   }
 
   false
-}
-
-// Whether a cut-down trial shows its difference in every one of so many replays.
-pub fn is_steady<C: Computation>(
-  computation: C,
-  trial: Trial<C.Input>,
-  difference: Difference<C.Observation>,
-  survey: Survey<C>,
-  replays: Count,
-) -> Bool fails Disagreement<C.Input, C.Observation> {
-  claim if is_plain(computation) and survey.is_true(computation, trial.inputs()) and fails found {
-    is_with_itself(found)
-  }
-
-  suspect = Suspect<C> { trial, difference, uninterrupted: survey.baseline }
-  suspect.confirm(computation, survey, :cut, replays) == :steady
 }

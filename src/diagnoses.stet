@@ -111,7 +111,7 @@ fn boil_down<C: Computation>(computation: C, checked: Checked<C>) -> Boiled<C>
         number = boiled.cut_down(computation, checked, stretch.script, failure, precedents)
       }
 
-      smallest = boiled.cut[number].failure
+      smallest = boiled.cut[number].failure()
       precedents.note(failure.trial, number, smallest.trial)
       boiled.causes.push(causes.of_failure(stretch.script, failure, smallest))
     }
@@ -140,7 +140,7 @@ fn Boiled.cut_down(
 
   // A failure that also fails with far fewer inputs than its precedent has a mistake of its own.
   number = if precedents.find(failure.trial, allowed_before) is some(known)
-      and not cutter.try_recent_inputs(@cut[known].failure.trial.size() / 2) {
+      and not cutter.try_recent_inputs(@cut[known].trial.size() / 2) {
     known
   } else {
     @cut.push(cutter.cut_down())
@@ -168,10 +168,8 @@ fn scripts_that_vary<C: Computation>(
     wary = scripts.first_where(script => checked.has_varied(script)) else continue
     if scripts.all(script => checked.has_varied(script)) { continue }
     survey = surveys.make(computation, cause.trial.inputs())
-    replays = checked.replays_due(wary)
-    if not cutting.is_steady(computation, cause.trial, cause.difference, survey, replays) {
-      varied.extend(scripts)
-    }
+    shared = CutDown { trial: cause.trial, difference: cause.difference, survey }
+    if not shared.is_steady(computation, checked.replays_due(wary)) { varied.extend(scripts) }
   }
 
   varied.filter(script => not checked.has_varied(script))
