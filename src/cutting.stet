@@ -49,17 +49,6 @@ pub fn CutDown.is_steady(self, computation: C, replays: Count) -> Bool
   suspect.confirm(computation, @survey, :cut, replays) == :steady
 }
 
-// Whether saving one point sooner turns a failure into the one before it in its stretch. That cut
-// has been confirmed already, so both come down to the same trial. If they show different things,
-// though, the later one may have a mistake of its own.
-pub fn is_one_cut_from<Input: Owned + Copy + Equal, Observation: Owned + Copy + Equal>(
-  failure: Failure<Input, Observation>,
-  before: Failure<Input, Observation>,
-) -> Bool {
-  failure.difference.actual == before.difference.actual
-    and trials.saved_sooner(failure.trial).continuation() == before.trial.continuation()
-}
-
 // Cuts one failure down.
 pub type Cutter<C: Computation> {
   pub readonly computation: read C,
@@ -90,23 +79,13 @@ pub fn begin<C: Computation>(
   Cutter { computation, confirmations, smallest: CutDown { trial, difference, survey } }
 }
 
-// Tries keeping just the lead-in's last input, its last two, its last four and so on, while that
-// leaves no more than `most` inputs in all. Says whether one of those cuts was kept.
-pub fn Cutter.try_recent_inputs(edit self, most: Int) -> Bool {
+// Tries keeping just the last few inputs of the lead-in, and says whether that cut was kept.
+pub fn Cutter.try_last_inputs(edit self, count: Size) -> Bool {
   claim if (old self).is_sound() and succeeds { @is_sound() }
   claim if (old self).is_sound() and fails found { is_with_itself(found) }
 
-  entries = entries_of(@smallest.trial)
-  room = min(entries.size - 1, most - @smallest.difference.hidden_for)
-  var count = 1
-  while count <= room {
-    invariant if (old self).is_sound() { @is_sound() }
-
-    if @try_inputs(with_lead_in(@smallest.trial, entries.last_items(count))) { return true }
-    count *= 2
-  }
-
-  false
+  trial = @smallest.trial
+  @try_inputs(with_lead_in(trial, last_entries(trial, count)))
 }
 
 // One cut can make room for another, so they're all tried until none is kept.
@@ -161,7 +140,8 @@ fn Cutter.shorten_lead_in(edit self) {
   claim if (old self).is_sound() and succeeds { @is_sound() }
   claim if (old self).is_sound() and fails found { is_with_itself(found) }
 
-  _ = shrinking.shrink(entries_of(@smallest.trial).reversed(), left => {
+  entries = last_entries(@smallest.trial, @smallest.trial.save_point)
+  _ = shrinking.shrink(entries.reversed(), left => {
     invariant if (old self).is_sound() { @is_sound() }
 
     @try_inputs(with_lead_in(@smallest.trial, left.reversed()))
@@ -171,10 +151,11 @@ fn Cutter.shorten_lead_in(edit self) {
 // An input of a lead-in, and how many of the earlier saves or resumes come before it.
 data Entry<Input: Owned> { input: Input, saves_before: Int }
 
-fn entries_of<Input: Owned + Copy>(trial: Trial<Input>) -> List<Entry<Input>> {
-  List.filled_by(trial.save_point, at => Entry {
-    input: trial.lead_in()[at],
-    saves_before: trial.saving.earlier_points().partition_point(point => point <= at),
+fn last_entries<Input: Owned + Copy>(trial: Trial<Input>, count: Size) -> List<Entry<Input>> {
+  first = trial.save_point - count
+  List.filled_by(count, offset => Entry {
+    input: trial.lead_in()[first + offset],
+    saves_before: trial.saving.earlier_points().partition_point(point => point <= first + offset),
   })
 }
 

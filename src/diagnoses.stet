@@ -11,7 +11,6 @@ import ./options { Options }
 import ./precedents { Precedents }
 import ./reports { Report }
 import ./surveys { Disagreement, is_with_itself }
-import ./trials { plan_of }
 import ./wording
 
 // It only has causes if its report is unsafe. Those with the most points come first, except that
@@ -67,7 +66,7 @@ pub fn diagnose<C: Computation>(
 
 data Boiled<C: Computation> {
   causes: List<Cause<C.Input, C.Observation>> = [],
-  cut: List<CutDown<C>> = [],
+  cut: List<CutDown<C>> = [],         // Kept so that their uninterrupted runs can be made again.
   flukes: Map<Size, Flukes> = Map(),  // Those in each script's cuts.
 }
 
@@ -87,68 +86,76 @@ fn boil_down<C: Computation>(computation: C, checked: Checked<C>) -> Boiled<C>
   claim if checked.is_sound(computation) and fails found { is_with_itself(found) }
 
   stretches = checked.report.stretches()
-  var boiled = Boiled<C> {}, precedents = Precedents<C.Input>.new()
+  var boiled = Boiled<C> {}, known = Precedents<C>.new()
   for done, stretch in stretches {
-    invariant if checked.is_sound(computation) { boiled.is_real(computation) }
+    invariant if checked.is_sound(computation) {
+      boiled.is_real(computation) and known.are_real(computation)
+    }
+
     invariant boiled.causes.sum(cause => cause.failures.size)
       == stretches[..done].sum(each => each.failures.size)
 
     // Another script's cuts may have had fewer replays.
-    if done > 0 and stretches[done - 1].script != stretch.script { precedents = Precedents.new() }
+    if done > 0 and stretches[done - 1].script != stretch.script { known = Precedents.new() }
 
     if not findings.is_steady(stretch) {
       boiled.causes.push(causes.of_unsteady(stretch))
       continue
     }
 
-    var number: Size = 0  // Of the cut-down trial that the latest failure came down to.
-    for at, failure in stretch.failures {
-      invariant if checked.is_sound(computation) { boiled.is_real(computation) }
-      invariant boiled.causes.sum(cause => cause.failures.size)
-        == stretches[..done].sum(each => each.failures.size) + at
-
-      if at == 0 or not cutting.is_one_cut_from(failure, stretch.failures[at - 1]) {
-        number = boiled.cut_down(computation, checked, stretch.script, failure, precedents)
+    var at = 0
+    while at < stretch.failures.size {
+      invariant if checked.is_sound(computation) {
+        boiled.is_real(computation) and known.are_real(computation)
       }
 
-      smallest = boiled.cut[number].failure()
-      precedents.note(failure.trial, number, smallest.trial)
-      boiled.causes.push(causes.of_failure(stretch.script, failure, smallest))
+      invariant 0 <= at <= stretch.failures.size
+        and boiled.causes.sum(cause => cause.failures.size)
+          == stretches[..done].sum(each => each.failures.size) + at
+
+      row = precedents.first_row(stretch.failures[at..])
+      boiled.add_row(computation, checked, stretch.script, row, edit known)
+      at += row.size
     }
   }
 
   Boiled { ..boiled, causes: causes.merge(boiled.causes) }
 }
 
-// Returns the position in `cut` of what a script's failure comes down to.
-fn Boiled.cut_down(
+// Adds a cause for each of a script's failures in a row, which all come down to the same trial.
+fn Boiled.add_row(
   edit self,
   computation: C,
   checked: Checked<C>,
   script: Size,
-  failure: Failure<C.Input, C.Observation>,
-  precedents: Precedents<C.Input>,
-) -> Size fails Disagreement<C.Input, C.Observation> {
-  spec is_real = is_plain(computation)
+  row: [Failure<C.Input, C.Observation>],
+  edit known: Precedents<C>,
+) fails Disagreement<C.Input, C.Observation> {
+  require not row.is_empty()
+  spec is_ready = is_plain(computation)
     and (old self).is_real(computation)
-    and meaning.first_differs_at_end(computation, plan_of(failure.trial), failure.difference)
-  claim if is_real and succeeds { @is_real(computation) }
-  claim if is_real and fails found { is_with_itself(found) }
+    and (old known).are_real(computation)
+    and precedents.is_real(computation, row[0])
+  claim if is_ready and succeeds { @is_real(computation) and known.are_real(computation) }
+  claim if succeeds {
+    @causes.sum(cause => cause.failures.size)
+      == (old @causes).sum(cause => cause.failures.size) + row.size
+  }
 
-  var cutter = cutting.begin(computation, failure, checked.replays_due(script))
-  allowed_before = checked.allowed_before(script, failure.trial.save_point)
+  claim if is_ready and fails found { is_with_itself(found) }
 
-  // A failure that also fails with far fewer inputs than its precedent has a mistake of its own.
-  number = if precedents.find(failure.trial, allowed_before) is some(known)
-      and not cutter.try_recent_inputs(@cut[known].trial.size() / 2) {
-    known
-  } else {
-    @cut.push(cutter.cut_down())
-    Size(@cut.size - 1)
+  var cutter = cutting.begin(computation, row[0], checked.replays_due(script))
+  allowed_before = checked.allowed_before(script, row[0].trial.save_point)
+  smallest = known.join(row, allowed_before, edit cutter) else {
+    cut = cutter.cut_down()
+    failure = cut.failure()
+    known.note(failure, latest: row[row.size - 1].trial)
+    @cut.push(cut)
+    failure
   }
 
   @flukes.get_or_insert(script, Flukes.new()).add(cutter.flukes)
-  number
+  for failure in row { @causes.push(causes.of_failure(script, failure, smallest)) }
 }
 
 // Returns the scripts whose replays the check didn't see vary, and the diagnosis has.
