@@ -2,6 +2,7 @@
 // luck, and so may a few replays that all agree.
 
 import ./computations { Computation }
+import ./findings { Failure }
 import ./flukes { extra_effort }
 import ./search { Search }
 import ./surveys { Disagreement, is_with_itself }
@@ -24,12 +25,20 @@ pub fn search_again<C: Computation>(edit search: Search<C>)
     }
 
     if is_never_safe_to_resume(search) { break }
-    known = search.stretches.flat_map(stretch => stretch.failures)
-    search.stretches = []
+    known = take_failures(edit search)
     search.try_savings(known)
   }
 
   confirm_steadiness(edit search)
+}
+
+// Removes its stretches, and returns their failures.
+fn take_failures<C: Computation>(edit search: Search<C>) -> List<Failure<C.Input, C.Observation>> {
+  claim if (old search).is_sound() { search.can_use(result) }
+
+  failures = search.stretches.flat_map(stretch => stretch.failures)
+  search.stretches = []
+  failures
 }
 
 // A failure's first few replays may all have agreed by luck.

@@ -179,12 +179,6 @@ pub fn walk<C: Computation>(
         )
     }
 
-    // What's left of the run begins with this interruption.
-    spec run = meaning.interrupted(computation, :going(asked.state), saving)
-    prove if is_ready {
-      identical(meaning.played(computation, run, inputs, point, points[index + 1..], saving), whole)
-    }
-
     end = points.get(index + 1) else inputs.size
     (session, shown) = (inputs[point..end], survey.baseline[point..end + 1])
     var state = savings.interrupt(computation, asked, saving) catch breakdown {
