@@ -113,6 +113,7 @@ fn prepare<C: Computation>(
   searches
 }
 
+// Searches one script, and looks harder if its runs varied.
 fn run<C: Computation>(edit search: Search<C>) {
   claim if (old search).is_sound() and succeeds { search.is_sound() }
   claim if (old search).is_sound() and succeeds { search.has_missed_nothing() }
@@ -184,7 +185,7 @@ fn report_of<C: Computation>(searches: [Search<C>]) -> Report<C.Input, C.Observa
 // so the continuations that they share are only run from there once.
 fn forks_at_ends<C: Computation>(computation: C, searches: [Search<C>]) -> List<Fork<C>> {
   spec is_ready = every each in searches {
-    identical(each.prober.computation, computation) and each.prober.is_sound()
+    identical(each.prober.computation, computation) and each.prober.is_ready()
   }
 
   claim if is_ready and succeeds {

@@ -86,17 +86,17 @@ fn boil_down<C: Computation>(computation: C, checked: Checked<C>) -> Boiled<C>
   claim if checked.is_sound(computation) and fails found { is_with_itself(found) }
 
   stretches = checked.report.stretches()
-  var boiled = Boiled<C> {}, known = Precedents<C>.new()
+  var boiled = Boiled<C> {}, long_trials = Precedents<C>.new()
   for done, stretch in stretches {
     invariant if checked.is_sound(computation) {
-      boiled.is_real(computation) and known.are_real(computation)
+      boiled.is_real(computation) and long_trials.are_real(computation)
     }
 
     invariant boiled.causes.sum(cause => cause.failures.size)
       == stretches[..done].sum(each => each.failures.size)
 
     // Another script's cuts may have had fewer replays.
-    if done > 0 and stretches[done - 1].script != stretch.script { known = Precedents.new() }
+    if done > 0 and stretches[done - 1].script != stretch.script { long_trials = Precedents.new() }
 
     if not findings.is_steady(stretch) {
       boiled.causes.push(causes.of_unsteady(stretch))
@@ -106,7 +106,7 @@ fn boil_down<C: Computation>(computation: C, checked: Checked<C>) -> Boiled<C>
     var at = 0
     while at < stretch.failures.size {
       invariant if checked.is_sound(computation) {
-        boiled.is_real(computation) and known.are_real(computation)
+        boiled.is_real(computation) and long_trials.are_real(computation)
       }
 
       invariant 0 <= at <= stretch.failures.size
@@ -114,7 +114,7 @@ fn boil_down<C: Computation>(computation: C, checked: Checked<C>) -> Boiled<C>
           == stretches[..done].sum(each => each.failures.size) + at
 
       row = precedents.first_row(stretch.failures[at..])
-      boiled.add_row(computation, checked, stretch.script, row, edit known)
+      boiled.add_row(computation, checked, stretch.script, row, edit long_trials)
       at += row.size
     }
   }
@@ -129,14 +129,14 @@ fn Boiled.add_row(
   checked: Checked<C>,
   script: Size,
   row: [Failure<C.Input, C.Observation>],
-  edit known: Precedents<C>,
+  edit long_trials: Precedents<C>,
 ) fails Disagreement<C.Input, C.Observation> {
   require not row.is_empty()
   spec is_ready = is_plain(computation)
     and (old self).is_real(computation)
-    and (old known).are_real(computation)
+    and (old long_trials).are_real(computation)
     and precedents.is_real(computation, row[0])
-  claim if is_ready and succeeds { @is_real(computation) and known.are_real(computation) }
+  claim if is_ready and succeeds { @is_real(computation) and long_trials.are_real(computation) }
   claim if succeeds {
     @causes.sum(cause => cause.failures.size)
       == (old @causes).sum(cause => cause.failures.size) + row.size
@@ -146,10 +146,10 @@ fn Boiled.add_row(
 
   var cutter = cutting.begin(computation, row[0], checked.replays_due(script))
   allowed_before = checked.allowed_before(script, row[0].trial.save_point)
-  smallest = known.join(row, allowed_before, edit cutter) else {
+  smallest = long_trials.join(row, allowed_before, edit cutter) else {
     cut = cutter.cut_down()
     failure = cut.failure()
-    known.note(failure, latest: row[row.size - 1].trial)
+    long_trials.note(failure, latest: row[row.size - 1].trial)
     @cut.push(cut)
     failure
   }

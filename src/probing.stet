@@ -35,12 +35,14 @@ pub type Prober<C: Computation> {
   pub has_varied: Bool = false,
 }
 
-// Whether all that it has kept is what its runs show. This mustn't become a claim on the type.
-// Users would then have to prove it for their own computations, which can't be done for one that
-// has effects.
-pub spec fn Prober.is_sound(self) -> Bool {
-  is_plain(@computation) and @survey.is_true(@computation, @script) and @are_forks_true()
+// These mustn't become claims on the type. Users would then have to prove them for their own
+// computations, which can't be done for one that has effects.
+pub spec fn Prober.is_ready(self) -> Bool {
+  is_plain(@computation) and @survey.is_true(@computation, @script)
 }
+
+// Whether it's ready, and all that it has kept is what its runs show.
+pub spec fn Prober.is_sound(self) -> Bool { @is_ready() and @are_forks_true() }
 
 pub spec fn Prober.are_forks_true(self) -> Bool {
   (every _, fork in @pending_forks { fork.is_true(@computation) })
@@ -374,7 +376,7 @@ pub fn Prober.replays_due(self) -> Count {
 
 // Whether a failure that was steady when it was found repeats in all the replays that are now due.
 pub fn Prober.is_still_steady(self, failure: Failure<C.Input, C.Observation>) -> Bool {
-  spec is_real = @is_sound()
+  spec is_real = @is_ready()
     and findings.is_on(failure.trial, @script)
     and meaning.first_differs_at_end(@computation, plan_of(failure.trial), failure.difference)
   claim if is_real and succeeds { result }
