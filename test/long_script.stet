@@ -33,6 +33,7 @@ fn main() -> u8 {
   report = savecheck.check(Job {}, [shift + [Order.discount] + shift + [Order.bill]])
   Console.print("{report}")
 
-  found = report.stretches().map(each => (each.first, each.last, each.hidden_for()))
-  if found == [(half, 2 * half - 1, (1, half))] { 0 } else { 1 }
+  [stretch] = report.stretches() else return 1
+  found = (stretch.first, stretch.last, stretch.hidden_for())
+  if found == (half, 2 * half - 1, (1, half)) { 0 } else { 1 }
 }

@@ -4,6 +4,7 @@ import savecheck { Computation, Difference, Options, Report, Saving, Trial }
 import sim
 import tasks
 import ./quest { Deed, Hero, Mistake, Quest }
+import ./support/outlines { ends, ways_and_ends }
 
 // The quest, with a rule for where it may be saved.
 type Rule = outside_fights | with_key
@@ -24,16 +25,12 @@ Game is Computation {
 
 fn game_with(mistakes: List<Mistake>) -> Game { Game { quest: Quest { mistakes } } }
 
-fn spans(report: Report<Deed, Int>) -> List<(Int, Int)> {
-  report.stretches().map(each => (each.first, each.last))
-}
-
 test "a save that refuses in a fight is safe, if the game says that it's not allowed there" {
   quest = Quest { mistakes: [:fails_in_fight], can_duplicate: each(false, true) }
   scripts: List<List<Deed>> = [[:walk, :fight, :walk, :flee, :walk]]
   report = savecheck.check(Game { quest }, scripts)
   expect report is :safe and "{report}" == "No lost state was found."
-  expect spans(savecheck.check(quest, scripts)) == [(2, 3)]
+  expect ends(savecheck.check(quest, scripts)) == [(2, 3)]
 }
 
 test "a save that would panic in a fight is never called there" {
@@ -79,7 +76,7 @@ test "a fight isn't blamed for the damage on either side of it" {
   game = game_with([:forgets_shield])
   script: List<Deed> = [:walk, :shield, :walk, :fight, :attack, :flee, :walk, :unshield]
   report = savecheck.check(game, [script])
-  expect spans(report) == [(2, 3), (6, 7)]
+  expect ends(report) == [(2, 3), (6, 7)]
   expect report.stretches().map(each => (each.forbids_saving_before, each.forbids_saving_after))
     == [(false, true), (true, false)]
 
@@ -89,13 +86,13 @@ test "a fight isn't blamed for the damage on either side of it" {
   ]
 
   anywhere = savecheck.check(game.quest, [script])
-  expect spans(anywhere) == [(2, 7)]
+  expect ends(anywhere) == [(2, 7)]
   expect ends_in_words(anywhere) == ["Opened by shield, and closed by unshield."]
 }
 
 test "a save that fails where it's allowed is still a failure" {
   report = savecheck.check(game_with([:no_room_for_shield]), [[:fight, :flee, :shield, :unshield]])
-  expect spans(report) == [(3, 3)]
+  expect ends(report) == [(3, 3)]
   expect report.failures()[0].difference
     == Difference<Int> { hidden_for: 0, expected: :observed(100), actual: :save_failed("no room") }
 }
@@ -104,10 +101,10 @@ test "what shows the damage on one side of a fight is tried on the other" {
   game = game_with([:forgets_timer, :forgets_shield])
   options = Options { breadth: 0 }
   found_after = savecheck.check(game, [[:poison, :fight, :flee]], [[:walk]], options)
-  expect spans(found_after) == [(1, 1), (3, 3)]
+  expect ends(found_after) == [(1, 1), (3, 3)]
 
   found_before = savecheck.check(game, [[:shield, :fight, :attack, :flee]], [], options)
-  expect spans(found_before) == [(1, 1), (4, 4)]
+  expect ends(found_before) == [(1, 1), (4, 4)]
 }
 
 test "a cut moves a save back across a fight, and never into one" {
@@ -239,8 +236,7 @@ test "what a resumed run shows still counts, where only it doesn't allow saving"
   expect savecheck.check(Toy {}, [[:wind]], [], options) is :safe
 
   diagnosis = savecheck.diagnose(Toy {}, [[:wind]], [[:look]], options)
-  expect diagnosis.report.stretches().map(each => (each.saving, each.first, each.last))
-    == [(:resume_after([0]), 0, 1)]
+  expect ways_and_ends(diagnosis.report) == [(:resume_after([0]), 0, 1)]
 
   expect diagnosis.causes is [cause] and cause.trial == Trial<Touch>.new([], [:wind, :look])
 }
@@ -271,8 +267,7 @@ Showcase is Computation {
 test "a continuation that follows the script through a fight has its rest tried after the fight" {
   fight: List<Turn> = [:fight, :attack, :flee]
   report = savecheck.check(Showcase {}, [fight], [fight + [Turn.look]], Options { breadth: 0 })
-  expect report.stretches().map(each => (each.saving, each.first, each.last))
-    == [(:resume, 0, 0), (:resume, 3, 3)]
+  expect ways_and_ends(report) == [(:resume, 0, 0), (:resume, 3, 3)]
 
   expect report.failures().map(failure => failure.trial.continuation())
     == [[:fight, :attack, :flee, :look], [:look]]

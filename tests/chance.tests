@@ -1,6 +1,7 @@
 // A loss that only shows by chance has to give the same stretches as one that always shows.
 import random
-import savecheck { Computation, Options, Report, Saving }
+import savecheck { Computation, Options, Report }
+import ./support/outlines { ways_and_ends }
 
 // A generated test's own random numbers aren't evenly spread, so these come from its seed.
 port Luck {
@@ -86,10 +87,6 @@ fn Jar.check(self, script: List<Action>, seed: Int) -> Report<Action, Int> {
   }
 }
 
-fn outline(report: Report<Action, Int>) -> List<(Saving, Int, Int)> {
-  report.stretches().map(each => (each.saving, each.first, each.last))
-}
-
 test "once replays vary, the stretches are those of a loss that always shows" (
   flaw: Flaw,
   can_duplicate: Bool,
@@ -102,7 +99,7 @@ test "once replays vary, the stretches are those of a loss that always shows" (
 
   report = Jar { flaw, odds: 30, can_duplicate }.check(script, seed)
   if report.failures().any(failure => not failure.is_steady) {
-    expect outline(report) == outline(certain)
+    expect ways_and_ends(report) == ways_and_ends(certain)
   }
 
   // However hard it looked, each point has a failure of its own, which did show a spill.

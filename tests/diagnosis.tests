@@ -2,6 +2,7 @@
 import random
 import savecheck { Cause, Computation, Difference, Trial }
 import ./quest { Deed, Quest }
+import ./support/outlines { ends }
 
 fn places<Input: Owned + Copy>(cause: Cause<Input, Int>) -> List<(Int, Int, Int)> {
   cause.places.map(place => (place.script, place.first, place.last))
@@ -39,7 +40,7 @@ test "a complete save has no causes" {
 test "two mistakes in one stretch are two causes" {
   quest = Quest { mistakes: [:forgets_timer, :forgets_shield] }
   diagnosis = savecheck.diagnose(quest, [[:poison, :shield, :cure, :unshield]], [[:attack]])
-  expect diagnosis.report.stretches().map(each => (each.first, each.last)) == [(1, 3)]
+  expect ends(diagnosis.report) == [(1, 3)]
   expect diagnosis.causes is [shield, timer]
     and places(shield) == [(0, 2, 3)]
     and (shield.trial, shield.difference)

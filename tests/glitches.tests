@@ -1,5 +1,6 @@
 // Computations that misbehave in chosen runs, to see which runs are made and what's made of them.
 import savecheck { Computation, Disagreement, Options }
+import ./support/outlines { scripts_and_ends, ways_and_ends }
 
 // Counts calls across runs, and says which of them go wrong.
 port Glitches {
@@ -196,9 +197,9 @@ test "one bad restore doesn't hide a loss that a script shows" {
 
   for restore in 1..=steady.restores {
     with Glitches = Plan { bad_restores: [restore] } {
-      found = savecheck.check(Capacitor {}, scripts, options: scripts_only).stretches()
-      expect found.map(each => (each.script, each.first, each.last)) == [(0, 0, 0)]
-      expect found[0].saving == :resume
+      report = savecheck.check(Capacitor {}, scripts, options: scripts_only)
+      expect scripts_and_ends(report) == [(0, 0, 0)]
+      expect report.stretches()[0].saving == :resume
     }
   }
 }
@@ -309,7 +310,7 @@ fn Relay.stretches(
 ) -> List<(savecheck.Saving, Int, Int)> {
   with Glitches = Plan { bad_restores } {
     report = savecheck.check(self, [script], options: Options { ..scripts_only, repeats: 2 })
-    report.stretches().map(each => (each.saving, each.first, each.last))
+    ways_and_ends(report)
   }
 }
 
@@ -382,8 +383,8 @@ test "one bad restore doesn't hide a loss that only one continuation shows, at o
 
   for restore in 0..=steady.restores {
     with Glitches = Plan { bad_restores: [restore] } {
-      found = savecheck.check(purse, scripts, [[:count]], scripts_only).stretches()
-      expect found.map(each => (each.saving, each.first, each.last)) == [(:resume, 1, 1)]
+      report = savecheck.check(purse, scripts, [[:count]], scripts_only)
+      expect ways_and_ends(report) == [(:resume, 1, 1)]
     }
   }
 }

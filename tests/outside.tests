@@ -2,6 +2,7 @@
 // a run makes after just one list of inputs. Nothing before or after that gives the change away.
 import random
 import savecheck { Computation, Diagnosis, Options, Report }
+import ./support/outlines { ends }
 
 port World {
   note_save()
@@ -204,5 +205,5 @@ Quotient is Computation {
 
 test "a continuation that shows a NaN both before and after the search isn't a change" {
   report = savecheck.check(Quotient {}, [[2.0]], [[0.0]])
-  expect report.stretches().map(each => (each.first, each.last)) == [(0, 1)]
+  expect ends(report) == [(0, 1)]
 }

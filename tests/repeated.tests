@@ -1,5 +1,6 @@
 // Flaws that one save and one restore don't show.
 import savecheck { Computation, Options, Problem, Saving, Trial }
+import ./support/outlines { ways_and_ends }
 
 type Flaw = flawless | wears_out | flushes_once | disturbs_run
 
@@ -35,7 +36,7 @@ const script: List<Int> = [0, 5, 1, -6]
 
 fn unsafe_savings(flaw: Flaw, options: Options = Options {}) -> List<(Saving, Int, Int)> {
   report = savecheck.check(Job { flaw }, [script], options: options)
-  report.stretches().map(stretch => (stretch.saving, stretch.first, stretch.last))
+  ways_and_ends(report)
 }
 
 test "a save that changes with each generation is safe, if nothing shows it" {

@@ -2,6 +2,7 @@
 import savecheck { Computation, Options, Problem }
 import sim
 import tasks
+import ./support/outlines { ends }
 
 port Output {
   size() -> Int
@@ -53,7 +54,7 @@ test "state needn't be copyable, or all in one value" with Output = FakeOutput {
   expect savecheck.check(Export { flushes_on_save: true }, [[1, 1, 1, 1]]) is :safe
 
   report = savecheck.check(Export { flushes_on_save: false }, [[1, 1, 1, 1]])
-  expect report.stretches().map(each => (each.first, each.last)) == [(1, 2), (4, 4)]
+  expect ends(report) == [(1, 2), (4, 4)]
 }
 
 // Its restore doesn't rebuild its table, so the next lookup panics.
@@ -136,5 +137,5 @@ Fragile is Computation {
 
 test "a state that has shown its damage isn't stepped again" {
   report = savecheck.check(Fragile {}, [[0, 0]])
-  expect report.stretches().map(each => (each.first, each.last)) == [(0, 2)]
+  expect ends(report) == [(0, 2)]
 }

@@ -1,5 +1,6 @@
 // Flaws that only show when a run is resumed, played on, and resumed again.
 import savecheck { Computation, Trial }
+import ./support/outlines { ends }
 
 type Key = type_letter | nothing | count
 
@@ -32,7 +33,7 @@ Editor is Computation {
 
 test "a second session's work is lost, though the script never shows it" {
   report = savecheck.check(Editor {}, [[:count, :type_letter, :nothing]])
-  expect report.stretches().map(each => (each.first, each.last)) == [(2, 3)]
+  expect ends(report) == [(2, 3)]
   expect report.stretches()[0].saving == :resume_after([0])
   expect report.stretches()[0].opened_by == :type_letter
 

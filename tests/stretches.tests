@@ -1,5 +1,6 @@
 import savecheck { Computation, Options }
 import ./arena { Arena, Move }
+import ./support/outlines { ends, scripts_and_ends }
 
 const duel: List<Move> = [:wait, :charge, :wait, :wait, :hit, :hit, :charge, :hit]
 
@@ -9,14 +10,14 @@ test "a complete save is safe" {
 
 test "a stretch names the inputs that open and close it, and how long the damage hides" {
   report = savecheck.check(Arena { flaw: :forgets_charge }, [duel])
-  expect report.stretches().map(each => (each.first, each.last)) == [(2, 4), (7, 7)]
+  expect ends(report) == [(2, 4), (7, 7)]
   expect report.stretches().map(each => each.hidden_for()) == [(1, 3), (1, 1)]
   expect report.stretches().all(each => each.opened_by == :charge and each.closed_by == :hit)
 }
 
 test "a stretch that reaches the end of its script isn't closed" {
   report = savecheck.check(Arena { flaw: :forgets_score }, [[:wait], duel])
-  expect report.stretches().map(each => (each.script, each.first, each.last)) == [(1, 5, 8)]
+  expect scripts_and_ends(report) == [(1, 5, 8)]
   expect report.stretches()[0].closed_by is none
 }
 
@@ -35,7 +36,7 @@ test "an alternative continuation shows damage that the script never does" {
   expect savecheck.check(arena, [script], options: Options { breadth: 0 }) is :safe
 
   report = savecheck.check(arena, [script])
-  expect report.stretches().map(each => (each.first, each.last)) == [(2, 3)]
+  expect ends(report) == [(2, 3)]
   for failure in report.failures() {
     expect failure.trial.continuation() == [:hit]
     expect savecheck.replay(arena, failure.trial) == failure.difference

@@ -1,5 +1,6 @@
 // Damage that takes several particular inputs to show.
 import savecheck { Computation, Options }
+import ./support/outlines { ends }
 
 type Action = wait | pay | turn | pull | refund
 
@@ -37,7 +38,7 @@ test "a stretch is followed back to the input that opened it" {
   vault = Vault { turns_needed: 3 }
   report =
     savecheck.check(vault, [[:wait, :pay, :turn, :turn, :turn]], [[:pull]], Options { breadth: 0 })
-  expect report.stretches().map(each => (each.first, each.last)) == [(2, 5)]
+  expect ends(report) == [(2, 5)]
   expect report.stretches()[0].opened_by == :pay
   expect report.failures()[0].trial.continuation() == [:turn, :turn, :turn, :pull]
   expect report.failures().all(each => savecheck.replay(vault, each.trial) == each.difference)
@@ -46,7 +47,7 @@ test "a stretch is followed back to the input that opened it" {
 test "a stretch goes on past the last input that shows it, to the one that closes it" {
   script: List<Action> = [:pay, :pull, :wait, :refund, :wait]
   report = savecheck.check(Vault { turns_needed: 0 }, [script], options: Options { breadth: 0 })
-  expect report.stretches().map(each => (each.first, each.last)) == [(1, 3)]
+  expect ends(report) == [(1, 3)]
   expect report.stretches()[0].closed_by == :refund
 }
 
@@ -70,7 +71,7 @@ test "a stretch goes on as far as its failure follows the script" {
   lock = TimeLock { opens_on: 3 }
   script: List<Action> = [:turn, :turn, :turn, :turn]
   report = savecheck.check(lock, [script], [[:turn, :turn, :turn, :pull]], Options { breadth: 0 })
-  expect report.stretches().map(each => (each.first, each.last)) == [(0, 3)]
+  expect ends(report) == [(0, 3)]
   expect report.failures().map(each => each.difference.hidden_for) == [4, 3, 2, 1]
   expect report.failures().all(each => savecheck.replay(lock, each.trial) == each.difference)
 }
@@ -106,5 +107,5 @@ Cheque is Computation {
 test "a stretch is followed back past an input that covers up its damage" {
   script = [Action.wait, :pay, :wait, :pay] + List.filled(22, Action.wait)
   report = savecheck.check(Cheque {}, [script])
-  expect report.stretches().map(each => (each.first, each.last)) == [(2, 23)]
+  expect ends(report) == [(2, 23)]
 }

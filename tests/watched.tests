@@ -1,5 +1,6 @@
 // Watches every run that a check makes, and holds the report to what those runs showed.
 import savecheck { Computation, Options, Trial }
+import ./support/outlines { ways_and_ends }
 
 port Watcher {
   begin_run() -> Int
@@ -83,8 +84,7 @@ fn Game.check(self) -> savecheck.Report<Action, (Int, Int, Bool)> {
 }
 
 fn Game.expect_both_losses(self) {
-  expect @check().stretches().map(each => (each.saving, each.first, each.last))
-    == [(:resume, 2, 3), (:resume_after([0, 1]), 1, 5)]
+  expect ways_and_ends(@check()) == [(:resume, 2, 3), (:resume_after([0, 1]), 1, 5)]
 }
 
 // Counts the calls that a check makes when nothing is noisy.
