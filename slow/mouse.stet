@@ -1,31 +1,13 @@
 // Checks a short script that loses a charge, among 200 recordings of a mouse, with 40 seeds.
 // It takes most of a minute, once `stet build` has optimized it.
-import savecheck { Computation, Difference, Options }
-
-type Move = charge | hit | aim(Int)
-data Fighter { score: Int = 0, is_charged: Bool = false }
-data Game {}
-
-Game is Computation {
-  fn start(self) -> Fighter { Fighter {} }
-
-  fn step(self, edit fighter: Fighter, move: Move) {
-    match move {
-      :aim(_) => {}
-      :charge => fighter.is_charged = true
-      :hit => fighter = Fighter { score: fighter.score + if fighter.is_charged { 5 } else { 1 } }
-    }
-  }
-
-  fn save(self, edit fighter: Fighter) -> Int { fighter.score }
-  fn restore(self, score: Int) -> Fighter { Fighter { score } }
-  fn observe(self, fighter: Fighter) -> Int { fighter.score }
-}
+import savecheck { Difference, Options }
+import ../tests/support/arena { Arena, Move }
 
 fn finds_the_charge(seed: Int) -> Bool {
   scripts: List<List<Move>> = [[:hit, :charge]]
   aims = List.filled_by(200, script => List.filled_by(10, at => Move.aim(10 * script + at)))
-  savecheck.check(Game {}, scripts + aims, options: Options { seed }).stretches() is [stretch]
+  arena = Arena { flaw: :forgets_charge }
+  savecheck.check(arena, scripts + aims, options: Options { seed }).stretches() is [stretch]
     and (stretch.script, stretch.first, stretch.last) == (0, 2, 2)
     and stretch.opened_by == :charge
     and stretch.failures[0].trial.continuation() == [:hit]

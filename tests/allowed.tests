@@ -3,8 +3,8 @@ import runtime
 import savecheck { Computation, Difference, Options, Report, Saving, Trial }
 import sim
 import tasks
-import ./quest { Deed, Hero, Mistake, Quest }
 import ./support/outlines { ends, ways_and_ends }
+import ./support/quest { Deed, Hero, Mistake, Quest }
 
 // The quest, with a rule for where it may be saved.
 type Rule = outside_fights | with_key

@@ -1,7 +1,7 @@
 // Reports that are boiled down to their causes.
 import random
 import savecheck { Cause, Computation, Difference, Trial }
-import ./quest { Deed, Quest }
+import ./support/quest { Deed, Quest }
 import ./support/outlines { ends }
 
 fn places<Input: Owned + Copy>(cause: Cause<Input, Int>) -> List<(Int, Int, Int)> {

@@ -2,7 +2,7 @@
 import savecheck { Trial }
 import sim
 import tasks
-import ./arena { Arena, Move }
+import ./support/arena { Arena, Move }
 
 test "a check needs a script" {
   sim.allow_panics(1)

@@ -1,32 +1,14 @@
 // Recordings of a mouse have more distinct inputs than can all be tried.
-import savecheck { Computation, Difference, Options }
-import ./quest { Deed, Quest }
-
-type Move = charge | hit | aim(Int)
-data Fighter { score: Int = 0, is_charged: Bool = false }
-data Game {}
-
-Game is Computation {
-  fn start(self) -> Fighter { Fighter {} }
-
-  fn step(self, edit fighter: Fighter, move: Move) {
-    match move {
-      :aim(_) => {}
-      :charge => fighter.is_charged = true
-      :hit => fighter = Fighter { score: fighter.score + if fighter.is_charged { 5 } else { 1 } }
-    }
-  }
-
-  fn save(self, edit fighter: Fighter) -> Int { fighter.score }
-  fn restore(self, score: Int) -> Fighter { Fighter { score } }
-  fn observe(self, fighter: Fighter) -> Int { fighter.score }
-}
+import savecheck { Difference, Options }
+import ./support/arena { Arena, Move }
+import ./support/quest { Deed, Quest }
 
 test "recordings of a harmless mouse don't hide a forgotten charge" {
   aims = List.filled_by(20, script => List.filled_by(10, at => Move.aim(10 * script + at)))
   scripts: List<List<Move>> = [[:hit, :charge]]
   options = Options { breadth: 4, depth: 4, seed: each(0..10) }
-  expect savecheck.check(Game {}, scripts + aims, options: options).stretches() is [stretch]
+  arena = Arena { flaw: :forgets_charge }
+  expect savecheck.check(arena, scripts + aims, options: options).stretches() is [stretch]
     and (stretch.script, stretch.first, stretch.last) == (0, 2, 2)
     and stretch.opened_by == :charge
     and stretch.failures[0].trial.continuation() == [:hit]

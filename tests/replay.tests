@@ -1,5 +1,5 @@
 import savecheck { Difference, Trial }
-import ./arena { Arena, Flaw, Move }
+import ./support/arena { Arena, Flaw, Move }
 
 fn replay(flaw: Flaw, lead_in: [Move], continuation: [Move]) -> Difference<Int>? {
   savecheck.replay(Arena { flaw }, Trial<Move>.new(lead_in, continuation))

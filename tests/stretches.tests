@@ -1,5 +1,5 @@
 import savecheck { Computation, Options }
-import ./arena { Arena, Move }
+import ./support/arena { Arena, Move }
 import ./support/outlines { ends, scripts_and_ends }
 
 const duel: List<Move> = [:wait, :charge, :wait, :wait, :hit, :hit, :charge, :hit]

@@ -1,5 +1,5 @@
 import savecheck { Computation, Difference, Outcome, Report, Saving, Trial }
-import ./arena { Arena, Flaw, Move }
+import ./support/arena { Arena, Flaw, Move }
 
 fn words(flaw: Flaw, script: List<Move>) -> Text { "{savecheck.check(Arena { flaw }, [script])}" }
 

@@ -1,7 +1,8 @@
 // A tiny game for the tests, with a choice of flaws. A hit scores 1, or 5 if it was charged.
+// It isn't a .tests file, since slow/mouse.stet uses it too.
 import savecheck { Computation, Problem }
 
-pub type Move = wait | charge | hit | relax
+pub type Move = wait | charge | hit | relax | aim(Int)
 
 pub type Flaw = flawless | forgets_charge | forgets_score | cannot_save_charge | cannot_load_charge
 
@@ -13,7 +14,7 @@ pub Arena is Computation {
 
   fn step(self, edit fighter: Fighter, move: Move) {
     match move {
-      :wait => {}
+      :wait | :aim(_) => {}
       :charge => fighter.is_charged = true
       :hit => {
         fighter.score += if fighter.is_charged { 5 } else { 1 }
