@@ -1,6 +1,7 @@
 // Computations that misbehave in chosen runs, to see which runs are made and what's made of them.
 import savecheck { Computation, Disagreement, Options }
 import ./support/outlines { scripts_and_ends, ways_and_ends }
+import ./support/purse { Card, Errand, Purse, Slots }
 
 // Counts calls across runs, and says which of them go wrong.
 port Glitches {
@@ -344,45 +345,16 @@ test "a fluke in a chain of resumes counts towards looking harder" {
   expect not Relay { risk: :third_session }.stretches([:wait, :wait], bad_restores).is_empty()
 }
 
-// Its save forgets the coins, which only show when they're counted. A bad restore shows at once.
-type Errand = earn | spend | count
-data Purse { can_duplicate: Bool }
-data Pocket { coins: Int = 0, display: Int = 0 }
-
-Purse is Computation {
-  fn start(self) -> Pocket { Pocket {} }
-
-  fn step(self, edit pocket: Pocket, errand: Errand) {
-    match errand {
-      :earn => pocket.coins += 1
-      :spend => pocket.coins = 0
-      :count => pocket.display = pocket.coins
-    }
-  }
-
-  fn save(self, edit pocket: Pocket) -> Int { pocket.display }
-
-  fn restore(self, display: Int) -> Pocket {
-    Pocket { display: if Glitches.on_restore() { 99 } else { display } }
-  }
-
-  fn observe(self, pocket: Pocket) -> Int { pocket.display }
-
-  fn duplicate(self, pocket: Pocket) -> Pocket? {
-    if @can_duplicate { pocket } else { none }
-  }
-}
-
 test "one bad restore doesn't hide a loss that only one continuation shows, at one point" {
   purse = Purse { can_duplicate: each(false, true) }
   scripts: List<List<Errand>> = [[:earn, :spend]]
-  var steady = Plan {}
-  with Glitches = edit steady {
+  var steady = Card {}
+  with Slots = edit steady {
     _ = savecheck.check(purse, scripts, [[:count]], scripts_only)
   }
 
-  for restore in 0..=steady.restores {
-    with Glitches = Plan { bad_restores: [restore] } {
+  for bad_restore in 0..=steady.restores {
+    with Slots = Card { bad_restore } {
       report = savecheck.check(purse, scripts, [[:count]], scripts_only)
       expect ways_and_ends(report) == [(:resume, 1, 1)]
     }
