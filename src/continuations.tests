@@ -13,14 +13,14 @@ test "with no breadth, only the user's continuations are left" {
   expect choose<Int>([[1, 2]], [[3]], Options { breadth: 0 }) == [[3]]
 }
 
-test "the seed decides the random ones" {
+test "the seed decides the random continuations" {
   with_seeds = [1, 1, 2].map(seed => choose<Int>([[1, 2, 3]], [], Options { seed }))
   expect with_seeds[0] == with_seeds[1] and with_seeds[0] != with_seeds[2]
 }
 
 expect choose<Int>([[]], [], Options {}).is_empty()
 
-test "by default, they're as many and as long as the README says" {
+test "by default, continuations are as many and as long as the README says" {
   chosen = choose<Int>([[1], [2]], [], Options {})
   expect List.filled_by(6, n => chosen.count(each => each.size == n + 1)) == [2, 4, 8, 16, 32, 64]
   expect chosen[126..128] == [List.filled(16, 1), List.filled(16, 2)]

@@ -1,6 +1,6 @@
 type Digit = Int where 0 <= it <= 3
 
-test "what's left still fails, and needs each of its items" (items: List<Digit>) {
+test "what shrinking leaves still fails, and needs each of its items" (items: List<Digit>) {
   remainder = items.sum() % 7
   left = shrink(items, candidate => candidate.sum() % 7 == remainder)
   expect left.sum() % 7 == remainder

@@ -27,7 +27,7 @@ test "whichever asking of an uninterrupted run disagrees with the rest, there's 
   }
 }
 
-test "nor does a replay pass because its save was refused just that once" {
+test "a replay doesn't pass because its save was refused just that once" {
   door = Door { forgets_key: true }
   trial = Trial<Act>.new(
     [:lean, :take_key],
@@ -42,7 +42,7 @@ test "nor does a replay pass because its save was refused just that once" {
   }
 }
 
-test "a lasting change at any point of a script is reported, whichever save it comes with" (
+test "a lasting change to where a script allows saving is reported, whichever save it comes with" (
   forgets_key: Bool,
   can_duplicate: Bool,
   seed: Int,
@@ -69,7 +69,7 @@ test "a lasting change at any point of a script is reported, whichever save it c
   }
 }
 
-test "so is one that would keep a cause from replaying, though no script has its lead-in" {
+test "a lasting ban on a cause's save is reported, though no script has its lead-in" {
   door = Door { forgets_key: true, can_duplicate: each(false, true) }
   var quiet = Change {}
   with World = edit quiet {

@@ -93,7 +93,7 @@ fn Notebook.can_lose_work(self, script: [Edit]) -> Bool {
 
 type Script = List<Edit> where it.size <= 12
 
-test "it's unsafe just when some pair of saves loses work" (flaw: Flaw, script: Script) {
+test "a script is unsafe just when some pair of saves loses work" (flaw: Flaw, script: Script) {
   notebook = Notebook { flaw }
   report = savecheck.check(notebook, [script], options: savecheck.Options { breadth: 0 })
   expect if notebook.can_lose_work(script) { report is :unsafe(_) } else { report is :safe }

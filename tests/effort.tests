@@ -97,7 +97,8 @@ test "cutting takes no more steps than the check, however many inputs the failur
   expect diagnosing.steps - checking.steps <= checking.steps
 }
 
-test "such a mistake doesn't hide a later one that the same input shows" with Meter = Counter {} {
+test "a mistake that needs many inputs doesn't hide a later one that the same input shows"
+    with Meter = Counter {} {
   town = Town { mistake: :wraps_riches, many: 40, forgets_gems: true }
   script = List.filled(50, Deed.coin) + [Deed.gem, :walk, :count]
   expect town.diagnose(script).causes is [riches, gem]

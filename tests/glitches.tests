@@ -324,7 +324,7 @@ test "a failure is still reported if looking harder never shows it again" {
   }
 }
 
-test "so it is if looking harder finds an earlier one" {
+test "a failure is still reported if looking harder finds an earlier one" {
   // The first search passes the first wait and has 8 replays of the second, so 11 begins the next.
   expect Relay { risk: :lone_wait }.stretches([:look, :wait, :look, :wait], [2, 3, 11, 12])
     == [(:resume_after_saves([1]), 2, 2), (:resume_after_saves([3]), 4, 4)]

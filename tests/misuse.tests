@@ -9,7 +9,7 @@ test "a check needs a script" {
   expect tasks.isolated(() => savecheck.check(Arena { flaw: :forgets_score }, [])) fails _
 }
 
-test "so does a diagnosis" {
+test "a diagnosis needs a script" {
   sim.allow_panics(1)
   expect tasks.isolated(() => savecheck.diagnose(Arena { flaw: :forgets_score }, [])) fails _
 }

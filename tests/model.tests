@@ -360,7 +360,10 @@ test "reports agree with a slow model" (seed: Int, scripts: Scripts) {
   }
 }
 
-test "so do those of machines that forbid some saves" (seed: Int, scripts: Scripts) {
+test "reports agree with a slow model where some saves are forbidden" (
+  seed: Int,
+  scripts: Scripts,
+) {
   sim.allow_panics(3)
   var rng = random.new(seed)
   plain_scripts = scripts.map(script => script.map(key => Int(key)))
@@ -633,7 +636,7 @@ test "diagnoses agree with a slow model" (seed: Int, scripts: Scripts, can_dupli
   }
 }
 
-test "so do diagnoses of machines that forbid some saves" (
+test "diagnoses agree with a slow model where some saves are forbidden" (
   seed: Int,
   scripts: Scripts,
   can_duplicate: Bool,

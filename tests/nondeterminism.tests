@@ -94,7 +94,8 @@ test "the uninterrupted run of an alternative is compared with the script's" {
   }
 }
 
-test "a replay doesn't blame saving either" with Noise = Burst { from: 0, until: 1 } {
+test "a replay doesn't blame saving if its uninterrupted runs disagree"
+    with Noise = Burst { from: 0, until: 1 } {
   expect savecheck.replay(NoisyTotal {}, Trial<Int>.new([10], [20])) fails Disagreement { .. }
 }
 

@@ -48,7 +48,7 @@ test "a change is noticed anywhere in a continuation from either end of a script
   }
 }
 
-test "so it is in those that a script would get alone, if there are more inputs than the breadth" (
+test "beyond the breadth, a change is noticed in the continuations that a script would get alone" (
   forgets_key: Bool,
   can_duplicate: Bool,
   seed: Int,

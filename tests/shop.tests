@@ -122,7 +122,7 @@ Till is Computation {
   fn observe(self, shown: Int) -> Int { shown }
 }
 
-test "so it is if only the middle of a script shows it" {
+test "a price rise is reported if only the middle of a script shows it" {
   scripts: List<List<Action>> = [[:buy, :wait]]
   var steady = Prices {}
   with Market = edit steady { _ = savecheck.check(Till {}, scripts, [[:wait]], given_only) }

@@ -96,7 +96,7 @@ test "a failure that was found before its script varied takes 128 replays, and a
   expect diagnosis.causes.map(cause => cause.is_steady) == [true, true, false, false]
 }
 
-test "so does a cut" {
+test "in a script that varies, a cut takes 128 replays to be kept" {
   losses = [
     Loss { lead_in: [0, 1] },
     Loss { lead_in: [1], period: 128 },
@@ -108,7 +108,7 @@ test "so does a cut" {
     and steady.trial == Trial<Int>.new([0, 1], [])
 }
 
-test "so does a cause that has its trial from a script that hadn't varied" {
+test "a cause that a varying script shares takes 128 replays, though its trial is another script's" {
   losses = [
     Loss { lead_in: [0], continuation: [1, 1] },
     Loss { lead_in: [0, 1, 1, 2], period: 2 },
@@ -121,7 +121,7 @@ test "so does a cause that has its trial from a script that hadn't varied" {
     and not other.is_steady
 }
 
-test "a script whose replays are first seen to vary in its cuts is held to the same" {
+test "a script whose replays are first seen to vary in its cuts takes 128 replays for each failure" {
   losses = [
     Loss { lead_in: [0], period: 128 },
     Loss { lead_in: [0, 1, 2] },

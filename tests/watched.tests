@@ -101,7 +101,7 @@ test "whichever run disagrees with the rest before it's saved, that's all that i
   }
 }
 
-test "so it is if just one of its observations disagrees" {
+test "whichever observation of a check disagrees before a save, that's all that is reported" {
   game = Game { can_duplicate: each(false, true) }
   for misread_observation in 1..=game.quiet_tally().observations {
     with Watcher = Tally { misread_observation } { expect game.check() is :nondeterministic(_) }
@@ -153,7 +153,7 @@ test "a replay whose saves are skipped is an uninterrupted run until it makes on
   }
 }
 
-test "so is a cut whose saves are skipped" {
+test "a cut whose saves are skipped is an uninterrupted run until it makes one" {
   scripts: List<List<Action>> = [[:earn, :spend, :wait, :wait]]
   var quiet = Tally {}
   with Watcher = edit quiet {
