@@ -4,7 +4,7 @@
 set -e
 built=$(mktemp -d)
 trap 'rm -rf "$built"' EXIT
-for program in long_diagnosis long_causes; do
+for program in many_failures long_trials; do
   stet build "test/programs/$program.stet" -o "$built/$program"
   "$built/$program"
 done

@@ -1,3 +1,4 @@
+// What `replay` gives for a trial that's written by hand.
 import savecheck { Difference, Trial }
 import ./support/arena { Arena, Flaw, Move }
 

@@ -1,7 +1,9 @@
-// Losses that show in all but one of so many runs, and so may pass for steady.
+// A failure or a cause is only steady if its replays all show the same.
 import random
 import savecheck { Computation, Diagnosis, Options, Trial }
+import ./support/glitches { Action, Gauge, Glitches, Plan, scripts_only }
 
+// Losses that show in all but one of so many runs, and so may pass for steady.
 port Fortune {
   // Whether a run that was resumed after the lead-in shows a loss after the continuation.
   shows(lead_in: [Int], continuation: [Int]) -> Bool
@@ -131,4 +133,69 @@ test "a script whose replays are first seen to vary in its cuts takes 128 replay
   diagnosis = diagnose([[0, 1, 2]], losses)
   expect diagnosis.report.failures().map(failure => failure.is_steady) == [false, true]
   expect diagnosis.causes.map(cause => cause.is_steady) == [true, false]
+}
+
+// It shows the mean of its inputs, and a restore forgets them all.
+data Mean {}
+
+Mean is Computation {
+  fn start(self) -> List<F64> { [1.0] }
+  fn step(self, edit values: List<F64>, value: F64) { values.push(value) }
+  fn save(self, edit _values: List<F64>) -> Int { 0 }
+  fn restore(self, _saved: Int) -> List<F64> { [] }
+  fn observe(self, values: List<F64>) -> F64 { values.sum() / F64(values.size) }
+  fn duplicate(self, values: List<F64>) -> List<F64>? { values }
+}
+
+test "a loss that always shows as a NaN is steady" {
+  failures = savecheck.check(Mean {}, [[2.0]]).failures()
+  expect failures.map(failure => failure.is_steady) == [true, true]
+}
+
+// A restore makes it ring from the next input on, or a bad one from the second.
+data Alarm {}
+
+Alarm is Computation {
+  fn start(self) -> Int? { none }
+  fn step(self, edit rings_in: Int?, _action: Action) { rings_in = rings_in.map(left => left - 1) }
+  fn save(self, edit _rings_in: Int?) -> Int { 0 }
+
+  fn restore(self, _saved: Int) -> Int? {
+    if Glitches.on_restore() { 2 } else { 1 }
+  }
+
+  fn observe(self, rings_in: Int?) -> Bool { rings_in is some(left) and left <= 0 }
+}
+
+test "a failure isn't steady if its replays show the same thing at another time" {
+  scripts: List<List<Action>> = [[:wait, :wait]]
+  var steady = Plan {}, late_ones = 0
+  with Glitches = edit steady { _ = savecheck.check(Alarm {}, scripts) }
+
+  for restore in 1..=steady.restores {
+    with Glitches = Plan { bad_restores: [restore] } {
+      for failure in savecheck.check(Alarm {}, scripts).failures() {
+        if failure.difference.hidden_for == 2 { late_ones += 1 }
+        if failure.is_steady {
+          expect failure.difference.hidden_for == 1
+          expect savecheck.replay(Alarm {}, failure.trial) == failure.difference
+        }
+      }
+    }
+  }
+
+  expect late_ones > 0
+}
+
+test "a stretch with one failure that isn't steady is a cause by itself, after the steady ones" {
+  // The second restore is the first replay of script 0's first failure.
+  with Glitches = Plan { bad_restores: [1] + List.filled_by(2_000, at => at + 3) } {
+    diagnosis = savecheck.diagnose(Gauge {}, [[:wait, :look], [:look]], options: scripts_only)
+    expect diagnosis.report.stretches() is [varied, _]
+      and varied.failures.map(failure => failure.is_steady) == [false, true, true]
+      and diagnosis.causes is [steady, whole]
+      and steady.point_count() == 2
+      and not whole.is_steady
+      and (whole.trial, whole.failures) == (varied.failures[1].trial, varied.failures)
+  }
 }

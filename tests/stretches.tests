@@ -1,4 +1,5 @@
-import savecheck { Computation, Options }
+// What a check's report says of a script.
+import savecheck { Computation }
 import ./support/arena { Arena, Move }
 import ./support/outlines { ends, scripts_and_ends }
 
@@ -28,27 +29,6 @@ test "a failure's continuation ends at the first difference, and replays" {
   expect failure.trial.lead_in() == [:wait, :charge]
   expect failure.trial.continuation() == [:wait, :wait, :hit]
   expect savecheck.replay(arena, failure.trial) == failure.difference
-}
-
-test "an alternative continuation shows damage that the script never does" {
-  arena = Arena { flaw: :forgets_charge }
-  script: List<Move> = [:hit, :charge, :wait]
-  expect savecheck.check(arena, [script], options: Options { breadth: 0 }) is :safe
-
-  report = savecheck.check(arena, [script])
-  expect ends(report) == [(2, 3)]
-  for failure in report.failures() {
-    expect failure.trial.continuation() == [:hit]
-    expect savecheck.replay(arena, failure.trial) == failure.difference
-  }
-}
-
-test "the user's continuations bring in inputs that no script has" {
-  arena = Arena { flaw: :forgets_charge }
-  expect savecheck.check(arena, [[:charge]]) is :safe
-
-  report = savecheck.check(arena, [[:charge]], continuations: [[:relax, :wait]])
-  expect report.failures().map(failure => failure.trial.continuation()) == [[:relax]]
 }
 
 // A total whose saves each have a different random stamp.

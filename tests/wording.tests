@@ -1,3 +1,4 @@
+// The text of a report.
 import savecheck { Computation, Difference, Outcome, Report, Saving, Trial }
 import ./support/arena { Arena, Flaw, Move }
 

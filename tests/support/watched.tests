@@ -78,14 +78,19 @@ pub Game is Computation {
   }
 }
 
-pub const options = Options { breadth: 0, repeats: 2, confirmations: 2 }
+pub const small_search = Options { breadth: 0, repeats: 2, confirmations: 2 }
 
-pub fn check(game: Game) -> Report<Action, (Int, Int, Bool)> {
-  savecheck.check(game, [[:wait, :earn, :wait, :spend, :wait]], [[:wait, :wait, :count]], options)
+pub fn check_game(game: Game) -> Report<Action, (Int, Int, Bool)> {
+  savecheck.check(
+    game,
+    [[:wait, :earn, :wait, :spend, :wait]],
+    [[:wait, :wait, :count]],
+    small_search,
+  )
 }
 
 pub fn expect_both_losses(game: Game) {
-  expect ways_and_ends(check(game)) == [(:resume, 2, 3), (:resume_after([0, 1]), 1, 5)]
+  expect ways_and_ends(check_game(game)) == [(:resume, 2, 3), (:resume_after([0, 1]), 1, 5)]
 }
 
 // Counts the calls that a check makes when nothing is noisy.
@@ -97,13 +102,13 @@ pub fn quiet_tally(game: Game) -> Tally {
 
 pub const short_script: List<Action> = [:wait, :earn, :spend]
 
-pub fn diagnose(game: Game) -> Diagnosis<Action, (Int, Int, Bool)> {
-  savecheck.diagnose(game, [short_script], [[:wait, :count]], options)
+pub fn diagnose_game(game: Game) -> Diagnosis<Action, (Int, Int, Bool)> {
+  savecheck.diagnose(game, [short_script], [[:wait, :count]], small_search)
 }
 
 // The lives are lost with no input at all, and the coins once one has been earned.
 pub fn expect_both_causes(game: Game) {
-  expect diagnose(game).causes.map(cause => cause.trial)
+  expect diagnose_game(game).causes.map(cause => cause.trial)
     == [Trial<Action>.new([], [], :resume_after([0, 0])), Trial<Action>.new([:earn], [:count])]
 }
 

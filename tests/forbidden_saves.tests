@@ -1,4 +1,4 @@
-// Games that say where they can't be saved.
+// No save is made where a state doesn't allow it, and the rest of the script is still checked.
 import runtime
 import savecheck { Computation, Difference, Options, Report, Saving, Trial }
 import sim

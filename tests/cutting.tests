@@ -57,30 +57,3 @@ test "a cut whose replay has one fluke is tried again" {
   expect diagnose([true, true, false] + List.filled(9, true), 8).causes is [cause]
     and cause.trial == Trial<Action>.new([:earn], [])
 }
-
-// It shows a NaN if it's divided before anything has been added.
-type Operation = add | divide
-data Average {}
-
-Average is Computation {
-  fn start(self) -> F64 { 0.0 }
-
-  fn step(self, edit value: F64, operation: Operation) {
-    value = if operation == :add { value + 2.0 } else { value / value }
-  }
-
-  fn save(self, edit value: F64) -> F64 { value }
-
-  fn restore(self, saved: F64) -> F64 {
-    if saved == 1.0 { 5.0 } else { saved }
-  }
-
-  fn observe(self, value: F64) -> F64 { value }
-}
-
-test "a NaN that only a cut shows is a disagreement, as in a check" {
-  scripts: List<List<Operation>> = [[:add, :divide]]
-  expect savecheck.check(Average {}, scripts, options: Options { breadth: 0 }) is :unsafe(_)
-  diagnosis = savecheck.diagnose(Average {}, scripts, options: Options { breadth: 0 })
-  expect diagnosis.causes.is_empty() and "{diagnosis}".contains("isn't even equal to itself")
-}

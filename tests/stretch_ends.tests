@@ -1,38 +1,7 @@
-// Damage that takes several particular inputs to show.
+// A stretch is followed to its real ends, even where its damage is hard to find.
 import savecheck { Computation, Options }
 import ./support/outlines { ends }
-
-type Action = wait | pay | turn | pull | refund
-
-// Pulling the handle shows the credit, but only after enough turns. The save leaves out the credit.
-data Vault { turns_needed: Int }
-data Works { credit: Int = 0, turns: Int = 0, shown: Int = 0 }
-
-Vault is Computation {
-  fn start(self) -> Works { Works {} }
-
-  fn step(self, edit works: Works, action: Action) {
-    match action {
-      :wait => {}
-      :pay => works.credit += 1
-      :turn => works.turns += 1
-      :pull => if works.turns >= @turns_needed { works.shown = works.credit }
-      :refund => works.credit = 0
-    }
-  }
-
-  fn save(self, edit works: Works) -> Works { Works { ..works, credit: 0 } }
-  fn restore(self, saved: Works) -> Works { saved }
-  fn observe(self, works: Works) -> Int { works.shown }
-}
-
-test "a random continuation is cut down to the inputs that it needs" {
-  report =
-    savecheck.check(Vault { turns_needed: 4 }, [[:wait, :pull, :pay]], continuations: [[:turn]])
-  [failure] = report.failures() else panic("only the last point has credit")
-  expect failure.trial.continuation() == [:turn, :turn, :turn, :turn, :pull]
-  expect failure.difference.hidden_for == 5
-}
+import ./support/vault { Action, Vault, Works }
 
 test "a stretch is followed back to the input that opened it" {
   vault = Vault { turns_needed: 3 }

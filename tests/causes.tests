@@ -91,10 +91,10 @@ test "hundreds of stretches are one cause" {
 
 // Its save only writes the coins if they're marked as changed, and earning one doesn't mark them.
 type Errand = walk | earn
-data Purse {}
+data LazySaver {}
 data Pocket { coins: Int = 0, written: Int = 0, is_marked: Bool = true }
 
-Purse is Computation {
+LazySaver is Computation {
   fn start(self) -> Pocket { Pocket {} }
 
   fn step(self, edit pocket: Pocket, errand: Errand) {
@@ -112,7 +112,7 @@ Purse is Computation {
 }
 
 test "an earlier save keeps its place among the inputs that remain" {
-  diagnosis = savecheck.diagnose(Purse {}, [[:walk, :walk, :earn, :walk]])
+  diagnosis = savecheck.diagnose(LazySaver {}, [[:walk, :walk, :earn, :walk]])
   expect diagnosis.report.failures() is [failure]
     and (failure.trial.saving, failure.trial.save_point) == (:resume_after_saves([2]), 3)
 
@@ -133,7 +133,7 @@ test "a diagnosis is put into words" {
         interrupted:   100
     """
 
-  expect "{savecheck.diagnose(Purse {}, [[:walk, :walk, :earn, :walk]])}" == """
+  expect "{savecheck.diagnose(LazySaver {}, [[:walk, :walk, :earn, :walk]])}" == """
     Saving is unsafe at 1 point, from 1 cause.
 
     Cause 1, at 1 point: unsafe to save at [0], carry on, and save and resume after [earn].

@@ -1,4 +1,4 @@
-// Mistakes that take many inputs to show, and have a failure at most points of a recording.
+// A failure that needs many inputs joins an earlier one's trial, which keeps a diagnosis quick.
 import random
 import savecheck { Computation, Diagnosis, Options, Place, Problem }
 
