@@ -6,7 +6,7 @@ README.md explains the terms.
 1. When I replay the trial of a steady failure or cause, with no script at hand, I see the difference that was reported, and none before it.
 2. If my save loses something that my script would show, I'm told, whichever step it was made at, so long as saving is allowed there.
 3. I'm never told that state was lost just because two saves look different.
-4. If two uninterrupted runs of any script disagree, I'm told so, no save point of any script is blamed, and a diagnosis has no causes. That includes a lasting change, at any time until the check or diagnosis is over, that alters what a reported failure's or a cause's uninterrupted run shows, what any continuation shows from a script's first or last point, or where a script's uninterrupted run allows saving.
+4. If two uninterrupted runs of any script disagree, I'm told so, no save point of any script is blamed, and a diagnosis has no causes. That includes a lasting change during the check or the diagnosis that alters what a reported failure's or a cause's uninterrupted run shows, what any continuation shows from a script's first or last point, or where a script's uninterrupted run allows saving.
 5. A stretch holds only points that each have a failure of their own, however hard the search looks. It isn't cut short, and names the inputs that lead into it and out of it. If its replays vary, I'm told that its ends may be wrong.
 6. Once a script's replays are seen to vary, its other points get a harder look before they're called safe or blamed on another way of saving. Each of its failures and causes, however early it was found, is then steady only if it repeats in all of 16 times `confirmations` replays. A computation with no chance and no outside change never pays for that.
 7. Every failure of a diagnosis's report is under exactly one cause, and every cause has a failure.
@@ -20,8 +20,10 @@ README.md explains the terms.
 - A point's failure follows the script if the script shows the damage. Otherwise it has the first continuation that does, shortened to the inputs that it needs for a difference that repeats. How long the damage hides is that continuation's length, and a shorter one may exist.
 - The continuations that a script would get alone are tried after those that all scripts share.
 - A failure's run is also tried with its save one point sooner, and one point later if it follows the script that far. Its continuation is also tried unchanged from the points on either side.
-- A second session is tried with every continuation, and a longer chain of resumes only along the script.
+- A second session is tried from a script's first safe point, with every continuation. Longer chains of resumes are looked for only along the script, at every safe point, every second one, every fourth and so on.
+- A later save is tried at every point after a save at the first safe one. Each input between two safe points is also tried with a save on either side.
 - Each way of saving has its own stretches, and one is left out if all of its points are in earlier ones of the same script. They're listed by script, then by way of saving, simplest first, and then by position.
+- A replay reports an earlier save or restore that failed, though that was before the trial's save point.
 
 ### Where saving isn't allowed
 - A point of a script that doesn't allow saving is neither safe nor unsafe, and no earlier save or resume is made there. In a check, "the next point" and "the point before" pass over it, so all of a fight's inputs are tried together, with a save on either side.
@@ -33,13 +35,13 @@ README.md explains the terms.
 ### Differences that don't repeat
 - If a run shows a difference that doesn't repeat, or a cut shows one and can't be kept, the run is made once more, in case that hid a later difference.
 - If a chain differs after just its first resume, that's a plain save and resume at a point that had passed. It counts as a difference that didn't repeat.
-- A cut's replays count as its script's. The script varies once two differences in its cuts haven't repeated in every replay, or if a cause that it shares with a script that varies doesn't repeat in the longer count. The diagnosis then gives it the harder look, and cuts everything again.
-- A failure that was found before a harder look is kept, unless a simpler way of saving now covers its stretch, or one of its earlier saves or resumes is at a point that has turned out to be unsafe.
-- Replays that each show a NaN at the same place count as steady. Nor is it a change if a continuation shows one at the same place before and after the search.
+- A cut's replays count as its script's. The script varies once two differences in its cuts haven't repeated in every replay, or if a cause that it shares with a script that varies doesn't repeat in the longer count. The diagnosis then gives it the harder look and cuts everything again, so its report may say more than a check's.
+- A harder look uses the same continuations, and stops early once every point is unsafe to save and resume. A failure that was found before it is kept, unless a simpler way of saving now covers its stretch, or one of its earlier saves or resumes is at a point that has turned out to be unsafe.
+- An uninterrupted run that shows a NaN disagrees with itself, even in a cut. But replays that each show one at the same place count as steady, and it isn't a change if a continuation shows one at the same place before and after the search.
 
 ### Causes
 - A trial isn't saved sooner, by one point or across a fight, if one of its earlier saves or resumes would then come after it.
 - For a cut, all that a run shows before its last save is before the save point. That includes the result of the lead-in's last input, and an earlier save or resume at the same point.
 - A cut is judged by its own run. So a cause with an earlier save or resume may have a save point that only that run allows, or rarely one that it skips, when no cut can take that away.
-- If one cut leads from a failure to several trials of more than 32 inputs, it joins the shortest. First its lead-in's last 1, 2, 4 and so on inputs are tried alone, up to half that trial's inputs in all, and if one of those cuts is kept, it's cut down for itself.
-- Causes that weren't cut down are ordered among themselves as the others are. Their text also says that their ends may be wrong.
+- A failure joins a trial of more than 32 inputs that its own script came down to, if one cut leaves that trial or the last failure that joined it. Of several, it joins the shortest. First its lead-in's last 1, 2, 4 and so on inputs are tried alone, up to half that trial's inputs in all, and if one of those cuts is kept, it's cut down for itself.
+- A steady cause has the trial with the shortest continuation of those that its failures came down to. One that isn't steady has its stretch's quickest failure, and its text says that its ends may be wrong. Those are ordered among themselves as the steady ones are.
