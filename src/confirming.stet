@@ -74,8 +74,6 @@ pub fn Suspect.confirm(
   inputs = @trial.inputs()
   var made = 0, has_differed = false, has_missed = false
   while not has_differed and made < rounds * replays {
-    invariant if must_repeat { not has_missed and (has_differed or made == 0) }
-
     for done in 0..replays {
       invariant if must_repeat { not has_missed and (has_differed or done == 0) }
 

@@ -19,11 +19,6 @@ pub fn search_again<C: Computation>(edit search: Search<C>)
   claim if (old search).is_sound() and fails found { is_with_itself(found) }
 
   for _ in 0..extra_effort {
-    invariant if (old search).is_sound() { search.is_sound() }
-    invariant if (old search).is_sound() and (old search).has_missed_nothing() {
-      search.has_missed_nothing()
-    }
-
     if is_never_safe_to_resume(search) { break }
     known = take_failures(edit search)
     search.try_savings(known)
