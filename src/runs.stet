@@ -69,6 +69,7 @@ pub fn outcomes<C: Computation>(
   claim if is_plain(computation) { is_history(computation, old state, inputs, result) }
 
   var seen: List<Outcome<C.Observation>> = [:observed(computation.observe(state))]
+  seen.reserve(inputs.size)
   for done, input in inputs {
     invariant if is_plain(computation) {
       identical(state_after(computation, old state, inputs[..done]), some(state))
